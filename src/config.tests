@@ -1,0 +1,45 @@
+const example: [u8] = embed "../example/center.json"
+
+// What's wrong with the example after one change.
+fn complaint(before: Str, after: Str) -> Text {
+  _ = parse(example.replace(before, after)) catch e { return e.message }
+  "nothing"
+}
+
+test "the example is read" {
+  config = parse(example)
+  expect config.contract("thames").promised == 120 and config.contract("rhein").share == 60
+  expect config.contract("thames").calendar.holidays.size == 2
+  expect config.shift_of(config.staff["chitra"]).hours
+    == [Hours { days: [:mon, :tue, :wed, :thu, :fri], from: 18 * 60, to: 26 * 60 }]
+}
+
+test "hours may run past Sunday or fill a day" {
+  expect parse_hours("sat-mon 00:00-24:00") == Hours { days: [:sat, :sun, :mon], from: 0, to: 1440 }
+  expect parse_hours("wed 16:00-00:00") == Hours { days: [:wed], from: 960, to: 1440 }
+}
+
+test "unclear hours are refused" {
+  text = each("", "mon", "mon 09:00", "mon 09:00-09:00", "mon 24:00-01:00", "mon 09:00:30-10:00")
+  expect parse_hours(text) is none
+}
+
+test "a mistake is named" {
+  expect complaint("Europe/London", "London") == "client thames: there's no time zone London"
+  expect complaint(`["mon-fri 09:00-17:00"]`, "[]") == "client thames: there are no working hours"
+  expect complaint("mon-fri 10", "daily 10")
+    == "shift day: expected hours like mon-fri 09:00-17:00, not daily 10:00-18:00"
+  expect complaint(`"shift": "evening"`, `"shift": "x"`) == "staff chitra: there's no shift x"
+  expect complaint(`["network"]`, `["x"]`) == "staff bala: there's no skill x"
+  expect complaint(`"asha"`, `""`) == "a name can't be empty"
+  expect complaint("holidays", "holiday").contains("holiday")
+  expect complaint(`"share": 60`, `"share": 101`).contains("share")
+  expect complaint(`"late_share": 25`, `"late_share": 0`).contains("late_share")
+}
+
+test "a promise is a whole number of minutes" {
+  expect whole_minutes(1.25) == 75
+  hours = each("0", "-1", "0.01", "90000000000000000")
+  expect complaint(`"within_hours": 2`, "\"within_hours\": {hours}")
+    == "client thames: within_hours must come to whole minutes, from 1 to a year"
+}
