@@ -1,4 +1,6 @@
 // The worker's unit of time, which is a whole minute.
+import time
+import zone
 
 pub const per_day = 24 * 60
 
@@ -18,3 +20,15 @@ pub fn containing(moment: Moment) -> Minute? {
 }
 
 pub fn start_of(minute: Minute) -> Moment { Moment.from_seconds(minute * 60) }
+
+// A minute as it's written in a message. It's read with any offset, and its seconds are dropped.
+pub data Stamp { minute: Minute } where minute < end_of_time
+
+pub Stamp is Shown {
+  fn text(self) -> Text { zone.format("%Y-%m-%dT%H:%M:00Z", start_of(@minute)) }
+}
+
+pub Stamp is FromText {
+  misfit = "must be a time like 2027-01-11T09:00:00Z, from 1970 to 9999"
+  fn read(text: Str) -> Stamp? { Stamp { minute: try containing(try time.parse(text)) } }
+}
