@@ -1,4 +1,4 @@
-const example: [u8] = embed "../example/center.json"
+import ./helpers { example }
 
 // What's wrong with the example after one change.
 fn complaint(before: Str, after: Str) -> Text {

@@ -2,6 +2,7 @@
 import time
 import tzdata
 import ./calendar { Calendar, Hours }
+import ./config { Config }
 import ./minutes { Minute }
 
 // Takes a time in UTC, such as "2027-01-11 09:00".
@@ -16,4 +17,10 @@ pub fn office(zone_name: Str) -> Calendar {
     zone: tzdata.load(zone_name) else panic("a zone"),
     hours: [Hours { days: [:mon, :tue, :wed, :thu, :fri], from: 9 * 60, to: 17 * 60 }],
   }
+}
+
+pub const example: [u8] = embed "../example/center.json"
+
+pub fn example_config() -> Config {
+  config.parse(example) catch e { panic("{e.message}") }
 }

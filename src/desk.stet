@@ -1,0 +1,179 @@
+// All that the worker knows. It only changes by entries, so replaying them brings it back.
+import format
+import time
+import ./allowance { Standing }
+import ./config { Config }
+import ./entries { Entry, Fact, Opened, Release }
+import ./events { Refusal }
+import ./minutes { Minute, Stamp }
+import ./ticket { Ticket }
+
+// A client, and a month of its calendar.
+pub type Period = (Text, time.YearMonth)
+
+pub type Desk {
+  pub readonly config: Config,
+  pub readonly now: Minute = 0,
+  pub readonly tickets: Map<Text, Ticket> = Map(),
+  pub readonly standings: Map<Period, Standing> = Map(),
+  pub readonly away: Set<Text> = Set(),
+  pub readonly last_offered: Map<Text, Minute> = Map(),  // For each person.
+  finished: Set<Text> = Set(),
+  unannounced: List<Entry> = [],
+}
+
+pub fn Desk.new(take config: Config) -> Desk { Desk { config } }
+
+// The desk's time never goes back, even if the machine's does.
+pub fn Desk.move_to(edit self, now: Minute) { @now = max(@now, now) }
+
+// Takes in something that has just happened or been decided.
+pub fn Desk.record(edit self, take fact: Fact) {
+  @apply(fact)
+  @unannounced.push(Entry { at: Stamp { minute: @now }, fact: format.Flat(fact) })
+}
+
+// Records a fact that was worked out from the desk as it stands.
+pub fn Desk.decide(edit self, take fact: Fact) {
+  @record(fact) catch e { panic("a decision was refused: {e.reason}") }
+}
+
+// Takes in an entry of an earlier run.
+pub fn Desk.restore(edit self, entry: Entry) {
+  @move_to(entry.at.minute)
+  @apply(entry.fact.value)
+}
+
+pub fn Desk.take_entries(edit self) -> List<Entry> { replace(edit @unannounced, []) }
+
+pub fn Desk.ticket(self, id: Str) -> read Ticket {
+  if @finished.has(id) { fail Refusal { reason: "{id} is already finished" } }
+
+  @tickets.get(id) else fail Refusal { reason: "there's no ticket {id}" }
+}
+
+pub fn Desk.misses_left(self, ticket: Ticket) -> Int {
+  @standings[(ticket.client, ticket.month)].misses_left()
+}
+
+// What a ticket's clock reads at this time.
+pub fn Desk.used(self, ticket: Ticket, at: Minute) -> Size {
+  ticket.clock.used(@config.contract(ticket.client).calendar, at)
+}
+
+// Either makes the whole change, or refuses it.
+fn Desk.apply(edit self, fact: Fact) {
+  // Only a ticket's own questions and its end touch its clock. So reassignment never does.
+  claim every id, before in old @tickets {
+    concerns_clock(fact, id) or (@tickets.get(id) is some(after) and after.clock == before.clock)
+  }
+
+  match fact {
+    :opened(opened) => @open(opened)
+    :asked(asked) => @ask(asked.ticket, asked.question, asked.as_of)
+    :answered(answered) => @answer(answered.ticket, answered.question, answered.as_of)
+    :finished(finished) => @finish(finished.ticket, finished.is_late, finished.as_of)
+    :late(verdict) => @count_late(verdict.ticket, true)
+    :on_time(verdict) => @count_late(verdict.ticket, false)
+    :offered(offered) => @offer(offered.ticket, offered.staff)
+    :accepted(accepted) => @accept(accepted.ticket, accepted.staff)
+    :taken_back(release) | :handover(release) => @release(release)
+    :deferred(deferred) => {
+      _ = @ticket(deferred.ticket)
+      @tickets[deferred.ticket].defer()
+    }
+    :away(presence) => { @away.add(presence.staff) }
+    :back(presence) => { @away.swap_remove(presence.staff) }
+    :refused(_) => {}
+  }
+}
+
+spec fn concerns_clock(fact: Fact, id: Str) -> Bool {
+  match fact {
+    :asked(question) | :answered(question) => question.ticket == id
+    :finished(finished) => finished.ticket == id
+    else => false
+  }
+}
+
+fn Desk.open(edit self, opened: Opened) {
+  id = opened.ticket
+  if @tickets.has(id) or @finished.has(id) {
+    fail Refusal { reason: "{id} has been opened before" }
+  }
+
+  contract = @config.contracts.get(opened.client)
+    else fail Refusal { reason: "there's no client {opened.client}" }
+  at = opened.as_of?.minute else @now
+  @tickets[id] = Ticket.open(opened, @tickets.size + @finished.size, contract.calendar, at)
+  period = (opened.client, opened.month)
+  @standings.get_or_insert(period, Standing { share: contract.share }).opened += 1
+}
+
+// When an event of this ticket's clock happened. Those can be backdated, but not reordered.
+fn Desk.time_of(self, id: Str, as_of: Stamp?) -> Minute {
+  at = as_of?.minute else @now
+  if at < @ticket(id).last_event_at {
+    fail Refusal { reason: "that's before {id}'s opening, or its last question or answer" }
+  }
+
+  at
+}
+
+fn Desk.ask(edit self, id: Str, question: Text?, as_of: Stamp?) {
+  at = @time_of(id, as_of)
+  edit ticket = @tickets[id]
+  if ticket.questions.has(question) {
+    fail Refusal { reason: "that question about {id} is already outstanding" }
+  }
+
+  ticket.ask(question, @config.contract(ticket.client).calendar, at, @now)
+}
+
+fn Desk.answer(edit self, id: Str, question: Text?, as_of: Stamp?) {
+  at = @time_of(id, as_of)
+  edit ticket = @tickets[id]
+  if not ticket.questions.has(question) {
+    fail Refusal { reason: "no such question about {id} is outstanding" }
+  }
+
+  ticket.answer(question, @config.contract(ticket.client).calendar, at)
+}
+
+fn Desk.finish(edit self, id: Str, is_late: Bool, as_of: Stamp?) {
+  _ = @time_of(id, as_of)
+  @count_late(id, is_late)
+  ticket = @tickets.swap_remove(id) else panic("it was just found")
+  if not is_late { @standings[(ticket.client, ticket.month)].met += 1 }
+  @finished.add(id)
+}
+
+fn Desk.count_late(edit self, id: Str, is_late: Bool) {
+  if @ticket(id).is_counted_late == is_late { return }
+
+  edit ticket = @tickets[id]
+  ticket.is_counted_late = is_late
+  @standings[(ticket.client, ticket.month)].missed += if is_late { 1 } else { -1 }
+}
+
+fn Desk.offer(edit self, id: Str, staff: Str) {
+  if not @ticket(id).is_waiting() { fail Refusal { reason: "{id} isn't waiting" } }
+
+  @tickets[id].offer(staff, @now)
+  @last_offered[staff] = @now
+}
+
+fn Desk.accept(edit self, id: Str, staff: Str) {
+  if not (@ticket(id).hold is some(hold) and hold.staff == staff and not hold.is_accepted) {
+    fail Refusal { reason: "{id} isn't on offer to {staff}" }
+  }
+
+  @tickets[id].accept(staff, @now)
+}
+
+fn Desk.release(edit self, release: Release) {
+  _ = @ticket(release.ticket)
+  edit ticket = @tickets[release.ticket]
+  ticket.release(@now)
+  if release.cause is :not_accepted { ticket.note_lapse(release.staff) }
+}

@@ -1,0 +1,68 @@
+import ./entries { Finished, Offered, Question, Verdict }
+import ./events { Accept }
+import ./helpers { example_config, utc }
+
+fn desk_with_ticket() -> Desk {
+  var desk = Desk.new(example_config())
+  desk.move_to(utc("2027-01-11 09:00"))
+  desk.decide(:opened(Opened {
+    ticket: "T1",
+    as_of: none,
+    client: "thames",
+    skill: "billing",
+    month: time.YearMonth { year: 2027, month: 1 },
+    promised_minutes: 120,
+    effort_minutes: 60,
+  }))
+
+  desk
+}
+
+fn Desk.give(edit self, staff: Str) {
+  offered = Offered { ticket: "T1", staff, from: none, used_minutes: 0, due: none, reason: "" }
+  @record(:offered(offered))
+  @record(:accepted(Accept { ticket: "T1", staff }))
+}
+
+fn question(name: Str) -> Question {
+  Question { ticket: "T1", as_of: none, question: name, used_minutes: 0, freed: none }
+}
+
+test "a handover keeps the clock and the work done" {
+  var desk = desk_with_ticket()
+  desk.give("asha")
+  desk.move_to(utc("2027-01-11 09:40"))
+  desk.record(:handover(Release { ticket: "T1", staff: "asha", cause: :away }))
+  desk.give("chitra")
+  expect desk.used(desk.ticket("T1"), desk.now) == 40
+  expect desk.ticket("T1").effort_left(desk.now) == 20
+  expect desk.ticket("T1").effort_left(desk.now + 20) == 15
+}
+
+test "the clock stays paused until the last question is answered" {
+  var desk = desk_with_ticket()
+  (a, b) = (question("a"), question("b"))
+  for fact in [Fact.asked(a), Fact.asked(b), Fact.answered(a), Fact.answered(b)] {
+    desk.move_to(desk.now + 10)
+    desk.record(fact)
+  }
+
+  expect desk.used(desk.ticket("T1"), desk.now + 5) == 15
+}
+
+test "a late ticket is one miss, before and after it's finished" {
+  var desk = desk_with_ticket()
+  desk.record(:late(Verdict { ticket: "T1", client: "thames", misses_left: -1 }))
+  expect desk.misses_left(desk.ticket("T1")) == -1
+
+  desk.record(:finished(Finished {
+    ticket: "T1",
+    as_of: none,
+    used_minutes: 121,
+    is_late: true,
+    misses_left: -1,
+    freed: none,
+  }))
+
+  expect desk.standings.values() == [Standing { share: 100, opened: 1, missed: 1 }]
+}

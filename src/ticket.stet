@@ -1,0 +1,100 @@
+// An unfinished ticket: its clock, its outstanding questions and who has it.
+import time
+import ./calendar { Calendar }
+import ./entries { Opened }
+import ./minutes { Length, Minute }
+import ./ticket_clock { TicketClock }
+
+// `since` is when it was offered, or once it's accepted, when that was.
+pub data Hold { staff: Text, since: Minute, is_accepted: Bool }
+
+pub type Ticket {
+  pub readonly id: Text,
+  pub readonly client: Text,
+  pub readonly skill: Text,
+  pub readonly month: time.YearMonth,
+  pub readonly number: Size,  // In order of arrival.
+  pub readonly clock: TicketClock,
+  pub readonly questions: List<Text?> = [],
+  pub readonly last_event_at: Minute,  // Of its opening, its questions and their answers.
+  pub readonly hold: Hold? = none,
+  pub readonly last_worker: Text? = none,
+  pub readonly lapses: List<Text> = [],  // Who let an offer run out, since it was last accepted.
+  pub readonly is_deferred: Bool = false,
+  pub is_counted_late: Bool = false,
+  effort: Length,
+  worked: Size = 0,  // The minutes of earlier holds.
+}
+  // The clock is paused exactly while a question is outstanding, and then nobody has the ticket.
+  claim @clock.is_running == @questions.is_empty()
+  claim @clock.is_running or @hold is none
+
+pub fn Ticket.open(opened: Opened, number: Size, calendar: Calendar, at: Minute) -> Ticket {
+  Ticket {
+    id: opened.ticket,
+    client: opened.client,
+    skill: opened.skill,
+    month: opened.month,
+    number,
+    clock: TicketClock.start(calendar, opened.promised_minutes, at),
+    last_event_at: at,
+    effort: opened.effort_minutes,
+  }
+}
+
+// `at` is when the question was asked, which may be before `now`.
+pub fn Ticket.ask(edit self, question: Text?, calendar: Calendar, at: Minute, now: Minute) {
+  claim @questions == old @questions + [question]
+  claim @clock.shows(calendar, at) == (old @clock).shows(calendar, at)
+
+  @release(now)
+  if @clock.is_running { @clock.pause(calendar, at) }
+  @questions.push(question)
+  @last_event_at = at
+}
+
+pub fn Ticket.answer(edit self, question: Text?, calendar: Calendar, at: Minute) {
+  require @questions.has(question)
+  claim @questions == (old @questions).filter(other => other != question)
+  claim @clock.shows(calendar, at) == (old @clock).shows(calendar, at)
+
+  @questions.retain(other => other != question)
+  if @questions.is_empty() { @clock.resume(calendar, at) }
+  @last_event_at = at
+}
+
+pub fn Ticket.is_waiting(self) -> Bool { @clock.is_running and @hold is none }
+
+pub fn Ticket.defer(edit self) { @is_deferred = true }
+
+pub fn Ticket.offer(edit self, staff: Str, now: Minute) {
+  require @is_waiting()
+
+  @hold = Hold { staff, since: now, is_accepted: false }
+  @is_deferred = false
+}
+
+pub fn Ticket.accept(edit self, staff: Str, now: Minute) {
+  require @hold is some(hold) and hold.staff == staff
+
+  @hold = Hold { staff, since: now, is_accepted: true }
+  @last_worker = staff
+  @lapses.clear()
+}
+
+pub fn Ticket.release(edit self, now: Minute) {
+  @worked = @minutes_worked(now)
+  @hold = none
+}
+
+pub fn Ticket.note_lapse(edit self, staff: Str) { @lapses.push(staff) }
+
+fn Ticket.minutes_worked(self, now: Minute) -> Size {
+  @worked + if @hold is some(hold) and hold.is_accepted { now - hold.since } else { 0 }
+}
+
+// A ticket that has outrun its estimate is expected to need another quarter of it.
+pub fn Ticket.effort_left(self, now: Minute) -> Length {
+  worked = @minutes_worked(now)
+  if worked < @effort { @effort - worked } else { @effort.ceil_div(4) }
+}
