@@ -56,6 +56,11 @@ pub fn Desk.misses_left(self, ticket: Ticket) -> Int {
   @standings[(ticket.client, ticket.month)].misses_left()
 }
 
+// The misses that a ticket's contract will have left, once the ticket is counted as late or not.
+pub fn Desk.misses_left_if(self, ticket: Ticket, is_late: Bool) -> Int {
+  @misses_left(ticket) + Int(ticket.is_counted_late) - Int(is_late)
+}
+
 // What a ticket's clock reads at this time.
 pub fn Desk.used(self, ticket: Ticket, at: Minute) -> Size {
   ticket.clock.used(@config.contract(ticket.client).calendar, at)

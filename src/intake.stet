@@ -1,0 +1,99 @@
+// Turns each event into an entry on the desk, or else refuses it.
+import ./desk { Desk }
+import ./entries { Finished, Opened, Refused }
+import ./events { Message, Open, Presence, Refusal }
+import ./minutes { Minute, Stamp }
+import ./timers
+
+// How far a sender's clock may be ahead of the worker's.
+const skew_minutes = 1
+
+// Takes in an event at the desk's present time.
+pub fn handle(edit desk: Desk, message: Message) {
+  if message.at is some(at) and at.minute > desk.now + skew_minutes {
+    fail Refusal { reason: "{at} is in the future" }
+  }
+
+  at = min(message.at?.minute else desk.now, desk.now)
+  match message.event.value {
+    :open(open) => {
+      desk.record(:opened(opened(desk, open, at)))
+      timers.judge(edit desk, open.ticket)
+    }
+    :accept(accept) => desk.record(:accepted(accept))
+    :ask(ask) => {
+      desk.record(:asked(question(desk, ask, at)))
+      timers.judge(edit desk, ask.ticket)
+    }
+    :answer(answer) => {
+      desk.record(:answered(question(desk, answer, at)))
+      timers.judge(edit desk, answer.ticket)
+    }
+    :finish(finish) => desk.record(:finished(finished(desk, finish.ticket, at)))
+    :away(presence) => {
+      check_staff(desk, presence)
+      desk.record(:away(presence))
+      timers.advance(edit desk, desk.now)
+    }
+    :back(presence) => {
+      check_staff(desk, presence)
+      desk.record(:back(presence))
+    }
+  }
+}
+
+pub fn refuse(edit desk: Desk, line_number: Int, refusal: Refusal) {
+  desk.decide(:refused(Refused { line: line_number, reason: refusal.reason }))
+}
+
+fn check_staff(desk: Desk, presence: Presence) {
+  if not desk.config.staff.has(presence.staff) {
+    fail Refusal { reason: "there's nobody called {presence.staff}" }
+  }
+}
+
+fn backdated(desk: Desk, at: Minute) -> Stamp? {
+  if at < desk.now { Stamp { minute: at } } else { none }
+}
+
+fn opened(desk: Desk, open: Open, at: Minute) -> Opened {
+  contract = desk.config.contracts.get(open.client)
+    else fail Refusal { reason: "there's no client {open.client}" }
+  usual_effort = desk.config.skills.get(open.skill)
+    else fail Refusal { reason: "there's no skill {open.skill}" }
+
+  Opened {
+    ticket: open.ticket,
+    as_of: backdated(desk, at),
+    client: open.client,
+    skill: open.skill,
+    month: contract.calendar.month_of(at),
+    promised_minutes: contract.promised,
+    effort_minutes: open.effort_minutes else usual_effort,
+  }
+}
+
+fn question(desk: Desk, event: events.Question, at: Minute) -> entries.Question {
+  ticket = desk.ticket(event.ticket)
+  entries.Question {
+    ticket: ticket.id,
+    as_of: backdated(desk, at),
+    question: event.question,
+    used_minutes: desk.used(ticket, at),
+    freed: ticket.hold?.staff,
+  }
+}
+
+fn finished(desk: Desk, id: Str, at: Minute) -> Finished {
+  ticket = desk.ticket(id)
+  used_minutes = desk.used(ticket, at)
+  is_late = used_minutes > ticket.clock.promised
+  Finished {
+    ticket: id,
+    as_of: backdated(desk, at),
+    used_minutes,
+    is_late,
+    misses_left: desk.misses_left_if(ticket, is_late),
+    freed: ticket.hold?.staff,
+  }
+}

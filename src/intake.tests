@@ -1,0 +1,82 @@
+import ./helpers { example_config, utc }
+
+// Handles one line at a time on Monday, and returns what's announced.
+fn tell(edit desk: Desk, time: Str, line: Str) -> Text {
+  timers.advance(edit desk, utc("2027-01-11 {time}"))
+  handle(edit desk, events.parse(line))
+  desk.take_entries().map(entry => entry.line()).join("")
+}
+
+fn desk_with_ticket() -> Desk {
+  var desk = Desk.new(example_config())
+  _ = tell(edit desk, "09:00", `{"type":"open","ticket":"T1","client":"thames","skill":"billing"}`)
+  desk
+}
+
+test "a ticket that's finished in its last minute is on time" {
+  var desk = desk_with_ticket()
+  expect tell(edit desk, "11:00", `{"type":"finish","ticket":"T1"}`)
+    == `{"type":"finished","at":"2027-01-11T11:00:00Z","ticket":"T1","used_minutes":120,`
+      + `"is_late":false,"misses_left":0}`
+      + "\n"
+}
+
+test "a minute later, it's one miss" {
+  var desk = desk_with_ticket()
+  expect timers.next_due(desk) == utc("2027-01-11 11:01")
+  said = tell(edit desk, "11:01", `{"type":"finish","ticket":"T1"}`).lines().map(line => "{line}")
+  expect said[0]
+    == `{"type":"late","at":"2027-01-11T11:01:00Z","ticket":"T1","client":"thames","misses_left":-1}`
+  expect said[1].ends_with(`"used_minutes":121,"is_late":true,"misses_left":-1}`)
+}
+
+test "an event that's reported after the deadline gives the miss back" {
+  var desk = desk_with_ticket()
+  kind = each("ask", "finish")
+  line = `{"at":"2027-01-11T10:00:00Z","ticket":"T1","type":"KIND"}`.replace("KIND", kind)
+  said = tell(edit desk, "12:00", line)
+  expect said.contains(`"type":"late"`) and said.contains(`"used_minutes":60`)
+  expect desk.standings.values()[0].missed == 0
+}
+
+test "a backdated ticket can be late on arrival, and belongs to its own month" {
+  var desk = Desk.new(example_config())
+  line =
+    `{"at":"2026-12-31T16:00:00Z","type":"open","ticket":"T","client":"thames","skill":"billing"}`
+  said = tell(edit desk, "09:00", line)
+  expect said.contains(`"month":"2026-12"`) and said.contains(`"type":"late"`)
+}
+
+test "a sender's clock may be a minute fast" {
+  var desk = desk_with_ticket()
+  said = tell(edit desk, "09:30", `{"at":"2027-01-11T09:31:00Z","type":"finish","ticket":"T1"}`)
+  expect said.contains(`"used_minutes":30`)
+}
+
+test "an event that doesn't fit is refused, and changes nothing" {
+  (line, reason) = each(
+    (
+      `{"type":"open","ticket":"T1","client":"rhein","skill":"billing"}`,
+      "T1 has been opened before",
+    ),
+    (`{"type":"open","ticket":"T2","client":"x","skill":"billing"}`, "there's no client x"),
+    (`{"type":"open","ticket":"T2","client":"rhein","skill":"x"}`, "there's no skill x"),
+    (`{"type":"accept","ticket":"T1","staff":"asha"}`, "T1 isn't on offer to asha"),
+    (`{"type":"answer","ticket":"T1"}`, "no such question about T1 is outstanding"),
+    (`{"type":"finish","ticket":"T2"}`, "there's no ticket T2"),
+    (`{"type":"away","staff":"x"}`, "there's nobody called x"),
+    (
+      `{"at":"2027-01-11T09:02:00Z","type":"finish","ticket":"T1"}`,
+      "2027-01-11T09:02:00Z is in the future",
+    ),
+    (
+      `{"at":"2027-01-11T08:59:00Z","type":"finish","ticket":"T1"}`,
+      "that's before T1's opening, or its last question or answer",
+    ),
+  )
+
+  var desk = desk_with_ticket()
+  expect tell(edit desk, "09:00", line) fails Refusal { reason }
+  expect desk.take_entries().is_empty() and desk.tickets.keys() == ["T1"]
+  expect desk.standings == desk_with_ticket().standings
+}
