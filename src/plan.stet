@@ -1,0 +1,218 @@
+// Decides which tickets can be on time, and which to give up when they can't all be.
+//
+// This is Moore and Hodgson's method, for several people and with allowances. Jobs are queued in
+// order of deadline. When one doesn't fit, the miss goes to the contract with the most to spare.
+import ./minutes { Length, Minute }
+import ./timeline { Timeline }
+
+// One person's time. `busy` is the work that comes before any of the jobs.
+pub data Lane { timeline: Timeline, busy: Size }
+
+pub data Job {
+  effort: Length,
+  due: Minute,
+  start_by: Minute?,  // It's none if even starting now is too late.
+  lanes: List<Size>,  // Who may do it, with the best choice first.
+  contract: Size,     // An index of the misses that are left.
+}
+
+// `spare` is what the job's contract could afford, after the misses that were planned before it.
+pub type Fate =
+  | on_time(lane: Size, start: Minute)
+  | out_of_reach  // It would be late even if it came first.
+  | crowded_out(spare: Int)
+  | gave_way(spare: Int, to: Size, their_spare: Int)
+
+type Planner {
+  lanes: [Lane],
+  jobs: [Job],
+  misses_left: List<Int>,
+  queues: List<List<Size>>,
+  loads: List<Size>,
+  fates: List<Fate>,
+  // Jobs that no other lane had room for. Lanes mostly fill, so it isn't worth looking again.
+  is_stuck: List<Bool>,
+}
+
+// Returns each job's fate.
+pub fn make(lanes: [Lane], jobs: [Job], misses_left: [Int]) -> List<Fate> {
+  var planner = Planner {
+    lanes,
+    jobs,
+    misses_left: copy misses_left,
+    queues: List.filled(lanes.size, List<Size>()),
+    loads: lanes.map(lane => lane.busy),
+    fates: List.filled(jobs.size, Fate.out_of_reach),
+    is_stuck: List.filled(jobs.size, false),
+  }
+
+  // Misses that can't be helped come out of the allowance before any is spent by choice.
+  var reachable = List<Size>()
+  for index, job in jobs {
+    if planner.earliest_lane(index) is none {
+      planner.misses_left[job.contract] -= 1
+    } else {
+      reachable.push(index)
+    }
+  }
+
+  reachable.sort_by(index => (jobs[index].due, planner.misses_left[jobs[index].contract]))
+  for job in reachable { planner.add(job) }
+  planner.into_fates()
+}
+
+fn Planner.add(edit self, job: Size) {
+  if @earliest_lane(job) is some(lane) { return @enqueue(job, lane) }
+
+  for lane in @jobs[job].lanes {
+    if @move_others(job, lane) { return @enqueue(job, lane) }
+  }
+
+  sacrifice = @jobs[job].lanes
+      .filter_map(lane => @sacrifice(job, lane))
+      .max_by(option => { (option.least_spare, -option.jobs.size, option.minutes) })
+    else return @give_up(job, :crowded_out(@spare(job)))
+
+  their_spare = @spare(job)
+  for other in sacrifice.jobs { @dequeue(other, sacrifice.lane) }
+  @enqueue(job, sacrifice.lane)
+  for other in sacrifice.jobs {
+    if @earliest_lane(other) is some(lane) {
+      @enqueue(other, lane)
+    } else {
+      @give_up(other, :gave_way(@spare(other), job, their_spare))
+    }
+  }
+}
+
+// A broken promise counts the same as one with nothing to spare.
+fn Planner.spare(self, job: Size) -> Int { max(@misses_left[@jobs[job].contract], 0) }
+
+// When the job would start after this load, if that's soon enough.
+fn Planner.start(self, job: Size, lane: Size, load: Size) -> Minute? {
+  start = try @lanes[lane].timeline.start_after(load)
+  if start <= (try @jobs[job].start_by) { start } else { none }
+}
+
+fn Planner.fits(self, job: Size, lane: Size, load: Size) -> Bool {
+  @start(job, lane, load) is not none
+}
+
+fn Planner.earliest_lane(self, job: Size) -> Size? {
+  var best: (Minute, Size)? = none
+  for lane in @jobs[job].lanes {
+    start = @start(job, lane, @loads[lane]) else continue
+    if not (best is some((earliest, _)) and earliest <= start) { best = (start, lane) }
+  }
+
+  (try best).1
+}
+
+fn Planner.enqueue(edit self, job: Size, lane: Size) {
+  @queues[lane].push(job)
+  @loads[lane] += @jobs[job].effort
+}
+
+fn Planner.dequeue(edit self, job: Size, lane: Size) {
+  @queues[lane].retain(other => other != job)
+  @loads[lane] -= @jobs[job].effort
+}
+
+fn Planner.give_up(edit self, job: Size, fate: Fate) {
+  @fates[job] = fate
+  @misses_left[@jobs[job].contract] -= 1
+}
+
+// Makes room in a lane by passing some of its jobs to other people, or else changes nothing.
+fn Planner.move_others(edit self, job: Size, lane: Size) -> Bool {
+  if @queues[lane].all(other => @is_stuck[other]) { return false }
+
+  queue = copy @queues[lane]
+  var moves = List<(Size, Size)>()
+  for other in reverse queue {
+    if @is_stuck[other] { continue }
+    target = @jobs[other].lanes.find_where(to => to != lane and @fits(other, to, @loads[to])) else {
+      if moves.is_empty() { @is_stuck[other] = true }
+      continue
+    }
+
+    to = @jobs[other].lanes[target]
+    @dequeue(other, lane)
+    @enqueue(other, to)
+    moves.push((other, to))
+    if @fits(job, lane, @loads[lane]) { return true }
+  }
+
+  for (other, to) in moves {
+    @dequeue(other, to)
+    @loads[lane] += @jobs[other].effort
+  }
+
+  @queues[lane] = queue
+  false
+}
+
+// Jobs to give up in one lane. `least_spare` is what the worst placed of them could afford.
+data Sacrifice { lane: Size, jobs: List<Size>, least_spare: Int, minutes: Int }
+
+fn Planner.sacrifice(self, job: Size, lane: Size) -> Sacrifice? {
+  @sacrifice_richer(job, lane) else @sacrifice_longer(job, lane)
+}
+
+// Gives up jobs whose contracts have more to spare than this one's, the richest first.
+fn Planner.sacrifice_richer(self, job: Size, lane: Size) -> Sacrifice? {
+  var chosen = List<Size>(), load = @loads[lane], least_spare = 0
+  while not @fits(job, lane, load) {
+    var richest: (Int, Length, Size)? = none
+    for other in @queues[lane] {
+      contract = @jobs[other].contract
+      spare = @spare(other) - chosen.count(earlier => @jobs[earlier].contract == contract)
+      if spare <= @spare(job) or chosen.has(other) { continue }
+      option = (spare, @jobs[other].effort, other)
+      if not (richest is some(best) and best > option) { richest = option }
+    }
+
+    (spare, effort, other) = try richest
+    chosen.push(other)
+    load -= effort
+    least_spare = spare
+  }
+
+  // A long job that was chosen late may have made an earlier choice needless.
+  var needed = List<Size>()
+  for other in reverse chosen {
+    with_other = load + @jobs[other].effort
+    if @fits(job, lane, with_other) { load = with_other } else { needed.push(other) }
+  }
+
+  Sacrifice { lane, jobs: needed, least_spare, minutes: @loads[lane] - load }
+}
+
+// Between contracts with as much to spare, giving up the longer job leaves room for more.
+fn Planner.sacrifice_longer(self, job: Size, lane: Size) -> Sacrifice? {
+  var longest: Size? = none, minutes = @jobs[job].effort
+  for other in @queues[lane] {
+    if @jobs[other].effort > minutes and @spare(other) >= @spare(job) {
+      (longest, minutes) = (other, @jobs[other].effort)
+    }
+  }
+
+  other = try longest
+  if not @fits(job, lane, @loads[lane] - minutes) { return none }
+
+  Sacrifice { lane, jobs: [other], least_spare: @spare(other), minutes }
+}
+
+fn Planner.into_fates(take self) -> List<Fate> {
+  var fates = copy @fates
+  for lane, queue in @queues {
+    var load = @lanes[lane].busy
+    for job in queue {
+      start = @start(job, lane, load) else panic("a queued job only ever moves earlier")
+      fates[job] = :on_time(lane, start)
+      load += @jobs[job].effort
+    }
+  }
+
+  fates
+}

@@ -1,0 +1,53 @@
+// The time ahead in which a person, or anyone of a group, is at work.
+import ./calendar { Span }
+import ./minutes { Minute }
+
+// The spans are in order, and don't overlap.
+pub type Timeline { spans: List<Span> }
+
+// Takes spans in any order. Time that's in several of them counts once.
+pub fn Timeline.of(take spans: List<Span>) -> Timeline {
+  var merged = List<Span>()
+  for span in spans.sorted_by(span => span.from) {
+    if edit merged.last() is some(last) and span.from <= last.to {
+      last.to = max(last.to, span.to)
+    } else {
+      merged.push(span)
+    }
+  }
+
+  Timeline { spans: merged }
+}
+
+// When new work can start, if this many minutes of other work come first.
+pub fn Timeline.start_after(self, load: Size) -> Minute? {
+  var left: Int = load
+  for span in @spans {
+    if left < span.to - span.from { return span.from + left }
+    left -= span.to - span.from
+  }
+
+  none
+}
+
+// The last minute at which this much work can start, and still be done by `due`.
+pub fn Timeline.latest_start(self, effort: Size, due: Minute) -> Minute? {
+  var left: Int = effort
+  for span in reverse @spans {
+    if span.from >= due { continue }
+    end = min(span.to, due)
+    if left <= end - span.from { return end - left }
+    left -= end - span.from
+  }
+
+  none
+}
+
+test "work skips the gaps" {
+  timeline =
+    Timeline.of([Span { from: 50, to: 60 }, Span { from: 10, to: 20 }, Span { from: 15, to: 30 }])
+  expect timeline.start_after(19) == 29 and timeline.start_after(20) == 50
+  expect timeline.start_after(30) is none
+  expect timeline.latest_start(5, 55) == 50 and timeline.latest_start(6, 55) == 29
+  expect timeline.latest_start(20, 40) == 10 and timeline.latest_start(21, 40) is none
+}
