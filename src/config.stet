@@ -12,6 +12,7 @@ pub type Name = Text where not it.is_empty(), "can't be empty"
 pub data Contract { share: Percent, promised: Length, calendar: Calendar }
 
 pub data Person is Json { shift: Name, skills: List<Name> }
+  where Set.of(@skills).size == @skills.size, "a skill is listed twice"
 
 // The part of the staff that late tickets keep.
 pub type LateShare = Int where 1 <= it <= 100

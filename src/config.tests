@@ -31,6 +31,7 @@ test "a mistake is named" {
     == "shift day: expected hours like mon-fri 09:00-17:00, not daily 10:00-18:00"
   expect complaint(`"shift": "evening"`, `"shift": "x"`) == "staff chitra: there's no shift x"
   expect complaint(`["network"]`, `["x"]`) == "staff bala: there's no skill x"
+  expect complaint(`["network"]`, `["network", "network"]`).contains("a skill is listed twice")
   expect complaint(`"asha"`, `""`) == "a name can't be empty"
   expect complaint("holidays", "holiday").contains("holiday")
   expect complaint(`"share": 60`, `"share": 101`).contains("share")

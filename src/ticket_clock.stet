@@ -62,6 +62,9 @@ pub fn TicketClock.due(self, now: Minute) -> Minute? {
   if @deadline is some(deadline) and now <= deadline { deadline } else { none }
 }
 
+// Where a running clock stands in a queue: its deadline, or when it resumed if it was late by then.
+pub fn TicketClock.queue_time(self) -> Minute { @deadline else @since }
+
 // This is asked of every ticket at every step, so it goes by the deadline and not the calendar.
 pub fn TicketClock.is_late(self, now: Minute) -> Bool {
   if @deadline is some(deadline) { now > deadline } else { @banked > @promised }

@@ -1,0 +1,113 @@
+// Puts the desk to the planner, and explains its answer.
+import ./calendar { Span }
+import ./choice
+import ./crew { Crew }
+import ./desk { Desk, Period }
+import ./minutes { Minute }
+import ./plan { Fate, Job, Lane }
+import ./ticket { Ticket }
+import ./timeline { Timeline }
+
+// A fate for each waiting ticket that isn't late. A lane is an index of the crew's members.
+pub data Forecast { tickets: List<read Ticket>, fates: List<Fate> }
+
+pub fn Forecast.of(desk: Desk, crew: Crew) -> Forecast {
+  var tickets = List<read Ticket>(), late_work = Map<Text, Size>()
+  for _, ticket in desk.tickets {
+    if not ticket.is_waiting() { continue }
+    if ticket.is_counted_late {
+      late_work.get_or_insert(ticket.skill, 0) += ticket.effort_left(desk.now)
+    } else {
+      tickets.push(ticket)
+    }
+  }
+
+  tickets.sort_by_int(ticket => ticket.number)
+  horizon = tickets.map(ticket => ticket.clock.queue_time()).max() else desk.now
+  var shifts = Map<Text, List<Span>>()
+  for name, shift in desk.config.shifts { shifts[name] = shift.spans(desk.now, horizon) }
+
+  var lanes = crew.members.map(member => Lane {
+    timeline: Timeline.of(shifts[member.person.shift]),
+    busy: if member.ticket is some(ticket) { ticket.effort_left(desk.now) } else { 0 },
+  })
+
+  reserve_late_share(edit lanes, desk, crew, late_work)
+
+  // A ticket can be handed over, so its work goes on for as long as anyone qualified is at work.
+  var cover = Map<Text, Timeline>(), periods = Map<Period, Size>(), misses_left = List<Int>()
+  var jobs = List<Job>()
+  for ticket in tickets {
+    if not cover.has(ticket.skill) { cover[ticket.skill] = cover_of(crew, ticket.skill, shifts) }
+    contract = periods.get_or_insert((ticket.client, ticket.month), misses_left.size)
+    if contract == misses_left.size { misses_left.push(misses_left_ahead(desk, crew, ticket)) }
+
+    (effort, due) = (ticket.effort_left(desk.now), ticket.clock.queue_time())
+    start_by = cover[ticket.skill].latest_start(effort, due)
+    jobs.push(Job { effort, due, start_by, lanes: crew.eligible(ticket), contract })
+  }
+
+  Forecast { tickets, fates: plan.make(lanes, jobs, misses_left) }
+}
+
+fn cover_of(crew: Crew, skill: Str, shifts: Map<Text, List<Span>>) -> Timeline {
+  names = Set.of(crew.team(skill).members.map(index => crew.members[index].person.shift))
+  Timeline.of(names.keys().flat_map(name => shifts[name]))
+}
+
+// The share of the staff that late tickets keep can't be promised to others too.
+fn reserve_late_share(edit lanes: [Lane], desk: Desk, crew: Crew, late_work: Map<Text, Size>) {
+  var is_reserved = crew.members.map(member => member.has_late_ticket())
+  for skill, work in late_work {
+    var on_duty = crew.team(skill).members.filter(index => crew.members[index].is_on_duty)
+    on_duty.sort_by(index => (not is_reserved[index], lanes[index].busy))
+    count = choice.share_of(on_duty.size, desk.config.late_share)
+    for index in on_duty[..count] {
+      is_reserved[index] = true
+      lanes[index].busy += work.ceil_div(count)
+    }
+  }
+}
+
+// Whether a ticket that someone has is on time so far, but won't be by its estimate.
+pub fn is_overrunning(ticket: Ticket, now: Minute) -> Bool {
+  ticket.clock.due(now) is some(due) and now + ticket.effort_left(now) > due
+}
+
+// What the ticket's contract has left, less its tickets in hand that are going to be late.
+fn misses_left_ahead(desk: Desk, crew: Crew, ticket: Ticket) -> Int {
+  overrunning = crew.members.count(member => {
+    member.ticket is some(held)
+      and held.client == ticket.client
+      and held.month == ticket.month
+      and is_overrunning(held, desk.now)
+  })
+
+  desk.misses_left(ticket) - overrunning
+}
+
+// Why a ticket is expected to be late, or none if it isn't.
+pub fn Forecast.reason_to_miss(self, index: Size) -> Text? {
+  client = @tickets[index].client
+  match @fates[index] {
+    :on_time(_, _) => none
+    :out_of_reach => "nobody qualified is free soon enough to finish it in time"
+    :crowded_out(spare) => "not all can be on time, and {affords(client, spare)}"
+    :gave_way(spare, to, their_spare) => {
+      other = @tickets[to]
+      if spare > their_spare {
+        "gives way to {other.id}: {affords(client, spare)}, and {affords(other.client, their_spare)}"
+      } else {
+        "gives way to {other.id}, which is shorter: {affords(client, spare)}"
+      }
+    }
+  }
+}
+
+fn affords(client: Str, spare: Int) -> Text {
+  if spare == 0 {
+    "{client} has no misses to spare"
+  } else {
+    "{client} can afford {spare.with_noun("miss", "misses")}"
+  }
+}

@@ -1,0 +1,45 @@
+import ./events
+import ./helpers { example_config, utc }
+import ./intake
+
+// Each ticket is a client, its minutes of billing work and when it was opened.
+fn reasons(now: Str, tickets: [(Str, Int, Str)]) -> List<Text?> {
+  var desk = Desk.new(example_config())
+  desk.move_to(utc("2027-01-11 {now}"))
+  for index, (client, effort, opened) in tickets {
+    line = `{"type":"open","skill":"billing",`
+      + "\"ticket\":\"T{index}\",\"client\":\"{client}\",\"effort_minutes\":{effort},"
+      + "\"at\":\"2027-01-11T{opened}:00Z\"}"
+    intake.handle(edit desk, events.parse(line))
+  }
+
+  forecast = Forecast.of(desk, Crew.of(desk))
+  List.filled_by(forecast.fates.size, index => forecast.reason_to_miss(index))
+}
+
+test "work can run on into the next shift" {
+  // The day shift ends at 12:30 UTC, and neither shift has 100 minutes for it alone.
+  expect reasons("11:30", [("thames", 100, "11:30")]) == [none]
+  expect reasons("11:30", [("thames", 121, "11:30")])
+    == ["nobody qualified is free soon enough to finish it in time"]
+}
+
+test "a reason names the contracts and what they can afford" {
+  tickets = [
+    ("rhein", 50, "08:50"),
+    ("rhein", 50, "08:50"),
+    ("rhein", 5, "08:50"),
+    ("thames", 60, "09:00"),
+  ]
+  expect reasons("09:00", tickets) == [
+    none,
+    "gives way to T3: rhein can afford 1 miss, and thames has no misses to spare",
+    none,
+    none,
+  ]
+}
+
+test "the time that late tickets are owed isn't planned for others" {
+  expect reasons("09:30", [("rhein", 60, "07:00"), ("thames", 60, "09:30")]) == [none]
+  expect reasons("09:30", [("rhein", 61, "07:00"), ("thames", 60, "09:30")]) != [none]
+}
