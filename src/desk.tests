@@ -19,7 +19,16 @@ fn desk_with_ticket() -> Desk {
 }
 
 fn Desk.give(edit self, staff: Str) {
-  offered = Offered { ticket: "T1", staff, from: none, used_minutes: 0, due: none, reason: "" }
+  offered = Offered {
+    ticket: "T1",
+    staff,
+    from: none,
+    used_minutes: 0,
+    due: none,
+    misses_left: 0,
+    reason: "",
+  }
+
   @record(:offered(offered))
   @record(:accepted(Accept { ticket: "T1", staff }))
 }

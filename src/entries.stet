@@ -61,6 +61,7 @@ pub data Offered {
   from: Text?,
   used_minutes: Int,
   due: Stamp?,
+  misses_left: Int,
   reason: Text,
 }
 

@@ -24,6 +24,10 @@ pub fn start_of(minute: Minute) -> Moment { Moment.from_seconds(minute * 60) }
 // A minute as it's written in a message. It's read with any offset, and its seconds are dropped.
 pub data Stamp { minute: Minute } where minute < end_of_time
 
+pub fn Stamp.of(minute: Minute) -> Stamp? {
+  if minute < end_of_time { Stamp { minute } } else { none }
+}
+
 pub Stamp is Shown {
   fn text(self) -> Text { zone.format("%Y-%m-%dT%H:%M:00Z", start_of(@minute)) }
 }

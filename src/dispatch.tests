@@ -1,0 +1,136 @@
+import ./config
+import ./events
+import ./helpers { example, utc }
+import ./replay
+
+// Tells a story about Monday, in lines such as "09:00 open T1 thames billing" and "09:30 wait".
+// Returns the worker's decisions. `changes` are made to the example's config first.
+fn decisions(story: [Str], changes: [(Str, Str)] = []) -> List<Text> {
+  var source = copy example
+  for (before, after) in changes { source = source.replace(before, after) }
+
+  var desk = Desk.new(config.parse(source))
+  for step in story {
+    words = step.words().list()
+    fields = match words[1..] {
+      ["open", id, client, skill] =>
+        "\"ticket\":\"{id}\",\"client\":\"{client}\",\"skill\":\"{skill}\""
+      ["accept", id, staff] => "\"ticket\":\"{id}\",\"staff\":\"{staff}\""
+      ["away" | "back", staff] => "\"staff\":\"{staff}\""
+      [_, id] => "\"ticket\":\"{id}\""
+      else => {
+        replay.run_until(edit desk, utc("2027-01-11 {words[0]}"))
+        continue
+      }
+    }
+
+    replay.feed(
+      edit desk,
+      "\{\"at\":\"2027-01-11T{words[0]}:00Z\",\"type\":\"{words[1]}\",{fields}}",
+    )
+  }
+
+  assign(edit desk)
+  desk.take_entries().filter_map(entry => {
+    what = match entry.fact.value {
+      :offered(offered) => {
+        from = if offered.from is some(name) { " from {name}" } else { "" }
+        "{offered.ticket} to {offered.staff}{from} at {offered.used_minutes}"
+      }
+      :taken_back(release) => "{release.ticket} taken back, {release.cause}"
+      :handover(release) => "{release.ticket} handed over, {release.cause}"
+      :deferred(deferred) => "{deferred.ticket} deferred"
+      :late(verdict) => "{verdict.ticket} late"
+      else => return none
+    }
+
+    "{"{entry.at}"[11..16]} {what}"
+  })
+}
+
+// Bala does billing beside Asha.
+const two_on_billing: List<(Str, Str)> = [(`["network"]`, `["billing", "network"]`)]
+
+test "a ticket goes to someone qualified, and to a specialist first" {
+  story = ["09:00 open A thames network", "09:00 open B thames billing"]
+  expect decisions(story) == ["09:00 A to bala at 0", "09:00 B to asha at 0"]
+  expect decisions(story[1..], two_on_billing) == ["09:00 B to asha at 0"]
+}
+
+test "an offer that isn't accepted goes round the team, and the clock runs on" {
+  expect decisions(["09:00 open A thames billing", "09:20 wait"], two_on_billing) == [
+    "09:00 A to asha at 0",
+    "09:10 A taken back, not_accepted",
+    "09:10 A to bala at 10",
+    "09:20 A taken back, not_accepted",
+    "09:20 A to asha at 20",
+  ]
+}
+
+test "an offer can't be accepted once it has gone to someone else" {
+  expect decisions(
+    ["09:00 open A thames billing", "09:10 accept A asha"],
+    two_on_billing,
+  ) fails events.Refusal { reason: "A isn't on offer to asha" }
+}
+
+test "work is handed to the next shift" {
+  expect decisions(["12:00 open A thames billing", "12:01 accept A asha", "12:30 wait"]) == [
+    "12:00 A to asha at 0",
+    "12:30 A handed over, shift_ended",
+    "12:30 A to chitra from asha at 30",
+  ]
+}
+
+test "work is handed over when someone is called away" {
+  story = [
+    "09:00 open A thames billing",
+    "09:00 accept A asha",
+    "09:20 away asha",
+    "09:25 back asha",
+  ]
+  expect decisions(story)
+    == ["09:00 A to asha at 0", "09:20 A handed over, away", "09:25 A to asha at 25"]
+}
+
+test "a question frees its asker, who gets the ticket again if they're still free" {
+  story = [
+    "09:00 open A thames billing",
+    "09:00 open B thames billing",
+    "09:00 accept B bala",
+    "09:05 finish A",
+    "09:10 ask B",
+    "11:30 answer B",
+  ]
+
+  expect decisions(story, two_on_billing).last() == "11:30 B to bala at 10"
+}
+
+test "under overload, the contract with a miss to spare gives way" {
+  story = [
+    "08:00 open X rhein network",
+    "08:00 finish X",
+    "09:00 open A rhein billing",
+    "09:00 open B rhein billing",
+    "09:00 open C thames billing",
+    "09:00 accept C asha",
+    "10:00 finish C",
+  ]
+
+  expect decisions(story) == ["09:00 C to asha at 0", "09:00 B deferred", "10:00 A to asha at 60"]
+}
+
+test "a late ticket takes its share of the staff and no more" {
+  story = [
+    "06:00 away asha",
+    "06:00 away bala",
+    "07:00 open A rhein billing",
+    "07:00 open B rhein billing",
+    "09:30 open C thames billing",
+    "09:30 back asha",
+    "09:30 back bala",
+  ]
+
+  expect decisions(story, two_on_billing)
+    == ["09:01 A late", "09:01 B late", "09:30 A to asha at 150", "09:30 C to bala at 0"]
+}

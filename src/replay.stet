@@ -1,0 +1,30 @@
+// Runs the worker's rules over dated events, with no real clock.
+import ./desk { Desk }
+import ./dispatch
+import ./events { Refusal }
+import ./intake
+import ./minutes { Minute }
+import ./timers
+
+// Lets time pass until the event, and takes it in. Events of one minute are weighed together, so
+// call `dispatch.assign` after the last one.
+pub fn feed(edit desk: Desk, line: [u8]) {
+  message = events.parse(line)
+  at = message.at else fail Refusal { reason: "in a replay, every event needs its time in `at`" }
+  run_until(edit desk, at.minute)
+
+  // The offer that's being accepted may have been made in this same minute.
+  if message.event.value is :accept(accept) and desk.ticket(accept.ticket).is_waiting() {
+    dispatch.assign(edit desk)
+  }
+
+  intake.handle(edit desk, message)
+}
+
+// Makes the offers of every minute before `end`.
+pub fn run_until(edit desk: Desk, end: Minute) {
+  while desk.now < end {
+    dispatch.assign(edit desk)
+    timers.advance(edit desk, min(timers.next_due(desk) else end, end))
+  }
+}
