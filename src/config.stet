@@ -11,7 +11,7 @@ pub type Name = Text where not it.is_empty(), "can't be empty"
 // `share` percent of the tickets are to be finished within `promised` working minutes.
 pub data Contract { share: Percent, promised: Length, calendar: Calendar }
 
-pub data Person is Json { shift: Name, skills: List<Name> }
+pub data Person is Json { shift: Text, skills: List<Text> }
   where Set.of(@skills).size == @skills.size, "a skill is listed twice"
 
 // The part of the staff that late tickets keep.

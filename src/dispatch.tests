@@ -19,7 +19,7 @@ fn decisions(story: [Str], changes: [(Str, Str)] = []) -> List<Text> {
       ["away" | "back", staff] => "\"staff\":\"{staff}\""
       [_, id] => "\"ticket\":\"{id}\""
       else => {
-        replay.run_until(edit desk, utc("2027-01-11 {words[0]}"))
+        replay.run_until(edit desk, utc("2027-01-11 {words[0]}"), _ => {})
         continue
       }
     }
@@ -27,6 +27,7 @@ fn decisions(story: [Str], changes: [(Str, Str)] = []) -> List<Text> {
     replay.feed(
       edit desk,
       "\{\"at\":\"2027-01-11T{words[0]}:00Z\",\"type\":\"{words[1]}\",{fields}}",
+      _ => {},
     )
   }
 

@@ -7,11 +7,12 @@ import ./minutes { Minute }
 import ./timers
 
 // Lets time pass until the event, and takes it in. Events of one minute are weighed together, so
-// call `dispatch.assign` after the last one.
-pub fn feed(edit desk: Desk, line: [u8]) {
+// call `dispatch.assign` after the last one. A long gap can make any number of entries, so
+// `between_steps` gets the chance to take them.
+pub fn feed(edit desk: Desk, line: [u8], between_steps: fn(edit Desk)) {
   message = events.parse(line)
   at = message.at else fail Refusal { reason: "in a replay, every event needs its time in `at`" }
-  run_until(edit desk, at.minute)
+  run_until(edit desk, at.minute, between_steps)
 
   // The offer that's being accepted may have been made in this same minute.
   if message.event.value is :accept(accept) and desk.ticket(accept.ticket).is_waiting() {
@@ -22,9 +23,10 @@ pub fn feed(edit desk: Desk, line: [u8]) {
 }
 
 // Makes the offers of every minute before `end`.
-pub fn run_until(edit desk: Desk, end: Minute) {
+pub fn run_until(edit desk: Desk, end: Minute, between_steps: fn(edit Desk)) {
   while desk.now < end {
     dispatch.assign(edit desk)
     timers.advance(edit desk, min(timers.next_due(desk) else end, end))
+    between_steps(edit desk)
   }
 }

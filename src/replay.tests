@@ -228,7 +228,7 @@ test "every rule holds through a day of quiet, work or overload" {
     hear_all(edit auditor, edit desk, edit heard)
     for fields in auditor.happenings(edit rng, pace) {
       lines.push("\{\"at\":\"{minutes.start_of(now)}\",{fields}}")
-      feed(edit desk, lines[lines.size - 1])
+      feed(edit desk, lines[lines.size - 1], _ => {})
     }
 
     dispatch.assign(edit desk)
@@ -239,8 +239,11 @@ test "every rule holds through a day of quiet, work or overload" {
 
   // Jumping from one timer to the next gives just what looking every minute did.
   var jumping = Desk.new(config.parse(center))
-  for line in lines { feed(edit jumping, line) }
-  run_until(edit jumping, desk.now)
+  for line in lines {
+    feed(edit jumping, line, _ => {})
+  }
+
+  run_until(edit jumping, desk.now, _ => {})
   dispatch.assign(edit jumping)
   expect jumping.take_entries() == heard
 
