@@ -7,6 +7,7 @@ import ./desk { Desk }
 import ./dispatch
 import ./intake
 import ./replay
+import ./report
 
 // Assigns support tickets by each client's working calendar and allowance of misses.
 type Command =
@@ -15,6 +16,7 @@ type Command =
 data Replay {
   config: cli.File,  // the clients, shifts and staff
   events: cli.File?,
+  report: Bool,  // print the standing at the end, in place of the entries
 }
 
 Command is cli.Cli
@@ -28,21 +30,26 @@ fn run_replay(options: Replay) -> Int {
   io.reader_or_stdin(options.events?.path()).each_line(line => {
     line_number += 1
     if line.trim().is_empty() { return }
-    replay.feed(edit desk, line, print_entries) catch refusal {
+    replay.feed(edit desk, line, (edit later) => print_entries(edit later, options)) catch refusal {
       intake.refuse(edit desk, line_number, refusal)
       refusals += 1
     }
 
-    print_entries(edit desk)
+    print_entries(edit desk, options)
   })
 
   dispatch.assign(edit desk)
-  print_entries(edit desk)
+  print_entries(edit desk, options)
+  if options.report { Console.print(report.text(desk).trim_end()) }
   refusals
 }
 
-fn print_entries(edit desk: Desk) {
-  for entry in desk.take_entries() { Console.print(entry.line().trim_end()) }
+fn print_entries(edit desk: Desk, options: Replay) {
+  for entry in desk.take_entries() {
+    if not options.report or entry.fact.value is :refused(_) {
+      Console.print(entry.line().trim_end())
+    }
+  }
 }
 
 fn complain(message: Str) -> u8 { io.report(2, "triage: {system.unquoted_line(message)}") }

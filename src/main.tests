@@ -38,3 +38,23 @@ test "a config that's missing or wrong stops the command" with scenarios {
     }
   })
 }
+
+test "the report gives each contract's standing, and why a ticket is expected to be late"
+    with scenarios {
+  with_tool(() => {
+    morning = monday.split('\n').list()[..7].join("\n")
+    expect run_command("replay --config center.json --report", input: morning).stdout == """
+      Standing at 2027-01-11T09:01:00Z
+
+      client  month    promise  tickets  met  missed  allowed  standing
+      rhein   2027-01      60%        3    1       0        1  1 miss left
+      thames  2027-01     100%        1    0       0        0  no misses left
+
+      ticket  client  skill    minutes  due                   state
+      R2      rhein   billing    1/120  2027-01-11T11:00:00Z  waiting, expected to be late: nobody qualified is free soon enough to finish it in time
+      R3      rhein   billing    1/120  2027-01-11T11:00:00Z  waiting, expected to be late: nobody qualified is free soon enough to finish it in time
+      T1      thames  billing    1/120  2027-01-11T11:00:00Z  with asha
+
+      """
+  })
+}
