@@ -1,0 +1,81 @@
+// The saved entries. Each line of the file is one batch, as a JSON list, so a crash keeps all of a
+// batch or none of it, and can only damage the last line.
+import io
+import json
+import streams
+import system
+import ./entries { Entry }
+import ./events { Refusal }
+
+// A line that can't be read, or that doesn't fit the config or the lines before it.
+pub data Damaged { line: Int, reason: Text }
+
+// `end` is where the last whole batch ends.
+pub unique type Journal { path: Path, end: Size, _lock: io.Lock }
+
+pub data InUse {}
+
+fn path_in(folder: Path) -> Path { "{folder}/journal.jsonl" }
+
+// Opens the journal for the folder's only worker, and passes on each entry that it has.
+pub fn Journal.open(folder: Path, restore: fn(Entry) fails Refusal) -> Journal {
+  io.make_folders(folder)
+  lock = io.lock("{folder}/lock", 0s) catch io.Error { reason: :busy, .. } { fail InUse {} }
+  path = path_in(folder)
+  var log = io.open_appender(path)
+  end = read_batches(log.file, log.size, restore)
+  if end < log.size {
+    Log.line("triage: dropped the journal's last line, which was unfinished")
+  }
+
+  log.cut_to(end)
+  log.sync()
+  Journal { path, end, _lock: lock }
+}
+
+// The entries are on the disk when this returns.
+pub fn Journal.add(edit self, batch: [Entry]) {
+  claim if succeeds { io.Appender.sync returned _ }
+
+  var log = io.open_appender(@path)
+  if log.size != @end { fail io.error(@path, :changed) }
+
+  log.add("{json.encode(batch)}\n")
+  log.sync()
+  @end = log.size
+}
+
+// Passes on each entry. A worker may be running, and is only held up for a moment.
+pub fn read(folder: Path, handle: fn(Entry) fails Refusal) {
+  file = io.open(path_in(folder))
+  file.lock(wait: 30s, shared: true)
+  size = file.size()
+  file.unlock()
+  _ = read_batches(file, size, handle)
+}
+
+// Reads the first `size` bytes, and returns where their last whole batch ends.
+fn read_batches(file: io.File, size: Size, handle: fn(Entry) fails Refusal) -> Size {
+  var lines = streams.LineReader.new(system.no_limit), end: Size = 0
+  while file.next_line(edit lines) and lines.at <= size {
+    if lines.at == size and is_torn(lines.line_with_ending()) { break }
+
+    batch = json.decode<List<Entry>>(lines.line()) catch e {
+      fail Damaged { line: lines.number, reason: "{e}" }
+    }
+
+    for entry in batch {
+      handle(entry) catch e { fail Damaged { line: lines.number, reason: e.reason } }
+    }
+
+    end = lines.at
+  }
+
+  end
+}
+
+// A power cut can lose the end of a line, or spoil its middle.
+fn is_torn(line: [u8]) -> Bool {
+  _ = json.parse(line) catch _ { return true }
+  not line.ends_with("\n")
+}

@@ -1,0 +1,65 @@
+import format
+import system { FakeDisk, FakeLog }
+import ./entries { Fact, Refused }
+import ./minutes { Stamp }
+
+with Fs, Disk, FileInfo, FileControl = FakeDisk.new(), Log = FakeLog.new()
+
+fn batch(numbers: [Int]) -> List<Entry> {
+  numbers.map(line => Entry {
+    at: Stamp { minute: 0 },
+    fact: format.Flat(Fact.refused(Refused { line, reason: "" })),
+  })
+}
+
+fn saved() -> List<Entry> {
+  var found = List<Entry>()
+  read("data", entry => found.push(entry))
+  found
+}
+
+fn add_batches(batches: [List<Int>]) {
+  var journal = Journal.open("data", _ => {})
+  for numbers in batches { journal.add(batch(numbers)) }
+}
+
+test "a batch that's cut anywhere is dropped whole, and the journal goes on" {
+  add_batches([[1], [2, 3]])
+  bytes = io.read("data/journal.jsonl")
+  io.save("data/journal.jsonl", bytes[..each(bytes.find_or_end('\n') + 1..bytes.size)])
+  expect saved() == batch([1])
+
+  add_batches([[4]])
+  expect saved() == batch([1, 4])
+}
+
+test "damage before the last line is refused, and left as it is" {
+  add_batches([[1], [2]])
+  Fs.files["data/journal.jsonl"][3] = 0
+  before = copy Fs.files["data/journal.jsonl"]
+  expect add_batches([[3]]) fails Damaged { line: 1, .. }
+  expect Fs.files["data/journal.jsonl"] == before
+}
+
+test "a journal that's removed isn't silently begun again" {
+  var journal = Journal.open("data", _ => {})
+  journal.add(batch([1]))
+  io.remove("data/journal.jsonl")
+  expect journal.add(batch([2])) fails io.Error { reason: :changed, .. }
+}
+
+test "a power cut loses no batch that was added" {
+  Disk.power_loss_after = each(0..20)
+  var added = List<Int>()
+  {
+    var journal = Journal.open("data", _ => {})
+    for number in 0..4 {
+      journal.add(batch(List.filled(100, number)))
+      added.append(List.filled(100, number))
+    }
+  } catch _ {}
+
+  Disk.restart(each(0..10))
+  add_batches([])
+  expect saved() == batch(added) or saved() == batch(added + List.filled(100, added.size / 100))
+}
