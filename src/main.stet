@@ -1,17 +1,27 @@
 // triage: assigns support tickets by each client's calendar and contract.
 import cli
+import error
 import io
+import sockets
 import system
 import ./config { Config }
 import ./desk { Desk }
 import ./dispatch
 import ./intake
+import ./journal
 import ./replay
 import ./report
+import ./worker
 
 // Assigns support tickets by each client's working calendar and allowance of misses.
 type Command =
+  | run(Center)     // take events on standard input, and announce decisions as they're made
   | replay(Replay)  // try the rules on dated events, and save nothing
+
+data Center {
+  config: cli.File,  // the clients, shifts and staff
+  data: cli.File,    // where the journal is kept
+}
 
 data Replay {
   config: cli.File,  // the clients, shifts and staff
@@ -20,9 +30,20 @@ data Replay {
 }
 
 Command is cli.Cli
+Center is cli.Cli { data as "--data FOLDER" }
 Replay is cli.Cli { events as "EVENTS" }
 
 fn read_config(file: cli.File) -> Config { config.parse(io.read(file.path())) }
+
+// Returns how many lines were refused.
+fn run_worker(center: Center) -> Int {
+  config = read_config(center.config)
+  (refusals, received) =
+    sockets.until_signal([:int, :term, :hup], 10s, () => { worker.run(config, center.data.path()) })
+
+  if received is some(signal) { Signals.exit_with_signal(signal) }
+  refusals
+}
 
 // Returns how many lines were refused.
 fn run_replay(options: Replay) -> Int {
@@ -57,10 +78,14 @@ fn complain(message: Str) -> u8 { io.report(2, "triage: {system.unquoted_line(me
 fn main() -> u8 {
   command = cli.read<Command>("triage") catch e { return cli.report(e) }
   refusals = match command {
+    :run(center) => run_worker(center)
     :replay(options) => run_replay(options)
   } catch failure {
     return match failure {
       config.Invalid(e) => complain("the config is wrong: {e.message}")
+      journal.InUse(_) => complain("another worker is using that folder")
+      journal.Damaged(e) => complain("can't use line {e.line} of the journal: {e.reason}")
+      error.Error(e) => complain("{e}")
       io.Error(e) => complain("{e}")
     }
   }

@@ -1,6 +1,11 @@
 // These tests run the real main on a simulated machine.
-import server/scenarios { CommandResult, run_command, write_file }
-import ./helpers { example }
+import json
+import server/scenarios {
+  CommandResult, HostProcess, checkpoint, move_clock, power_loss, read_file, run_command,
+  start_command, wait, write_file,
+}
+import ./helpers { example, utc }
+import ./minutes
 
 const monday: [u8] = embed "../example/monday.jsonl"
 const monday_entries: Str = embed "../test/monday.out"
@@ -56,5 +61,147 @@ test "the report gives each contract's standing, and why a ticket is expected to
       T1      thames  billing    1/120  2027-01-11T11:00:00Z  with asha
 
       """
+  })
+}
+
+const run = "run --config center.json --data data"
+
+// Runs a scene that begins at this time on Monday.
+fn on_monday(time: Str, scene: fn()) {
+  with_tool(() => {
+    move_clock(minutes.start_of(utc("2027-01-11 {time}")) + 1s - Moment.from_ms(checkpoint().at))
+    scene()
+  })
+}
+
+fn open(id: Str) -> Text {
+  `{"type":"open","ticket":"ID","client":"thames","skill":"billing"}`.replace("ID", id) + "\n"
+}
+
+const asha_accepts = `{"type":"accept","ticket":"A","staff":"asha"}` + "\n"
+
+fn send(worker: HostProcess, line: Str) {
+  worker.type_text(line)
+  wait(1s)
+}
+
+// The time, type and staff of each entry.
+fn gist(output: Str) -> List<Text> {
+  output.lines().map(line => {
+    entry = json.parse(line)
+    staff = entry.at("staff").opt_text() else ""
+    "{"{entry.at("at").text()[11..16]} {entry.at("type").text()} {staff}".trim_end()}"
+  })
+}
+
+test "the worker acts on timers while its input is silent" with scenarios {
+  on_monday("12:15", () => {
+    worker = start_command(run)
+    send(worker, open("A"))
+    wait(11m)
+    send(worker, asha_accepts)
+    wait(5m)
+    worker.close_input()
+    expect worker.wait_for_exit(1s) == 0
+    expect gist(worker.stdout()) == [
+      "12:15 opened",
+      "12:15 offered asha",
+      "12:25 taken_back asha",
+      "12:25 offered asha",
+      "12:26 accepted asha",
+      "12:30 handover asha",
+      "12:30 offered chitra",
+    ]
+  })
+}
+
+test "a line may come in pieces, with a timer between them, and needs no last newline"
+    with scenarios {
+  on_monday("09:00", () => {
+    worker = start_command(run)
+    send(worker, open("A") + asha_accepts[..9])
+    wait(10m)
+    send(worker, asha_accepts[9..].trim_end())
+    worker.close_input()
+    expect worker.wait_for_exit(1s) == 0
+    expect gist(worker.stdout())[2..]
+      == ["09:10 taken_back asha", "09:10 offered asha", "09:10 accepted asha"]
+  })
+}
+
+test "after a stop, a kill or a power cut, the next worker catches up" with scenarios {
+  on_monday("12:00", () => {
+    first = start_command(run)
+    send(first, open("A"))
+    send(first, asha_accepts)
+    match each(0..3) {
+      0 => first.signal(:term)
+      1 => first.signal(:kill)
+      else => power_loss()
+    }
+
+    wait(3h)
+    second = run_command(run)
+    expect gist(second.stdout) == ["15:00 late", "15:00 handover asha", "15:00 offered chitra"]
+    expect second.stdout.contains(`"from":"asha","used_minutes":180`)
+  })
+}
+
+test "someone who has left the staff or lost a skill hands over" with scenarios {
+  on_monday("09:00", () => {
+    _ = run_command(run, input: open("A"))
+    _ = run_command(run, input: asha_accepts)
+    changed = each(example.replace("asha", "dev"), example.replace(`["billing"]`, "[]"))
+    write_file("center.json", changed)
+    expect run_command(run).stdout.contains(`"staff":"asha","cause":"not_qualified"`)
+  })
+}
+
+test "a client that the journal names has to stay in the config" with scenarios {
+  on_monday("09:00", () => {
+    _ = run_command(run, input: open("A"))
+    write_file("center.json", example.replace("thames", "severn"))
+    expect run_command(run) == CommandResult {
+      exit_code: 2,
+      stderr: "triage: can't use line 1 of the journal: there's no client thames\n",
+    }
+  })
+}
+
+test "time doesn't go back when the machine's clock does" with scenarios {
+  on_monday("09:00", () => {
+    _ = run_command(run, input: open("A"))
+    move_clock(-1h)
+    expect gist(run_command(run, input: asha_accepts).stdout) == ["09:00 accepted asha"]
+  })
+}
+
+test "a second worker is turned away" with scenarios {
+  on_monday("09:00", () => {
+    send(start_command(run), open("A"))
+    expect run_command(run)
+      == CommandResult { exit_code: 2, stderr: "triage: another worker is using that folder\n" }
+  })
+}
+
+test "whatever fails, a ticket that was announced is kept, and a resent one counts once"
+    with scenarios {
+  on_monday("09:00", () => {
+    _ = run_command(run, input: open("A"))
+    first = simulate(() => run_command(run, input: open("B")))
+    again = run_command(run, input: open("A") + open("B"))
+    expect again.stdout.contains("A has been opened before")
+    expect not first.stdout.contains("opened") or again.stdout.contains("B has been opened before")
+    expect (read_file("data/journal.jsonl") else "").count(`"type":"opened"`) == 2
+  })
+}
+
+test "a damaged line never stops the worker" (position: u16, byte: u8) with scenarios {
+  var input = copy monday
+  input[Int(position) % input.size] = byte
+  on_monday("13:00", () => {
+    result = run_command(run, input: input)
+    expect result.exit_code == Int(result.stdout.contains(`"type":"refused"`))
+    expect run_command(run) == CommandResult {}
   })
 }

@@ -1,0 +1,78 @@
+// The live worker. One loop owns the desk, and waits for input and for the next timer together.
+import clock
+import error
+import io
+import streams
+import system
+import tasks
+import ./config { Config }
+import ./desk { Desk }
+import ./dispatch
+import ./entries { Entry }
+import ./events
+import ./intake
+import ./journal { Journal }
+import ./minutes { Minute }
+import ./timers
+
+// Works until the input ends or the task is canceled, and returns how many lines were refused.
+pub fn run(take config: Config, folder: Path) -> Int {
+  claim never uses Stdout except [announce]
+
+  var desk = Desk.new(config)
+  var journal = Journal.open(folder, entry => desk.restore(entry))
+  var lines = streams.LineReader.new(system.no_limit), input = List<u8>()
+  var has_ended = false, refusals = 0
+  loop {
+    timers.advance(edit desk, now())
+
+    // Events that arrive together are weighed together, and share one write to the disk.
+    while next_line(edit lines, edit input, has_ended) {
+      if lines.line().trim().is_empty() { continue }
+      intake.handle(edit desk, events.parse(lines.line())) catch refusal {
+        intake.refuse(edit desk, lines.number, refusal)
+        refusals += 1
+      }
+    }
+
+    dispatch.assign(edit desk)
+
+    // What has been read is saved and announced, even if a signal has come.
+    batch = desk.take_entries()
+    if not batch.is_empty() {
+      tasks.uncanceled(forever, () => announce(edit journal, batch))
+    }
+
+    if has_ended or tasks.is_canceled() { return refusals }
+
+    match wait_for_input(timers.next_due(desk)) {
+      :ok(bytes) => input = bytes
+      :closed => has_ended = true
+      :timed_out | :canceled => {}
+      :failed(cause) => fail error.other("can't read the input: {cause}")
+      :malformed => fail error.other("can't read the input")
+    }
+  }
+}
+
+pub fn now() -> Minute {
+  minutes.containing(Clock.now()) else fail error.other("the machine's date is out of range")
+}
+
+fn next_line(edit lines: streams.LineReader, edit input: List<u8>, has_ended: Bool) -> Bool {
+  lines.next_from_buffer(edit input, has_ended) catch _ { panic("a line has no limit") }
+}
+
+fn wait_for_input(until: Minute?) -> Stdin.read {
+  wake_at = minutes.start_of(until else minutes.end_of_time)
+  (input, _) = tasks.race(() => Stdin.read(1 << 16), () => clock.sleep_until(wake_at))
+  input
+}
+
+fn announce(edit journal: Journal, batch: [Entry]) {
+  // Nothing is announced until it has been saved.
+  claim before io.write_stdout(_) { Journal.add(batch: batch) returned _ }
+
+  journal.add(batch)
+  io.write_stdout(batch.map(entry => entry.line()).join(""))
+}
