@@ -72,6 +72,21 @@ pub type Cause = not_accepted | shift_ended | away | not_qualified
 pub data Deferred { ticket: Text, reason: Text }
 pub data Refused { line: Int, reason: Text }
 
+// The ticket that the fact is about, if any.
+pub fn Fact.ticket(self) -> Str? {
+  match self {
+    :opened(opened) => opened.ticket
+    :asked(question) | :answered(question) => question.ticket
+    :finished(finished) => finished.ticket
+    :late(verdict) | :on_time(verdict) => verdict.ticket
+    :offered(offered) => offered.ticket
+    :accepted(accepted) => accepted.ticket
+    :taken_back(release) | :handover(release) => release.ticket
+    :deferred(deferred) => deferred.ticket
+    :away(_) | :back(_) | :refused(_) => none
+  }
+}
+
 pub fn Entry.line(self) -> Text { "{json.encode(self)}\n" }
 
 test "an entry reads back as it was written" (fact: Fact) {

@@ -11,16 +11,24 @@ import ./intake
 import ./journal
 import ./replay
 import ./report
+import ./timers
 import ./worker
 
 // Assigns support tickets by each client's working calendar and allowance of misses.
 type Command =
-  | run(Center)     // take events on standard input, and announce decisions as they're made
-  | replay(Replay)  // try the rules on dated events, and save nothing
+  | run(Center)       // take events on standard input, and announce decisions as they're made
+  | report(Center)    // print the standing, even while a worker is running
+  | history(History)  // print what has been announced, with the reason for each choice
+  | replay(Replay)    // try the rules on dated events, and save nothing
 
 data Center {
   config: cli.File,  // the clients, shifts and staff
   data: cli.File,    // where the journal is kept
+}
+
+data History {
+  data: cli.File,  // where the journal is kept
+  ticket: Text?,   // print only this ticket's entries
 }
 
 data Replay {
@@ -31,15 +39,16 @@ data Replay {
 
 Command is cli.Cli
 Center is cli.Cli { data as "--data FOLDER" }
+History is cli.Cli { data as "--data FOLDER", ticket as "TICKET" }
 Replay is cli.Cli { events as "EVENTS" }
 
 fn read_config(file: cli.File) -> Config { config.parse(io.read(file.path())) }
 
 // Returns how many lines were refused.
 fn run_worker(center: Center) -> Int {
-  config = read_config(center.config)
+  (config, folder) = (read_config(center.config), center.data.path())
   (refusals, received) =
-    sockets.until_signal([:int, :term, :hup], 10s, () => { worker.run(config, center.data.path()) })
+    sockets.until_signal([:int, :term, :hup], 10s, () => { worker.run(config, folder) })
 
   if received is some(signal) { Signals.exit_with_signal(signal) }
   refusals
@@ -73,12 +82,36 @@ fn print_entries(edit desk: Desk, options: Replay) {
   }
 }
 
+fn print_report(center: Center) {
+  var desk = Desk.new(read_config(center.config))
+  journal.read(center.data.path(), entry => desk.restore(entry))
+
+  // Tickets go on getting later if the worker is down. This saves nothing.
+  timers.advance(edit desk, worker.now())
+  Console.print(report.text(desk).trim_end())
+}
+
+fn print_history(history: History) {
+  journal.read(history.data.path(), entry => {
+    if history.ticket is some(id) and entry.fact.value.ticket() != id { return }
+    Console.print(entry.line().trim_end())
+  })
+}
+
 fn complain(message: Str) -> u8 { io.report(2, "triage: {system.unquoted_line(message)}") }
 
 fn main() -> u8 {
   command = cli.read<Command>("triage") catch e { return cli.report(e) }
   refusals = match command {
     :run(center) => run_worker(center)
+    :report(center) => {
+      print_report(center)
+      0
+    }
+    :history(history) => {
+      print_history(history)
+      0
+    }
     :replay(options) => run_replay(options)
   } catch failure {
     return match failure {

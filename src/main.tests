@@ -1,5 +1,6 @@
 // These tests run the real main on a simulated machine.
 import json
+import tasks
 import server/scenarios {
   CommandResult, HostProcess, checkpoint, move_clock, power_loss, read_file, run_command,
   start_command, wait, write_file,
@@ -203,5 +204,50 @@ test "a damaged line never stops the worker" (position: u16, byte: u8) with scen
     result = run_command(run, input: input)
     expect result.exit_code == Int(result.stdout.contains(`"type":"refused"`))
     expect run_command(run) == CommandResult {}
+  })
+}
+
+const show_report = "report --config center.json --data data"
+
+test "the history is what the worker announced" with scenarios {
+  on_monday("09:00", () => {
+    announced = run_command(run, input: open("A") + open("B")).stdout
+    expect run_command("history --data data") == CommandResult { stdout: announced }
+    expect gist(run_command("history --data data A").stdout)
+      == ["09:00 opened", "09:00 offered asha"]
+  })
+}
+
+test "a report counts the time since the worker stopped, and saves nothing" with scenarios {
+  on_monday("09:00", () => {
+    _ = run_command(run, input: open("A"))
+    saved = read_file("data/journal.jsonl")
+    wait(12h)
+    expect run_command(show_report).stdout.lines()[3..] == [
+      "thames  2027-01     100%        1    0       1        0  broken by 1",
+      "",
+      "ticket  client  skill    minutes  due   state",
+      "A       thames  billing  480/120  late  waiting, with nobody qualified on duty",
+    ]
+    expect read_file("data/journal.jsonl") == saved
+  })
+}
+
+test "reports run beside a busy worker, and see at least what it has announced" with scenarios {
+  on_monday("09:00", () => {
+    worker = start_command(run)
+    send(worker, open("A"))
+    _ = simulate(only: [], () => tasks.map_index(3, task => {
+      for round in 0..3 {
+        worker.type_text(open("T{task}{round}"))
+        announced = worker.stdout().count(`"type":"opened"`)
+        result = run_command(show_report)
+        expect result.exit_code == 0 and result.stdout.count(" billing ") >= announced
+      }
+    }))
+
+    worker.close_input()
+    expect worker.wait_for_exit(1m) == 0
+    expect run_command(show_report).stdout.count(" billing ") == 10
   })
 }
