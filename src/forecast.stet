@@ -44,7 +44,9 @@ pub fn Forecast.of(desk: Desk, crew: Crew) -> Forecast {
 
     (effort, due) = (ticket.effort_left(desk.now), ticket.clock.queue_time())
     start_by = cover[ticket.skill].latest_start(effort, due)
-    jobs.push(Job { effort, due, start_by, lanes: crew.eligible(ticket), contract })
+    margin = desk.config.accept_minutes + effort / 2
+    safe_start_by = cover[ticket.skill].latest_start(effort + margin, due)
+    jobs.push(Job { effort, due, start_by, safe_start_by, lanes: crew.eligible(ticket), contract })
   }
 
   Forecast { tickets, fates: plan.make(lanes, jobs, misses_left) }

@@ -11,9 +11,10 @@ pub data Lane { timeline: Timeline, busy: Size }
 pub data Job {
   effort: Length,
   due: Minute,
-  start_by: Minute?,  // It's none if even starting now is too late.
-  lanes: List<Size>,  // Who may do it, with the best choice first.
-  contract: Size,     // An index of the misses that are left.
+  start_by: Minute?,       // It's none if even starting now is too late.
+  safe_start_by: Minute?,  // The same, with a margin for overrunning.
+  lanes: List<Size>,       // Who may do it, with the best choice first.
+  contract: Size,          // An index of the misses that are left.
 }
 
 // `spare` is what the job's contract could afford, after the misses that were planned before it.
@@ -62,17 +63,35 @@ pub fn make(lanes: [Lane], jobs: [Job], misses_left: [Int]) -> List<Fate> {
 }
 
 fn Planner.add(edit self, job: Size) {
+  if @room_for_safety(job) is some(sacrifice) { return @displace(job, sacrifice) }
   if @earliest_lane(job) is some(lane) { return @enqueue(job, lane) }
 
   for lane in @jobs[job].lanes {
     if @move_others(job, lane) { return @enqueue(job, lane) }
   }
 
-  sacrifice = @jobs[job].lanes
-      .filter_map(lane => @sacrifice(job, lane))
-      .max_by(option => { (option.least_spare, -option.jobs.size, option.minutes) })
+  sacrifice = cheapest(@jobs[job].lanes.filter_map(lane => @sacrifice(job, lane)))
     else return @give_up(job, :crowded_out(@spare(job)))
+  @displace(job, sacrifice)
+}
 
+// Estimates are often wrong, so a job that's planned to the last minute is as likely late as not.
+// A contract with more than twice as much to spare takes that risk in its place.
+fn Planner.room_for_safety(self, job: Size) -> Sacrifice? {
+  Job { lanes, safe_start_by, .. } = @jobs[job]
+  soonest = try lanes.filter_map(lane => @start(job, lane, @lanes[lane].busy)).min()
+  by = max(safe_start_by else soonest, soonest)
+  if lanes.any(lane => @starts_by(by, lane, @loads[lane])) { return none }
+
+  cheapest(lanes.filter_map(lane => @sacrifice_richer(lane, by, 2 * @spare(job))))
+}
+
+fn cheapest(options: [Sacrifice]) -> Sacrifice? {
+  options.max_by(option => (option.least_spare, -option.jobs.size, option.minutes))
+}
+
+// Those that make way are only given up if they fit nowhere afterward.
+fn Planner.displace(edit self, job: Size, sacrifice: Sacrifice) {
   their_spare = @spare(job)
   for other in sacrifice.jobs { @dequeue(other, sacrifice.lane) }
   @enqueue(job, sacrifice.lane)
@@ -96,6 +115,10 @@ fn Planner.start(self, job: Size, lane: Size, load: Size) -> Minute? {
 
 fn Planner.fits(self, job: Size, lane: Size, load: Size) -> Bool {
   @start(job, lane, load) is not none
+}
+
+fn Planner.starts_by(self, by: Minute, lane: Size, load: Size) -> Bool {
+  @lanes[lane].timeline.start_after(load) is some(start) and start <= by
 }
 
 fn Planner.earliest_lane(self, job: Size) -> Size? {
@@ -156,18 +179,19 @@ fn Planner.move_others(edit self, job: Size, lane: Size) -> Bool {
 data Sacrifice { lane: Size, jobs: List<Size>, least_spare: Int, minutes: Int }
 
 fn Planner.sacrifice(self, job: Size, lane: Size) -> Sacrifice? {
-  @sacrifice_richer(job, lane) else @sacrifice_longer(job, lane)
+  @sacrifice_richer(lane, try @jobs[job].start_by, @spare(job)) else @sacrifice_longer(job, lane)
 }
 
-// Gives up jobs whose contracts have more to spare than this one's, the richest first.
-fn Planner.sacrifice_richer(self, job: Size, lane: Size) -> Sacrifice? {
+// Frees a lane by this time, of jobs whose contracts have more to spare than `floor`. The richest
+// go first.
+fn Planner.sacrifice_richer(self, lane: Size, by: Minute, floor: Int) -> Sacrifice? {
   var chosen = List<Size>(), load = @loads[lane], least_spare = 0
-  while not @fits(job, lane, load) {
+  while not @starts_by(by, lane, load) {
     var richest: (Int, Length, Size)? = none
     for other in @queues[lane] {
       contract = @jobs[other].contract
       spare = @spare(other) - chosen.count(earlier => @jobs[earlier].contract == contract)
-      if spare <= @spare(job) or chosen.has(other) { continue }
+      if spare <= floor or chosen.has(other) { continue }
       option = (spare, @jobs[other].effort, other)
       if not (richest is some(best) and best > option) { richest = option }
     }
@@ -182,7 +206,7 @@ fn Planner.sacrifice_richer(self, job: Size, lane: Size) -> Sacrifice? {
   var needed = List<Size>()
   for other in reverse chosen {
     with_other = load + @jobs[other].effort
-    if @fits(job, lane, with_other) { load = with_other } else { needed.push(other) }
+    if @starts_by(by, lane, with_other) { load = with_other } else { needed.push(other) }
   }
 
   Sacrifice { lane, jobs: needed, least_spare, minutes: @loads[lane] - load }

@@ -5,7 +5,8 @@ fn lanes(count: Size) -> List<Lane> {
 }
 
 fn job(contract: Size, effort: Length, due: Minute, take lanes: List<Size> = [0]) -> Job {
-  Job { effort, due, start_by: Minute.of(due - effort), lanes, contract }
+  start_by = Minute.of(due - effort)
+  Job { effort, due, start_by, safe_start_by: start_by, lanes, contract }
 }
 
 fn kept(fates: [Fate]) -> List<Bool> { fates.map(fate => fate is :on_time(_, _)) }
@@ -39,6 +40,13 @@ test "a miss that can't be helped is spent first" {
 test "work is passed to a colleague before anything is given up" {
   jobs = [job(0, 60, 60, [0, 1]), job(1, 60, 70, [0])]
   expect make(lanes(2), jobs, [0, 5]) == [:on_time(1, 0), :on_time(0, 0)]
+}
+
+test "a tight contract isn't left to the last minute behind a much richer one" {
+  tight = Job { ..job(1, 60, 120), safe_start_by: 30 }
+  expect make(lanes(1), [job(0, 60, 120), tight], [5, 2]) == [:on_time(0, 60), :on_time(0, 0)]
+  expect make(lanes(1), [job(0, 60, 100), tight], [5, 2]) == [:gave_way(5, 1, 2), :on_time(0, 0)]
+  expect make(lanes(1), [job(0, 60, 100), tight], [4, 2]) == [:on_time(0, 0), :on_time(0, 60)]
 }
 
 type Small = Int where 0 <= it <= 7
@@ -89,7 +97,8 @@ test "for one person and equal efforts, no promise is broken needlessly" (
 
 test "what's planned can really be done" (drawn: List<(Small, Small, Small)>, spare: [Small; 3]) {
   jobs = drawn.map(((a, b, c)) => {
-    job((a + c) % 3, a + 1, b * 3, [Size(0), 1, 2].filter(lane => ((c >> lane) & 1) == 1))
+    plain = job((a + c) % 3, a + 1, b * 3, [Size(0), 1, 2].filter(lane => ((c >> lane) & 1) == 1))
+    Job { ..plain, safe_start_by: Minute.of(plain.due - 2 * plain.effort) }
   })
 
   var taken = Set<(Size, Int)>()

@@ -1,0 +1,73 @@
+// Works through a week with a daily rush, where estimates are off and people are slow to accept.
+import random
+import ./allowance { Standing }
+import ./config
+import ./desk { Desk }
+import ./dispatch
+import ./events
+import ./helpers { utc }
+import ./intake
+import ./minutes
+import ./timers
+
+const always = `{"zone":"UTC","hours":["mon-sun 00:00-24:00"]}`
+
+table Client | share: Int {
+  strict     | 98
+  usual      | 90
+  loose      | 50
+}
+
+fn center(staff: Int) -> Text {
+  clients = Client.all.map(client => {
+    "\"{client.name}\":\{\"share\":{client.share},\"within_hours\":3,\"calendar\":{always}}"
+  })
+
+  people = List.filled_by(staff, number => "\"p{number}\":" + `{"shift":"all","skills":["x"]}`)
+  `{"accept_minutes":5,"late_share":10,"skills":{"x":60},`
+    + "\"shifts\":\{\"all\":{always}},\"clients\":\{{clients.join(",")}},\"staff\":\{{people.join(",")}}}"
+}
+
+fn tell(edit desk: Desk, kind: Str, id: Str, fields: Str = "") {
+  intake.handle(edit desk, events.parse("\{\"type\":\"{kind}\",\"ticket\":\"{id}\"{fields}}"))
+}
+
+// `rush` is the tickets that arrive in each of four hours a day. Ten people finish ten an hour.
+fn week(seed: Int, rush: Int) -> List<Standing> {
+  var rng = random.new(seed), desk = Desk.new(config.parse(center(10)))
+  var done_at = Map<Text, Int>()
+  for minute in 0..7 * minutes.per_day {
+    timers.advance(edit desk, utc("2027-01-04 00:00") + minute)
+    for id in desk.tickets.keys() {
+      hold = desk.tickets[id].hold else continue
+      if not hold.is_accepted and rng.below(2) == 0 {
+        tell(edit desk, "accept", id, ",\"staff\":\"{hold.staff}\"")
+        done_at[id] = minute + 40 + rng.below(41)
+      } else if hold.is_accepted and done_at[id] == minute {
+        tell(edit desk, "finish", id)
+      }
+    }
+
+    is_rush = minute > minutes.per_day and minute / 60 % 24 < 4
+    if rng.below(60) < if is_rush { rush } else { 5 } {
+      client = Client.all[rng.below(3)].name
+      tell(edit desk, "open", "T{minute}", ",\"client\":\"{client}\",\"skill\":\"x\"")
+    }
+
+    dispatch.assign(edit desk)
+    _ = desk.take_entries()
+  }
+
+  Client.all.map(
+    client => desk.standings.filter((period, _) => period.0 == client.name).values()[0]
+  )
+}
+
+test "a rush is paid for by the contracts that can afford it, and every promise is kept" {
+  set_time_limit(120s)
+  standings = week(each(0..4), 18)
+  expect standings.all(standing => standing.misses_left() >= 0)
+
+  // The rush is real: shared evenly, these misses would be far beyond the strict promise.
+  expect standings.sum(standing => standing.missed) / 3 > 3 * standings[0].allowance()
+}
