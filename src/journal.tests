@@ -24,6 +24,7 @@ fn add_batches(batches: [List<Int>]) {
 }
 
 test "a batch that's cut anywhere is dropped whole, and the journal goes on" {
+  run_as_written()  // The shorter tests below are rerun with damaged inputs.
   add_batches([[1], [2, 3]])
   bytes = io.read("data/journal.jsonl")
   io.save("data/journal.jsonl", bytes[..each(bytes.find_or_end('\n') + 1..bytes.size)])
