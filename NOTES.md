@@ -16,3 +16,31 @@ SPEC.md is a brief, so these are decisions that the owner may want to change.
 5. A ticket is with at most one person, who is qualified and on duty. It doesn't stay with someone who hasn't accepted it or has gone home, and doesn't wait while someone who may take it is idle.
 6. A contract that stays within the misses it's said to have keeps its promise.
 7. Nothing that the worker has announced is forgotten, even after a crash.
+
+## Other rules
+Time
+- Time is counted in whole minutes, and an event's seconds are dropped. A ticket is late once its clock is over the promise, so one that runs out at closing time is on time until the client opens again.
+- Hours that run past midnight belong to the day on which they begin, and so does a holiday's effect on them.
+- A promise, an estimate and `accept_minutes` are each from one minute to 366 days' worth of minutes. Times are from 1970 to 9999.
+- `open`, `ask`, `answer` and `finish` can be backdated by `at`, but not to before the ticket's opening or its last question or answer. Other events take effect when they arrive. In `run`, an `at` in the next minute counts as now, and a later one is refused.
+- If the machine's clock goes back, the worker's time stands still until it catches up.
+
+Tickets
+- A ticket is a miss as soon as it's late, finished or not. Its id can't be used again, so an `open` or a `finish` that's sent twice is refused the second time.
+- Anyone may ask about a ticket or finish it, whoever has it. Either frees that person. An answered ticket waits its turn again.
+- "Otherwise equal" means the same skill, deadline and estimated work left. Late tickets go in the order that they became late, and one that was paused while late goes by when it was answered.
+- A ticket that has outrun its estimate is expected to need another quarter of it. The plan's margin is half the work left, plus `accept_minutes`.
+- `deferred` is announced once in each wait, and only when an offer is made. It's a forecast, and the ticket may still be on time.
+
+Staff
+- A person has one ticket at a time, and is never interrupted. So the late share is restored as people come free.
+- Between people who can start equally soon, a ticket goes to whoever last worked on it, then to the one with the fewest skills, then to the one longest without an offer.
+- Someone who lets an offer run out isn't offered that ticket again until each qualified colleague on duty has had as many chances.
+- A handover happens in the minute that the shift ends. The ticket keeps its deadline and the work done, and competes with the others that are waiting.
+- Someone who is `away` stays so, across shifts, until `back`.
+
+Restarts and a changed config
+- A crash can fall between saving an entry and printing it. `history` has it, and an offer that nobody saw runs out as usual.
+- An unfinished last line of the journal is dropped. Any other damage stops the command.
+- A ticket keeps the hours that it was promised when it was opened. A new calendar applies to the whole life of unfinished tickets, and a new `share` to every month.
+- A client that the journal names has to stay in the config. Staff can be removed, and their tickets are handed over.
