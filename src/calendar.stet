@@ -106,8 +106,6 @@ pub fn Calendar.minutes_between(self, from: Minute, to: Minute) -> Int {
     invariant from <= at <= max(from, to) and total == @counted(from, at)
 
     next = min(@steady_until(at), to)
-    proof count_steady(self, at, next)
-    proof counts_add_up(self, from, at, next)
     if @is_working(at) { total += next - at }
     at = next
   }
@@ -137,7 +135,6 @@ pub fn Calendar.last_within(self, from: Minute, budget: Size) -> Minute {
     }
 
     proof count_steady(self, at, next)
-    proof counts_add_up(self, from, at, next)
     at = next
   }
 

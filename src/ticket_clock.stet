@@ -92,8 +92,10 @@ pub proof fn late_means_overrun(clock: TicketClock, calendar: Calendar, now: Min
 
   if clock.deadline is some(deadline) {
     if now <= deadline {
+      // A count never goes down, so it's no more now than at the deadline.
       counts_add_up(calendar, clock.since, now, deadline)
     } else {
+      // And it's no less now than in the first late minute.
       counts_add_up(calendar, clock.since, deadline + 1, now)
     }
   }
