@@ -135,3 +135,29 @@ test "a late ticket takes its share of the staff and no more" {
   expect decisions(story, two_on_billing)
     == ["09:01 A late", "09:01 B late", "09:30 A to asha at 150", "09:30 C to bala at 0"]
 }
+
+test "between equal late tickets, the contract with no misses left goes first" {
+  // Rhein may miss two of its five tickets, so it has one left after A.
+  var story: List<Str> = ["09:00 away asha"]
+  story.extend(["09:00 open W rhein network", "09:00 open X rhein network"])
+  story.extend(["09:00 open Y rhein network", "09:00 open Z rhein network"])
+  story.extend(["09:00 finish W", "09:00 finish X", "09:00 finish Y", "09:00 finish Z"])
+  story.extend(["09:00 open A rhein billing", "09:00 open B thames billing", "11:30 back asha"])
+  expect decisions(story) == ["11:01 A late", "11:01 B late", "11:30 B to asha at 150"]
+}
+
+test "a ticket that was paused while late goes by when it was answered" {
+  // A is late from 09:01, and B from 10:01.
+  (answer, first) =
+    each(("09:50 answer A", "A to asha at 200"), ("10:10 answer A", "B to asha at 150"))
+  story = [
+    "06:00 away asha",
+    "07:00 open A rhein billing",
+    "08:00 open B rhein billing",
+    "09:40 ask A",
+    answer,
+    "10:30 back asha",
+  ]
+
+  expect decisions(story).last() == "10:30 {first}"
+}

@@ -43,3 +43,22 @@ test "the time that late tickets are owed isn't planned for others" {
   expect reasons("09:30", [("rhein", 60, "07:00"), ("thames", 60, "09:30")]) == [none]
   expect reasons("09:30", [("rhein", 61, "07:00"), ("thames", 60, "09:30")]) != [none]
 }
+
+test "each month has its own allowance" {
+  // January has a miss to spare and February has none. There's time for only one of the two.
+  var desk = Desk.new(example_config())
+  desk.move_to(utc("2027-02-01 07:00"))
+  january = `"at":"2027-01-29T13:00:00Z"`
+  var lines = ["X", "Y"].flat_map(id => [
+    "\{\"type\":\"open\",\"ticket\":\"{id}\",\"client\":\"rhein\",\"skill\":\"network\",{january}}",
+    "\{\"type\":\"finish\",\"ticket\":\"{id}\",{january}}",
+  ])
+
+  long = `"type":"open","client":"rhein","skill":"billing","effort_minutes":100`
+  lines.push("\{{long},\"ticket\":\"Jan\",{january}}")
+  lines.push("\{{long},\"ticket\":\"Feb\"}")
+  for line in lines { intake.handle(edit desk, events.parse(line)) }
+
+  forecast = Forecast.of(desk, Crew.of(desk))
+  expect forecast.fates == [:crowded_out(1), :on_time(0, desk.now)]
+}

@@ -39,6 +39,14 @@ test "an event that's reported after the deadline gives the miss back" {
   expect desk.standings.values()[0].missed == 0
 }
 
+test "a backdated answer restarts the clock when it was given, and can make a ticket late" {
+  var desk = desk_with_ticket()
+  _ = tell(edit desk, "09:30", `{"type":"ask","ticket":"T1"}`)
+  said = tell(edit desk, "12:00", `{"at":"2027-01-11T10:00:00Z","type":"answer","ticket":"T1"}`)
+  expect said.contains(`"used_minutes":30`) and said.contains(`"type":"late"`)
+  expect desk.used(desk.ticket("T1"), desk.now) == 150
+}
+
 test "a backdated ticket can be late on arrival, and belongs to its own month" {
   var desk = Desk.new(example_config())
   line =
@@ -79,4 +87,20 @@ test "an event that doesn't fit is refused, and changes nothing" {
   expect tell(edit desk, "09:00", line) fails Refusal { reason }
   expect desk.take_entries().is_empty() and desk.tickets.keys() == ["T1"]
   expect desk.standings == desk_with_ticket().standings
+}
+
+test "an event that's sent twice is refused the second time" {
+  (line, reason) = each(
+    (`{"type":"finish","ticket":"T1"}`, "T1 is already finished"),
+    (`{"type":"ask","ticket":"T1"}`, "that question about T1 is already outstanding"),
+  )
+
+  var desk = desk_with_ticket()
+  _ = tell(edit desk, "09:10", line)
+  expect tell(edit desk, "09:20", line) fails Refusal { reason }
+  expect tell(
+    edit desk,
+    "09:20",
+    `{"type":"open","ticket":"T1","client":"thames","skill":"billing"}`,
+  ) fails Refusal { reason: "T1 has been opened before" }
 }

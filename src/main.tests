@@ -66,6 +66,7 @@ test "the report gives each contract's standing, and why a ticket is expected to
 }
 
 const run = "run --config center.json --data data"
+const show_report = "report --config center.json --data data"
 
 // Runs a scene that begins at this time on Monday.
 fn on_monday(time: Str, scene: fn()) {
@@ -158,6 +159,44 @@ test "someone who has left the staff or lost a skill hands over" with scenarios 
   })
 }
 
+// Ticket A is opened at 09:00 and paused from 09:30 to 10:00. This is the report at 10:30, on a
+// config that has been changed since.
+fn report_after_change(before: Str, after: Str) -> List<Text> {
+  _ = run_command(run, input: open("A"))
+  for kind in ["ask", "answer"] {
+    wait(30m)
+    _ = run_command(run, input: "\{\"type\":\"{kind}\",\"ticket\":\"A\"}")
+  }
+
+  wait(30m)
+  write_file("center.json", example.replace(before, after))
+  _ = run_command(run, input: open("B"))
+  run_command(show_report).stdout.lines().map(line => line.words().list().join(" "))
+}
+
+test "a ticket keeps the hours that it was promised" with scenarios {
+  on_monday("09:00", () => {
+    report = report_after_change(`"within_hours": 2`, `"within_hours": 0.5`)
+    expect report[3] == "thames 2027-01 100% 2 0 0 0 no misses left"
+    expect report[6].starts_with("A thames billing 60/120 2027-01-11T11:30:00Z")
+    expect report[7].starts_with("B thames billing 0/30 2027-01-11T11:00:00Z")
+  })
+}
+
+test "a new calendar applies to the whole life of an unfinished ticket" with scenarios {
+  on_monday("09:00", () => {
+    report = report_after_change("09:00-17:00", "09:20-17:00")
+    expect report[6].starts_with("A thames billing 40/120 2027-01-11T11:50:00Z")
+  })
+}
+
+test "a new share applies to the tickets that were opened before it" with scenarios {
+  on_monday("09:00", () => {
+    expect report_after_change(`"share": 100`, `"share": 50`)[3]
+      == "thames 2027-01 50% 2 0 0 1 1 miss left"
+  })
+}
+
 test "a client that the journal names has to stay in the config" with scenarios {
   on_monday("09:00", () => {
     _ = run_command(run, input: open("A"))
@@ -207,14 +246,22 @@ test "a damaged line never stops the worker" (position: u16, byte: u8) with scen
   })
 }
 
-const show_report = "report --config center.json --data data"
-
 test "the history is what the worker announced" with scenarios {
   on_monday("09:00", () => {
     announced = run_command(run, input: open("A") + open("B")).stdout
     expect run_command("history --data data") == CommandResult { stdout: announced }
     expect gist(run_command("history --data data A").stdout)
       == ["09:00 opened", "09:00 offered asha"]
+  })
+}
+
+test "a ticket's history has every kind of entry about it, and no other" with scenarios {
+  on_monday("09:00", () => {
+    write_file("data/journal.jsonl", monday_entries.lines().map(line => "[{line}]\n").join(""))
+    for id in ["R1", "R2", "R3", "T1"] {
+      own = monday_entries.lines().filter(line => line.contains("\"ticket\":\"{id}\""))
+      expect run_command("history --data data {id}").stdout.lines() == own
+    }
   })
 }
 
