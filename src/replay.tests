@@ -5,59 +5,134 @@ import ./config
 import ./entries { Entry, Offered }
 import ./helpers { utc }
 
-// January has no clock changes, so the auditor can keep these hours in UTC.
 const center = `
   {"accept_minutes":5,"late_share":40,"skills":{"x":30,"y":30},
   "clients":{
-    "a":{"share":100,"within_hours":1,"calendar":{"zone":"Europe/Berlin","hours":["mon-fri 11:00-14:00"]}},
-    "b":{"share":50,"within_hours":1,"calendar":{"zone":"UTC","hours":["mon-fri 10:00-13:00"]}},
-    "c":{"share":80,"within_hours":2,"calendar":{"zone":"UTC","hours":["mon-fri 00:00-24:00"]}}},
+    "a":{"share":100,"within_hours":1,"calendar":{"zone":"Europe/Berlin",
+      "hours":["mon-fri 11:00-14:00","sun 00:00-02:30","sun 03:00-05:00","sun 22:00-04:00"]}},
+    "b":{"share":50,"within_hours":1,"calendar":{"zone":"UTC",
+      "hours":["mon-fri 10:00-13:00","sat-sun 21:00-03:00"]}},
+    "c":{"share":80,"within_hours":2,"calendar":{"zone":"UTC",
+      "hours":["mon-sun 00:00-24:00"],"holidays":["2027-11-01"]}}},
   "shifts":{
-    "day":{"zone":"Asia/Kolkata","hours":["mon-fri 09:30-17:30"]},
-    "eve":{"zone":"Asia/Kolkata","hours":["mon-fri 17:00-20:00"]}},
+    "day":{"zone":"Asia/Kolkata","hours":["mon-fri 09:30-17:30","sun-mon 01:30-07:00"]},
+    "eve":{"zone":"Asia/Kolkata","hours":["mon-fri 17:00-20:00","sun-mon 06:30-09:00"],
+      "holidays":["2027-11-01"]}},
   "staff":{
     "p":{"shift":"day","skills":["x"]},"q":{"shift":"day","skills":["x","y"]},
     "r":{"shift":"day","skills":["x","y"]},"s":{"shift":"eve","skills":["x","y"]},
     "t":{"shift":"eve","skills":["x"]}}}
   `
 
-table Client | opens: Int | closes: Int | promised: Int | share: Int {
-  a          | 600        | 780         | 60            | 100
-  b          | 600        | 780         | 60            | 50
-  c          | 0          | 1440        | 120           | 80
+// Each day is six hours from its start, in UTC.
+table Day       | start: Str {
+  ordinary      | "2027-01-11 09:00"
+  clocks_change | "2027-10-30 22:00"  // Berlin has 02:00 to 03:00 twice.
+  month_ends    | "2027-10-31 20:30"  // An hour earlier in Berlin, and then comes a holiday.
 }
 
-table Staff | starts: Int | ends: Int | skills: Str {
-  p         | 240         | 720       | "x"
-  q         | 240         | 720       | "xy"
-  r         | 240         | 720       | "xy"
-  s         | 690         | 870       | "xy"
-  t         | 690         | 870       | "x"
+const november = utc("2027-11-01 00:00")
+const summer_time = (utc("2027-03-28 01:00"), utc("2027-10-31 01:00"))
+
+// Whether a local time is in hours that begin on one of these days. Monday is 1.
+fn is_during(local: Int, days: Str, from: Int, to: Int) -> Bool {
+  (day, minute) = ((local - from) / 1440, (local - from) % 1440)
+  minute < to - from and days.has(u8('1' + (day + 3) % 7))
+}
+
+fn is_holiday(local: Int) -> Bool { november <= local < november + 1440 }
+
+table Client | promised: Int | share: Int {
+  a          | 60            | 100
+  b          | 60            | 50
+  c          | 120           | 80
+}
+
+fn Client.local(self, time: Int) -> Int {
+  if self is not :a { return time }
+
+  time + if summer_time.0 <= time < summer_time.1 { 120 } else { 60 }
+}
+
+fn Client.is_open(self, time: Int) -> Bool {
+  local = @local(time)
+  match self {
+    :a => is_during(local, "12345", 660, 840)
+      or is_during(local, "7", 0, 150)
+      or is_during(local, "7", 180, 300)
+      or is_during(local, "7", 1320, 1680)
+    :b => is_during(local, "12345", 600, 780) or is_during(local, "67", 1260, 1620)
+    :c => not is_holiday(local)
+  }
+}
+
+fn Client.month(self, time: Int) -> Str {
+  if time < summer_time.0 { return "2027-01" }
+
+  if @local(time) < november { "2027-10" } else { "2027-11" }
+}
+
+table Staff | is_on_days: Bool | skills: Str {
+  p         | true             | "x"
+  q         | true             | "xy"
+  r         | true             | "xy"
+  s         | false            | "xy"
+  t         | false            | "x"
+}
+
+fn Staff.is_at_work(self, time: Int) -> Bool {
+  local = time + 330
+  if @is_on_days {
+    return is_during(local, "12345", 570, 1050) or is_during(local, "71", 90, 420)
+  }
+
+  not is_holiday(local)
+    and (is_during(local, "12345", 1020, 1200) or is_during(local, "71", 390, 540))
 }
 
 data Case {
   client: Client,
   skill: Text,
+  month: Text,
   used: Int = 0,
+  due: Int = 0,  // Its last minute on time, or when it was answered if it was late by then.
+  worked: Int = 0,
   is_paused: Bool = false,
   is_finished: Bool = false,
   holder: Staff? = none,
   offered_at: Int? = none,  // It's none once it's accepted.
   lapses: List<Staff> = [],
-  is_untouched: Bool = true,  // Nobody has worked on it, so it has its whole estimate left.
 }
 
 fn Case.is_late(self) -> Bool { @used > @client.promised }
 fn Case.is_waiting(self) -> Bool { not @is_finished and not @is_paused and @holder is none }
 
-// The time is in minutes since midnight.
+fn Case.effort_left(self) -> Int {
+  if @worked < 30 { 30 - @worked } else { 8 }
+}
+
+fn Case.shares_allowance(self, other: Case) -> Bool {
+  @client == other.client and @month == other.month
+}
+
+fn Case.start_clock(edit self, time: Int) {
+  var used = @used
+  (@is_paused, @due) = (false, time)
+  loop {
+    used += Int(@client.is_open(@due))
+    if used > @client.promised { return }
+    @due += 1
+  }
+}
+
 data Auditor { time: Int, cases: Map<Text, Case> = Map(), away: Set<Staff> = Set() }
 
 fn Auditor.tick(edit self) {
   for id in @cases.keys() {
     edit one = @cases[id]
-    is_open = one.client.opens <= @time < one.client.closes
-    if is_open and not one.is_paused and not one.is_finished { one.used += 1 }
+    if one.is_paused or one.is_finished { continue }
+    one.used += Int(one.client.is_open(@time))
+    one.worked += Int(one.holder is not none and one.offered_at is none)
   }
 
   @time += 1
@@ -65,7 +140,7 @@ fn Auditor.tick(edit self) {
 
 fn Auditor.team(self, skill: Str) -> List<Staff> {
   Staff.all.filter(staff => {
-    staff.skills.contains(skill) and staff.starts <= @time < staff.ends and not @away.has(staff)
+    staff.skills.contains(skill) and staff.is_at_work(@time) and not @away.has(staff)
   })
 }
 
@@ -79,11 +154,11 @@ fn Auditor.may_take(self, staff: Staff, one: Case) -> Bool {
 
 fn Auditor.can_start(self, one: Case) -> Bool { Staff.all.any(staff => @may_take(staff, one)) }
 
-fn Auditor.misses_left(self, client: Client) -> Int {
-  opened = @cases.count((_, one) => one.client == client)
-  var left = -@cases.count((_, one) => one.client == client and one.is_late())
+fn Auditor.misses_left(self, of: Case) -> Int {
+  opened = @cases.count((_, one) => one.shares_allowance(of))
+  var left = -@cases.count((_, one) => one.shares_allowance(of) and one.is_late())
   for late in 1..=opened {
-    if (opened - late) * 100 >= opened * client.share { left += 1 }
+    if (opened - late) * 100 >= opened * of.client.share { left += 1 }
   }
 
   left
@@ -100,19 +175,24 @@ fn Auditor.is_owed(self, one: Case) -> Bool {
 fn Auditor.check_offer(self, offered: Offered, staff: Staff) {
   chosen = @cases[offered.ticket]
   expect @may_take(staff, chosen)
-  expect offered.used_minutes == chosen.used and offered.misses_left == @misses_left(chosen.client)
-  expect @is_owed(chosen) or not @cases.any((_, one) => @is_owed(one))
+  expect offered.used_minutes == chosen.used and offered.misses_left == @misses_left(chosen)
+  expect offered.due?.minute == if chosen.is_late() { none } else { chosen.due }
 
-  // The clients a and b have the same hours and promise.
-  if chosen.client is :b and chosen.is_untouched and not chosen.is_late() {
-    has_equal = @cases.any((_, one) => {
-      one.client is :a
-        and one.is_untouched
-        and (one.skill, one.used) == (chosen.skill, chosen.used)
-        and @can_start(one)
-    })
+  is_owed = @is_owed(chosen)
+  for _, other in @cases {
+    if not @can_start(other) { continue }
+    expect is_owed or not @is_owed(other)
 
-    expect not has_equal or @misses_left(:b) <= 0
+    // Beyond their share, late tickets wait for the others. Among themselves, they take turns.
+    if chosen.is_late() {
+      expect is_owed or other.is_late()
+      expect chosen.due <= other.due or (is_owed and not @is_owed(other))
+    }
+
+    is_equal = other.skill == chosen.skill
+      and other.is_late() == chosen.is_late()
+      and (other.due, other.effort_left()) == (chosen.due, chosen.effort_left())
+    if is_equal and offered.misses_left > 0 { expect @misses_left(other) > 0 }
   }
 }
 
@@ -122,7 +202,9 @@ fn Auditor.hear(edit self, entry: Entry) {
   match entry.fact.value {
     :opened(opened) => {
       client = Client.from_name(opened.client) else panic("a client")
-      @cases[opened.ticket] = Case { client, skill: opened.skill }
+      expect "{opened.month}" == client.month(@time)
+      @cases[opened.ticket] = Case { client, skill: opened.skill, month: client.month(@time) }
+      @cases[opened.ticket].start_clock(@time)
     }
     :offered(offered) => {
       @check_offer(offered, named(offered.staff))
@@ -132,7 +214,7 @@ fn Auditor.hear(edit self, entry: Entry) {
     :accepted(accepted) => {
       edit one = @cases[accepted.ticket]
       expect one.holder == named(accepted.staff)
-      (one.offered_at, one.lapses, one.is_untouched) = (none, [], false)
+      (one.offered_at, one.lapses) = (none, [])
     }
     :taken_back(release) | :handover(release) => {
       staff = named(release.staff)
@@ -147,9 +229,9 @@ fn Auditor.hear(edit self, entry: Entry) {
       expect asked.used_minutes == one.used
       (one.is_paused, one.holder) = (true, none)
     }
-    :answered(answered) => @cases[answered.ticket].is_paused = false
+    :answered(answered) => @cases[answered.ticket].start_clock(@time)
     :finished(finished) => {
-      expect finished.misses_left == @misses_left(@cases[finished.ticket].client)
+      expect finished.misses_left == @misses_left(@cases[finished.ticket])
       edit one = @cases[finished.ticket]
       expect finished.used_minutes == one.used and finished.is_late == one.is_late()
       (one.is_finished, one.holder) = (true, none)
@@ -161,6 +243,15 @@ fn Auditor.hear(edit self, entry: Entry) {
     :back(presence) => { @away.swap_remove(named(presence.staff)) }
     :deferred(deferred) => { expect @cases[deferred.ticket].is_waiting() }
     :on_time(_) | :refused(_) => panic("no event here is backdated or wrong")
+  }
+}
+
+fn Auditor.check_standings(self, desk: Desk) {
+  expect desk.standings.values().sum(standing => standing.opened) == @cases.size
+  for (client, month), standing in desk.standings {
+    cases = @cases.values().filter(one => one.client.name == client and one.month == "{month}")
+    expect standing.opened == cases.size and standing.missed == cases.count(one => one.is_late())
+    expect standing.met == cases.count(one => one.is_finished and not one.is_late())
   }
 }
 
@@ -215,15 +306,11 @@ fn hear_all(edit auditor: Auditor, edit desk: Desk, edit heard: List<Entry>) {
   }
 }
 
-test "every rule holds through a day of quiet, work or overload" {
-  set_time_limit(120s)
-  var rng = random.new(each(0..12))
-  pace = each(3, 8, 16)
-  midnight = utc("2027-01-11 00:00")
-  var desk = Desk.new(config.parse(center)), auditor = Auditor { time: 540 }
+fn audit(day: Day, seed: Int, pace: Int) {
+  var rng = random.new(seed)
+  var desk = Desk.new(config.parse(center)), auditor = Auditor { time: utc(day.start) }
   var lines = List<Text>(), heard = List<Entry>()
-  while auditor.time < 900 {
-    now = midnight + auditor.time
+  for now in auditor.time..auditor.time + 360 {
     timers.advance(edit desk, now)
     hear_all(edit auditor, edit desk, edit heard)
     for fields in auditor.happenings(edit rng, pace) {
@@ -234,6 +321,7 @@ test "every rule holds through a day of quiet, work or overload" {
     dispatch.assign(edit desk)
     hear_all(edit auditor, edit desk, edit heard)
     auditor.check_at_rest()
+    if now % 60 == 29 { auditor.check_standings(desk) }
     auditor.tick()
   }
 
@@ -251,4 +339,19 @@ test "every rule holds through a day of quiet, work or overload" {
   for entry in heard { restored.restore(entry) }
   expect restored.tickets == desk.tickets and restored.standings == desk.standings
   expect restored.away == desk.away and restored.last_offered == desk.last_offered
+}
+
+test "every rule holds through a day of quiet, work or overload" {
+  set_time_limit(120s)
+  audit(:ordinary, each(0..12), each(3, 8, 16))
+}
+
+test "every rule holds through the night when a client's clocks go back" {
+  set_time_limit(120s)
+  audit(:clocks_change, each(0..6), each(3, 8, 16))
+}
+
+test "every rule holds through the end of a month, and into a holiday" {
+  set_time_limit(120s)
+  audit(:month_ends, each(0..6), each(3, 8, 16))
 }
