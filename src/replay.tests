@@ -90,15 +90,23 @@ fn Staff.is_at_work(self, time: Int) -> Bool {
     and (is_during(local, "12345", 1020, 1200) or is_during(local, "71", 390, 540))
 }
 
+// A question is outstanding from when it's asked until it's answered.
+data Question { name: Text, asked: Int, answered: Int? = none }
+
 data Case {
   client: Client,
   skill: Text,
   month: Text,
+  opened: Int,
+  questions: List<Question> = [],
+  last_event: Int,
   used: Int = 0,
   due: Int = 0,  // Its last minute on time, or when it was answered if it was late by then.
   worked: Int = 0,
   is_paused: Bool = false,
   is_finished: Bool = false,
+  is_called_late: Bool = false,
+  is_deferred: Bool = false,
   holder: Staff? = none,
   offered_at: Int? = none,  // It's none once it's accepted.
   lapses: List<Staff> = [],
@@ -115,17 +123,38 @@ fn Case.shares_allowance(self, other: Case) -> Bool {
   @client == other.client and @month == other.month
 }
 
-fn Case.start_clock(edit self, time: Int) {
-  var used = @used
-  (@is_paused, @due) = (false, time)
-  loop {
-    used += Int(@client.is_open(@due))
+fn Case.counts(self, minute: Int) -> Bool {
+  @client.is_open(minute)
+    and not @questions.any(
+      question => question.asked <= minute < (question.answered else minute + 1)
+    )
+}
+
+fn Case.reading(self, time: Int) -> Int {
+  var total = 0
+  for minute in @opened..time { total += Int(@counts(minute)) }
+  total
+}
+
+// Counts the whole life of the ticket again, since an event may have been backdated.
+fn Case.recount(edit self, event: Int, now: Int) {
+  (@last_event, @used, @due) = (event, @reading(now), event)
+  @is_paused = @questions.any(question => question.answered is none)
+  var used = @reading(event)
+  while not @is_paused {
+    used += Int(@counts(@due))
     if used > @client.promised { return }
     @due += 1
   }
 }
 
-data Auditor { time: Int, cases: Map<Text, Case> = Map(), away: Set<Staff> = Set() }
+data Auditor {
+  time: Int,
+  may_backdate: Bool,
+  cases: Map<Text, Case> = Map(),
+  away: Set<Staff> = Set(),
+  sent_at: Map<Text, Int> = Map(),  // The time that each ticket's latest event gave.
+}
 
 fn Auditor.tick(edit self) {
   for id in @cases.keys() {
@@ -154,9 +183,10 @@ fn Auditor.may_take(self, staff: Staff, one: Case) -> Bool {
 
 fn Auditor.can_start(self, one: Case) -> Bool { Staff.all.any(staff => @may_take(staff, one)) }
 
+// `check_at_rest` sees to it that just the late tickets are called late.
 fn Auditor.misses_left(self, of: Case) -> Int {
   opened = @cases.count((_, one) => one.shares_allowance(of))
-  var left = -@cases.count((_, one) => one.shares_allowance(of) and one.is_late())
+  var left = -@cases.count((_, one) => one.shares_allowance(of) and one.is_called_late)
   for late in 1..=opened {
     if (opened - late) * 100 >= opened * of.client.share { left += 1 }
   }
@@ -202,14 +232,23 @@ fn Auditor.hear(edit self, entry: Entry) {
   match entry.fact.value {
     :opened(opened) => {
       client = Client.from_name(opened.client) else panic("a client")
-      expect "{opened.month}" == client.month(@time)
-      @cases[opened.ticket] = Case { client, skill: opened.skill, month: client.month(@time) }
-      @cases[opened.ticket].start_clock(@time)
+      at = @sent_at[opened.ticket]
+      month = client.month(at)
+      expect "{opened.month}" == month
+      @cases[opened.ticket] = Case {
+        client,
+        skill: opened.skill,
+        month,
+        opened: at,
+        last_event: at,
+      }
+
+      @cases[opened.ticket].recount(at, @time)
     }
     :offered(offered) => {
       @check_offer(offered, named(offered.staff))
       edit one = @cases[offered.ticket]
-      (one.holder, one.offered_at) = (named(offered.staff), @time)
+      (one.holder, one.offered_at, one.is_deferred) = (named(offered.staff), @time, false)
     }
     :accepted(accepted) => {
       edit one = @cases[accepted.ticket]
@@ -225,24 +264,47 @@ fn Auditor.hear(edit self, entry: Entry) {
       one.holder = none
     }
     :asked(asked) => {
+      at = @sent_at[asked.ticket]
       edit one = @cases[asked.ticket]
-      expect asked.used_minutes == one.used
-      (one.is_paused, one.holder) = (true, none)
+      expect asked.used_minutes == one.reading(at) and asked.freed == one.holder?.name
+      one.questions.push(Question { name: asked.question else "", asked: at })
+      one.recount(at, @time)
+      (one.holder, one.is_deferred) = (none, false)
     }
-    :answered(answered) => @cases[answered.ticket].start_clock(@time)
+    :answered(answered) => {
+      at = @sent_at[answered.ticket]
+      edit one = @cases[answered.ticket]
+      expect answered.used_minutes == one.reading(at)
+      for edit question in one.questions {
+        if question.name == (answered.question else "") {
+          question.answered = question.answered else at
+        }
+      }
+
+      one.recount(at, @time)
+    }
     :finished(finished) => {
-      expect finished.misses_left == @misses_left(@cases[finished.ticket])
       edit one = @cases[finished.ticket]
+      one.used = one.reading(@sent_at[finished.ticket])
       expect finished.used_minutes == one.used and finished.is_late == one.is_late()
-      (one.is_finished, one.holder) = (true, none)
+      expect finished.freed == one.holder?.name
+      (one.is_finished, one.is_called_late, one.holder) = (true, finished.is_late, none)
+      expect finished.misses_left == @misses_left(@cases[finished.ticket])
     }
-    :late(verdict) => {
-      expect @cases[verdict.ticket].used == @cases[verdict.ticket].client.promised + 1
+    :late(verdict) | :on_time(verdict) => {
+      edit one = @cases[verdict.ticket]
+      expect one.is_late() == (entry.fact.value is :late(_)) and one.is_called_late != one.is_late()
+      one.is_called_late = one.is_late()
+      expect verdict.misses_left == @misses_left(@cases[verdict.ticket])
     }
     :away(presence) => { @away.add(named(presence.staff)) }
     :back(presence) => { @away.swap_remove(named(presence.staff)) }
-    :deferred(deferred) => { expect @cases[deferred.ticket].is_waiting() }
-    :on_time(_) | :refused(_) => panic("no event here is backdated or wrong")
+    :deferred(deferred) => {
+      edit one = @cases[deferred.ticket]
+      expect one.is_waiting() and not one.is_late() and not one.is_deferred
+      one.is_deferred = true
+    }
+    :refused(_) => panic("no event here is wrong")
   }
 }
 
@@ -257,46 +319,62 @@ fn Auditor.check_standings(self, desk: Desk) {
 
 fn Auditor.check_at_rest(self) {
   for _, one in @cases {
-    expect not @can_start(one)
+    expect one.is_called_late == one.is_late() and not @can_start(one)
     staff = one.holder else continue
     expect @team(one.skill).has(staff) and @time < (one.offered_at else @time) + 5
   }
 }
 
-// The fields of what happens in one minute. `pace` is how many tickets arrive in an hour or so.
-fn Auditor.happenings(self, edit rng: random.Rng, pace: Int) -> List<Text> {
-  var fields = List<Text>()
-  for id, one in @cases {
+// A line of input, and when it's sent.
+data Sent { line: Text, time: Int, is_backdated: Bool }
+
+fn Auditor.event(self, kind: Str, fields: Str, at: Int) -> Sent {
+  line = "\{\"at\":\"{minutes.start_of(at)}\",\"type\":\"{kind}\",{fields}}"
+  Sent { line, time: @time, is_backdated: at < @time }
+}
+
+// A third of these may be backdated, by up to 90 minutes but not past the ticket's last one.
+fn Auditor.clock_event(edit self, edit rng: random.Rng, kind: Str, id: Str, fields: Str) -> Sent {
+  earliest = @cases.get(id)?.last_event else 0
+  delay = if @may_backdate and rng.below(3) == 0 { rng.below(90) } else { 0 }
+  @sent_at[id] = max(@time - delay, earliest)
+  @event(kind, "\"ticket\":\"{id}\"{fields}", @sent_at[id])
+}
+
+// What happens in one minute. `pace` is how many tickets arrive in an hour or so.
+fn Auditor.happenings(edit self, edit rng: random.Rng, pace: Int) -> List<Sent> {
+  var sent = List<Sent>()
+  for id in @cases.keys() {
+    one = @cases[id]
     if one.is_finished { continue }
-    roll = rng.below(200)
-    if one.is_paused {
-      if roll < 10 { fields.push("\"type\":\"answer\",\"ticket\":\"{id}\"") }
-    } else if roll == 0 {
-      fields.push("\"type\":\"ask\",\"ticket\":\"{id}\"")
+    roll = rng.below(400)
+    if roll < if one.is_paused { 40 } else { 3 } {
+      // A question with no name, or a second one.
+      (name, field) = if rng.below(3) == 0 { ("2", `,"question":"2"`) } else { ("", "") }
+      is_outstanding = one.questions.any(asked => asked.name == name and asked.answered is none)
+      sent.push(@clock_event(edit rng, if is_outstanding { "answer" } else { "ask" }, id, field))
     } else if one.holder is some(staff) and one.offered_at is not none {
-      if roll < 60 {
-        fields.push("\"type\":\"accept\",\"ticket\":\"{id}\",\"staff\":\"{staff.name}\"")
-      }
-    } else if one.holder is not none and roll < 8 {
-      fields.push("\"type\":\"finish\",\"ticket\":\"{id}\"")
+      fields = "\"ticket\":\"{id}\",\"staff\":\"{staff.name}\""
+      if roll < 120 { sent.push(@event("accept", fields, @time)) }
+    } else if roll >= if one.holder is none { 399 } else { 386 } {
+      sent.push(@clock_event(edit rng, "finish", id, ""))
     }
   }
 
   // They come in threes, so that there are ties.
   for index in 0..if rng.below(180) < pace { 3 } else { 0 } {
     (client, skill) = (Client.all[rng.below(3)].name, if rng.below(4) == 0 { "y" } else { "x" })
-    fields.push(
-      "\"type\":\"open\",\"ticket\":\"T{@cases.size + index}\",\"client\":\"{client}\",\"skill\":\"{skill}\""
-    )
+    fields = ",\"client\":\"{client}\",\"skill\":\"{skill}\""
+    sent.push(@clock_event(edit rng, "open", "T{@cases.size + index}", fields))
   }
 
   staff = Staff.all[rng.below(5)]
   if rng.below(if @away.has(staff) { 4 } else { 60 }) == 0 {
     kind = if @away.has(staff) { "back" } else { "away" }
-    fields.push("\"type\":\"{kind}\",\"staff\":\"{staff.name}\"")
+    sent.push(@event(kind, "\"staff\":\"{staff.name}\"", @time))
   }
 
-  fields
+  sent
 }
 
 fn hear_all(edit auditor: Auditor, edit desk: Desk, edit heard: List<Entry>) {
@@ -306,16 +384,17 @@ fn hear_all(edit auditor: Auditor, edit desk: Desk, edit heard: List<Entry>) {
   }
 }
 
-fn audit(day: Day, seed: Int, pace: Int) {
+fn audit(day: Day, seed: Int, pace: Int, may_backdate: Bool) {
   var rng = random.new(seed)
-  var desk = Desk.new(config.parse(center)), auditor = Auditor { time: utc(day.start) }
-  var lines = List<Text>(), heard = List<Entry>()
+  var desk = Desk.new(config.parse(center))
+  var auditor = Auditor { time: utc(day.start), may_backdate }
+  var all_sent = List<Sent>(), heard = List<Entry>()
   for now in auditor.time..auditor.time + 360 {
     timers.advance(edit desk, now)
     hear_all(edit auditor, edit desk, edit heard)
-    for fields in auditor.happenings(edit rng, pace) {
-      lines.push("\{\"at\":\"{minutes.start_of(now)}\",{fields}}")
-      feed(edit desk, lines[lines.size - 1], _ => {})
+    for sent in auditor.happenings(edit rng, pace) {
+      feed(edit desk, sent.line, _ => {})
+      all_sent.push(sent)
     }
 
     dispatch.assign(edit desk)
@@ -327,8 +406,12 @@ fn audit(day: Day, seed: Int, pace: Int) {
 
   // Jumping from one timer to the next gives just what looking every minute did.
   var jumping = Desk.new(config.parse(center))
-  for line in lines {
-    feed(edit jumping, line, _ => {})
+  for sent in all_sent {
+    if sent.is_backdated {
+      run_until(edit jumping, sent.time, _ => {})
+    }
+
+    feed(edit jumping, sent.line, _ => {})
   }
 
   run_until(edit jumping, desk.now, _ => {})
@@ -343,15 +426,15 @@ fn audit(day: Day, seed: Int, pace: Int) {
 
 test "every rule holds through a day of quiet, work or overload" {
   set_time_limit(120s)
-  audit(:ordinary, each(0..12), each(3, 8, 16))
+  audit(:ordinary, each(0..12), each(3, 8, 16), each(false, true))
 }
 
 test "every rule holds through the night when a client's clocks go back" {
   set_time_limit(120s)
-  audit(:clocks_change, each(0..6), each(3, 8, 16))
+  audit(:clocks_change, each(0..12), each(3, 8, 16), each(false, true))
 }
 
 test "every rule holds through the end of a month, and into a holiday" {
   set_time_limit(120s)
-  audit(:month_ends, each(0..6), each(3, 8, 16))
+  audit(:month_ends, each(0..12), each(3, 8, 16), each(false, true))
 }
