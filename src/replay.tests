@@ -109,6 +109,7 @@ data Case {
   is_deferred: Bool = false,
   holder: Staff? = none,
   offered_at: Int? = none,  // It's none once it's accepted.
+  last_worker: Staff? = none,
   lapses: List<Staff> = [],
 }
 
@@ -153,6 +154,7 @@ data Auditor {
   may_backdate: Bool,
   cases: Map<Text, Case> = Map(),
   away: Set<Staff> = Set(),
+  last_offered: Map<Staff, Int> = Map(),
   sent_at: Map<Text, Int> = Map(),  // The time that each ticket's latest event gave.
 }
 
@@ -202,11 +204,28 @@ fn Auditor.is_owed(self, one: Case) -> Bool {
   on_late * 100 < team.size * 40
 }
 
+// The least goes first.
+fn Auditor.preference(self, staff: Staff, one: Case) -> (Bool, Int, Int) {
+  (one.last_worker != staff, staff.skills.size, @last_offered.get(staff) else 0)
+}
+
 fn Auditor.check_offer(self, offered: Offered, staff: Staff) {
   chosen = @cases[offered.ticket]
   expect @may_take(staff, chosen)
   expect offered.used_minutes == chosen.used and offered.misses_left == @misses_left(chosen)
   expect offered.due?.minute == if chosen.is_late() { none } else { chosen.due }
+
+  expect offered.from == if chosen.last_worker == staff { none } else { chosen.last_worker?.name }
+  for other in Staff.all {
+    if not @may_take(other, chosen) or @preference(staff, chosen) <= @preference(other, chosen) {
+      continue
+    }
+
+    // Only the plan passes over the preferred person, to keep them for another ticket.
+    expect not chosen.is_late() and @cases.any((id, one) => {
+      id != offered.ticket and one.is_waiting() and other.skills.contains(one.skill)
+    })
+  }
 
   is_owed = @is_owed(chosen)
   for _, other in @cases {
@@ -247,13 +266,14 @@ fn Auditor.hear(edit self, entry: Entry) {
     }
     :offered(offered) => {
       @check_offer(offered, named(offered.staff))
+      @last_offered[named(offered.staff)] = @time
       edit one = @cases[offered.ticket]
       (one.holder, one.offered_at, one.is_deferred) = (named(offered.staff), @time, false)
     }
     :accepted(accepted) => {
       edit one = @cases[accepted.ticket]
       expect one.holder == named(accepted.staff)
-      (one.offered_at, one.lapses) = (none, [])
+      (one.offered_at, one.lapses, one.last_worker) = (none, [], one.holder)
     }
     :taken_back(release) | :handover(release) => {
       staff = named(release.staff)
