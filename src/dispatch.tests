@@ -161,3 +161,20 @@ test "a ticket that was paused while late goes by when it was answered" {
 
   expect decisions(story).last() == "10:30 {first}"
 }
+
+test "a ticket that's deferred is announced again in the wait after an answer" {
+  story = [
+    "09:00 open A thames billing",
+    "09:00 open B thames billing",
+    "09:00 open C thames billing",
+    "09:00 accept A asha",
+    "09:01 open D thames network",
+    "09:01 finish D",
+    "09:02 ask C",
+    "09:03 answer C",
+    "09:04 open E thames network",
+  ]
+
+  expect decisions(story).filter(line => line.ends_with("deferred"))
+    == ["09:00 C deferred", "09:04 C deferred"]
+}

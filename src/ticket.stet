@@ -50,6 +50,7 @@ pub fn Ticket.ask(edit self, question: Text?, calendar: Calendar, at: Minute, no
   @release(now)
   if @clock.is_running { @clock.pause(calendar, at) }
   @questions.push(question)
+  @is_deferred = false
   @last_event_at = at
 }
 
