@@ -3,9 +3,10 @@ import format
 import time
 import ./allowance { Standing }
 import ./config { Config }
-import ./entries { Entry, Fact, Opened, Release }
+import ./entries { Entry, Fact, Opened, Question, Release }
 import ./events { Refusal }
 import ./minutes { Minute, Stamp }
+import ./rules
 import ./ticket { Ticket }
 
 // A client, and a month of its calendar.
@@ -21,6 +22,13 @@ pub type Desk {
   finished: Set<Text> = Set(),
   unannounced: List<Entry> = [],
 }
+  // Each ticket's deadline is the true one by its own client's calendar.
+  claim every id, ticket in @tickets {
+    ticket.id == id
+      and ticket.last_event_at <= @now
+      and @config.contracts.get(ticket.client) is some(contract)
+      and ticket.clock.has_true_deadline(contract.calendar)
+  }
 
 pub fn Desk.new(take config: Config) -> Desk { Desk { config } }
 
@@ -73,6 +81,9 @@ fn Desk.apply(edit self, fact: Fact) {
     concerns_clock(fact, id) or (@tickets.get(id) is some(after) and after.clock == before.clock)
   }
 
+  claim if succeeds { keeps_time(old self, self, fact) }
+  claim if fails { identical(self, old self) }
+
   match fact {
     :opened(opened) => @open(opened)
     :asked(asked) => @ask(asked.ticket, asked.question, asked.as_of)
@@ -101,6 +112,19 @@ spec fn concerns_clock(fact: Fact, id: Str) -> Bool {
   }
 }
 
+// A restart applies the same entries, so this also holds under a new config.
+spec fn keeps_time(before: Desk, after: Desk, fact: Fact) -> Bool {
+  match fact {
+    :opened(Opened { ticket, as_of, client, promised_minutes, .. }) =>
+      rules.was_opened(after, ticket, client, promised_minutes, as_of?.minute else before.now)
+    :asked(Question { ticket, as_of, question, .. }) =>
+      rules.was_asked(before, after, ticket, question, as_of?.minute else before.now)
+    :answered(Question { ticket, as_of, question, .. }) =>
+      rules.was_answered(before, after, ticket, question, as_of?.minute else before.now)
+    else => true
+  }
+}
+
 fn Desk.open(edit self, opened: Opened) {
   id = opened.ticket
   if @tickets.has(id) or @finished.has(id) {
@@ -109,15 +133,22 @@ fn Desk.open(edit self, opened: Opened) {
 
   contract = @config.contracts.get(opened.client)
     else fail Refusal { reason: "there's no client {opened.client}" }
-  at = opened.as_of?.minute else @now
+  at = @past_time(opened.as_of)
   @tickets[id] = Ticket.open(opened, @tickets.size + @finished.size, contract.calendar, at)
   period = (opened.client, opened.month)
   @standings.get_or_insert(period, Standing { share: contract.share }).opened += 1
 }
 
+fn Desk.past_time(self, as_of: Stamp?) -> Minute {
+  stamp = as_of else return @now
+  if stamp.minute > @now { fail Refusal { reason: "{stamp} is in the future" } }
+
+  stamp.minute
+}
+
 // When an event of this ticket's clock happened. Those can be backdated, but not reordered.
 fn Desk.time_of(self, id: Str, as_of: Stamp?) -> Minute {
-  at = as_of?.minute else @now
+  at = @past_time(as_of)
   if at < @ticket(id).last_event_at {
     fail Refusal { reason: "that's before {id}'s opening, or its last question or answer" }
   }

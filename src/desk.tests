@@ -1,4 +1,4 @@
-import ./entries { Finished, Offered, Question, Verdict }
+import ./entries { Finished, Offered, Verdict }
 import ./events { Accept }
 import ./helpers { example_config, utc }
 
@@ -74,4 +74,12 @@ test "a late ticket is one miss, before and after it's finished" {
   }))
 
   expect desk.standings.values() == [Standing { share: 100, opened: 1, missed: 1 }]
+}
+
+test "a damaged entry can't put a clock ahead of the desk's time" {
+  var desk = desk_with_ticket()
+  ahead = Question { ..question("a"), as_of: Stamp { minute: desk.now + 1 } }
+  expect desk.record(:asked(ahead)) fails Refusal {
+    reason: "2027-01-11T09:01:00Z is in the future",
+  }
 }

@@ -3,6 +3,7 @@ import ./desk { Desk }
 import ./entries { Finished, Opened, Refused }
 import ./events { Message, Open, Presence, Refusal }
 import ./minutes { Minute, Stamp }
+import ./rules
 import ./timers
 
 // How far a sender's clock may be ahead of the worker's.
@@ -10,6 +11,11 @@ const skew_minutes = 1
 
 // Takes in an event at the desk's present time.
 pub fn handle(edit desk: Desk, message: Message) {
+  claim if succeeds { keeps_time(old desk, desk, message) }
+
+  // A refused line changes nothing.
+  claim if fails { identical(desk, old desk) }
+
   if message.at is some(at) and at.minute > desk.now + skew_minutes {
     fail Refusal { reason: "{at} is in the future" }
   }
@@ -39,6 +45,19 @@ pub fn handle(edit desk: Desk, message: Message) {
       check_staff(desk, presence)
       desk.record(:back(presence))
     }
+  }
+}
+
+// A clock goes by the time in the event, and a new ticket gets its client's promise and month.
+spec fn keeps_time(before: Desk, after: Desk, message: Message) -> Bool {
+  at = if message.at is some(at) and at.minute < before.now { at.minute } else { before.now }
+  match message.event.value {
+    :open(open) => before.config.contracts.get(open.client) is some(contract)
+      and rules.was_opened(after, open.ticket, open.client, contract.promised, at)
+      and after.tickets[open.ticket].month == contract.calendar.month_of(at)
+    :ask(ask) => rules.was_asked(before, after, ask.ticket, ask.question, at)
+    :answer(answer) => rules.was_answered(before, after, answer.ticket, answer.question, at)
+    else => true
   }
 }
 

@@ -28,6 +28,7 @@ pub type Ticket {
   // The clock is paused exactly while a question is outstanding, and then nobody has the ticket.
   claim @clock.is_running == @questions.is_empty()
   claim @clock.is_running or @hold is none
+  claim @clock.since <= @last_event_at
 
 pub fn Ticket.open(opened: Opened, number: Size, calendar: Calendar, at: Minute) -> Ticket {
   Ticket {
@@ -44,6 +45,7 @@ pub fn Ticket.open(opened: Opened, number: Size, calendar: Calendar, at: Minute)
 
 // `at` is when the question was asked, which may be before `now`.
 pub fn Ticket.ask(edit self, question: Text?, calendar: Calendar, at: Minute, now: Minute) {
+  require @last_event_at <= at
   claim @questions == old @questions + [question]
   claim @clock.shows(calendar, at) == (old @clock).shows(calendar, at)
 
@@ -55,7 +57,7 @@ pub fn Ticket.ask(edit self, question: Text?, calendar: Calendar, at: Minute, no
 }
 
 pub fn Ticket.answer(edit self, question: Text?, calendar: Calendar, at: Minute) {
-  require @questions.has(question)
+  require @questions.has(question) and @last_event_at <= at
   claim @questions == (old @questions).filter(other => other != question)
   claim @clock.shows(calendar, at) == (old @clock).shows(calendar, at)
 

@@ -1,0 +1,53 @@
+// The rules of NOTES.md, said of a desk in the plainest way. Only claims use them.
+import ./desk { Desk }
+import ./minutes { Minute }
+import ./ticket { Ticket }
+
+// What a ticket's clock reads, by its own client's calendar.
+pub spec fn reading(desk: Desk, ticket: Ticket, at: Minute) -> Int {
+  contract = desk.config.contracts.get(ticket.client) else return 0
+  ticket.clock.shows(contract.calendar, at)
+}
+
+// Rule 1. A clock starts at 0, and the ticket keeps the promise that was made then.
+pub spec fn was_opened(desk: Desk, id: Str, client: Str, promised: Int, at: Minute) -> Bool {
+  desk.tickets.get(id) is some(ticket)
+    and ticket.client == client
+    and ticket.clock.promised == promised
+    and ticket.questions.is_empty()
+    and ticket.last_event_at == at
+    and counts_on(desk, ticket, at, 0)
+}
+
+// A question or an answer takes effect at `at`, even if the desk only hears of it later.
+pub spec fn was_asked(before: Desk, after: Desk, id: Str, question: Text?, at: Minute) -> Bool {
+  before.tickets.get(id) is some(was)
+    and after.tickets.get(id) is some(ticket)
+    and ticket.questions == was.questions + [question]
+    and carries_on(after, was, ticket, at)
+}
+
+pub spec fn was_answered(before: Desk, after: Desk, id: Str, question: Text?, at: Minute) -> Bool {
+  before.tickets.get(id) is some(was)
+    and after.tickets.get(id) is some(ticket)
+    and ticket.questions == was.questions.filter(other => other != question)
+    and carries_on(after, was, ticket, at)
+}
+
+spec fn carries_on(desk: Desk, was: Ticket, ticket: Ticket, at: Minute) -> Bool {
+  was.last_event_at <= at
+    and ticket.last_event_at == at
+    and ticket.client == was.client
+    and ticket.clock.promised == was.clock.promised
+    and counts_on(desk, ticket, at, reading(desk, was, at))
+}
+
+// From `at` on, the clock adds the client's working minutes to `start`, unless a question is
+// outstanding.
+spec fn counts_on(desk: Desk, ticket: Ticket, at: Minute, start: Int) -> Bool {
+  contract = desk.config.contracts.get(ticket.client) else return false
+  every later: Minute {
+    reading(desk, ticket, later)
+      == start + if ticket.questions.is_empty() { contract.calendar.counted(at, later) } else { 0 }
+  }
+}
