@@ -12,6 +12,9 @@ import ./ticket { Ticket }
 // A client, and a month of its calendar.
 pub type Period = (Text, time.YearMonth)
 
+// How a ticket ended.
+pub data Outcome { period: Period, is_late: Bool }
+
 pub type Desk {
   pub readonly config: Config,
   pub readonly now: Minute = 0,
@@ -21,7 +24,24 @@ pub type Desk {
   pub readonly last_offered: Map<Text, Minute> = Map(),  // For each person.
   finished: Set<Text> = Set(),
   unannounced: List<Entry> = [],
+  pub readonly outcomes: ProofOnly<List<Outcome>> = proof_only([]),
 }
+  // Rule 6. Every ticket is counted once, in its own client's month, and so is every miss.
+  claim every _, ticket in @tickets { @standings.has(ticket.period()) }
+  claim every outcome in @outcomes { @standings.has(outcome.period) }
+  claim every period, standing in @standings {
+    @config.contracts.get(period.0) is some(contract)
+      and standing.share == contract.share
+      and standing.opened
+        == @outcomes.count(outcome => outcome.period == period)
+          + @tickets.values().count(ticket => ticket.period() == period)
+      and standing.met
+        == @outcomes.count(outcome => outcome.period == period and not outcome.is_late)
+      and standing.missed
+        == @outcomes.count(outcome => outcome.period == period and outcome.is_late)
+          + @tickets.values().count(ticket => ticket.period() == period and ticket.is_counted_late)
+  }
+
   // Each ticket's deadline is the true one by its own client's calendar.
   claim every id, ticket in @tickets {
     ticket.id == id
@@ -60,9 +80,7 @@ pub fn Desk.ticket(self, id: Str) -> read Ticket {
   @tickets.get(id) else fail Refusal { reason: "there's no ticket {id}" }
 }
 
-pub fn Desk.misses_left(self, ticket: Ticket) -> Int {
-  @standings[(ticket.client, ticket.month)].misses_left()
-}
+pub fn Desk.misses_left(self, ticket: Ticket) -> Int { @standings[ticket.period()].misses_left() }
 
 // The misses that a ticket's contract will have left, once the ticket is counted as late or not.
 pub fn Desk.misses_left_if(self, ticket: Ticket, is_late: Bool) -> Int {
@@ -83,6 +101,15 @@ fn Desk.apply(edit self, fact: Fact) {
 
   claim if succeeds { keeps_time(old self, self, fact) }
   claim if fails { identical(self, old self) }
+
+  // A ticket only leaves when it's finished, and then it's among the outcomes for good.
+  claim if succeeds and fact is :finished(finished) {
+    period = (old @tickets)[finished.ticket].period()
+    @outcomes == old @outcomes + [Outcome { period, is_late: finished.is_late }]
+      and not @tickets.has(finished.ticket)
+  } else {
+    @outcomes == old @outcomes
+  }
 
   match fact {
     :opened(opened) => @open(opened)
@@ -180,8 +207,9 @@ fn Desk.finish(edit self, id: Str, is_late: Bool, as_of: Stamp?) {
   _ = @time_of(id, as_of)
   @count_late(id, is_late)
   ticket = @tickets.swap_remove(id) else panic("it was just found")
-  if not is_late { @standings[(ticket.client, ticket.month)].met += 1 }
+  if not is_late { @standings[ticket.period()].met += 1 }
   @finished.add(id)
+  @outcomes = proof_only(@outcomes + [Outcome { period: ticket.period(), is_late }])
 }
 
 fn Desk.count_late(edit self, id: Str, is_late: Bool) {
@@ -189,7 +217,7 @@ fn Desk.count_late(edit self, id: Str, is_late: Bool) {
 
   edit ticket = @tickets[id]
   ticket.is_counted_late = is_late
-  @standings[(ticket.client, ticket.month)].missed += if is_late { 1 } else { -1 }
+  @standings[ticket.period()].missed += if is_late { 1 } else { -1 }
 }
 
 fn Desk.offer(edit self, id: Str, staff: Str) {

@@ -66,6 +66,8 @@ pub fn Ticket.answer(edit self, question: Text?, calendar: Calendar, at: Minute)
   @last_event_at = at
 }
 
+pub fn Ticket.period(self) -> (Text, time.YearMonth) { (@client, @month) }
+
 pub fn Ticket.is_waiting(self) -> Bool { @clock.is_running and @hold is none }
 
 pub fn Ticket.defer(edit self) { @is_deferred = true }
