@@ -15,16 +15,11 @@ pub data Team { members: List<Size> = [], on_duty: Size = 0, on_late_tickets: Si
 
 // The desk has to be up to date, by `timers.advance`.
 pub fn Crew.of(desk: Desk) -> Crew {
-  var members = List<Member>(), indexes = Map<Text, Size>()
+  var members = List<Member>()
   for name, person in desk.config.staff {
     if desk.away.has(name) { continue }
-    indexes[name] = members.size
     is_on_duty = desk.config.shift_of(person).is_working(desk.now)
-    members.push(Member { name, person, is_on_duty, ticket: none })
-  }
-
-  for _, ticket in desk.tickets {
-    if ticket.hold is some(hold) { members[indexes[hold.staff]].ticket = ticket }
+    members.push(Member { name, person, is_on_duty, ticket: desk.ticket_of(name) })
   }
 
   members.sort_by(member => (member.person.skills.size, desk.last_offered.get(member.name) else 0))

@@ -21,6 +21,7 @@ pub type Desk {
   pub readonly tickets: Map<Text, Ticket> = Map(),
   pub readonly standings: Map<Period, Standing> = Map(),
   pub readonly away: Set<Text> = Set(),
+  pub readonly in_hand: Map<Text, Text> = Map(),         // The ticket that each busy person has.
   pub readonly last_offered: Map<Text, Minute> = Map(),  // For each person.
   finished: Set<Text> = Set(),
   unannounced: List<Entry> = [],
@@ -40,6 +41,14 @@ pub type Desk {
       and standing.missed
         == @outcomes.count(outcome => outcome.period == period and outcome.is_late)
           + @tickets.values().count(ticket => ticket.period() == period and ticket.is_counted_late)
+  }
+
+  // Rule 5. `in_hand` lists just the tickets that are held, so nobody ever has two.
+  claim every id, ticket in @tickets {
+    if ticket.hold is some(hold) { @in_hand.get(hold.staff) == id }
+  }
+  claim every staff, id in @in_hand {
+    @tickets.get(id) is some(ticket) and ticket.hold is some(hold) and hold.staff == staff
   }
 
   // Each ticket's deadline is the true one by its own client's calendar.
@@ -79,6 +88,8 @@ pub fn Desk.ticket(self, id: Str) -> read Ticket {
 
   @tickets.get(id) else fail Refusal { reason: "there's no ticket {id}" }
 }
+
+pub fn Desk.ticket_of(self, staff: Str) -> read Ticket? { @tickets.get(try @in_hand.get(staff)) }
 
 pub fn Desk.misses_left(self, ticket: Ticket) -> Int { @standings[ticket.period()].misses_left() }
 
@@ -190,6 +201,7 @@ fn Desk.ask(edit self, id: Str, question: Text?, as_of: Stamp?) {
     fail Refusal { reason: "that question about {id} is already outstanding" }
   }
 
+  free_holder(edit @in_hand, ticket)
   ticket.ask(question, @config.contract(ticket.client).calendar, at, @now)
 }
 
@@ -207,6 +219,7 @@ fn Desk.finish(edit self, id: Str, is_late: Bool, as_of: Stamp?) {
   _ = @time_of(id, as_of)
   @count_late(id, is_late)
   ticket = @tickets.swap_remove(id) else panic("it was just found")
+  free_holder(edit @in_hand, ticket)
   if not is_late { @standings[ticket.period()].met += 1 }
   @finished.add(id)
   @outcomes = proof_only(@outcomes + [Outcome { period: ticket.period(), is_late }])
@@ -222,7 +235,9 @@ fn Desk.count_late(edit self, id: Str, is_late: Bool) {
 
 fn Desk.offer(edit self, id: Str, staff: Str) {
   if not @ticket(id).is_waiting() { fail Refusal { reason: "{id} isn't waiting" } }
+  if @in_hand.get(staff) is some(other) { fail Refusal { reason: "{staff} already has {other}" } }
 
+  @in_hand[staff] = id
   @tickets[id].offer(staff, @now)
   @last_offered[staff] = @now
 }
@@ -238,6 +253,11 @@ fn Desk.accept(edit self, id: Str, staff: Str) {
 fn Desk.release(edit self, release: Release) {
   _ = @ticket(release.ticket)
   edit ticket = @tickets[release.ticket]
+  free_holder(edit @in_hand, ticket)
   ticket.release(@now)
   if release.cause is :not_accepted { ticket.note_lapse(release.staff) }
+}
+
+fn free_holder(edit in_hand: Map<Text, Text>, ticket: Ticket) {
+  if ticket.hold is some(hold) { in_hand.swap_remove(hold.staff) }
 }

@@ -2,11 +2,9 @@ import ./entries { Finished, Offered, Verdict }
 import ./events { Accept }
 import ./helpers { example_config, utc }
 
-fn desk_with_ticket() -> Desk {
-  var desk = Desk.new(example_config())
-  desk.move_to(utc("2027-01-11 09:00"))
-  desk.decide(:opened(Opened {
-    ticket: "T1",
+fn Desk.add_ticket(edit self, id: Str) {
+  @decide(:opened(Opened {
+    ticket: id,
     as_of: none,
     client: "thames",
     skill: "billing",
@@ -14,13 +12,18 @@ fn desk_with_ticket() -> Desk {
     promised_minutes: 120,
     effort_minutes: 60,
   }))
+}
 
+fn desk_with_ticket() -> Desk {
+  var desk = Desk.new(example_config())
+  desk.move_to(utc("2027-01-11 09:00"))
+  desk.add_ticket("T1")
   desk
 }
 
-fn Desk.give(edit self, staff: Str) {
+fn Desk.give(edit self, staff: Str, id: Str = "T1") {
   offered = Offered {
-    ticket: "T1",
+    ticket: id,
     staff,
     from: none,
     used_minutes: 0,
@@ -30,7 +33,7 @@ fn Desk.give(edit self, staff: Str) {
   }
 
   @record(:offered(offered))
-  @record(:accepted(Accept { ticket: "T1", staff }))
+  @record(:accepted(Accept { ticket: id, staff }))
 }
 
 fn question(name: Str) -> Question {
@@ -82,4 +85,12 @@ test "a damaged entry can't put a clock ahead of the desk's time" {
   expect desk.record(:asked(ahead)) fails Refusal {
     reason: "2027-01-11T09:01:00Z is in the future",
   }
+}
+
+test "a damaged entry can't give a ticket to two people, or two tickets to one" {
+  var desk = desk_with_ticket()
+  desk.add_ticket("T2")
+  desk.give("asha")
+  expect desk.give("chitra") fails Refusal { reason: "T1 isn't waiting" }
+  expect desk.give("asha", "T2") fails Refusal { reason: "asha already has T1" }
 }

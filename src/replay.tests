@@ -441,7 +441,9 @@ fn audit(day: Day, seed: Int, pace: Int, may_backdate: Bool) {
   var restored = Desk.new(config.parse(center))
   for entry in heard { restored.restore(entry) }
   expect restored.tickets == desk.tickets and restored.standings == desk.standings
-  expect restored.away == desk.away and restored.last_offered == desk.last_offered
+  expect restored.in_hand == desk.in_hand
+    and restored.away == desk.away
+    and restored.last_offered == desk.last_offered
 }
 
 test "every rule holds through a day of quiet, work or overload" {
