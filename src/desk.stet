@@ -7,7 +7,7 @@ import ./entries { Entry, Fact, Opened, Question, Release }
 import ./events { Refusal }
 import ./minutes { Minute, Stamp }
 import ./rules
-import ./ticket { Ticket }
+import ./ticket { Hold, Ticket }
 
 // A client, and a month of its calendar.
 pub type Period = (Text, time.YearMonth)
@@ -66,12 +66,16 @@ pub fn Desk.move_to(edit self, now: Minute) { @now = max(@now, now) }
 
 // Takes in something that has just happened or been decided.
 pub fn Desk.record(edit self, take fact: Fact) {
+  claim if succeeds { takes_effect(old self, self, fact) }
+
   @apply(fact)
   @unannounced.push(Entry { at: Stamp { minute: @now }, fact: format.Flat(fact) })
 }
 
 // Records a fact that was worked out from the desk as it stands.
 pub fn Desk.decide(edit self, take fact: Fact) {
+  claim takes_effect(old self, self, fact)
+
   @record(fact) catch e { panic("a decision was refused: {e.reason}") }
 }
 
@@ -111,6 +115,7 @@ fn Desk.apply(edit self, fact: Fact) {
   }
 
   claim if succeeds { keeps_time(old self, self, fact) }
+  claim if succeeds { takes_effect(old self, self, fact) }
   claim if fails { identical(self, old self) }
 
   // A ticket only leaves when it's finished, and then it's among the outcomes for good.
@@ -148,6 +153,46 @@ spec fn concerns_clock(fact: Fact, id: Str) -> Bool {
     :finished(finished) => finished.ticket == id
     else => false
   }
+}
+
+// What a fact does to its own ticket's holder and verdict. It leaves the other tickets alone.
+pub spec fn takes_effect(before: Desk, after: Desk, fact: Fact) -> Bool {
+  identical(after.config, before.config)
+    and after.now == before.now
+    and (fact is :away(_) | :back(_) or identical(after.away, before.away))
+    and (every id: Text {
+      fact.ticket() == id or after.tickets.get(id) == before.tickets.get(id)
+    })
+    and if fact.ticket() is some(id) {
+      match fact {
+        :opened(_) => after.tickets.get(id) is some(ticket) and ticket.hold is none
+        :finished(_) => not after.tickets.has(id)
+        else => before.tickets.get(id) is some(was)
+          and after.tickets.get(id) is some(ticket)
+          and changes_ticket(fact, was, ticket, after.now)
+      }
+    }
+}
+
+spec fn changes_ticket(fact: Fact, was: Ticket, ticket: Ticket, now: Minute) -> Bool {
+  is_counted_late = match fact {
+    :late(_) => true
+    :on_time(_) => false
+    else => was.is_counted_late
+  }
+
+  hold: Hold? = match fact {
+    :offered(offered) => Hold { staff: offered.staff, since: now, is_accepted: false }
+    :accepted(accepted) => Hold { staff: accepted.staff, since: now, is_accepted: true }
+    :asked(_) | :taken_back(_) | :handover(_) => none
+    else => was.hold
+  }
+
+  (ticket.is_counted_late, ticket.hold) == (is_counted_late, hold)
+    and ticket.client == was.client
+    and ticket.skill == was.skill
+    and (concerns_clock(fact, was.id) or ticket.clock == was.clock)
+    and if fact is :accepted(accepted) { was.hold?.staff == accepted.staff }
 }
 
 // A restart applies the same entries, so this also holds under a new config.

@@ -51,3 +51,30 @@ spec fn counts_on(desk: Desk, ticket: Ticket, at: Minute, start: Int) -> Bool {
       == start + if ticket.questions.is_empty() { contract.calendar.counted(at, later) } else { 0 }
   }
 }
+
+pub spec fn is_late(desk: Desk, ticket: Ticket, at: Minute) -> Bool {
+  reading(desk, ticket, at) > ticket.clock.promised
+}
+
+// Whether someone has this skill, is on their shift and isn't away.
+pub spec fn is_available(desk: Desk, staff: Str, skill: Str, at: Minute) -> Bool {
+  desk.config.staff.get(staff) is some(person)
+    and person.skills.has(skill)
+    and not desk.away.has(staff)
+    and desk.config.shifts.get(person.shift) is some(shift)
+    and shift.is_working(at)
+}
+
+// Rule 5. Whoever has the ticket is available, and has accepted it or still has time to.
+pub spec fn may_stay(desk: Desk, ticket: Ticket, at: Minute) -> Bool {
+  hold = ticket.hold else return true
+  is_available(desk, hold.staff, ticket.skill, at)
+    and (hold.is_accepted or at < hold.since + desk.config.accept_minutes)
+}
+
+// Just the late tickets are counted as misses, and none is with someone who shouldn't have it.
+pub spec fn is_up_to_date(desk: Desk, at: Minute) -> Bool {
+  every _, ticket in desk.tickets {
+    ticket.is_counted_late == is_late(desk, ticket, at) and may_stay(desk, ticket, at)
+  }
+}

@@ -2,14 +2,42 @@
 import ./desk { Desk }
 import ./entries { Cause, Fact, Release, Verdict }
 import ./minutes { Minute, end_of_time }
+import ./rules
 import ./ticket { Hold, Ticket }
+import ./ticket_clock { late_means_overrun }
 
 // Brings the desk up to this time in one step. It makes no offers.
 pub fn advance(edit desk: Desk, now: Minute) {
+  claim desk.now == max(now, old desk.now) and rules.is_up_to_date(desk, desk.now)
+
+  // Nobody is interrupted: a ticket is only taken from someone who may not keep it.
+  claim every id, was in old desk.tickets {
+    desk.tickets.get(id) is some(ticket)
+      and ticket.clock == was.clock
+      and (ticket.hold == was.hold or not rules.may_stay(old desk, was, desk.now))
+  }
+
   desk.move_to(now)
 
   var facts = List<Fact>(), misjudged = List<Text>()
+  spec before = desk
   for id, ticket in desk.tickets {
+    invariant every done, one in desk.tickets {
+      _rest.has(done) or one.is_counted_late == one.clock.is_late(desk.now) or misjudged.has(done)
+    }
+
+    invariant every done, one in desk.tickets {
+      _rest.has(done)
+        or rules.may_stay(desk, one, desk.now)
+        or any fact in facts { releases(fact, done) }
+    }
+
+    invariant every fact in facts {
+      fact is :handover(release) | :taken_back(release)
+        and desk.tickets.get(release.ticket) is some(one)
+        and not rules.may_stay(desk, one, desk.now)
+    }
+
     if ticket.is_counted_late != ticket.clock.is_late(desk.now) { misjudged.push(id) }
     hold = ticket.hold else continue
     cause = cause_to_release(desk, ticket, hold) else continue
@@ -17,12 +45,60 @@ pub fn advance(edit desk: Desk, now: Minute) {
     facts.push(if hold.is_accepted { :handover(release) } else { :taken_back(release) })
   }
 
-  for id in misjudged { judge(edit desk, id) }
-  for fact in take facts { desk.decide(fact) }
+  for index, id in misjudged {
+    invariant has_same_tickets(before, desk)
+    invariant every key, ticket in desk.tickets {
+      ticket.hold == before.tickets[key].hold
+        and (ticket.is_counted_late == ticket.clock.is_late(desk.now)
+          or misjudged[index..].has(key))
+    }
+
+    judge(edit desk, id)
+  }
+
+  for index, fact in facts {
+    invariant has_same_tickets(before, desk)
+    invariant every key, ticket in desk.tickets {
+      was = before.tickets[key]
+      ticket.is_counted_late == ticket.clock.is_late(desk.now)
+        and ticket.hold
+          == if any done in facts[..index] { releases(done, key) } { none } else { was.hold }
+    }
+
+    desk.decide(fact)
+  }
+
+  proof deadlines_are_true(desk, desk.now)
+}
+
+spec fn releases(fact: Fact, id: Str) -> Bool {
+  fact is :handover(release) | :taken_back(release) and release.ticket == id
+}
+
+// Only the tickets' holders and verdicts may differ.
+spec fn has_same_tickets(before: Desk, after: Desk) -> Bool {
+  identical(after.config, before.config)
+    and identical(after.away, before.away)
+    and after.now == before.now
+    and (every id, _ in after.tickets { before.tickets.has(id) })
+    and every id, was in before.tickets {
+      after.tickets.get(id) is some(ticket)
+        and ticket.clock == was.clock
+        and ticket.client == was.client
+        and ticket.skill == was.skill
+    }
 }
 
 // Announces that a ticket is late, or no longer is, if that's news.
 pub fn judge(edit desk: Desk, id: Str) {
+  claim has_same_tickets(old desk, desk)
+  claim every key, ticket in desk.tickets {
+    was = (old desk.tickets)[key]
+    ticket.hold == was.hold
+      and ticket.is_counted_late
+        == if key == id { ticket.clock.is_late(desk.now) } else { was.is_counted_late }
+  }
+
   ticket = desk.tickets[id]
   is_late = ticket.clock.is_late(desk.now)
   if is_late == ticket.is_counted_late { return }
@@ -32,7 +108,19 @@ pub fn judge(edit desk: Desk, id: Str) {
   desk.decide(if is_late { :late(verdict) } else { :on_time(verdict) })
 }
 
+// The deadlines, which the code goes by, agree with the clocks.
+proof fn deadlines_are_true(desk: Desk, at: Minute) {
+  require desk.now <= at
+  claim every _, ticket in desk.tickets {
+    ticket.clock.is_late(at) == rules.is_late(desk, ticket, at)
+  } by {
+    late_means_overrun(ticket.clock, desk.config.contracts[ticket.client].calendar, at)
+  }
+}
+
 fn cause_to_release(desk: Desk, ticket: Ticket, hold: Hold) -> Cause? {
+  claim if ticket.hold == hold { (result is none) == rules.may_stay(desk, ticket, desk.now) }
+
   // A restart may have brought a new list of staff.
   person = desk.config.staff.get(hold.staff) else return :not_qualified
   if not person.skills.has(ticket.skill) { return :not_qualified }
@@ -45,8 +133,18 @@ fn cause_to_release(desk: Desk, ticket: Ticket, hold: Hold) -> Cause? {
 
 // The next minute at which something may happen without an event, if there is one.
 pub fn next_due(desk: Desk) -> Minute? {
+  // The worker sleeps until then, so nothing may fall due any sooner.
+  claim if rules.is_up_to_date(desk, desk.now) {
+    every at in desk.now..(result else end_of_time) { rules.is_up_to_date(desk, at) }
+  }
+
   var next: Int = end_of_time, is_any_running = false
   for _, ticket in desk.tickets {
+    invariant next <= end_of_time
+    invariant every done, one in desk.tickets {
+      _rest.has(done) or (is_quiet(desk, one, next) and (is_any_running or one.hold is none))
+    }
+
     if ticket.clock.is_running { is_any_running = true }
     if ticket.clock.due(desk.now) is some(due) { next = min(next, due + 1) }
     if ticket.hold is some(hold) and not hold.is_accepted {
@@ -55,8 +153,33 @@ pub fn next_due(desk: Desk) -> Minute? {
   }
 
   if is_any_running {
-    for _, shift in desk.config.shifts { next = min(next, shift.steady_until(desk.now)) }
+    for _, shift in desk.config.shifts {
+      invariant next <= end_of_time and every _, one in desk.tickets { is_quiet(desk, one, next) }
+      invariant every name, done in desk.config.shifts {
+        _rest.has(name)
+          or every at in desk.now..next { done.is_working(at) == done.is_working(desk.now) }
+      }
+
+      next = min(next, shift.steady_until(desk.now))
+    }
+  }
+
+  prove if rules.is_up_to_date(desk, desk.now) {
+    every at in desk.now..next { rules.is_up_to_date(desk, at) }
+  } by {
+    prove every at in desk.now..next { rules.is_up_to_date(desk, at) } by {
+      deadlines_are_true(desk, desk.now)
+      deadlines_are_true(desk, at)
+    }
   }
 
   if next < end_of_time { next } else { none }
+}
+
+// The ticket doesn't become late before `until`, and its offer doesn't run out.
+spec fn is_quiet(desk: Desk, ticket: Ticket, until: Int) -> Bool {
+  (if ticket.clock.due(desk.now) is some(due) { until <= due + 1 })
+    and if ticket.hold is some(hold) and not hold.is_accepted {
+      until <= hold.since + desk.config.accept_minutes
+    }
 }
