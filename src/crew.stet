@@ -2,6 +2,7 @@
 import ./choice
 import ./config { Person }
 import ./desk { Desk }
+import ./rules
 import ./ticket { Ticket }
 
 pub data Member { name: Str, person: read Person, is_on_duty: Bool, ticket: read Ticket? }
@@ -9,32 +10,120 @@ pub data Member { name: Str, person: read Person, is_on_duty: Bool, ticket: read
 // It leaves out those who are away. Specialists come first, to keep the others free for what only
 // they can do, and then whoever has gone longest without an offer.
 pub type Crew { pub readonly members: List<Member>, teams: Map<Text, Team> }
+  claim every skill: Text { is_team(@teams.get(skill) else nobody, @members, skill) }
 
 // The members who have one skill.
 pub data Team { members: List<Size> = [], on_duty: Size = 0, on_late_tickets: Size = 0 }
 
 // The desk has to be up to date, by `timers.advance`.
 pub fn Crew.of(desk: Desk) -> Crew {
+  claim result.is_view_of(desk)
+
+  members = members_of(desk)
+  teams = teams_of(members)
+  Crew { members, teams }
+}
+
+pub spec fn Crew.is_view_of(self, desk: Desk) -> Bool { are_present(@members, desk) }
+
+spec fn are_present(members: [Member], desk: Desk) -> Bool {
+  (every member in members { member.is_view_of(desk) })
+    and (every name, _ in desk.config.staff {
+      desk.away.has(name) or any member in members { member.name == name }
+    })
+    and every skill: Text {
+      members.count(member => member.serves(skill)) == rules.on_duty(desk, skill)
+        and members.count(member => member.serves(skill) and member.is_on_late_ticket())
+          == rules.on_late_tickets(desk, skill)
+    }
+}
+
+spec fn Member.is_view_of(self, desk: Desk) -> Bool {
+  desk.config.staff.get(@name) == @person
+    and not desk.away.has(@name)
+    and desk.config.shifts.get(@person.shift) is some(shift)
+    and @is_on_duty == shift.is_working(desk.now)
+    and (@ticket is not none) == desk.in_hand.has(@name)
+}
+
+spec fn Member.serves(self, skill: Str) -> Bool { @is_on_duty and @person.skills.has(skill) }
+
+spec fn Member.is_on_late_ticket(self) -> Bool {
+  @ticket is some(ticket) and ticket.is_counted_late
+}
+
+spec fn is_team(team: Team, members: [Member], skill: Str) -> Bool {
+  (every index in team.members {
+    index < members.size and members[index].person.skills.has(skill)
+  })
+    and (every index, member in members {
+      if member.person.skills.has(skill) { team.members.has(index) }
+    })
+    and team.on_duty == members.count(member => member.serves(skill))
+    and team.on_late_tickets
+      == members.count(member => member.serves(skill) and member.is_on_late_ticket())
+}
+
+fn members_of(desk: Desk) -> List<Member> {
+  claim are_present(result, desk)
+
   var members = List<Member>()
   for name, person in desk.config.staff {
+    invariant every member in members { member.is_view_of(desk) }
+    invariant every done, _ in desk.config.staff {
+      _rest.has(done) or desk.away.has(done) or any member in members { member.name == done }
+    }
+
+    invariant every skill: Text {
+      members.count(member => member.serves(skill))
+          + _rest.keys().count(staff => rules.is_available(desk, staff, skill, desk.now))
+        == rules.on_duty(desk, skill)
+    }
+
+    invariant every skill: Text {
+      members.count(member => member.serves(skill) and member.is_on_late_ticket())
+          + _rest.keys().count(
+            staff => rules.is_available(desk, staff, skill, desk.now)
+              and rules.has_late_ticket(desk, staff)
+          )
+        == rules.on_late_tickets(desk, skill)
+    }
+
     if desk.away.has(name) { continue }
     is_on_duty = desk.config.shift_of(person).is_working(desk.now)
     members.push(Member { name, person, is_on_duty, ticket: desk.ticket_of(name) })
   }
 
   members.sort_by(member => (member.person.skills.size, desk.last_offered.get(member.name) else 0))
+  members
+}
+
+fn teams_of(members: [Member]) -> Map<Text, Team> {
+  claim every skill: Text { is_team(result.get(skill) else nobody, members, skill) }
 
   var teams = Map<Text, Team>()
   for index, member in members {
-    for skill in member.person.skills {
+    invariant every skill: Text {
+      is_team(teams.get(skill) else nobody, members[..index], skill)
+    }
+
+    for done, skill in member.person.skills {
+      invariant every other: Text {
+        is_team(
+          teams.get(other) else nobody,
+          members[..index + Int(member.person.skills[..done].has(other))],
+          other,
+        )
+      }
+
       edit team = teams.get_or_insert(skill, Team {})
       team.members.push(index)
       team.on_duty += Int(member.is_on_duty)
-      team.on_late_tickets += Int(member.has_late_ticket())
+      team.on_late_tickets += Int(member.is_on_duty and member.has_late_ticket())
     }
   }
 
-  Crew { members, teams }
+  teams
 }
 
 pub fn Member.is_free(self) -> Bool { @is_on_duty and @ticket is none }
@@ -53,22 +142,79 @@ pub fn Team.is_short(self, share: config.LateShare) -> Bool {
 // Someone who let its offer run out waits until each colleague on duty has had as many chances.
 // Otherwise two people who aren't at their desks could pass it between them all day.
 pub fn Crew.eligible(self, ticket: Ticket) -> List<Size> {
+  claim every index in result { @team(ticket.skill).members.has(index) }
+  claim every index in @team(ticket.skill).members {
+    if @members[index].is_on_duty { result.has(index) == @has_turn(index, ticket) }
+  }
+
   var eligible = copy @team(ticket.skill).members
-  if not ticket.lapses.is_empty() {
-    on_duty = eligible.filter(index => @members[index].is_on_duty)
-    if on_duty.map(index => @lapses(index, ticket)).min() is some(fewest) {
-      eligible.retain(index => @lapses(index, ticket) <= fewest)
-    }
+  if not ticket.lapses.is_empty() and @fewest_lapses(ticket) is some(fewest) {
+    eligible.retain(index => @lapses(index, ticket) <= fewest)
   }
 
   if ticket.last_worker is some(name) { eligible.sort_by(index => @members[index].name != name) }
   eligible
 }
 
+spec fn Crew.has_turn(self, member: Int, ticket: Ticket) -> Bool {
+  every other in @team(ticket.skill).members {
+    if @members[other].is_on_duty {
+      rules.lapses(ticket, @members[member].name) <= rules.lapses(ticket, @members[other].name)
+    }
+  }
+}
+
+// Among those on duty who are qualified for the ticket.
+fn Crew.fewest_lapses(self, ticket: Ticket) -> Int? {
+  claim every index in @team(ticket.skill).members {
+    if @members[index].is_on_duty {
+      result is some(fewest) and fewest <= rules.lapses(ticket, @members[index].name)
+    }
+  }
+
+  claim if result is some(fewest) {
+    any index in @team(ticket.skill).members {
+      @members[index].is_on_duty and fewest == rules.lapses(ticket, @members[index].name)
+    }
+  }
+
+  on_duty = @team(ticket.skill).members.filter(index => @members[index].is_on_duty)
+  on_duty.map(index => @lapses(index, ticket)).min()
+}
+
 fn Crew.lapses(self, member: Size, ticket: Ticket) -> Int {
+  require member < @members.size
+  claim result == rules.lapses(ticket, @members[member].name)
+
   ticket.lapses.count(name => name == @members[member].name)
 }
 
 pub fn Crew.first_free(self, ticket: Ticket) -> Size? {
+  claim if result is some(index) {
+    @is_open_to(index, ticket)
+  } else {
+    every index in 0..@members.size { not @is_open_to(index, ticket) }
+  }
+
   try @eligible(ticket).first_where(index => @members[index].is_free())
+}
+
+pub spec fn Crew.is_open_to(self, member: Int, ticket: Ticket) -> Bool {
+  0 <= member < @members.size
+    and @members[member].serves(ticket.skill)
+    and @members[member].ticket is none
+    and @has_turn(member, ticket)
+}
+
+// The crew says that someone may take a ticket just when the rules do.
+pub proof fn follows_rules(crew: Crew, desk: Desk, ticket: Ticket) {
+  require crew.is_view_of(desk)
+  claim every index, member in crew.members {
+    crew.is_open_to(index, ticket) == rules.may_take(desk, member.name, ticket)
+  }
+
+  claim rules.has_taker(desk, ticket)
+    == any index in 0..crew.members.size { crew.is_open_to(index, ticket) }
+  claim crew.team(ticket.skill).on_duty == rules.on_duty(desk, ticket.skill)
+  claim crew.team(ticket.skill).on_late_tickets == rules.on_late_tickets(desk, ticket.skill)
 }

@@ -78,3 +78,37 @@ pub spec fn is_up_to_date(desk: Desk, at: Minute) -> Bool {
     ticket.is_counted_late == is_late(desk, ticket, at) and may_stay(desk, ticket, at)
   }
 }
+
+// Rule 5. Someone may take a waiting ticket if they're available and idle, and have let its offers
+// run out no more often than any available colleague.
+pub spec fn may_take(desk: Desk, staff: Str, ticket: Ticket) -> Bool {
+  is_available(desk, staff, ticket.skill, desk.now)
+    and not desk.in_hand.has(staff)
+    and every other, _ in desk.config.staff {
+      if is_available(desk, other, ticket.skill, desk.now) {
+        lapses(ticket, staff) <= lapses(ticket, other)
+      }
+    }
+}
+
+pub spec fn has_taker(desk: Desk, ticket: Ticket) -> Bool {
+  any staff, _ in desk.config.staff { may_take(desk, staff, ticket) }
+}
+
+pub spec fn lapses(ticket: Ticket, staff: Str) -> Int { ticket.lapses.count(name => name == staff) }
+
+pub spec fn on_duty(desk: Desk, skill: Str) -> Int {
+  desk.config.staff.keys().count(staff => is_available(desk, staff, skill, desk.now))
+}
+
+pub spec fn on_late_tickets(desk: Desk, skill: Str) -> Int {
+  desk.config.staff.keys().count(staff => {
+    is_available(desk, staff, skill, desk.now) and has_late_ticket(desk, staff)
+  })
+}
+
+pub spec fn has_late_ticket(desk: Desk, staff: Str) -> Bool {
+  desk.in_hand.get(staff) is some(id)
+    and desk.tickets.get(id) is some(ticket)
+    and ticket.is_counted_late
+}
