@@ -17,7 +17,7 @@ pub fn Standing.misses_left(self) -> Int {
 }
 
 // Whether the promised share is on time, if this many tickets are late and the rest aren't.
-spec fn Standing.keeps_promise(self, late: Int) -> Bool {
+pub spec fn Standing.keeps_promise(self, late: Int) -> Bool {
   (@opened - late) * 100_00 >= @opened * @share.units
 }
 

@@ -59,6 +59,17 @@ pub fn choose(candidates: [Candidate]) -> Size? {
     candidates[index].tier is :owed_share
   }
 
+  // Late tickets go in turn, and beyond their share they wait for the others.
+  claim if result is some(index) and candidates[index].tier.is_late {
+    every other in candidates {
+      if other.tier == candidates[index].tier {
+        candidates[index].due <= other.due
+      } else {
+        candidates[index].tier is :owed_share
+      }
+    }
+  }
+
   first = try candidates.find_min_by(one => (Int(one.tier), one.due, one.misses_left, one.number))
   if candidates[first].misses_left <= 0 { return first }
 

@@ -199,6 +199,12 @@ pub fn Crew.first_free(self, ticket: Ticket) -> Size? {
   try @eligible(ticket).first_where(index => @members[index].is_free())
 }
 
+pub fn Crew.may_take(self, member: Size, ticket: Ticket) -> Bool {
+  claim result == @is_open_to(member, ticket)
+
+  @eligible(ticket).has(member) and @members[member].is_free()
+}
+
 pub spec fn Crew.is_open_to(self, member: Int, ticket: Ticket) -> Bool {
   0 <= member < @members.size
     and @members[member].serves(ticket.skill)
@@ -206,15 +212,30 @@ pub spec fn Crew.is_open_to(self, member: Int, ticket: Ticket) -> Bool {
     and @has_turn(member, ticket)
 }
 
-// The crew says that someone may take a ticket just when the rules do.
+// The crew says that someone may take the ticket just when the rules do, and counts as they do.
+pub spec fn Crew.agrees_on(self, desk: Desk, ticket: Ticket) -> Bool {
+  (every index, member in @members {
+    @is_open_to(index, ticket) == rules.may_take(desk, member.name, ticket)
+  })
+    and rules.has_taker(desk, ticket)
+      == (any index in 0..@members.size { @is_open_to(index, ticket) })
+    and @team(ticket.skill).on_duty == rules.on_duty(desk, ticket.skill)
+    and @team(ticket.skill).on_late_tickets == rules.on_late_tickets(desk, ticket.skill)
+}
+
 pub proof fn follows_rules(crew: Crew, desk: Desk, ticket: Ticket) {
   require crew.is_view_of(desk)
-  claim every index, member in crew.members {
-    crew.is_open_to(index, ticket) == rules.may_take(desk, member.name, ticket)
+  claim crew.agrees_on(desk, ticket)
+
+  prove every name, _ in desk.config.staff {
+    if rules.is_available(desk, name, ticket.skill, desk.now) {
+      any index in crew.team(ticket.skill).members {
+        crew.members[index].name == name and crew.members[index].is_on_duty
+      }
+    }
   }
 
-  claim rules.has_taker(desk, ticket)
-    == any index in 0..crew.members.size { crew.is_open_to(index, ticket) }
-  claim crew.team(ticket.skill).on_duty == rules.on_duty(desk, ticket.skill)
-  claim crew.team(ticket.skill).on_late_tickets == rules.on_late_tickets(desk, ticket.skill)
+  prove every index, member in crew.members {
+    crew.is_open_to(index, ticket) == rules.may_take(desk, member.name, ticket)
+  }
 }

@@ -1,20 +1,31 @@
 // Offers waiting tickets to the people who are free, and says why.
 import ./choice { Candidate, Tier }
-import ./crew { Crew }
+import ./crew { Crew, follows_rules }
 import ./desk { Desk }
 import ./entries { Deferred, Offered }
 import ./forecast { Forecast }
 import ./minutes { Stamp }
+import ./rules
 import ./ticket { Ticket }
 
 // Makes offers until nobody who is free may take a waiting ticket. The plan is made afresh for
 // each.
 pub fn assign(edit desk: Desk) {
+  claim rules.is_fully_assigned(desk)
+  claim if rules.is_up_to_date(old desk, old desk.now) { rules.is_up_to_date(desk, desk.now) }
+
   // The first reason is kept, because once others have the staff, a ticket is merely out of reach.
   var reasons_to_miss = Map<Text, Text>()
-  while next_offer(desk, edit reasons_to_miss) is some(offered) { desk.decide(:offered(offered)) }
+  while next_offer(desk, edit reasons_to_miss) is some(offered) {
+    invariant if rules.is_up_to_date(old desk, old desk.now) { rules.is_up_to_date(desk, desk.now) }
+
+    desk.decide(:offered(offered))
+  }
 
   for id, reason in reasons_to_miss {
+    invariant rules.is_fully_assigned(desk)
+    invariant if rules.is_up_to_date(old desk, old desk.now) { rules.is_up_to_date(desk, desk.now) }
+
     if desk.tickets[id].is_waiting() { desk.decide(:deferred(Deferred { ticket: id, reason })) }
   }
 }
@@ -22,8 +33,40 @@ pub fn assign(edit desk: Desk) {
 // The candidates, and for each the member who would get it.
 type Options { candidates: List<Candidate> = [], takers: List<Size> = [] }
 
+spec fn Options.has(self, id: Str) -> Bool {
+  any candidate in @candidates { candidate.id == id }
+}
+
+spec fn Options.are_sound(self, desk: Desk, crew: Crew) -> Bool {
+  @takers.size == @candidates.size and every index, candidate in @candidates {
+    desk.tickets.get(candidate.id) is some(ticket)
+      and rules.can_start(desk, ticket)
+      and crew.is_open_to(@takers[index], ticket)
+      and stands_for(candidate, desk, ticket)
+  }
+}
+
+spec fn stands_for(candidate: Candidate, desk: Desk, ticket: Ticket) -> Bool {
+  candidate.tier.is_late == ticket.is_counted_late
+    and (candidate.tier is :owed_share) == rules.is_owed(desk, ticket)
+    and (candidate.misses_left > 0) == rules.can_afford_a_miss(desk, ticket)
+    and candidate.skill == ticket.skill
+    and candidate.due == ticket.clock.queue_time()
+    and candidate.effort == ticket.effort_left(desk.now)
+}
+
 fn next_offer(desk: Desk, edit reasons_to_miss: Map<Text, Text>) -> Offered? {
+  claim if result is some(offered) {
+    rules.is_fair_offer(desk, offered.ticket, offered.staff)
+  } else {
+    rules.is_fully_assigned(desk)
+  }
+
   crew = Crew.of(desk)
+  prove every _, ticket in desk.tickets { crew.agrees_on(desk, ticket) } by {
+    follows_rules(crew, desk, ticket)
+  }
+
   if not crew.members.any(member => member.is_free()) { return none }
   if not desk.tickets.any(
     (_, ticket) => ticket.is_waiting() and crew.first_free(ticket) is not none
@@ -38,6 +81,9 @@ fn next_offer(desk: Desk, edit reasons_to_miss: Map<Text, Text>) -> Offered? {
   }
 
   Options { candidates, takers } = options(desk, crew, forecast)
+
+  // So the panic below never happens.
+  prove not candidates.is_empty()
   chosen = choice.choose(candidates) else panic("someone who is free may take a ticket")
   ticket = desk.tickets[candidates[chosen].id]
   staff = crew.members[takers[chosen]].name
@@ -53,11 +99,25 @@ fn next_offer(desk: Desk, edit reasons_to_miss: Map<Text, Text>) -> Offered? {
 }
 
 fn options(desk: Desk, crew: Crew, forecast: Forecast) -> Options {
+  proved require every _, ticket in desk.tickets { crew.agrees_on(desk, ticket) }
+  proved require forecast.covers(desk)
+  claim result.are_sound(desk, crew)
+  claim every id, ticket in desk.tickets {
+    if rules.can_start(desk, ticket) { result.has(id) }
+  }
+
   var options = Options {}
   for index, ticket in forecast.tickets {
+    invariant options.are_sound(desk, crew)
+    invariant every done in forecast.tickets[..index] {
+      if rules.can_start(desk, done) { options.has(done.id) }
+    }
+
     first_free = crew.first_free(ticket) else continue
+
+    // The plan is only a heuristic, so the person that it proposes is checked.
     (tier, taker): (Tier, Size) = match forecast.fates[index] {
-      :on_time(lane, start) if start == desk.now => (:up_next, lane)
+      :on_time(lane, start) if start == desk.now and crew.may_take(lane, ticket) => (:up_next, lane)
       :on_time(_, _) => (:on_track, first_free)
       :out_of_reach | :crowded_out(_) | :gave_way(_, _, _) => (:expected_miss, first_free)
     }
@@ -67,6 +127,13 @@ fn options(desk: Desk, crew: Crew, forecast: Forecast) -> Options {
   }
 
   for _, ticket in desk.tickets {
+    invariant options.are_sound(desk, crew)
+    invariant every id, one in desk.tickets {
+      if rules.can_start(desk, one) and not (one.is_counted_late and _rest.has(id)) {
+        options.has(id)
+      }
+    }
+
     if not (ticket.is_counted_late and ticket.is_waiting()) { continue }
     taker = crew.first_free(ticket) else continue
     is_owed = crew.team(ticket.skill).is_short(desk.config.late_share)

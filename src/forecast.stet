@@ -12,6 +12,8 @@ import ./timeline { Timeline }
 pub data Forecast { tickets: List<read Ticket>, fates: List<Fate> }
 
 pub fn Forecast.of(desk: Desk, crew: Crew) -> Forecast {
+  claim result.covers(desk)
+
   var tickets = List<read Ticket>(), late_work = Map<Text, Size>()
   for _, ticket in desk.tickets {
     if not ticket.is_waiting() { continue }
@@ -51,6 +53,15 @@ pub fn Forecast.of(desk: Desk, crew: Crew) -> Forecast {
 
   Forecast { tickets, fates: plan.make(lanes, jobs, misses_left) }
 }
+
+pub spec fn Forecast.covers(self, desk: Desk) -> Bool {
+  (every ticket in @tickets { desk.tickets.get(ticket.id) == ticket and is_planned(ticket) })
+    and every id, ticket in desk.tickets {
+      if is_planned(ticket) { @tickets.any(other => other.id == id) }
+    }
+}
+
+spec fn is_planned(ticket: Ticket) -> Bool { ticket.is_waiting() and not ticket.is_counted_late }
 
 fn cover_of(crew: Crew, skill: Str, shifts: Map<Text, List<Span>>) -> Timeline {
   names = Set.of(crew.team(skill).members.map(index => crew.members[index].person.shift))

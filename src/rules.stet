@@ -112,3 +112,58 @@ pub spec fn has_late_ticket(desk: Desk, staff: Str) -> Bool {
     and desk.tickets.get(id) is some(ticket)
     and ticket.is_counted_late
 }
+
+// The ticket is waiting, and there's someone to give it to.
+pub spec fn can_start(desk: Desk, ticket: Ticket) -> Bool {
+  ticket.questions.is_empty() and ticket.hold is none and has_taker(desk, ticket)
+}
+
+// Rule 4. Late tickets have less than their share of the staff who could do this one.
+pub spec fn is_owed(desk: Desk, ticket: Ticket) -> Bool {
+  ticket.is_counted_late
+    and on_late_tickets(desk, ticket.skill) * 100
+      < on_duty(desk, ticket.skill) * desk.config.late_share
+}
+
+pub spec fn can_afford_a_miss(desk: Desk, ticket: Ticket) -> Bool {
+  desk.standings.get((ticket.client, ticket.month)) is some(standing)
+    and standing.keeps_promise(standing.missed + 1)
+}
+
+pub spec fn are_otherwise_equal(desk: Desk, a: Ticket, b: Ticket) -> Bool {
+  a.skill == b.skill
+    and a.is_counted_late == b.is_counted_late
+    and a.clock.queue_time() == b.clock.queue_time()
+    and a.effort_left(desk.now) == b.effort_left(desk.now)
+}
+
+// Whether one ticket may be offered while another, which could start too, waits.
+pub spec fn may_go_before(desk: Desk, first: Ticket, other: Ticket) -> Bool {
+  // Rule 3.
+  if are_otherwise_equal(desk, first, other)
+      and can_afford_a_miss(desk, first)
+      and not can_afford_a_miss(desk, other) {
+    return false
+  }
+
+  // Rule 4.
+  if is_owed(desk, first) != is_owed(desk, other) { return is_owed(desk, first) }
+
+  // Late tickets go in turn, and beyond their share they wait for the others.
+  not first.is_counted_late
+    or (other.is_counted_late and first.clock.queue_time() <= other.clock.queue_time())
+}
+
+pub spec fn is_fair_offer(desk: Desk, id: Str, staff: Str) -> Bool {
+  desk.tickets.get(id) is some(ticket)
+    and can_start(desk, ticket)
+    and may_take(desk, staff, ticket)
+    and every _, other in desk.tickets {
+      if can_start(desk, other) { may_go_before(desk, ticket, other) }
+    }
+}
+
+// Rule 5. No ticket waits while someone who may take it is idle.
+pub spec fn is_fully_assigned(desk: Desk) -> Bool {
+  every _, ticket in desk.tickets { not can_start(desk, ticket) }
+}

@@ -29,6 +29,7 @@ pub type Ticket {
   claim @clock.is_running == @questions.is_empty()
   claim @clock.is_running or @hold is none
   claim @clock.since <= @last_event_at
+  claim if @clock.is_running { @clock.since == @last_event_at }
 
 pub fn Ticket.open(opened: Opened, number: Size, calendar: Calendar, at: Minute) -> Ticket {
   Ticket {

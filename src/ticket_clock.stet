@@ -100,3 +100,16 @@ pub proof fn late_means_overrun(clock: TicketClock, calendar: Calendar, now: Min
     }
   }
 }
+
+// A running clock queues by its last minute on time, or by when it resumed if it was late by then.
+pub proof fn queues_by_deadline(clock: TicketClock, calendar: Calendar) {
+  require clock.has_true_deadline(calendar) and clock.is_running
+
+  spec at = clock.queue_time()
+  claim if clock.shows(calendar, clock.since) > clock.promised {
+    at == clock.since
+  } else {
+    clock.shows(calendar, at) <= clock.promised
+      and (at == end_of_time or clock.shows(calendar, at + 1) > clock.promised)
+  }
+}
