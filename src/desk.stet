@@ -66,6 +66,7 @@ pub fn Desk.move_to(edit self, now: Minute) { @now = max(@now, now) }
 
 // Takes in something that has just happened or been decided.
 pub fn Desk.record(edit self, take fact: Fact) {
+  proved require rules.allows(self, fact)
   claim if succeeds { takes_effect(old self, self, fact) }
 
   @apply(fact)
@@ -74,6 +75,7 @@ pub fn Desk.record(edit self, take fact: Fact) {
 
 // Records a fact that was worked out from the desk as it stands.
 pub fn Desk.decide(edit self, take fact: Fact) {
+  proved require rules.allows(self, fact)
   claim takes_effect(old self, self, fact)
 
   @record(fact) catch e { panic("a decision was refused: {e.reason}") }
@@ -160,6 +162,7 @@ pub spec fn takes_effect(before: Desk, after: Desk, fact: Fact) -> Bool {
   identical(after.config, before.config)
     and after.now == before.now
     and (fact is :away(_) | :back(_) or identical(after.away, before.away))
+    and (fact is :away(_) or every staff in after.away { before.away.has(staff) })
     and (every id: Text {
       fact.ticket() == id or after.tickets.get(id) == before.tickets.get(id)
     })

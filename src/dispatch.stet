@@ -11,20 +11,20 @@ import ./ticket { Ticket }
 // Makes offers until nobody who is free may take a waiting ticket. The plan is made afresh for
 // each.
 pub fn assign(edit desk: Desk) {
-  claim rules.is_fully_assigned(desk)
-  claim if rules.is_up_to_date(old desk, old desk.now) { rules.is_up_to_date(desk, desk.now) }
+  proved require rules.is_up_to_date(desk, desk.now)
+  claim rules.is_up_to_date(desk, desk.now) and rules.is_fully_assigned(desk)
 
   // The first reason is kept, because once others have the staff, a ticket is merely out of reach.
   var reasons_to_miss = Map<Text, Text>()
   while next_offer(desk, edit reasons_to_miss) is some(offered) {
-    invariant if rules.is_up_to_date(old desk, old desk.now) { rules.is_up_to_date(desk, desk.now) }
+    invariant rules.is_up_to_date(desk, desk.now)
 
     desk.decide(:offered(offered))
   }
 
   for id, reason in reasons_to_miss {
     invariant rules.is_fully_assigned(desk)
-    invariant if rules.is_up_to_date(old desk, old desk.now) { rules.is_up_to_date(desk, desk.now) }
+    invariant rules.is_up_to_date(desk, desk.now)
 
     if desk.tickets[id].is_waiting() { desk.decide(:deferred(Deferred { ticket: id, reason })) }
   }

@@ -12,6 +12,7 @@ const skew_minutes = 1
 // Takes in an event at the desk's present time.
 pub fn handle(edit desk: Desk, message: Message) {
   claim if succeeds { keeps_time(old desk, desk, message) }
+  claim if rules.is_up_to_date(old desk, old desk.now) { rules.is_up_to_date(desk, desk.now) }
 
   // A refused line changes nothing.
   claim if fails { identical(desk, old desk) }
@@ -57,11 +58,16 @@ spec fn keeps_time(before: Desk, after: Desk, message: Message) -> Bool {
       and after.tickets[open.ticket].month == contract.calendar.month_of(at)
     :ask(ask) => rules.was_asked(before, after, ask.ticket, ask.question, at)
     :answer(answer) => rules.was_answered(before, after, answer.ticket, answer.question, at)
-    else => true
+    :finish(finish) => before.tickets.get(finish.ticket) is some(ticket)
+      and after.outcomes.last() is some(outcome)
+      and outcome.is_late == rules.is_late(before, ticket, at)
+    :accept(_) | :away(_) | :back(_) => true
   }
 }
 
 pub fn refuse(edit desk: Desk, line_number: Int, refusal: Refusal) {
+  claim if rules.is_up_to_date(old desk, old desk.now) { rules.is_up_to_date(desk, desk.now) }
+
   desk.decide(:refused(Refused { line: line_number, reason: refusal.reason }))
 }
 

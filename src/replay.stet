@@ -4,12 +4,16 @@ import ./dispatch
 import ./events { Refusal }
 import ./intake
 import ./minutes { Minute }
+import ./rules
 import ./timers
 
 // Lets time pass until the event, and takes it in. Events of one minute are weighed together, so
 // call `dispatch.assign` after the last one. A long gap can make any number of entries, so
 // `between_steps` gets the chance to take them.
 pub fn feed(edit desk: Desk, line: [u8], between_steps: fn(edit Desk)) {
+  proved require rules.is_up_to_date(desk, desk.now)
+  claim rules.is_up_to_date(desk, desk.now)
+
   message = events.parse(line)
   at = message.at else fail Refusal { reason: "in a replay, every event needs its time in `at`" }
   run_until(edit desk, at.minute, between_steps)
@@ -24,7 +28,12 @@ pub fn feed(edit desk: Desk, line: [u8], between_steps: fn(edit Desk)) {
 
 // Makes the offers of every minute before `end`.
 pub fn run_until(edit desk: Desk, end: Minute, between_steps: fn(edit Desk)) {
+  proved require rules.is_up_to_date(desk, desk.now)
+  claim rules.is_up_to_date(desk, desk.now)
+
   while desk.now < end {
+    invariant rules.is_up_to_date(desk, desk.now)
+
     dispatch.assign(edit desk)
     timers.advance(edit desk, min(timers.next_due(desk) else end, end))
     between_steps(edit desk)

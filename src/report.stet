@@ -5,9 +5,12 @@ import ./crew { Crew }
 import ./desk { Desk }
 import ./forecast { Forecast }
 import ./minutes { Stamp }
+import ./rules
 import ./ticket { Ticket }
 
 pub fn text(desk: Desk) -> Text {
+  proved require rules.is_up_to_date(desk, desk.now)
+
   "Standing at {Stamp { minute: desk.now }}\n\n{contract_table(desk)}\n{ticket_table(desk)}"
 }
 

@@ -1,5 +1,6 @@
 // The rules of NOTES.md, said of a desk in the plainest way. Only claims use them.
 import ./desk { Desk }
+import ./entries { Fact }
 import ./minutes { Minute }
 import ./ticket { Ticket }
 
@@ -166,4 +167,26 @@ pub spec fn is_fair_offer(desk: Desk, id: Str, staff: Str) -> Bool {
 // Rule 5. No ticket waits while someone who may take it is idle.
 pub spec fn is_fully_assigned(desk: Desk) -> Bool {
   every _, ticket in desk.tickets { not can_start(desk, ticket) }
+}
+
+// What may be recorded. Every change to a desk has to prove this, apart from a restart's.
+pub spec fn allows(desk: Desk, fact: Fact) -> Bool {
+  id = fact.ticket() else return true
+  ticket = desk.tickets.get(id) else return true
+  match fact {
+    :offered(offered) => is_up_to_date(desk, desk.now) and is_fair_offer(desk, id, offered.staff)
+    :taken_back(_) | :handover(_) => ticket.hold is none or not may_stay(desk, ticket, desk.now)
+    :late(_) => is_late(desk, ticket, desk.now)
+    :on_time(_) => not is_late(desk, ticket, desk.now)
+    :finished(finished) =>
+      finished.is_late == is_late(desk, ticket, finished.as_of?.minute else desk.now)
+    :opened(_)
+      | :asked(_)
+      | :answered(_)
+      | :accepted(_)
+      | :deferred(_)
+      | :away(_)
+      | :back(_)
+      | :refused(_) => true
+  }
 }

@@ -92,6 +92,8 @@ spec fn has_same_tickets(before: Desk, after: Desk) -> Bool {
 // Announces that a ticket is late, or no longer is, if that's news.
 pub fn judge(edit desk: Desk, id: Str) {
   claim has_same_tickets(old desk, desk)
+  claim desk.tickets.get(id) is some(ticket)
+    and ticket.is_counted_late == rules.is_late(desk, ticket, desk.now)
   claim every key, ticket in desk.tickets {
     was = (old desk.tickets)[key]
     ticket.hold == was.hold
@@ -99,6 +101,7 @@ pub fn judge(edit desk: Desk, id: Str) {
         == if key == id { ticket.clock.is_late(desk.now) } else { was.is_counted_late }
   }
 
+  proof deadlines_are_true(desk, desk.now)
   ticket = desk.tickets[id]
   is_late = ticket.clock.is_late(desk.now)
   if is_late == ticket.is_counted_late { return }

@@ -13,6 +13,7 @@ import ./events
 import ./intake
 import ./journal { Journal }
 import ./minutes { Minute }
+import ./rules
 import ./timers
 
 // Works until the input ends or the task is canceled, and returns how many lines were refused.
@@ -28,6 +29,8 @@ pub fn run(take config: Config, folder: Path) -> Int {
 
     // Events that arrive together are weighed together, and share one write to the disk.
     while next_line(edit lines, edit input, has_ended) {
+      invariant rules.is_up_to_date(desk, desk.now)
+
       if lines.line().trim().is_empty() { continue }
       intake.handle(edit desk, events.parse(lines.line())) catch refusal {
         intake.refuse(edit desk, lines.number, refusal)
@@ -45,7 +48,7 @@ pub fn run(take config: Config, folder: Path) -> Int {
 
     if has_ended or tasks.is_canceled() { return refusals }
 
-    match wait_for_input(timers.next_due(desk)) {
+    match wait_for_input(desk) {
       :ok(bytes) => input = bytes
       :closed => has_ended = true
       :timed_out | :canceled => {}
@@ -63,8 +66,11 @@ fn next_line(edit lines: streams.LineReader, edit input: List<u8>, has_ended: Bo
   lines.next_from_buffer(edit input, has_ended) catch _ { panic("a line has no limit") }
 }
 
-fn wait_for_input(until: Minute?) -> Stdin.read {
-  wake_at = minutes.start_of(until else minutes.end_of_time)
+fn wait_for_input(desk: Desk) -> Stdin.read {
+  // The worker never rests while there's something to take back or to offer.
+  proved require rules.is_up_to_date(desk, desk.now) and rules.is_fully_assigned(desk)
+
+  wake_at = minutes.start_of(timers.next_due(desk) else minutes.end_of_time)
   (input, _) = tasks.race(() => Stdin.read(1 << 16), () => clock.sleep_until(wake_at))
   input
 }
