@@ -37,13 +37,11 @@ pub fn Forecast.of(desk: Desk, crew: Crew) -> Forecast {
   reserve_late_share(edit lanes, desk, crew, late_work)
 
   // A ticket can be handed over, so its work goes on for as long as anyone qualified is at work.
-  var cover = Map<Text, Timeline>(), periods = Map<Period, Size>(), misses_left = List<Int>()
-  var jobs = List<Job>()
-  for ticket in tickets {
+  var cover = Map<Text, Timeline>(), jobs = List<Job>()
+  (contracts, misses_left) = allowances(desk, crew, tickets)
+  for index, ticket in tickets {
     if not cover.has(ticket.skill) { cover[ticket.skill] = cover_of(crew, ticket.skill, shifts) }
-    contract = periods.get_or_insert((ticket.client, ticket.month), misses_left.size)
-    if contract == misses_left.size { misses_left.push(misses_left_ahead(desk, crew, ticket)) }
-
+    contract = contracts[index]
     (effort, due) = (ticket.effort_left(desk.now), ticket.clock.queue_time())
     start_by = cover[ticket.skill].latest_start(effort, due)
     margin = desk.config.accept_minutes + effort / 2
@@ -62,6 +60,43 @@ pub spec fn Forecast.covers(self, desk: Desk) -> Bool {
 }
 
 spec fn is_planned(ticket: Ticket) -> Bool { ticket.is_waiting() and not ticket.is_counted_late }
+
+// Returns the misses that are left, and for each ticket the index of those that it would spend.
+fn allowances(desk: Desk, crew: Crew, tickets: [read Ticket]) -> (List<Size>, List<Int>) {
+  // Tickets share an allowance just when they have the same client and month.
+  claim result.0.size == tickets.size
+  claim every i in 0..tickets.size {
+    every j in 0..tickets.size {
+      (result.0[i] == result.0[j])
+        == (tickets[i].client == tickets[j].client and tickets[i].month == tickets[j].month)
+    }
+  }
+
+  // The plan is never told that a contract can afford more than it can.
+  claim every index, ticket in tickets {
+    result.1.get(result.0[index]) is some(left)
+      and desk.standings.get((ticket.client, ticket.month)) is some(standing)
+      and standing.keeps_promise(standing.missed + left)
+  }
+
+  var periods = Map<Period, Size>(), contracts = List<Size>(), misses_left = List<Int>()
+  for index, ticket in tickets {
+    invariant contracts.size == index
+    invariant every done in 0..index { periods.get(tickets[done].period()) == contracts[done] }
+    invariant every period, contract in periods {
+      misses_left.get(contract) is some(left)
+        and desk.standings.get(period) is some(standing)
+        and standing.keeps_promise(standing.missed + left)
+        and every other, its in periods { its != contract or other == period }
+    }
+
+    contract = periods.get_or_insert(ticket.period(), misses_left.size)
+    if contract == misses_left.size { misses_left.push(misses_left_ahead(desk, crew, ticket)) }
+    contracts.push(contract)
+  }
+
+  (contracts, misses_left)
+}
 
 fn cover_of(crew: Crew, skill: Str, shifts: Map<Text, List<Span>>) -> Timeline {
   names = Set.of(crew.team(skill).members.map(index => crew.members[index].person.shift))

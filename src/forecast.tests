@@ -1,3 +1,4 @@
+import ./dispatch
 import ./events
 import ./helpers { example_config, utc }
 import ./intake
@@ -61,4 +62,17 @@ test "each month has its own allowance" {
 
   forecast = Forecast.of(desk, Crew.of(desk))
   expect forecast.fates == [:crowded_out(1), :on_time(0, desk.now)]
+}
+
+test "a ticket in hand that's going to be late has already spent its contract's miss" {
+  var desk = Desk.new(example_config())
+  desk.move_to(utc("2027-01-11 09:00"))
+  open = `{"type":"open","client":"rhein","skill":"network","ticket":"ID","effort_minutes":EFFORT}`
+  (effort, misses_left) = each(("120", 1), ("121", 0))
+  for id in ["A", "B", "C"] {
+    intake.handle(edit desk, events.parse(open.replace("ID", id).replace("EFFORT", effort)))
+  }
+
+  dispatch.assign(edit desk)
+  expect misses_left_ahead(desk, Crew.of(desk), desk.ticket("C")) == misses_left
 }

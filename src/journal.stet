@@ -36,6 +36,8 @@ pub fn Journal.open(folder: Path, restore: fn(Entry) fails Refusal) -> Journal {
 // The entries are on the disk when this returns.
 pub fn Journal.add(edit self, batch: [Entry]) {
   claim if succeeds { io.Appender.sync returned _ }
+  claim before io.Appender.sync(_) { io.Appender.add returned _ }
+  claim before io.Appender.add(_, _) { not io.Appender.sync called }
 
   var log = io.open_appender(@path)
   if log.size != @end { fail io.error(@path, :changed) }
