@@ -17,3 +17,7 @@ test "late tickets go first within their share, and last beyond it" {
 }
 
 expect is_share_short(1, 5, 25) and not is_share_short(2, 5, 25) and not is_share_short(1, 4, 25)
+
+test "with the same deadline, the contract with fewer misses left goes first" {
+  expect choose([candidate(:on_track, 100, 5), candidate(:on_track, 100, 1)]) == 1
+}

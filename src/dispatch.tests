@@ -178,3 +178,42 @@ test "a ticket that's deferred is announced again in the wait after an answer" {
   expect decisions(story).filter(line => line.ends_with("deferred"))
     == ["09:00 C deferred", "09:04 C deferred"]
 }
+
+test "tickets that are alike go in order of arrival, whatever was finished between them" {
+  story = [
+    "09:00 open X thames network",
+    "09:00 open Y thames network",
+    "09:00 open A thames billing",
+    "09:00 finish X",
+    "09:00 open B thames billing",
+    "09:00 finish Y",
+    "09:00 open C thames billing",
+    "09:00 accept A asha",
+    "09:00 finish A",
+  ]
+
+  expect decisions(story) == ["09:00 A to asha at 0", "09:00 C deferred", "09:00 B to asha at 0"]
+}
+
+test "the plan decides a ticket's tier, but can't give it to someone unqualified" {
+  var desk = Desk.new(config.parse(example))
+  for line in [
+    `{"at":"2027-01-11T09:00:00Z","type":"open","ticket":"A","client":"thames","skill":"billing"}`,
+    `{"at":"2027-01-11T09:00:00Z","type":"open","ticket":"B","client":"thames","skill":"billing"}`,
+  ] {
+    replay.feed(edit desk, line, _ => {})
+  }
+
+  crew = Crew.of(desk)
+  forecast = Forecast {
+    ..Forecast.of(desk, crew),
+    fates: [:out_of_reach, :on_time(0, desk.now + 5)],
+  }
+
+  expect options(desk, crew, forecast).candidates.map(one => one.tier)
+    == [:expected_miss, :on_track]
+
+  wrong = Forecast { ..forecast, fates: [:on_time(0, desk.now), :on_time(1, desk.now)] }
+  expect options(desk, crew, wrong).takers.map(index => crew.members[index].name)
+    == ["asha", "asha"]
+}

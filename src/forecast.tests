@@ -1,17 +1,33 @@
+import ./config
 import ./dispatch
 import ./events
-import ./helpers { example_config, utc }
+import ./helpers { example, example_config, utc }
 import ./intake
+import ./timers
+
+fn desk_at(time: Str) -> Desk {
+  var desk = Desk.new(example_config())
+  desk.move_to(utc(time))
+  desk
+}
+
+fn Desk.tell(edit self, line: Str) { intake.handle(edit self, events.parse(line)) }
+
+fn Desk.arrive(edit self, id: Str, client: Str, skill: Str, effort: Int) {
+  fields = "\"client\":\"{client}\",\"skill\":\"{skill}\",\"effort_minutes\":{effort}"
+  @tell("\{\"type\":\"open\",\"ticket\":\"{id}\",{fields}}")
+}
+
+fn Desk.fates(self) -> List<Fate> { Forecast.of(self, Crew.of(self)).fates }
 
 // Each ticket is a client, its minutes of billing work and when it was opened.
 fn reasons(now: Str, tickets: [(Str, Int, Str)]) -> List<Text?> {
-  var desk = Desk.new(example_config())
-  desk.move_to(utc("2027-01-11 {now}"))
+  var desk = desk_at("2027-01-11 {now}")
   for index, (client, effort, opened) in tickets {
     line = `{"type":"open","skill":"billing",`
       + "\"ticket\":\"T{index}\",\"client\":\"{client}\",\"effort_minutes\":{effort},"
       + "\"at\":\"2027-01-11T{opened}:00Z\"}"
-    intake.handle(edit desk, events.parse(line))
+    desk.tell(line)
   }
 
   forecast = Forecast.of(desk, Crew.of(desk))
@@ -45,34 +61,60 @@ test "the time that late tickets are owed isn't planned for others" {
   expect reasons("09:30", [("rhein", 61, "07:00"), ("thames", 60, "09:30")]) != [none]
 }
 
-test "each month has its own allowance" {
-  // January has a miss to spare and February has none. There's time for only one of the two.
-  var desk = Desk.new(example_config())
-  desk.move_to(utc("2027-02-01 07:00"))
-  january = `"at":"2027-01-29T13:00:00Z"`
-  var lines = ["X", "Y"].flat_map(id => [
-    "\{\"type\":\"open\",\"ticket\":\"{id}\",\"client\":\"rhein\",\"skill\":\"network\",{january}}",
-    "\{\"type\":\"finish\",\"ticket\":\"{id}\",{january}}",
-  ])
-
-  long = `"type":"open","client":"rhein","skill":"billing","effort_minutes":100`
-  lines.push("\{{long},\"ticket\":\"Jan\",{january}}")
-  lines.push("\{{long},\"ticket\":\"Feb\"}")
-  for line in lines { intake.handle(edit desk, events.parse(line)) }
-
-  forecast = Forecast.of(desk, Crew.of(desk))
-  expect forecast.fates == [:crowded_out(1), :on_time(0, desk.now)]
+test "only the shifts of those who are qualified can carry a ticket on" {
+  var desk = desk_at("2027-01-11 11:30")
+  desk.tell(`{"type":"away","staff":"chitra"}`)
+  desk.arrive("A", "thames", "billing", 61)
+  expect desk.fates() == [:out_of_reach]
 }
 
-test "a ticket in hand that's going to be late has already spent its contract's miss" {
-  var desk = Desk.new(example_config())
-  desk.move_to(utc("2027-01-11 09:00"))
-  open = `{"type":"open","client":"rhein","skill":"network","ticket":"ID","effort_minutes":EFFORT}`
-  (effort, misses_left) = each(("120", 1), ("121", 0))
-  for id in ["A", "B", "C"] {
-    intake.handle(edit desk, events.parse(open.replace("ID", id).replace("EFFORT", effort)))
+test "a reason says so when the longer ticket gives way" {
+  expect reasons("09:00", [("thames", 100, "09:00"), ("thames", 30, "09:00")])
+    == ["gives way to T1, which is shorter: thames has no misses to spare", none]
+}
+
+// Rhein's January has a miss to spare, and its February has none. Both tickets are due at 09:00.
+fn desk_with_two_months(effort: Int) -> Desk {
+  var desk = desk_at("2027-01-29 13:00")
+  for id in ["X", "Y"] {
+    desk.arrive(id, "rhein", "network", 1)
+    desk.tell("\{\"type\":\"finish\",\"ticket\":\"{id}\"}")
   }
 
+  desk.arrive("Jan", "rhein", "billing", effort)
+  desk.move_to(utc("2027-02-01 07:00"))
+  desk.arrive("Feb", "rhein", "billing", effort)
+  desk
+}
+
+test "each month has its own allowance" {
+  desk = desk_with_two_months(100)
+  expect desk.fates() == [:crowded_out(1), :on_time(0, desk.now)]
+}
+
+test "a ticket in hand that's going to be late has already spent a miss, of its own month" {
+  (effort, february) = each((120, 0), (121, -1))
+  var desk = desk_with_two_months(effort)
   dispatch.assign(edit desk)
-  expect misses_left_ahead(desk, Crew.of(desk), desk.ticket("C")) == misses_left
+  expect desk.in_hand.get("asha") == "Feb"
+  expect misses_left_ahead(desk, Crew.of(desk), desk.ticket("Feb")) == february
+  expect misses_left_ahead(desk, Crew.of(desk), desk.ticket("Jan")) == 1
+}
+
+test "waiting late work is divided within the late share, starting with whoever is on it" {
+  three = `"bala": { "shift": "day", "skills": ["billing"] }, "dev": { "shift": "day", "skills": [`
+  source = example
+    .replace(`"bala": { "shift": "day", "skills": ["network"`, three + `"billing"`)
+    .replace(`"late_share": 25`, `"late_share": 50`)
+  var desk = Desk.new(config.parse(source))
+  desk.move_to(utc("2027-01-11 07:00"))
+  desk.arrive("A", "rhein", "billing", 10)
+  timers.advance(edit desk, utc("2027-01-11 09:30"))
+  dispatch.assign(edit desk)
+
+  crew = Crew.of(desk)
+  expect crew.members.map(member => member.name) == ["bala", "dev", "asha", "chitra"]
+  var lanes = [0, 0, 10, 0].map(busy => Lane { timeline: Timeline.of([]), busy })
+  reserve_late_share(edit lanes, desk, crew, Map.of_pairs([("billing", 61)]))
+  expect lanes.map(lane => lane.busy) == [31, 0, 41, 0]
 }

@@ -73,6 +73,7 @@ test "an event that doesn't fit is refused, and changes nothing" {
     (`{"type":"answer","ticket":"T1"}`, "no such question about T1 is outstanding"),
     (`{"type":"finish","ticket":"T2"}`, "there's no ticket T2"),
     (`{"type":"away","staff":"x"}`, "there's nobody called x"),
+    (`{"type":"back","staff":"x"}`, "there's nobody called x"),
     (
       `{"at":"2027-01-11T09:02:00Z","type":"finish","ticket":"T1"}`,
       "2027-01-11T09:02:00Z is in the future",

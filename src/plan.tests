@@ -108,3 +108,9 @@ test "what's planned can really be done" (drawn: List<(Small, Small, Small)>, sp
     for minute in start..start + jobs[index].effort { expect taken.add((lane, minute)) }
   }
 }
+
+test "a longer ticket isn't given up unless that makes room" {
+  // The shift ends soon, so the last job has to start long before it's due.
+  urgent = Job { ..job(0, 10, 100), start_by: 5, safe_start_by: 5 }
+  expect kept(make(lanes(1), [job(0, 20, 40), job(0, 20, 40), urgent], [0])) == [true, true, false]
+}

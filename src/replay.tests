@@ -196,12 +196,15 @@ fn Auditor.misses_left(self, of: Case) -> Int {
   left
 }
 
-fn Auditor.is_owed(self, one: Case) -> Bool {
-  if not one.is_late() or not @can_start(one) { return false }
+fn Auditor.on_late_tickets(self, skill: Str) -> Int {
+  team = @team(skill)
+  @cases.count((_, held) => held.is_late() and held.holder is some(who) and team.has(who))
+}
 
-  team = @team(one.skill)
-  on_late = @cases.count((_, held) => held.is_late() and held.holder is some(who) and team.has(who))
-  on_late * 100 < team.size * 40
+fn Auditor.is_owed(self, one: Case) -> Bool {
+  one.is_late()
+    and @can_start(one)
+    and @on_late_tickets(one.skill) * 100 < @team(one.skill).size * 40
 }
 
 // The least goes first.
@@ -228,6 +231,11 @@ fn Auditor.check_offer(self, offered: Offered, staff: Staff) {
   }
 
   is_owed = @is_owed(chosen)
+  if offered.reason.starts_with("late tickets keep") {
+    counts = "had {@on_late_tickets(chosen.skill)} of {@team(chosen.skill).size}"
+    expect is_owed and offered.reason.ends_with(counts)
+  }
+
   for _, other in @cases {
     if not @can_start(other) { continue }
     expect is_owed or not @is_owed(other)
