@@ -42,6 +42,26 @@ test "damage before the last line is refused, and left as it is" {
   expect Fs.files["data/journal.jsonl"] == before
 }
 
+test "a whole last line that can't be understood is refused, and not dropped as unfinished" {
+  add_batches([[1], [2]])
+  changed = io.read("data/journal.jsonl").replace(`"line":2`, `"line":"2"`)
+  io.save("data/journal.jsonl", changed)
+  expect add_batches([[3]]) fails Damaged { line: 2, .. }
+  expect io.read("data/journal.jsonl") == changed
+}
+
+test "a batch that a killed worker hadn't synced is safe once the next one has taken it in" {
+  add_batches([[1]])
+  {
+    var log = io.open_appender("data/journal.jsonl")
+    log.add("{json.encode(batch([2]))}\n")
+  }
+
+  add_batches([])
+  Disk.restart(each(0..10))
+  expect saved() == batch([1, 2])
+}
+
 test "a journal that's removed isn't silently begun again" {
   var journal = Journal.open("data", _ => {})
   journal.add(batch([1]))

@@ -117,6 +117,30 @@ test "the worker acts on timers while its input is silent" with scenarios {
   })
 }
 
+test "an offer is taken back as soon as its last minute is over" with scenarios {
+  on_monday("09:00", () => {
+    worker = start_command(run)
+    send(worker, open("A"))
+    wait(9m + 57s)
+    expect not worker.stdout().contains("taken_back")
+    wait(2s)
+    expect worker.stdout().contains("taken_back")
+  })
+}
+
+test "a signal doesn't lose what the worker has read and is saving" with scenarios {
+  on_monday("09:00", () => {
+    worker = start_command(run)
+    send(worker, open("A"))
+    worker.type_text(open("B"))
+    wait(each(0ms, 1ms, 2ms, 5ms, 20ms))
+    worker.signal(:term)
+    _ = worker.wait_for_exit(1m)
+    expect worker.stderr() == ""
+    expect run_command("history --data data").stdout == worker.stdout()
+  })
+}
+
 test "a line may come in pieces, with a timer between them, and needs no last newline"
     with scenarios {
   on_monday("09:00", () => {
@@ -213,6 +237,12 @@ test "time doesn't go back when the machine's clock does" with scenarios {
     _ = run_command(run, input: open("A"))
     move_clock(-1h)
     expect gist(run_command(run, input: asha_accepts).stdout) == ["09:00 accepted asha"]
+
+    wait(90m)
+    _ = run_command(run, input: `{"type":"away","staff":"bala"}`)
+    move_clock(-1h)
+    expect gist(run_command(run, input: `{"type":"back","staff":"bala"}`).stdout)
+      == ["09:30 back bala"]
   })
 }
 
@@ -277,6 +307,17 @@ test "a report counts the time since the worker stopped, and saves nothing" with
       "A       thames  billing  480/120  late  waiting, with nobody qualified on duty",
     ]
     expect read_file("data/journal.jsonl") == saved
+  })
+}
+
+test "a report says which tickets are on offer and which are paused" with scenarios {
+  on_monday("09:00", () => {
+    _ = run_command(run, input: open("A") + open("B") + `{"type":"ask","ticket":"B"}` + "\n")
+    wait(5m)
+    expect run_command(show_report).stdout.lines()[6..] == [
+      "A       thames  billing    5/120  2027-01-11T11:00:00Z  offered to asha",
+      "B       thames  billing    0/120  -                     paused for a question",
+    ]
   })
 }
 
