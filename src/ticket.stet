@@ -46,7 +46,7 @@ pub fn Ticket.open(opened: Opened, number: Size, calendar: Calendar, at: Minute)
 
 // `at` is when the question was asked, which may be before `now`.
 pub fn Ticket.ask(edit self, question: Text?, calendar: Calendar, at: Minute, now: Minute) {
-  require @last_event_at <= at
+  proved require @last_event_at <= at
   claim @questions == old @questions + [question]
   claim @clock.shows(calendar, at) == (old @clock).shows(calendar, at)
 
@@ -58,7 +58,7 @@ pub fn Ticket.ask(edit self, question: Text?, calendar: Calendar, at: Minute, no
 }
 
 pub fn Ticket.answer(edit self, question: Text?, calendar: Calendar, at: Minute) {
-  require @questions.has(question) and @last_event_at <= at
+  proved require @questions.has(question) and @last_event_at <= at
   claim @questions == (old @questions).filter(other => other != question)
   claim @clock.shows(calendar, at) == (old @clock).shows(calendar, at)
 
