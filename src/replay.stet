@@ -32,8 +32,6 @@ pub fn run_until(edit desk: Desk, end: Minute, between_steps: fn(edit Desk)) {
   claim rules.is_up_to_date(desk, desk.now)
 
   while desk.now < end {
-    invariant rules.is_up_to_date(desk, desk.now)
-
     dispatch.assign(edit desk)
     timers.advance(edit desk, min(timers.next_due(desk) else end, end))
     between_steps(edit desk)

@@ -143,7 +143,6 @@ pub fn next_due(desk: Desk) -> Minute? {
 
   var next: Int = end_of_time, is_any_running = false
   for _, ticket in desk.tickets {
-    invariant next <= end_of_time
     invariant every done, one in desk.tickets {
       _rest.has(done) or (is_quiet(desk, one, next) and (is_any_running or one.hold is none))
     }

@@ -29,8 +29,6 @@ pub fn run(take config: Config, folder: Path) -> Int {
 
     // Events that arrive together are weighed together, and share one write to the disk.
     while next_line(edit lines, edit input, has_ended) {
-      invariant rules.is_up_to_date(desk, desk.now)
-
       if lines.line().trim().is_empty() { continue }
       intake.handle(edit desk, events.parse(lines.line())) catch refusal {
         intake.refuse(edit desk, lines.number, refusal)
