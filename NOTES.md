@@ -28,19 +28,20 @@ Time
 Tickets
 - A ticket is a miss as soon as it's late, finished or not. Its id can't be used again, so an `open` or a `finish` that's sent twice is refused the second time.
 - Anyone may ask about a ticket or finish it, whoever has it. Either frees that person. An answered ticket waits its turn again.
-- "Otherwise equal" means the same skill, deadline and estimated work left. Late tickets go in the order that they became late, and one that was paused while late goes by when it was answered.
+- "Otherwise equal" means the same skill, deadline and estimated work left. Late tickets go in the order that they became late, and one that was paused while late goes by when it was answered, as if that were its deadline.
 - A ticket that has outrun its estimate is expected to need another quarter of it. The plan's margin is half the work left, plus `accept_minutes`.
 - `deferred` is announced once in each wait, and only when an offer is made. An offer or a question ends a wait. It's a forecast, and the ticket may still be on time.
 
 Staff
 - A person has one ticket at a time, and is never interrupted. So the late share is restored as people come free.
+- Someone who has a late ticket counts toward the late share of each of their skills.
 - Between people who can start equally soon, a ticket goes to whoever last worked on it, then to the one with the fewest skills, then to the one longest without an offer. The plan may pass over that person, to keep them for another ticket that's waiting.
-- Someone who lets an offer run out isn't offered that ticket again until each qualified colleague on duty has had as many chances.
+- Someone who lets an offer run out isn't offered that ticket again until each qualified colleague on duty has had as many chances. That holds even for a late ticket that's owed its share.
 - A handover happens in the minute that the shift ends. The ticket keeps its deadline and the work done, and competes with the others that are waiting.
 - Someone who is `away` stays so, across shifts, until `back`.
 
 Restarts and a changed config
 - A crash can fall between saving an entry and printing it. `history` has it, and an offer that nobody saw runs out as usual.
-- An unfinished last line of the journal is dropped. Any other damage stops the command.
+- A last line of the journal that's unfinished, or isn't JSON, is dropped, since a power cut can leave either. Any other line that can't be read, or doesn't fit those before it, stops the command.
 - A ticket keeps the hours that it was promised when it was opened. A new calendar applies to the whole life of unfinished tickets, and a new `share` to every month.
 - A client that the journal names has to stay in the config. Staff can be removed, and their tickets are handed over.

@@ -59,16 +59,40 @@ Before each offer, it plans the waiting tickets over the staff's shifts, in orde
 
 Someone who is free then gets, in this order: a late ticket, if those have less than their share of the staff; a ticket that can be on time; one that's expected to be late; any other late one. [NOTES.md](NOTES.md) has the details and the open questions.
 
-With 300 staff, an offer takes about 1 ms with 2,000 tickets waiting, 20 ms with 10,000, and half a second with 100,000.
+## How fast it is
+The plan is made again for each offer, and for a report. Its cost depends on how many waiting tickets aren't late yet, how many people can do each, and how many tickets fit in a person's queue before they're due. Late tickets cost little. These are the times for one offer with 300 staff, on one machine, and they vary by about a third from run to run.
+
+| Tickets waiting | `mixed` | `crowded` |
+|-|-|-|
+| 2,000 | 2 ms | 15 ms |
+| 10,000 | 50 ms | 0.7 s |
+| 20,000 | 0.1 s | 1.7 s |
+| 100,000 | 0.6 s | 17 s |
+
+- `mixed` has 12 skills with 3 to a person, 40 contracts of 4 to 8 hours, and efforts of 15 to 90 minutes. About half of its tickets are late already.
+- `crowded` has 2 skills that everyone has, 20 contracts of 4 to 20 hours, and efforts of 10 to 120 minutes. No ticket is late yet.
+
+When many people come free together, as at a change of shift, multiply by their number. Until the last of those offers is made, the worker reads and announces nothing. To measure it, run `PROGRAM=… test/load.py 20000 crowded` in an empty folder.
 
 ## What's proved
-- A running clock gains one for each working minute of the calendar it's given, in any time zone, and a paused one gains nothing. It's paused exactly while a question is outstanding, and asking or answering doesn't change its reading. Its deadline says "late" exactly when that reading is over the promise. Which minutes are working ones, and that each ticket is given its own client's calendar, are only tested.
-- No offer, acceptance, taking back or handover changes any ticket's clock.
-- Among the tickets put up for a choice, a contract with misses left never goes before an otherwise equal one with none, and nothing goes before a late ticket that's marked as owed its share. Finding those tickets, and counting the staff on late ones, are only tested.
-- Spending the misses that are left keeps the promised share, and one more breaks it. Counting the tickets and misses is only tested.
-- The worker prints a batch of entries only after the journal has synced it. What's written, and reading it back, are only tested.
+[src/rules.stet](src/rules.stet) states the rules that the proofs use. They hold for `run` and `replay`, with any config and any events.
+
+- **Clocks.** A ticket's clock counts its own client's working minutes from its opening, leaving out those when a question was outstanding. A backdated event takes effect at its own time. The ticket keeps the hours that it was promised, across restarts too. Which minutes are working ones is only tested.
+- **Reassignment.** No offer, acceptance, taking back or handover changes any ticket's clock.
+- **Ties.** A ticket whose contract can afford a miss is never offered while an otherwise equal one waits that someone may take, and whose contract can't. That goes for late tickets too. The work left, which is part of being equal, is only tested.
+- **The late share.** While late tickets have less than their share of a skill's staff, and someone may take one, only such tickets are offered. They go in the order that NOTES.md gives, and beyond their share they wait for the others. This is about each offer: nobody is interrupted to restore the share.
+- **Staff.** Nobody has two tickets, and a ticket is only offered to someone who is qualified, on duty and not away. Whenever the worker waits, no ticket is with someone who has gone home or let its offer run out, and none waits while someone who may take it is idle. No ticket is taken from someone who may keep it, except by a question or its end. Keeping the lists of who is away and who let an offer run out is only tested.
+- **Timers.** No deadline passes, no offer runs out and no holder's shift ends before the minute that the worker sets its timer for. That it wakes then, and when a shift begins, is only tested.
+- **Allowances.** Each ticket is counted once, for its own client and month. At each offer and report, the misses are just the unfinished tickets whose clocks are over the promise, and those that were over it when they were finished. Spending the misses that are left keeps the promised share, and one more breaks it. The allowances that are worked out for the plan are each month's own, and never more than is left. Which month a minute is in, and the figures that are printed, are only tested.
+- **Refusals.** An event that's refused changes nothing, though in a replay its time still passes. That a valid event is accepted is only tested.
+- **Saving.** The worker prints a batch of entries only after the journal has written and synced it. What's written, and that reading it back restores the desk, are only tested.
+
+## What's checked as it runs
+- The person that the plan proposes for a ticket is checked before each offer, so no rule above depends on the plan.
+- A journal is refused if a line can't be read, or doesn't fit those before it, as when it gives someone a second ticket. It has no checksums, so damage that leaves a plausible entry isn't noticed.
 
 ## What's only tested
-- An independent auditor follows random days minute by minute, and checks the clocks, ties, late share, qualifications, offers, handovers and counts of misses.
+- An independent auditor follows random days minute by minute, through a change of clocks, a holiday and the end of a month, with backdated events and second questions. It checks the clocks, ties, late share, who gets each ticket, handovers and the figures in the entries.
 - The plan is a heuristic. For one person it's compared with a search of every schedule, with one contract or with equal efforts. For a team, its schedules are checked to be possible, and a simulated week of rushes has to keep every promise.
-- Restarts, kills, power cuts, failing disks, damaged input and reports beside a busy worker run on a simulated machine. The scripts in test/ run the built program, with a backlog of 10,000 tickets.
+- Reading the config and the events, and the wording of reasons and reports.
+- Restarts, changed configs, signals, kills, power cuts, failing disks, damaged input and reports beside a busy worker run on a simulated machine. The scripts in test/ run the built program, with both shapes of backlog at 10,000 tickets.
