@@ -217,3 +217,16 @@ test "the plan decides a ticket's tier, but can't give it to someone unqualified
   expect options(desk, crew, wrong).takers.map(index => crew.members[index].name)
     == ["asha", "asha"]
 }
+
+test "months of offers that nobody accepts don't bog the worker down" {
+  var desk = Desk.new(config.parse(example.replace(`"accept_minutes": 10`, `"accept_minutes": 1`)))
+  replay.feed(
+    edit desk,
+    `{"at":"2027-01-11T09:00:00Z","type":"open","ticket":"A","client":"thames","skill":"billing"}`,
+    _ => {},
+  )
+
+  replay.run_until(edit desk, utc("2027-08-02 09:00"), (edit later) => { _ = later.take_entries() })
+  assign(edit desk)
+  expect desk.in_hand.get("asha") == "A"
+}
