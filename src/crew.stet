@@ -186,7 +186,7 @@ fn Crew.lapses(self, member: Size, ticket: Ticket) -> Int {
   require member < @members.size
   claim result == rules.lapses(ticket, @members[member].name)
 
-  ticket.lapses.count(name => name == @members[member].name)
+  ticket.lapses.get(@members[member].name) else 0
 }
 
 pub fn Crew.first_free(self, ticket: Ticket) -> Size? {

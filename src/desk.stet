@@ -164,7 +164,7 @@ pub spec fn takes_effect(before: Desk, after: Desk, fact: Fact) -> Bool {
     and (fact is :away(_) | :back(_) or identical(after.away, before.away))
     and (fact is :away(_) or every staff in after.away { before.away.has(staff) })
     and (every id: Text {
-      fact.ticket() == id or after.tickets.get(id) == before.tickets.get(id)
+      fact.ticket() == id or identical(after.tickets.get(id), before.tickets.get(id))
     })
     and if fact.ticket() is some(id) {
       match fact {

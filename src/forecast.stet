@@ -53,7 +53,9 @@ pub fn Forecast.of(desk: Desk, crew: Crew) -> Forecast {
 }
 
 pub spec fn Forecast.covers(self, desk: Desk) -> Bool {
-  (every ticket in @tickets { desk.tickets.get(ticket.id) == ticket and is_planned(ticket) })
+  (every ticket in @tickets {
+    identical(desk.tickets.get(ticket.id), ticket) and is_planned(ticket)
+  })
     and every id, ticket in desk.tickets {
       if is_planned(ticket) { @tickets.any(other => other.id == id) }
     }

@@ -96,7 +96,7 @@ pub spec fn has_taker(desk: Desk, ticket: Ticket) -> Bool {
   any staff, _ in desk.config.staff { may_take(desk, staff, ticket) }
 }
 
-pub spec fn lapses(ticket: Ticket, staff: Str) -> Int { ticket.lapses.count(name => name == staff) }
+pub spec fn lapses(ticket: Ticket, staff: Str) -> Int { ticket.lapses.get(staff) else 0 }
 
 pub spec fn on_duty(desk: Desk, skill: Str) -> Int {
   desk.config.staff.keys().count(staff => is_available(desk, staff, skill, desk.now))

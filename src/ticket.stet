@@ -19,7 +19,8 @@ pub type Ticket {
   pub readonly last_event_at: Minute,  // Of its opening, its questions and their answers.
   pub readonly hold: Hold? = none,
   pub readonly last_worker: Text? = none,
-  pub readonly lapses: List<Text> = [],  // Who let an offer run out, since it was last accepted.
+  // How many of its offers each person has let run out, since it was last accepted.
+  pub readonly lapses: Map<Text, Int> = Map(),
   pub readonly is_deferred: Bool = false,
   pub is_counted_late: Bool = false,
   effort: Length,
@@ -93,7 +94,7 @@ pub fn Ticket.release(edit self, now: Minute) {
   @hold = none
 }
 
-pub fn Ticket.note_lapse(edit self, staff: Str) { @lapses.push(staff) }
+pub fn Ticket.note_lapse(edit self, staff: Str) { @lapses.increment(staff) }
 
 fn Ticket.minutes_worked(self, now: Minute) -> Size {
   @worked + if @hold is some(hold) and hold.is_accepted { now - hold.since } else { 0 }
