@@ -230,3 +230,21 @@ test "months of offers that nobody accepts don't bog the worker down" {
   assign(edit desk)
   expect desk.in_hand.get("asha") == "A"
 }
+
+test "someone who isn't at their desk doesn't use up the late share" {
+  story = [
+    "06:00 away asha",
+    "06:00 away bala",
+    "07:00 open A rhein billing",
+    "07:00 open B rhein billing",
+    "09:30 open C thames billing",
+    "09:30 back asha",
+    "09:30 back bala",
+    "09:30 accept C bala",
+    "09:45 open D thames billing",
+    "09:45 finish C",
+  ]
+
+  expect decisions(story, two_on_billing)[4..]
+    == ["09:40 A taken back, not_accepted", "09:40 B to asha at 160", "09:45 A to bala at 165"]
+}
