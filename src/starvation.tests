@@ -1,0 +1,81 @@
+// Keeps every skill overloaded, and sees that no late ticket is left waiting for good. It judges
+// only by when work starts, and knows nothing of how the share is counted.
+import random
+import ./config
+import ./desk { Desk }
+import ./dispatch
+import ./events
+import ./helpers { utc }
+import ./intake
+import ./timers
+
+type Habit =
+  | prompt
+  | absent  // Never accepts, and hasn't said `away`.
+
+data Worker { skills: Str, habit: Habit }
+
+// Less than the estimate, so that a ticket that starts in time ends in time.
+const work_minutes = 25
+const always = `{"zone":"UTC","hours":["mon-sun 00:00-24:00"]}`
+
+fn center(team: [Worker], late_share: Int) -> Text {
+  people = List.filled_by(team.size, number => {
+    skills = team[number].skills.words().map(skill => "\"{skill}\"").join(",")
+    "\"{number}\":\{\"shift\":\"all\",\"skills\":[{skills}]}"
+  })
+
+  `{"accept_minutes":10,"skills":{"x":30,"y":30},`
+    + "\"late_share\":{late_share},\"shifts\":\{\"all\":{always}},\"staff\":\{{people.join(",")}},"
+    + "\"clients\":\{\"c\":\{\"share\":90,\"within_hours\":1,\"calendar\":{always}}}}"
+}
+
+fn tell(edit desk: Desk, kind: Str, id: Str, fields: Str = "") {
+  intake.handle(edit desk, events.parse("\{\"type\":\"{kind}\",\"ticket\":\"{id}\"{fields}}"))
+}
+
+// Each person accepts or finishes what they have, as their habit is.
+fn work(edit desk: Desk, team: [Worker]) {
+  for number, worker in team {
+    ticket = desk.ticket_of("{number}") else continue
+    hold = ticket.hold else panic("it's in hand")
+    if hold.is_accepted {
+      if desk.now - hold.since == work_minutes { tell(edit desk, "finish", ticket.id) }
+    } else if worker.habit is :prompt {
+      tell(edit desk, "accept", ticket.id, ",\"staff\":\"{number}\"")
+    }
+  }
+}
+
+// The late ticket that's first in line has to be started in the time that four tickets take.
+fn expect_no_starvation(edit rng: random.Rng, team: [Worker]) {
+  var desk = Desk.new(config.parse(center(team, 10 + rng.below(20))))
+  var start_by = Map<Text, Int>()
+  for minute in 0..10 * 60 {
+    timers.advance(edit desk, utc("2027-01-04 00:00") + minute)
+    work(edit desk, team)
+
+    // They come half as fast again as the skill's staff could finish them.
+    skill = if minute % 2 == 0 { "x" } else { "y" }
+    staff = team.count(worker => worker.skills.contains(skill))
+    if staff > 0 and rng.below(work_minutes) < 3 * staff {
+      tell(edit desk, "open", "T{minute}", ",\"client\":\"c\",\"skill\":\"{skill}\"")
+    }
+
+    // Nothing is offered for three hours, as if the worker were down, so many are late by then.
+    if minute < 3 * 60 { continue }
+
+    dispatch.assign(edit desk)
+    late = desk.tickets.values().filter(one => one.is_counted_late and one.last_worker is none)
+    first = late.min_by(ticket => ticket.number) else continue
+    expect minute <= start_by.get_or_insert(first.id, minute + 4 * work_minutes)
+  }
+}
+
+test "no late ticket waits for good while some of the team aren't at their desks" {
+  var rng = random.new(each(0..20))
+  var team = List.filled(1 + rng.below(6), Worker { skills: "x", habit: :prompt })
+  team.grow_by(1 + rng.below(2), Worker { skills: "x", habit: :absent })
+  rng.shuffle(edit team)
+  expect_no_starvation(edit rng, team)
+}
