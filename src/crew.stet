@@ -5,7 +5,13 @@ import ./desk { Desk }
 import ./rules
 import ./ticket { Ticket }
 
-pub data Member { name: Str, person: read Person, is_on_duty: Bool, ticket: read Ticket? }
+pub data Member {
+  name: Str,
+  person: read Person,
+  is_on_duty: Bool,
+  is_unresponsive: Bool,
+  ticket: read Ticket?,
+}
 
 // It leaves out those who are away. Specialists come first, to keep the others free for what only
 // they can do, and then whoever has gone longest without an offer.
@@ -43,13 +49,14 @@ spec fn Member.is_view_of(self, desk: Desk) -> Bool {
     and not desk.away.has(@name)
     and desk.config.shifts.get(@person.shift) is some(shift)
     and @is_on_duty == shift.is_working(desk.now)
+    and @is_unresponsive == desk.unresponsive.has(@name)
     and (@ticket is not none) == desk.in_hand.has(@name)
 }
 
 spec fn Member.serves(self, skill: Str) -> Bool { @is_on_duty and @person.skills.has(skill) }
 
 spec fn Member.is_on_late_ticket(self) -> Bool {
-  @ticket is some(ticket) and ticket.is_counted_late
+  @ticket is some(ticket) and ticket.is_counted_late and not @is_unresponsive
 }
 
 spec fn is_team(team: Team, members: [Member], skill: Str) -> Bool {
@@ -91,7 +98,8 @@ fn members_of(desk: Desk) -> List<Member> {
 
     if desk.away.has(name) { continue }
     is_on_duty = desk.config.shift_of(person).is_working(desk.now)
-    members.push(Member { name, person, is_on_duty, ticket: desk.ticket_of(name) })
+    is_unresponsive = desk.unresponsive.has(name)
+    members.push(Member { name, person, is_on_duty, is_unresponsive, ticket: desk.ticket_of(name) })
   }
 
   members.sort_by(member => (member.person.skills.size, desk.last_offered.get(member.name) else 0))
@@ -128,7 +136,10 @@ fn teams_of(members: [Member]) -> Map<Text, Team> {
 
 pub fn Member.is_free(self) -> Bool { @is_on_duty and @ticket is none }
 
-pub fn Member.has_late_ticket(self) -> Bool { @ticket is some(ticket) and ticket.is_counted_late }
+// Someone who isn't at their desk could otherwise use up the late share, with offer after offer.
+pub fn Member.has_late_ticket(self) -> Bool {
+  not @is_unresponsive and @ticket is some(ticket) and ticket.is_counted_late
+}
 
 const nobody = Team {}
 

@@ -21,6 +21,8 @@ pub type Desk {
   pub readonly tickets: Map<Text, Ticket> = Map(),
   pub readonly standings: Map<Period, Standing> = Map(),
   pub readonly away: Set<Text> = Set(),
+  // Those who have let an offer run out, and haven't accepted one or said `back` since.
+  pub readonly unresponsive: Set<Text> = Set(),
   pub readonly in_hand: Map<Text, Text> = Map(),         // The ticket that each busy person has.
   pub readonly last_offered: Map<Text, Minute> = Map(),  // For each person.
   finished: Set<Text> = Set(),
@@ -144,7 +146,10 @@ fn Desk.apply(edit self, fact: Fact) {
       @tickets[deferred.ticket].defer()
     }
     :away(presence) => { @away.add(presence.staff) }
-    :back(presence) => { @away.swap_remove(presence.staff) }
+    :back(presence) => {
+      @away.swap_remove(presence.staff)
+      @unresponsive.swap_remove(presence.staff)
+    }
     :refused(_) => {}
   }
 }
@@ -162,6 +167,8 @@ pub spec fn takes_effect(before: Desk, after: Desk, fact: Fact) -> Bool {
   identical(after.config, before.config)
     and after.now == before.now
     and (fact is :away(_) | :back(_) or identical(after.away, before.away))
+    and (fact is :accepted(_) | :taken_back(_) | :handover(_) | :back(_)
+      or identical(after.unresponsive, before.unresponsive))
     and (fact is :away(_) or every staff in after.away { before.away.has(staff) })
     and (every id: Text {
       fact.ticket() == id or identical(after.tickets.get(id), before.tickets.get(id))
@@ -296,6 +303,7 @@ fn Desk.accept(edit self, id: Str, staff: Str) {
   }
 
   @tickets[id].accept(staff, @now)
+  @unresponsive.swap_remove(staff)
 }
 
 fn Desk.release(edit self, release: Release) {
@@ -303,7 +311,10 @@ fn Desk.release(edit self, release: Release) {
   edit ticket = @tickets[release.ticket]
   free_holder(edit @in_hand, ticket)
   ticket.release(@now)
-  if release.cause is :not_accepted { ticket.note_lapse(release.staff) }
+  if release.cause is :not_accepted {
+    ticket.note_lapse(release.staff)
+    @unresponsive.add(release.staff)
+  }
 }
 
 fn free_holder(edit in_hand: Map<Text, Text>, ticket: Ticket) {

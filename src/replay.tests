@@ -154,6 +154,7 @@ data Auditor {
   may_backdate: Bool,
   cases: Map<Text, Case> = Map(),
   away: Set<Staff> = Set(),
+  unresponsive: Set<Staff> = Set(),
   last_offered: Map<Staff, Int> = Map(),
   sent_at: Map<Text, Int> = Map(),  // The time that each ticket's latest event gave.
 }
@@ -198,7 +199,10 @@ fn Auditor.misses_left(self, of: Case) -> Int {
 
 fn Auditor.on_late_tickets(self, skill: Str) -> Int {
   team = @team(skill)
-  @cases.count((_, held) => held.is_late() and held.holder is some(who) and team.has(who))
+  @cases.count((_, held) => {
+    who = held.holder else return false
+    held.is_late() and team.has(who) and not @unresponsive.has(who)
+  })
 }
 
 fn Auditor.is_owed(self, one: Case) -> Bool {
@@ -279,6 +283,7 @@ fn Auditor.hear(edit self, entry: Entry) {
       (one.holder, one.offered_at, one.is_deferred) = (named(offered.staff), @time, false)
     }
     :accepted(accepted) => {
+      @unresponsive.swap_remove(named(accepted.staff))
       edit one = @cases[accepted.ticket]
       expect one.holder == named(accepted.staff)
       (one.offered_at, one.lapses, one.last_worker) = (none, [], one.holder)
@@ -288,8 +293,11 @@ fn Auditor.hear(edit self, entry: Entry) {
       is_on_duty = @team(@cases[release.ticket].skill).has(staff)
       edit one = @cases[release.ticket]
       expect one.holder == staff and (not is_on_duty or one.offered_at == @time - 5)
-      if is_on_duty { one.lapses.push(staff) }
       one.holder = none
+      if is_on_duty {
+        one.lapses.push(staff)
+        @unresponsive.add(staff)
+      }
     }
     :asked(asked) => {
       at = @sent_at[asked.ticket]
@@ -326,7 +334,10 @@ fn Auditor.hear(edit self, entry: Entry) {
       expect verdict.misses_left == @misses_left(@cases[verdict.ticket])
     }
     :away(presence) => { @away.add(named(presence.staff)) }
-    :back(presence) => { @away.swap_remove(named(presence.staff)) }
+    :back(presence) => {
+      @away.swap_remove(named(presence.staff))
+      @unresponsive.swap_remove(named(presence.staff))
+    }
     :deferred(deferred) => {
       edit one = @cases[deferred.ticket]
       expect one.is_waiting() and not one.is_late() and not one.is_deferred
@@ -451,6 +462,7 @@ fn audit(day: Day, seed: Int, pace: Int, may_backdate: Bool) {
   expect restored.tickets == desk.tickets and restored.standings == desk.standings
   expect restored.in_hand == desk.in_hand
     and restored.away == desk.away
+    and restored.unresponsive == desk.unresponsive
     and restored.last_offered == desk.last_offered
 }
 

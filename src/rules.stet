@@ -108,10 +108,12 @@ pub spec fn on_late_tickets(desk: Desk, skill: Str) -> Int {
   })
 }
 
+// An offer to someone who may not be at their desk isn't work, so it doesn't count.
 pub spec fn has_late_ticket(desk: Desk, staff: Str) -> Bool {
   desk.in_hand.get(staff) is some(id)
     and desk.tickets.get(id) is some(ticket)
     and ticket.is_counted_late
+    and not desk.unresponsive.has(staff)
 }
 
 // The ticket is waiting, and there's someone to give it to.
