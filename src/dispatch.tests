@@ -248,3 +248,22 @@ test "someone who isn't at their desk doesn't use up the late share" {
   expect decisions(story, two_on_billing)[4..]
     == ["09:40 A taken back, not_accepted", "09:40 B to asha at 160", "09:45 A to bala at 165"]
 }
+
+test "one missed offer doesn't keep a ticket from someone who is at their desk again" {
+  story = [
+    "06:00 away asha",
+    "06:00 away bala",
+    "07:00 open A rhein billing",
+    "09:30 open B thames network",
+    "09:30 back asha",
+    "09:30 back bala",
+    "09:30 accept B bala",
+    "09:45 open C thames billing",
+    "09:45 accept C asha",
+    "09:50 open D thames billing",
+    "09:50 finish C",
+  ]
+
+  expect decisions(story, two_on_billing)[3..]
+    == ["09:40 A taken back, not_accepted", "09:45 C to asha at 0", "09:50 A to asha at 170"]
+}
