@@ -80,13 +80,13 @@ pub spec fn is_up_to_date(desk: Desk, at: Minute) -> Bool {
   }
 }
 
-// Rule 5. Someone may take a waiting ticket if they're available and idle, and have let its offers
-// run out no more often than any available colleague.
+// Rule 5. Someone may take a waiting ticket if they're available and idle. If they're unresponsive,
+// they also have to have let its offers run out no more often than any available colleague.
 pub spec fn may_take(desk: Desk, staff: Str, ticket: Ticket) -> Bool {
   is_available(desk, staff, ticket.skill, desk.now)
     and not desk.in_hand.has(staff)
     and every other, _ in desk.config.staff {
-      if is_available(desk, other, ticket.skill, desk.now) {
+      if desk.unresponsive.has(staff) and is_available(desk, other, ticket.skill, desk.now) {
         lapses(ticket, staff) <= lapses(ticket, other)
       }
     }

@@ -11,9 +11,11 @@ import ./timers
 
 type Habit =
   | prompt
-  | absent  // Never accepts, and hasn't said `away`.
+  | absent     // Never accepts, and hasn't said `away`.
+  | forgetful  // Lets every third offer run out.
+  | occupied   // Has one ticket all day, which needs the skill z and isn't due for weeks.
 
-data Worker { skills: Str, habit: Habit }
+data Worker { skills: Str, habit: Habit, offers: Int = 0 }
 
 // Less than the estimate, so that a ticket that starts in time ends in time.
 const work_minutes = 25
@@ -25,9 +27,10 @@ fn center(team: [Worker], late_share: Int) -> Text {
     "\"{number}\":\{\"shift\":\"all\",\"skills\":[{skills}]}"
   })
 
-  `{"accept_minutes":10,"skills":{"x":30,"y":30},`
+  `{"accept_minutes":10,"skills":{"x":30,"y":30,"z":1000},`
     + "\"late_share\":{late_share},\"shifts\":\{\"all\":{always}},\"staff\":\{{people.join(",")}},"
-    + "\"clients\":\{\"c\":\{\"share\":90,\"within_hours\":1,\"calendar\":{always}}}}"
+    + "\"clients\":\{\"c\":\{\"share\":90,\"within_hours\":1,\"calendar\":{always}},"
+    + "\"patient\":\{\"share\":90,\"within_hours\":1000,\"calendar\":{always}}}}"
 }
 
 fn tell(edit desk: Desk, kind: Str, id: Str, fields: Str = "") {
@@ -35,35 +38,44 @@ fn tell(edit desk: Desk, kind: Str, id: Str, fields: Str = "") {
 }
 
 // Each person accepts or finishes what they have, as their habit is.
-fn work(edit desk: Desk, team: [Worker]) {
-  for number, worker in team {
+fn work(edit desk: Desk, edit team: [Worker]) {
+  for number, edit worker in team {
     ticket = desk.ticket_of("{number}") else continue
     hold = ticket.hold else panic("it's in hand")
+    minutes = desk.now - hold.since
     if hold.is_accepted {
-      if desk.now - hold.since == work_minutes { tell(edit desk, "finish", ticket.id) }
-    } else if worker.habit is :prompt {
+      if minutes == work_minutes and ticket.skill != "z" { tell(edit desk, "finish", ticket.id) }
+    } else if minutes == 1 {
+      worker.offers += 1
+      if worker.habit is :absent or (worker.habit is :forgetful and worker.offers % 3 == 0) {
+        continue
+      }
+
       tell(edit desk, "accept", ticket.id, ",\"staff\":\"{number}\"")
     }
   }
 }
 
 // The late ticket that's first in line has to be started in the time that four tickets take.
-fn expect_no_starvation(edit rng: random.Rng, team: [Worker]) {
+fn expect_no_starvation(edit rng: random.Rng, edit team: [Worker]) {
   var desk = Desk.new(config.parse(center(team, 10 + rng.below(20))))
   var start_by = Map<Text, Int>()
   for minute in 0..10 * 60 {
     timers.advance(edit desk, utc("2027-01-04 00:00") + minute)
-    work(edit desk, team)
+    work(edit desk, edit team)
+    if minute < team.count(worker => worker.habit is :occupied) {
+      tell(edit desk, "open", "Z{minute}", `,"client":"patient","skill":"z"`)
+    }
 
     // They come half as fast again as the skill's staff could finish them.
     skill = if minute % 2 == 0 { "x" } else { "y" }
     staff = team.count(worker => worker.skills.contains(skill))
-    if staff > 0 and rng.below(work_minutes) < 3 * staff {
+    if staff > 0 and minute >= 10 and rng.below(work_minutes) < 3 * staff {
       tell(edit desk, "open", "T{minute}", ",\"client\":\"c\",\"skill\":\"{skill}\"")
     }
 
-    // Nothing is offered for three hours, as if the worker were down, so many are late by then.
-    if minute < 3 * 60 { continue }
+    // Nothing is offered for hours, as if the worker were down, so many are late by then.
+    if 10 <= minute < 3 * 60 { continue }
 
     dispatch.assign(edit desk)
     late = desk.tickets.values().filter(one => one.is_counted_late and one.last_worker is none)
@@ -77,5 +89,13 @@ test "no late ticket waits for good while some of the team aren't at their desks
   var team = List.filled(1 + rng.below(6), Worker { skills: "x", habit: :prompt })
   team.grow_by(1 + rng.below(2), Worker { skills: "x", habit: :absent })
   rng.shuffle(edit team)
-  expect_no_starvation(edit rng, team)
+  expect_no_starvation(edit rng, edit team)
+}
+
+test "no late ticket waits for good while some miss offers, and others are never free" {
+  var rng = random.new(each(0..20))
+  var team = List.filled(1 + rng.below(3), Worker { skills: "x", habit: :forgetful })
+  team.grow_by(1 + rng.below(2), Worker { skills: "x z", habit: :occupied })
+  rng.shuffle(edit team)
+  expect_no_starvation(edit rng, edit team)
 }
