@@ -149,9 +149,9 @@ pub fn Team.is_short(self, share: config.LateShare) -> Bool {
   choice.is_share_short(@on_late_tickets, @on_duty, share)
 }
 
-// The members who may be given a ticket, now or later, starting with whoever last worked on it.
-// Someone who let its offer run out waits until each colleague on duty has had as many chances.
-// Otherwise two people who aren't at their desks could pass it between them all day.
+// The members who may be given a ticket, now or later, with the best choice first. Someone who is
+// unresponsive waits until each colleague on duty has had as many chances at it. Otherwise two
+// people who aren't at their desks could pass it between them all day.
 pub fn Crew.eligible(self, ticket: Ticket) -> List<Size> {
   claim every index in result { @team(ticket.skill).members.has(index) }
   claim every index in @team(ticket.skill).members {
@@ -159,17 +159,20 @@ pub fn Crew.eligible(self, ticket: Ticket) -> List<Size> {
   }
 
   var eligible = copy @team(ticket.skill).members
+  if ticket.last_worker is some(name) { eligible.sort_by(index => @members[index].name != name) }
   if not ticket.lapses.is_empty() and @fewest_lapses(ticket) is some(fewest) {
-    eligible.retain(index => @lapses(index, ticket) <= fewest)
+    eligible.retain(
+      index => not @members[index].is_unresponsive or @lapses(index, ticket) <= fewest
+    )
+    eligible.sort_by_int(index => @lapses(index, ticket))
   }
 
-  if ticket.last_worker is some(name) { eligible.sort_by(index => @members[index].name != name) }
   eligible
 }
 
 spec fn Crew.has_turn(self, member: Int, ticket: Ticket) -> Bool {
   every other in @team(ticket.skill).members {
-    if @members[other].is_on_duty {
+    if @members[member].is_unresponsive and @members[other].is_on_duty {
       rules.lapses(ticket, @members[member].name) <= rules.lapses(ticket, @members[other].name)
     }
   }

@@ -267,3 +267,15 @@ test "one missed offer doesn't keep a ticket from someone who is at their desk a
   expect decisions(story, two_on_billing)[3..]
     == ["09:40 A taken back, not_accepted", "09:45 C to asha at 0", "09:50 A to asha at 170"]
 }
+
+test "someone who missed an offer gets it again by saying that they're back" {
+  story = [
+    "09:00 open A thames billing",
+    "09:00 open B thames network",
+    "09:00 accept B bala",
+    "09:30 back asha",
+  ]
+
+  expect decisions(story, two_on_billing)[2..]
+    == ["09:10 A taken back, not_accepted", "09:30 A to asha at 30"]
+}

@@ -181,7 +181,8 @@ fn Auditor.may_take(self, staff: Staff, one: Case) -> Bool {
   one.is_waiting()
     and @team(one.skill).has(staff)
     and not @cases.any((_, held) => held.holder == staff)
-    and @team(one.skill).all(other => lapses <= one.lapses.count(who => who == other))
+    and (not @unresponsive.has(staff)
+      or @team(one.skill).all(other => lapses <= one.lapses.count(who => who == other)))
 }
 
 fn Auditor.can_start(self, one: Case) -> Bool { Staff.all.any(staff => @may_take(staff, one)) }
@@ -212,8 +213,9 @@ fn Auditor.is_owed(self, one: Case) -> Bool {
 }
 
 // The least goes first.
-fn Auditor.preference(self, staff: Staff, one: Case) -> (Bool, Int, Int) {
-  (one.last_worker != staff, staff.skills.size, @last_offered.get(staff) else 0)
+fn Auditor.preference(self, staff: Staff, one: Case) -> (Int, Bool, Int, Int) {
+  lapses = one.lapses.count(who => who == staff)
+  (lapses, one.last_worker != staff, staff.skills.size, @last_offered.get(staff) else 0)
 }
 
 fn Auditor.check_offer(self, offered: Offered, staff: Staff) {
