@@ -279,3 +279,23 @@ test "someone who missed an offer gets it again by saying that they're back" {
   expect decisions(story, two_on_billing)[2..]
     == ["09:10 A taken back, not_accepted", "09:30 A to asha at 30"]
 }
+
+test "one skill's late tickets can't keep taking another skill's share" {
+  // Billing's share is two of its four people. Network's is one of Asha and Bala.
+  changes = [
+    (`"late_share": 25`, `"late_share": 50`),
+    (`["billing"]`, `["billing", "network"]`),
+    (`["network"] },`, `["billing", "network"] }, "dev": ONLY, "esha": ONLY,`),
+    ("ONLY", `{ "shift": "day", "skills": ["billing"] }`),
+  ]
+
+  var story: List<Str> = ["06:00 away asha", "06:00 away bala", "06:00 away dev", "06:00 away esha"]
+  story.extend(["07:00 open A rhein billing", "07:01 open B rhein billing"])
+  story.extend(["07:02 open N rhein network"])
+  story.extend(["07:03 open C rhein billing", "07:04 open D rhein billing"])
+  story.extend(["09:30 back asha", "09:30 back bala"])
+  story.extend(["09:31 open E thames billing", "09:31 open F thames billing"])
+  story.extend(["09:31 back dev", "09:31 back esha", "09:35 finish A", "09:36 finish B"])
+  expect decisions(story, changes).last_items(2)
+    == ["09:35 C to asha at 152", "09:36 N to bala at 154"]
+}
