@@ -44,7 +44,9 @@ fn work(edit desk: Desk, edit team: [Worker]) {
     hold = ticket.hold else panic("it's in hand")
     minutes = desk.now - hold.since
     if hold.is_accepted {
-      if minutes == work_minutes and ticket.skill != "z" { tell(edit desk, "finish", ticket.id) }
+      // Some are quicker, so that people come free one at a time.
+      is_done = minutes == work_minutes - ticket.number % 10 and ticket.skill != "z"
+      if is_done { tell(edit desk, "finish", ticket.id) }
     } else if minutes == 1 {
       worker.offers += 1
       if worker.habit is :absent or (worker.habit is :forgetful and worker.offers % 3 == 0) {
@@ -96,6 +98,14 @@ test "no late ticket waits for good while some miss offers, and others are never
   var rng = random.new(each(0..20))
   var team = List.filled(1 + rng.below(3), Worker { skills: "x", habit: :forgetful })
   team.grow_by(1 + rng.below(2), Worker { skills: "x z", habit: :occupied })
+  rng.shuffle(edit team)
+  expect_no_starvation(edit rng, edit team)
+}
+
+test "no late ticket waits for good while its staff are shared with a larger skill" {
+  var rng = random.new(each(0..20))
+  var team = List.filled(2 + rng.below(3), Worker { skills: "x y", habit: :prompt })
+  team.grow_by(2 + rng.below(6), Worker { skills: "x z", habit: :prompt })
   rng.shuffle(edit team)
   expect_no_starvation(edit rng, edit team)
 }
