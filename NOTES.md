@@ -34,7 +34,7 @@ Tickets
 
 Staff
 - A person has one ticket at a time, and is never interrupted. So the late share is restored as people come free.
-- Someone who has a late ticket counts toward the late share of each of their skills.
+- Someone who has a late ticket counts toward the late share of each of their skills, but not against an older late ticket of another skill.
 - Someone who lets an offer run out is *unresponsive* until they accept one or send `back`. They still get offers, but those don't count toward the late share until they're accepted. So late tickets can have more than their share for a while.
 - Between people who can start equally soon, a ticket goes to whoever has let the fewest of its offers run out, then to whoever last worked on it, then to the one with the fewest skills, then to the one longest without an offer. The plan may pass over that person, to keep them for another ticket that's waiting.
 - While someone is unresponsive, a ticket that they let run out isn't offered to them again until each qualified colleague on duty has had as many chances.

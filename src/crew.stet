@@ -1,7 +1,7 @@
 // A view of the staff at one moment: who is on duty, what they have, and who may take a ticket.
-import ./choice
 import ./config { Person }
 import ./desk { Desk }
+import ./minutes { Minute }
 import ./rules
 import ./ticket { Ticket }
 
@@ -19,7 +19,7 @@ pub type Crew { pub readonly members: List<Member>, teams: Map<Text, Team> }
   claim every skill: Text { is_team(@teams.get(skill) else nobody, @members, skill) }
 
 // The members who have one skill.
-pub data Team { members: List<Size> = [], on_duty: Size = 0, on_late_tickets: Size = 0 }
+pub data Team { members: List<Size> = [], on_duty: Size = 0 }
 
 // The desk has to be up to date, by `timers.advance`.
 pub fn Crew.of(desk: Desk) -> Crew {
@@ -37,10 +37,14 @@ spec fn are_present(members: [Member], desk: Desk) -> Bool {
     and (every name, _ in desk.config.staff {
       desk.away.has(name) or any member in members { member.name == name }
     })
-    and every skill: Text {
+    and (every skill: Text {
       members.count(member => member.serves(skill)) == rules.on_duty(desk, skill)
-        and members.count(member => member.serves(skill) and member.is_on_late_ticket())
-          == rules.on_late_tickets(desk, skill)
+    })
+    and every skill: Text {
+      every queue_time: Minute {
+        members.count(member => member.fills_share(skill, queue_time))
+          == rules.on_late_tickets(desk, skill, queue_time)
+      }
     }
 }
 
@@ -55,10 +59,6 @@ spec fn Member.is_view_of(self, desk: Desk) -> Bool {
 
 spec fn Member.serves(self, skill: Str) -> Bool { @is_on_duty and @person.skills.has(skill) }
 
-spec fn Member.is_on_late_ticket(self) -> Bool {
-  @ticket is some(ticket) and ticket.is_counted_late and not @is_unresponsive
-}
-
 spec fn is_team(team: Team, members: [Member], skill: Str) -> Bool {
   (every index in team.members {
     index < members.size and members[index].person.skills.has(skill)
@@ -67,8 +67,6 @@ spec fn is_team(team: Team, members: [Member], skill: Str) -> Bool {
       if member.person.skills.has(skill) { team.members.has(index) }
     })
     and team.on_duty == members.count(member => member.serves(skill))
-    and team.on_late_tickets
-      == members.count(member => member.serves(skill) and member.is_on_late_ticket())
 }
 
 fn members_of(desk: Desk) -> List<Member> {
@@ -88,12 +86,12 @@ fn members_of(desk: Desk) -> List<Member> {
     }
 
     invariant every skill: Text {
-      members.count(member => member.serves(skill) and member.is_on_late_ticket())
-          + _rest.keys().count(
-            staff => rules.is_available(desk, staff, skill, desk.now)
-              and rules.has_late_ticket(desk, staff)
-          )
-        == rules.on_late_tickets(desk, skill)
+      every queue_time: Minute {
+        members.count(member => member.fills_share(skill, queue_time)) + _rest.keys().count(
+          staff => rules.is_available(desk, staff, skill, desk.now)
+            and rules.fills_share(desk, staff, skill, queue_time)
+        ) == rules.on_late_tickets(desk, skill, queue_time)
+      }
     }
 
     if desk.away.has(name) { continue }
@@ -127,7 +125,6 @@ fn teams_of(members: [Member]) -> Map<Text, Team> {
       edit team = teams.get_or_insert(skill, Team {})
       team.members.push(index)
       team.on_duty += Int(member.is_on_duty)
-      team.on_late_tickets += Int(member.is_on_duty and member.has_late_ticket())
     }
   }
 
@@ -141,12 +138,22 @@ pub fn Member.has_late_ticket(self) -> Bool {
   not @is_unresponsive and @ticket is some(ticket) and ticket.is_counted_late
 }
 
+fn Member.fills_share(self, skill: Str, queue_time: Minute) -> Bool {
+  @is_on_duty
+    and @has_late_ticket()
+    and @ticket is some(held)
+    and (held.clock.queue_time() <= queue_time or held.skill == skill)
+    and @person.skills.has(skill)
+}
+
 const nobody = Team {}
 
 pub fn Crew.team(self, skill: Str) -> read Team { @teams.get(skill) else nobody }
 
-pub fn Team.is_short(self, share: config.LateShare) -> Bool {
-  choice.is_share_short(@on_late_tickets, @on_duty, share)
+// How many people count toward this late ticket's share.
+pub fn Crew.on_late_tickets(self, ticket: Ticket) -> Size {
+  queue_time = ticket.clock.queue_time()
+  @members.count(member => member.fills_share(ticket.skill, queue_time))
 }
 
 // The members who may be given a ticket, now or later, with the best choice first. Someone who is
@@ -234,7 +241,8 @@ pub spec fn Crew.agrees_on(self, desk: Desk, ticket: Ticket) -> Bool {
     and rules.has_taker(desk, ticket)
       == (any index in 0..@members.size { @is_open_to(index, ticket) })
     and @team(ticket.skill).on_duty == rules.on_duty(desk, ticket.skill)
-    and @team(ticket.skill).on_late_tickets == rules.on_late_tickets(desk, ticket.skill)
+    and @on_late_tickets(ticket)
+      == rules.on_late_tickets(desk, ticket.skill, ticket.clock.queue_time())
 }
 
 pub proof fn follows_rules(crew: Crew, desk: Desk, ticket: Ticket) {

@@ -136,7 +136,8 @@ fn options(desk: Desk, crew: Crew, forecast: Forecast) -> Options {
 
     if not (ticket.is_counted_late and ticket.is_waiting()) { continue }
     taker = crew.first_free(ticket) else continue
-    is_owed = crew.team(ticket.skill).is_short(desk.config.late_share)
+    on_duty = crew.team(ticket.skill).on_duty
+    is_owed = choice.is_share_short(crew.on_late_tickets(ticket), on_duty, desk.config.late_share)
     options.candidates.push(candidate(desk, ticket, if is_owed { :owed_share } else { :late }))
     options.takers.push(taker)
   }
@@ -159,9 +160,9 @@ fn candidate(desk: Desk, ticket: Ticket, tier: Tier) -> Candidate {
 fn reason_to_choose(desk: Desk, crew: Crew, candidates: [Candidate], chosen: Candidate) -> Text {
   reason = match chosen.tier {
     :owed_share => {
-      team = crew.team(chosen.skill)
+      had = crew.on_late_tickets(desk.tickets[chosen.id])
       "late tickets keep {desk.config.late_share}% of the {chosen.skill} staff, "
-        + "and had {team.on_late_tickets} of {team.on_duty}"
+        + "and had {had} of {crew.team(chosen.skill).on_duty}"
     }
     :up_next => "it's next in the plan, and can be on time"
     :on_track => "it can be on time, and someone is free to start early"

@@ -198,18 +198,17 @@ fn Auditor.misses_left(self, of: Case) -> Int {
   left
 }
 
-fn Auditor.on_late_tickets(self, skill: Str) -> Int {
-  team = @team(skill)
+fn Auditor.on_late_tickets(self, of: Case) -> Int {
+  team = @team(of.skill)
   @cases.count((_, held) => {
     who = held.holder else return false
+    if held.skill != of.skill and held.due > of.due { return false }
     held.is_late() and team.has(who) and not @unresponsive.has(who)
   })
 }
 
 fn Auditor.is_owed(self, one: Case) -> Bool {
-  one.is_late()
-    and @can_start(one)
-    and @on_late_tickets(one.skill) * 100 < @team(one.skill).size * 40
+  one.is_late() and @can_start(one) and @on_late_tickets(one) * 100 < @team(one.skill).size * 40
 }
 
 // The least goes first.
@@ -238,7 +237,7 @@ fn Auditor.check_offer(self, offered: Offered, staff: Staff) {
 
   is_owed = @is_owed(chosen)
   if offered.reason.starts_with("late tickets keep") {
-    counts = "had {@on_late_tickets(chosen.skill)} of {@team(chosen.skill).size}"
+    counts = "had {@on_late_tickets(chosen)} of {@team(chosen.skill).size}"
     expect is_owed and offered.reason.ends_with(counts)
   }
 

@@ -102,18 +102,21 @@ pub spec fn on_duty(desk: Desk, skill: Str) -> Int {
   desk.config.staff.keys().count(staff => is_available(desk, staff, skill, desk.now))
 }
 
-pub spec fn on_late_tickets(desk: Desk, skill: Str) -> Int {
+// How many people count toward the share of a late ticket with this skill and place in the queue.
+pub spec fn on_late_tickets(desk: Desk, skill: Str, queue_time: Minute) -> Int {
   desk.config.staff.keys().count(staff => {
-    is_available(desk, staff, skill, desk.now) and has_late_ticket(desk, staff)
+    is_available(desk, staff, skill, desk.now) and fills_share(desk, staff, skill, queue_time)
   })
 }
 
-// An offer to someone who may not be at their desk isn't work, so it doesn't count.
-pub spec fn has_late_ticket(desk: Desk, staff: Str) -> Bool {
+// An offer to someone who may not be at their desk doesn't count. Nor does a newer ticket of
+// another skill, or those could take turns to fill the share forever.
+pub spec fn fills_share(desk: Desk, staff: Str, skill: Str, queue_time: Minute) -> Bool {
   desk.in_hand.get(staff) is some(id)
     and desk.tickets.get(id) is some(ticket)
     and ticket.is_counted_late
     and not desk.unresponsive.has(staff)
+    and (ticket.skill == skill or ticket.clock.queue_time() <= queue_time)
 }
 
 // The ticket is waiting, and there's someone to give it to.
@@ -124,7 +127,7 @@ pub spec fn can_start(desk: Desk, ticket: Ticket) -> Bool {
 // Rule 4. Late tickets have less than their share of the staff who could do this one.
 pub spec fn is_owed(desk: Desk, ticket: Ticket) -> Bool {
   ticket.is_counted_late
-    and on_late_tickets(desk, ticket.skill) * 100
+    and on_late_tickets(desk, ticket.skill, ticket.clock.queue_time()) * 100
       < on_duty(desk, ticket.skill) * desk.config.late_share
 }
 
