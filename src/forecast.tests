@@ -118,3 +118,20 @@ test "waiting late work is divided within the late share, starting with whoever 
   reserve_late_share(edit lanes, desk, crew, Map.of_pairs([("billing", 61)]))
   expect lanes.map(lane => lane.busy) == [31, 0, 41, 0]
 }
+
+test "a ticket in hand that nobody can carry on after the shift has spent its contract's miss" {
+  var desk = Desk.new(config.parse(example.replace(`"share": 100`, `"share": 60`)))
+  desk.move_to(utc("2027-01-11 12:00"))
+  for (id, client) in [("X", "thames"), ("Y", "thames"), ("Z", "rhein")] {
+    desk.arrive(id, client, "network", 1)
+    desk.tell("\{\"type\":\"finish\",\"ticket\":\"{id}\"}")
+  }
+
+  // The day shift has half an hour left, and each contract may miss one of its three tickets.
+  desk.tell(`{"type":"away","staff":"chitra"}`)
+  desk.arrive("Held", "rhein", "network", 60)
+  dispatch.assign(edit desk)
+  desk.arrive("R", "rhein", "billing", 30)
+  desk.arrive("T", "thames", "billing", 20)
+  expect desk.fates() == [:on_time(0, desk.now), :crowded_out(1)]
+}
