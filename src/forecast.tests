@@ -20,6 +20,9 @@ fn Desk.arrive(edit self, id: Str, client: Str, skill: Str, effort: Int) {
 
 fn Desk.fates(self) -> List<Fate> { Forecast.of(self, Crew.of(self)).fates }
 
+// What the plan is told that this ticket's contract can afford.
+fn Desk.spare(self, id: Str) -> Int { misses_left_ahead(self, Crew.of(self), @ticket(id)) }
+
 // Each ticket is a client, its minutes of billing work and when it was opened.
 fn reasons(now: Str, tickets: [(Str, Int, Str)]) -> List<Text?> {
   var desk = desk_at("2027-01-11 {now}")
@@ -97,8 +100,8 @@ test "a ticket in hand that's going to be late has already spent a miss, of its 
   var desk = desk_with_two_months(effort)
   dispatch.assign(edit desk)
   expect desk.in_hand.get("asha") == "Feb"
-  expect misses_left_ahead(desk, Crew.of(desk), desk.ticket("Feb")) == february
-  expect misses_left_ahead(desk, Crew.of(desk), desk.ticket("Jan")) == 1
+  expect desk.spare("Feb") == february
+  expect desk.spare("Jan") == 1
 }
 
 test "waiting late work is divided within the late share, starting with whoever is on it" {
@@ -134,4 +137,27 @@ test "a ticket in hand that nobody can carry on after the shift has spent its co
   desk.arrive("R", "rhein", "billing", 30)
   desk.arrive("T", "thames", "billing", 20)
   expect desk.fates() == [:on_time(0, desk.now), :crowded_out(1)]
+}
+
+test "a ticket in hand spends a miss just when too few staffed minutes are left for it" (
+  hour: u8,
+  effort: u8,
+  is_evening_staffed: Bool,
+) {
+  var desk = desk_at("2027-01-11 05:00")
+  desk.move_to(desk.now + Int(hour) % 120 * 60)
+  if not is_evening_staffed { desk.tell(`{"type":"away","staff":"chitra"}`) }
+  desk.arrive("A", "thames", "network", 1 + 3 * Int(effort))
+  dispatch.assign(edit desk)
+
+  ticket = desk.ticket("A")
+  var staffed = 0
+  for minute in desk.now..ticket.clock.queue_time() {
+    staffed += Int(desk.config.shifts.any((name, shift) => {
+      shift.is_working(minute) and (name == "day" or is_evening_staffed)
+    }))
+  }
+
+  is_doomed = ticket.hold is not none and staffed < ticket.effort_left(desk.now)
+  expect desk.spare("A") == -Int(is_doomed)
 }
