@@ -30,6 +30,7 @@ Tickets
 - Anyone may ask about a ticket or finish it, whoever has it. Either frees that person. An answered ticket waits its turn again.
 - "Otherwise equal" means the same skill, deadline and estimated work left. Late tickets go in the order that they became late, and one that was paused while late goes by when it was answered, as if that were its deadline.
 - A ticket that has outrun its estimate is expected to need another quarter of it. The plan's margin is half the work left, plus `accept_minutes`.
+- In the plan, a ticket in hand has already spent a miss if its work left is more than the shifts of those who are qualified have before it's due.
 - `deferred` is announced once in each wait, and only when an offer is made. An offer or a question ends a wait. It's a forecast, and the ticket may still be on time.
 
 Staff

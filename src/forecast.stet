@@ -3,7 +3,6 @@ import ./calendar { Span }
 import ./choice
 import ./crew { Crew }
 import ./desk { Desk, Period }
-import ./minutes { Minute }
 import ./plan { Fate, Job, Lane }
 import ./ticket { Ticket }
 import ./timeline { Timeline }
@@ -25,10 +24,7 @@ pub fn Forecast.of(desk: Desk, crew: Crew) -> Forecast {
   }
 
   tickets.sort_by_int(ticket => ticket.number)
-  horizon = tickets.map(ticket => ticket.clock.queue_time()).max() else desk.now
-  var shifts = Map<Text, List<Span>>()
-  for name, shift in desk.config.shifts { shifts[name] = shift.spans(desk.now, horizon) }
-
+  shifts = shifts_ahead(desk, tickets)
   var lanes = crew.members.map(member => Lane {
     timeline: Timeline.of(shifts[member.person.shift]),
     busy: if member.ticket is some(ticket) { ticket.effort_left(desk.now) } else { 0 },
@@ -36,11 +32,10 @@ pub fn Forecast.of(desk: Desk, crew: Crew) -> Forecast {
 
   reserve_late_share(edit lanes, desk, crew, late_work)
 
-  // A ticket can be handed over, so its work goes on for as long as anyone qualified is at work.
-  var cover = Map<Text, Timeline>(), jobs = List<Job>()
-  (contracts, misses_left) = allowances(desk, crew, tickets)
+  cover = cover_of(crew, tickets, shifts)
+  (contracts, misses_left) = allowances(desk, overrunning(desk, crew), tickets)
+  var jobs = List<Job>()
   for index, ticket in tickets {
-    if not cover.has(ticket.skill) { cover[ticket.skill] = cover_of(crew, ticket.skill, shifts) }
     contract = contracts[index]
     (effort, due) = (ticket.effort_left(desk.now), ticket.clock.queue_time())
     start_by = cover[ticket.skill].latest_start(effort, due)
@@ -64,7 +59,11 @@ pub spec fn Forecast.covers(self, desk: Desk) -> Bool {
 spec fn is_planned(ticket: Ticket) -> Bool { ticket.is_waiting() and not ticket.is_counted_late }
 
 // Returns the misses that are left, and for each ticket the index of those that it would spend.
-fn allowances(desk: Desk, crew: Crew, tickets: [read Ticket]) -> (List<Size>, List<Int>) {
+fn allowances(
+  desk: Desk,
+  doomed: [read Ticket],
+  tickets: [read Ticket],
+) -> (List<Size>, List<Int>) {
   // Tickets share an allowance just when they have the same client and month.
   claim result.0.size == tickets.size
   claim every i in 0..tickets.size {
@@ -93,16 +92,36 @@ fn allowances(desk: Desk, crew: Crew, tickets: [read Ticket]) -> (List<Size>, Li
     }
 
     contract = periods.get_or_insert(ticket.period(), misses_left.size)
-    if contract == misses_left.size { misses_left.push(misses_left_ahead(desk, crew, ticket)) }
+    if contract == misses_left.size { misses_left.push(misses_left_ahead(desk, doomed, ticket)) }
     contracts.push(contract)
   }
 
   (contracts, misses_left)
 }
 
-fn cover_of(crew: Crew, skill: Str, shifts: Map<Text, List<Span>>) -> Timeline {
-  names = Set.of(crew.team(skill).members.map(index => crew.members[index].person.shift))
-  Timeline.of(names.keys().flat_map(name => shifts[name]))
+// Each shift's working time, until the last of these tickets is due.
+fn shifts_ahead(desk: Desk, tickets: [read Ticket]) -> Map<Text, List<Span>> {
+  horizon = tickets.map(ticket => ticket.clock.queue_time()).max() else desk.now
+  var shifts = Map<Text, List<Span>>()
+  for name, shift in desk.config.shifts { shifts[name] = shift.spans(desk.now, horizon) }
+  shifts
+}
+
+// For each of these tickets' skills, when work can be done. A ticket can be handed over, so that's
+// for as long as anyone qualified is at work.
+fn cover_of(
+  crew: Crew,
+  tickets: [read Ticket],
+  shifts: Map<Text, List<Span>>,
+) -> Map<Text, Timeline> {
+  var cover = Map<Text, Timeline>()
+  for ticket in tickets {
+    if cover.has(ticket.skill) { continue }
+    names = Set.of(crew.team(ticket.skill).members.map(index => crew.members[index].person.shift))
+    cover[ticket.skill] = Timeline.of(names.keys().flat_map(name => shifts[name]))
+  }
+
+  cover
 }
 
 // The share of the staff that late tickets keep can't be promised to others too.
@@ -119,21 +138,26 @@ fn reserve_late_share(edit lanes: [Lane], desk: Desk, crew: Crew, late_work: Map
   }
 }
 
-// Whether a ticket that someone has is on time so far, but won't be by its estimate.
-pub fn is_overrunning(ticket: Ticket, now: Minute) -> Bool {
-  ticket.clock.due(now) is some(due) and now + ticket.effort_left(now) > due
+// The tickets in hand that are on time so far, but won't be by their estimates.
+fn overrunning(desk: Desk, crew: Crew) -> List<read Ticket> {
+  var held = List<read Ticket>()
+  for member in crew.members {
+    if member.ticket is some(ticket) and not ticket.is_counted_late { held.push(ticket) }
+  }
+
+  cover = cover_of(crew, held, shifts_ahead(desk, held))
+  held.retain(ticket => {
+    (effort, due) = (ticket.effort_left(desk.now), ticket.clock.queue_time())
+    cover[ticket.skill].latest_start(effort, due) is none
+  })
+
+  held
 }
 
 // What the ticket's contract has left, less its tickets in hand that are going to be late.
-fn misses_left_ahead(desk: Desk, crew: Crew, ticket: Ticket) -> Int {
-  overrunning = crew.members.count(member => {
-    member.ticket is some(held)
-      and held.client == ticket.client
-      and held.month == ticket.month
-      and is_overrunning(held, desk.now)
-  })
-
-  desk.misses_left(ticket) - overrunning
+fn misses_left_ahead(desk: Desk, doomed: [read Ticket], ticket: Ticket) -> Int {
+  desk.misses_left(ticket)
+    - doomed.count(held => held.client == ticket.client and held.month == ticket.month)
 }
 
 // Why a ticket is expected to be late, or none if it isn't.

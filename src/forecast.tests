@@ -21,7 +21,9 @@ fn Desk.arrive(edit self, id: Str, client: Str, skill: Str, effort: Int) {
 fn Desk.fates(self) -> List<Fate> { Forecast.of(self, Crew.of(self)).fates }
 
 // What the plan is told that this ticket's contract can afford.
-fn Desk.spare(self, id: Str) -> Int { misses_left_ahead(self, Crew.of(self), @ticket(id)) }
+fn Desk.spare(self, id: Str) -> Int {
+  misses_left_ahead(self, overrunning(self, Crew.of(self)), @ticket(id))
+}
 
 // Each ticket is a client, its minutes of billing work and when it was opened.
 fn reasons(now: Str, tickets: [(Str, Int, Str)]) -> List<Text?> {
