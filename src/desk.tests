@@ -94,3 +94,12 @@ test "a damaged entry can't give a ticket to two people, or two tickets to one" 
   expect desk.give("chitra") fails Refusal { reason: "T1 isn't waiting" }
   expect desk.give("asha", "T2") fails Refusal { reason: "asha already has T1" }
 }
+
+test "a damaged entry can't take a ticket from someone who doesn't have it" {
+  var desk = desk_with_ticket()
+  if each(false, true) { desk.give("chitra") }
+  release = Release { ticket: "T1", staff: "asha", cause: :not_accepted }
+  expect desk.record(each(Fact.taken_back(release), Fact.handover(release))) fails Refusal {
+    reason: "asha doesn't have T1",
+  }
+}
