@@ -202,7 +202,12 @@ spec fn changes_ticket(fact: Fact, was: Ticket, ticket: Ticket, now: Minute) -> 
     and ticket.client == was.client
     and ticket.skill == was.skill
     and (concerns_clock(fact, was.id) or ticket.clock == was.clock)
-    and if fact is :accepted(accepted) { was.hold?.staff == accepted.staff }
+    and match fact {
+      // Whoever it names as the holder is the one who had the ticket.
+      :accepted(accepted) => was.hold?.staff == accepted.staff
+      :taken_back(release) | :handover(release) => was.hold?.staff == release.staff
+      else => true
+    }
 }
 
 // A restart applies the same entries, so this also holds under a new config.
