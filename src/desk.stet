@@ -312,7 +312,10 @@ fn Desk.accept(edit self, id: Str, staff: Str) {
 }
 
 fn Desk.release(edit self, release: Release) {
-  _ = @ticket(release.ticket)
+  if @ticket(release.ticket).hold?.staff != release.staff {
+    fail Refusal { reason: "{release.staff} doesn't have {release.ticket}" }
+  }
+
   edit ticket = @tickets[release.ticket]
   free_holder(edit @in_hand, ticket)
   ticket.release(@now)
