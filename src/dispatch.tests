@@ -2,6 +2,7 @@ import ./config
 import ./events
 import ./helpers { example, utc }
 import ./replay
+import ./timers
 
 // Tells a story about Monday, in lines such as "09:00 open T1 thames billing" and "09:30 wait".
 // Returns the worker's decisions. `changes` are made to the example's config first.
@@ -298,4 +299,18 @@ test "one skill's late tickets can't keep taking another skill's share" {
   story.extend(["09:31 back dev", "09:31 back esha", "09:35 finish A", "09:36 finish B"])
   expect decisions(story, changes).last_items(2)
     == ["09:35 C to asha at 152", "09:36 N to bala at 154"]
+}
+
+test "time after the shift isn't work done, even if the worker was down when it ended" {
+  var desk = Desk.new(config.parse(example))
+  for line in [
+    `{"at":"2027-01-11T12:25:00Z","type":"open","ticket":"A","client":"thames","skill":"billing"}`,
+    `{"at":"2027-01-11T12:25:00Z","type":"accept","ticket":"A","staff":"asha"}`,
+  ] {
+    replay.feed(edit desk, line, _ => {})
+  }
+
+  // Asha went home at 12:30, and is back at 04:30.
+  timers.advance(edit desk, utc(each("2027-01-11 13:00", "2027-01-12 04:30")))
+  expect desk.ticket("A").effort_left(desk.now) == 55
 }
