@@ -1,6 +1,7 @@
 import ./config
 import ./events
 import ./helpers { example, utc }
+import ./intake
 import ./replay
 import ./timers
 
@@ -313,4 +314,25 @@ test "time after the shift isn't work done, even if the worker was down when it 
   // Asha went home at 12:30, and is back at 04:30.
   timers.advance(edit desk, utc(each("2027-01-11 13:00", "2027-01-12 04:30")))
   expect desk.ticket("A").effort_left(desk.now) == 55
+}
+
+test "the work left is the same, whether the worker was down or running" (start: u8, gap: u8) {
+  opened = utc("2027-01-15 04:30") + 3 * Int(start)
+  var running = Desk.new(config.parse(example))
+  timers.advance(edit running, opened)
+  line = `{"type":"open","ticket":"A","client":"thames","skill":"billing","effort_minutes":9000}`
+  intake.handle(edit running, events.parse(line))
+  assign(edit running)
+  staff = running.in_hand.keys()[0]
+  accept = `{"type":"accept","ticket":"A","staff":"NAME"}`.replace("NAME", staff)
+  intake.handle(edit running, events.parse(accept))
+
+  var stopped = copy running, restored = Desk.new(config.parse(example))
+  end = opened + 20 * Int(gap)
+  replay.run_until(edit running, end, _ => {})
+  timers.advance(edit stopped, end)
+  for entry in stopped.take_entries() { restored.restore(entry) }
+  left = running.ticket("A").effort_left(end)
+  expect stopped.ticket("A").effort_left(end) == left
+    and restored.ticket("A").effort_left(end) == left
 }

@@ -17,6 +17,13 @@ pub fn advance(edit desk: Desk, now: Minute) {
       and (ticket.hold == was.hold or not rules.may_stay(old desk, was, desk.now))
   }
 
+  // Nobody keeps a ticket through a time when they were off duty, however long the step is.
+  claim every id, was in old desk.tickets {
+    if desk.tickets[id].hold is some(hold) {
+      every at in old desk.now..desk.now { rules.is_available(old desk, hold.staff, was.skill, at) }
+    }
+  }
+
   desk.move_to(now)
 
   var facts = List<Fact>(), misjudged = List<Text>()
