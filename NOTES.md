@@ -39,7 +39,7 @@ Staff
 - Someone who lets an offer run out is *unresponsive* until they accept one or send `back`. They still get offers, but those don't count toward the late share until they're accepted. So late tickets can have more than their share for a while.
 - Between people who can start equally soon, a ticket goes to whoever has let the fewest of its offers run out, then to whoever last worked on it, then to the one with the fewest skills, then to the one longest without an offer. The plan may pass over that person, to keep them for another ticket that's waiting.
 - While someone is unresponsive, a ticket that they let run out isn't offered to them again until each qualified colleague on duty has had as many chances.
-- A handover happens in the minute that the shift ends. The ticket keeps its deadline and the work done, and competes with the others that are waiting.
+- A handover happens in the minute that the shift ends. The ticket keeps its deadline and the work done, and competes with the others that are waiting. If the worker was down then, it hands over when it's back, even if that shift has begun again, and `as_of` says when the shift ended.
 - Someone who is `away` stays so, across shifts, until `back`.
 
 Restarts and a changed config

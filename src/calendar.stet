@@ -141,6 +141,22 @@ pub fn Calendar.last_within(self, from: Minute, budget: Size) -> Minute {
   end_of_time
 }
 
+// The first minute from `from` up to `to` that isn't a working one.
+pub fn Calendar.first_break(self, from: Minute, to: Minute) -> Minute? {
+  claim every at in from..(result else to) { @is_working(at) }
+  claim if result is some(at) { from <= at < to and not @is_working(at) }
+
+  var at = from
+  while at < to {
+    invariant from <= at and every done in from..at { @is_working(done) }
+
+    if not @is_working(at) { return at }
+    at = @steady_until(at)
+  }
+
+  none
+}
+
 // The working time from `from` up to `to`, in order.
 pub fn Calendar.spans(self, from: Minute, to: Minute) -> List<Span> {
   var spans = List<Span>(), at = from

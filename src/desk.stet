@@ -312,13 +312,16 @@ fn Desk.accept(edit self, id: Str, staff: Str) {
 }
 
 fn Desk.release(edit self, release: Release) {
-  if @ticket(release.ticket).hold?.staff != release.staff {
+  at = @past_time(release.as_of)
+  if not (@ticket(release.ticket).hold is some(hold)
+      and hold.staff == release.staff
+      and hold.since <= at) {
     fail Refusal { reason: "{release.staff} doesn't have {release.ticket}" }
   }
 
   edit ticket = @tickets[release.ticket]
   free_holder(edit @in_hand, ticket)
-  ticket.release(@now)
+  ticket.release(at)
   if release.cause is :not_accepted {
     ticket.note_lapse(release.staff)
     @unresponsive.add(release.staff)

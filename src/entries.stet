@@ -65,7 +65,8 @@ pub data Offered {
   reason: Text,
 }
 
-pub data Release { ticket: Text, staff: Text, cause: Cause }
+// `as_of` is when the shift ended, if the worker was down then.
+pub data Release { ticket: Text, as_of: Stamp? = none, staff: Text, cause: Cause }
 pub type Cause = not_accepted | shift_ended | away | not_qualified
 
 // The ticket is expected to be late, and waits behind those that can still be on time.

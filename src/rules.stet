@@ -180,7 +180,8 @@ pub spec fn allows(desk: Desk, fact: Fact) -> Bool {
   ticket = desk.tickets.get(id) else return true
   match fact {
     :offered(offered) => is_up_to_date(desk, desk.now) and is_fair_offer(desk, id, offered.staff)
-    :taken_back(_) | :handover(_) => ticket.hold is none or not may_stay(desk, ticket, desk.now)
+    :taken_back(release) | :handover(release) =>
+      ticket.hold is none or not may_stay(desk, ticket, release.as_of?.minute else desk.now)
     :late(_) => is_late(desk, ticket, desk.now)
     :on_time(_) => not is_late(desk, ticket, desk.now)
     :finished(finished) =>

@@ -1,7 +1,7 @@
 // What happens because time has passed: offers run out, shifts end and tickets become late.
 import ./desk { Desk }
 import ./entries { Cause, Fact, Release, Verdict }
-import ./minutes { Minute, end_of_time }
+import ./minutes { Minute, Stamp, end_of_time }
 import ./rules
 import ./ticket { Hold, Ticket }
 import ./ticket_clock { late_means_overrun }
@@ -14,7 +14,8 @@ pub fn advance(edit desk: Desk, now: Minute) {
   claim every id, was in old desk.tickets {
     desk.tickets.get(id) is some(ticket)
       and ticket.clock == was.clock
-      and (ticket.hold == was.hold or not rules.may_stay(old desk, was, desk.now))
+      and (ticket.hold == was.hold
+        or any at in old desk.now..=desk.now { not rules.may_stay(old desk, was, at) })
   }
 
   // Nobody keeps a ticket through a time when they were off duty, however long the step is.
@@ -24,6 +25,7 @@ pub fn advance(edit desk: Desk, now: Minute) {
     }
   }
 
+  since = desk.now
   desk.move_to(now)
 
   var facts = List<Fact>(), misjudged = List<Text>()
@@ -34,21 +36,18 @@ pub fn advance(edit desk: Desk, now: Minute) {
     }
 
     invariant every done, one in desk.tickets {
-      _rest.has(done)
-        or rules.may_stay(desk, one, desk.now)
-        or any fact in facts { releases(fact, done) }
+      _rest.has(done) or may_keep(desk, one, since) or any fact in facts { releases(fact, done) }
     }
 
     invariant every fact in facts {
       fact is :handover(release) | :taken_back(release)
         and desk.tickets.get(release.ticket) is some(one)
-        and not rules.may_stay(desk, one, desk.now)
+        and is_due(desk, one, release, since)
     }
 
     if ticket.is_counted_late != ticket.clock.is_late(desk.now) { misjudged.push(id) }
     hold = ticket.hold else continue
-    cause = cause_to_release(desk, ticket, hold) else continue
-    release = Release { ticket: id, staff: hold.staff, cause }
+    release = release_due(desk, ticket, hold, since) else continue
     facts.push(if hold.is_accepted { :handover(release) } else { :taken_back(release) })
   }
 
@@ -126,6 +125,40 @@ proof fn deadlines_are_true(desk: Desk, at: Minute) {
   } by {
     late_means_overrun(ticket.clock, desk.config.contracts[ticket.client].calendar, at)
   }
+}
+
+// The ticket may stay where it is, and whoever has it has been on duty all the time from `since`.
+spec fn may_keep(desk: Desk, ticket: Ticket, since: Minute) -> Bool {
+  hold = ticket.hold else return true
+  rules.may_stay(desk, ticket, desk.now)
+    and every at in since..desk.now { rules.is_available(desk, hold.staff, ticket.skill, at) }
+}
+
+spec fn is_due(desk: Desk, ticket: Ticket, release: Release, since: Minute) -> Bool {
+  at = release.as_of?.minute else desk.now
+  since <= at <= desk.now and not rules.may_stay(desk, ticket, at)
+}
+
+// `since` is when the worker last looked. If it has been down, a shift may have ended meanwhile.
+fn release_due(desk: Desk, ticket: Ticket, hold: Hold, since: Minute) -> Release? {
+  proved require ticket.hold == hold and since <= desk.now
+  claim if result is some(release) {
+    release.ticket == ticket.id and is_due(desk, ticket, release, since)
+  } else {
+    may_keep(desk, ticket, since)
+  }
+
+  if desk.config.staff.get(hold.staff) is some(person)
+      and desk.config.shift_of(person).first_break(since, desk.now) is some(minute) {
+    return Release {
+      ticket: ticket.id,
+      as_of: Stamp { minute },
+      staff: hold.staff,
+      cause: :shift_ended,
+    }
+  }
+
+  Release { ticket: ticket.id, staff: hold.staff, cause: try cause_to_release(desk, ticket, hold) }
 }
 
 fn cause_to_release(desk: Desk, ticket: Ticket, hold: Hold) -> Cause? {
