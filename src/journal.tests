@@ -84,3 +84,16 @@ test "a power cut loses no batch that was added" {
   add_batches([])
   expect saved() == batch(added) or saved() == batch(added + List.filled(100, added.size / 100))
 }
+
+// The bytes of the folder's files.
+fn on_disk() -> List<u8> {
+  io.list_names("data").reversed().flat_map(name => io.read("data/{name}"))
+}
+
+test "a journal whose line endings were spoiled isn't erased" {
+  add_batches([[1], [2], [3]])
+  spoiled = io.read("data/journal.jsonl").replace("\n", "\r")
+  io.save("data/journal.jsonl", spoiled)
+  add_batches([])
+  expect on_disk().contains(spoiled)
+}
