@@ -97,3 +97,13 @@ test "a journal whose line endings were spoiled isn't erased" {
   add_batches([])
   expect on_disk().contains(spoiled)
 }
+
+test "whatever the damage, opening a journal destroys none of it" (at: u8, damage: List<u8>) {
+  add_batches([[1], [2], [3]])
+  var spoiled = io.read("data/journal.jsonl")
+  spoiled.truncate(Int(at))
+  spoiled.extend(damage)
+  io.save("data/journal.jsonl", spoiled)
+  add_batches([]) catch Damaged(_) {}
+  expect on_disk().starts_with(spoiled)
+}
