@@ -44,6 +44,6 @@ Staff
 
 Restarts and a changed config
 - A crash can fall between saving an entry and printing it. `history` has it, and an offer that nobody saw runs out as usual.
-- A last line of the journal that's unfinished, or isn't JSON, is dropped, since a power cut can leave either. Any other line that can't be read, or doesn't fit those before it, stops the command.
+- A last line of the journal that's unfinished, or isn't JSON, is left out, since a power cut can leave either. The next `run` moves it to dropped.txt, in the same folder. Any other line that can't be read, or doesn't fit those before it, stops the command.
 - A ticket keeps the hours that it was promised when it was opened. A new calendar applies to the whole life of unfinished tickets, and a new `share` to every month.
 - A client that the journal names has to stay in the config. Staff can be removed, and their tickets are handed over.

@@ -25,7 +25,10 @@ pub fn Journal.open(folder: Path, restore: fn(Entry) fails Refusal) -> Journal {
   var log = io.open_appender(path)
   end = read_batches(log.file, log.size, restore)
   if end < log.size {
-    Log.line("triage: dropped the journal's last line, which was unfinished")
+    // A crash leaves such a line, but so can damage to what was announced, so a copy is kept.
+    dropped = log.file.read_exact(end, log.size - end) else fail io.error(path, :changed)
+    io.append_lines("{folder}/dropped.txt", dropped)
+    Log.line("triage: moved the journal's last line, which was unfinished, to dropped.txt")
   }
 
   log.cut_to(end)
