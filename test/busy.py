@@ -1,6 +1,6 @@
 #!/usr/bin/env python3
 """Checks that the built worker, $PROGRAM, still listens while it has a minute's planning to do."""
-import json, os, random, subprocess, threading
+import json, os, random, signal, subprocess, threading
 
 TICKETS, STAFF = 10_000, 300
 rng = random.Random(1)
@@ -56,5 +56,20 @@ def tell(event, confirmation):
 try:
     offer = listen_for("offered")
     tell({"type": "accept", "ticket": offer["ticket"], "staff": offer["staff"]}, "accepted")
+    tell({"type": "ask", "ticket": offer["ticket"]}, "asked")
+    tell({"type": "answer", "ticket": offer["ticket"]}, "answered")
+    tell({"type": "finish", "ticket": offer["ticket"]}, "finished")
+    tell({"type": "away", "staff": offer["staff"]}, "away")
+    tell({"type": "back", "staff": offer["staff"]}, "back")
+    tell(opening("new"), "opened")
+
+    # At the end of its input it goes on with the offers, and a signal stops it between them.
+    worker.stdin.close()
+    for _ in range(10):
+        listen_for("offered")
+
+    worker.terminate()
+    assert len(offers) + worker.stdout.read().count('"type":"offered"') < STAFF
+    assert worker.wait() == -signal.SIGTERM
 finally:
     worker.kill()
