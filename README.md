@@ -72,7 +72,7 @@ The plan is made again for each offer, and for a report. Its cost depends on how
 - `mixed` has 12 skills with 3 to a person, 40 contracts of 4 to 8 hours, and efforts of 15 to 90 minutes. About half of its tickets are late already.
 - `crowded` has 2 skills that everyone has, 20 contracts of 4 to 20 hours, and efforts of 10 to 120 minutes. No ticket is late yet.
 
-When many people come free together, as at a change of shift, multiply by their number. Until the last of those offers is made, the worker reads and announces nothing. To measure it, run `PROGRAM=… test/load.py 20000 crowded` in an empty folder.
+When many people come free together, as at a change of shift, multiply by their number. Meanwhile the worker stops after each quarter of a second, or each offer if that takes longer, to announce what it has and to read its input. To measure it, run `PROGRAM=… test/load.py 20000 crowded` in an empty folder.
 
 ## What's proved
 [src/rules.stet](src/rules.stet) states the rules that the proofs use. They hold for `run` and `replay`, with any config and any events.

@@ -8,26 +8,38 @@ import ./minutes { Stamp }
 import ./rules
 import ./ticket { Ticket }
 
-// Makes offers until nobody who is free may take a waiting ticket. The plan is made afresh for
-// each.
+// Makes offers until nobody who is free may take a waiting ticket.
 pub fn assign(edit desk: Desk) {
   proved require rules.is_up_to_date(desk, desk.now)
   claim rules.is_up_to_date(desk, desk.now) and rules.is_fully_assigned(desk)
 
+  if not assign_until(edit desk, () => false) { panic("nothing stops it") }
+}
+
+// The plan is made afresh for each offer, which can be slow, so this may be stopped after any of
+// them. Returns whether it finished.
+pub fn assign_until(edit desk: Desk, should_stop: fn() -> Bool) -> Bool {
+  proved require rules.is_up_to_date(desk, desk.now)
+  claim rules.is_up_to_date(desk, desk.now)
+  claim if result { rules.is_fully_assigned(desk) }
+
   // The first reason is kept, because once others have the staff, a ticket is merely out of reach.
-  var reasons_to_miss = Map<Text, Text>()
-  while next_offer(desk, edit reasons_to_miss) is some(offered) {
+  var reasons_to_miss = Map<Text, Text>(), is_stopped = false
+  while not is_stopped and next_offer(desk, edit reasons_to_miss) is some(offered) {
     invariant rules.is_up_to_date(desk, desk.now)
 
     desk.decide(:offered(offered))
+    is_stopped = should_stop()
   }
 
   for id, reason in reasons_to_miss {
-    invariant rules.is_fully_assigned(desk)
+    invariant is_stopped or rules.is_fully_assigned(desk)
     invariant rules.is_up_to_date(desk, desk.now)
 
     if desk.tickets[id].is_waiting() { desk.decide(:deferred(Deferred { ticket: id, reason })) }
   }
+
+  not is_stopped
 }
 
 // The candidates, and for each the member who would get it.

@@ -336,3 +336,18 @@ test "the work left is the same, whether the worker was down or running" (start:
   expect stopped.ticket("A").effort_left(end) == left
     and restored.ticket("A").effort_left(end) == left
 }
+
+test "stopping between offers changes none of them" {
+  var whole = Desk.new(config.parse(example))
+  timers.advance(edit whole, utc("2027-01-11 09:00"))
+  for id in ["A", "B", "C"] {
+    line = `{"type":"open","ticket":"ID","client":"thames","skill":"SKILL"}`
+    skill = each("billing", "network")
+    intake.handle(edit whole, events.parse(line.replace("ID", id).replace("SKILL", skill)))
+  }
+
+  var stopped = copy whole, stops = 0
+  assign(edit whole)
+  while not assign_until(edit stopped, () => true) { stops += 1 }
+  expect stopped.in_hand == whole.in_hand and stops == whole.in_hand.size
+}

@@ -16,6 +16,10 @@ import ./minutes { Minute }
 import ./rules
 import ./timers
 
+// How long offers are made for, before they're announced and the input is looked at again. Without
+// this, a long round of them could run out before anyone saw them.
+const planning_time = 250ms
+
 // Works until the input ends or the task is canceled, and returns how many lines were refused.
 pub fn run(take config: Config, folder: Path) -> Int {
   claim never uses Stdout except [announce]
@@ -36,7 +40,8 @@ pub fn run(take config: Config, folder: Path) -> Int {
       }
     }
 
-    dispatch.assign(edit desk)
+    stop_at = Clock.monotonic() + planning_time
+    is_assigned = dispatch.assign_until(edit desk, () => Clock.monotonic() >= stop_at)
 
     // What has been read is saved and announced, even if a signal has come.
     batch = desk.take_entries()
@@ -44,9 +49,9 @@ pub fn run(take config: Config, folder: Path) -> Int {
       tasks.uncanceled(forever, () => announce(edit journal, batch))
     }
 
-    if has_ended or tasks.is_canceled() { return refusals }
+    if (has_ended and is_assigned) or tasks.is_canceled() { return refusals }
 
-    match wait_for_input(desk) {
+    match if is_assigned { wait_for_input(desk) } else { glance_at_input() } {
       :ok(bytes) => input = bytes
       :closed => has_ended = true
       :timed_out | :canceled => {}
@@ -70,6 +75,12 @@ fn wait_for_input(desk: Desk) -> Stdin.read {
 
   wake_at = minutes.start_of(timers.next_due(desk) else minutes.end_of_time)
   (input, _) = tasks.race(() => Stdin.read(1 << 16), () => clock.sleep_until(wake_at))
+  input
+}
+
+// Takes only what has arrived already.
+fn glance_at_input() -> Stdin.read {
+  (input, _) = tasks.race(() => Stdin.read(1 << 16), () => tasks.sleep(10ms))
   input
 }
 
