@@ -351,3 +351,17 @@ test "stopping between offers changes none of them" {
   while not assign_until(edit stopped, () => true) { stops += 1 }
   expect stopped.in_hand == whole.in_hand and stops == whole.in_hand.size
 }
+
+test "a deferral gives the reason for the choice, and not what followed from it" {
+  var desk = Desk.new(config.parse(example))
+  timers.advance(edit desk, utc("2027-01-11 09:00"))
+  for (id, skill) in [("A", "billing"), ("B", "billing"), ("C", "network")] {
+    line = `{"type":"open","ticket":"ID","client":"thames","skill":"SKILL","effort_minutes":100}`
+    intake.handle(edit desk, events.parse(line.replace("ID", id).replace("SKILL", skill)))
+  }
+
+  // By the plan that's made for C, Asha has A, so B is merely out of reach.
+  assign(edit desk)
+  reason = "not all can be on time, and thames has no misses to spare"
+  expect desk.take_entries().last()?.fact.value == :deferred(Deferred { ticket: "B", reason })
+}

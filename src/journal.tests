@@ -1,5 +1,6 @@
 import format
 import system { FakeDisk, FakeLog }
+import tasks
 import ./entries { Fact, Refused }
 import ./minutes { Stamp }
 
@@ -106,4 +107,23 @@ test "whatever the damage, opening a journal destroys none of it" (at: u8, damag
   io.save("data/journal.jsonl", spoiled)
   add_batches([]) catch Damaged(_) {}
   expect on_disk().starts_with(spoiled)
+}
+
+test "a reader doesn't see a batch that's being saved, and is then taken out again" {
+  add_batches([[1]])
+  (_, seen) = tasks.all(
+    () => {
+      var log = io.open_appender("data/journal.jsonl")
+      end = log.size
+      log.add("{json.encode(batch([2]))}\n")
+      _ = tasks.sleep(2s)
+      log.cut_to(end)
+    },
+    () => {
+      _ = tasks.sleep(1s)
+      saved()
+    },
+  )
+
+  expect seen == batch([1])
 }
