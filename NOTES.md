@@ -7,6 +7,9 @@ SPEC.md is a brief, so these are decisions that the owner may want to change.
 - **May a contract spend misses that it hasn't earned yet?** No. The allowance comes from the tickets opened so far that month, so early in a month every contract has none.
 - **A share of which staff?** Of those on duty who have the skill that the late ticket needs, rounded up. So a lone expert does late tickets first, even if that costs a miss that a contract can't afford. Rounding down would let late tickets wait forever.
 - **Is a contract that's already broken still protected?** Yes, like one with no misses left, since more tickets can bring it back.
+- **May a miss be spent only to give another contract a margin?** Yes. A ticket can be given up although all would just fit by their estimates, even if that's its contract's last miss. SPEC.md only speaks of choosing "when some must be late". Without the margin, a small overrun costs a miss that can't be afforded.
+- **Should a ticket wait for a busy colleague, beside an idle person who missed its offer?** Yes, until that person accepts something or sends `back`, even if it's late or becomes so. Offering it to them again and again would suit someone who stepped out, but if they've gone, the colleague would keep finding it on offer.
+- **Should a time that's far ahead be believed?** Yes. One mistyped year in a replay, or a machine's clock that's briefly ahead, makes every running ticket late, and the worker's time never goes back. In `run` that's saved, and only editing the journal undoes it. A limit would also refuse a real long gap.
 
 ## Rules that must always hold
 1. My ticket's clock counts exactly my working minutes, leaving out those when a question to me was outstanding.
@@ -35,11 +38,12 @@ Tickets
 
 Staff
 - A person has one ticket at a time, and is never interrupted. So the late share is restored as people come free.
-- Someone who has a late ticket counts toward the late share of each of their skills, but not against an older late ticket of another skill.
+- Someone who has a late ticket counts toward the late share of each of their skills, but not against an older late ticket of another skill. Since each skill's share is also rounded up, a center with many skills gives late tickets more than `late_share` of its whole staff.
 - Someone who lets an offer run out is *unresponsive* until they accept one or send `back`. They still get offers, but those don't count toward the late share until they're accepted. So late tickets can have more than their share for a while.
 - Between people who can start equally soon, a ticket goes to whoever has let the fewest of its offers run out, then to whoever last worked on it, then to the one with the fewest skills, then to the one longest without an offer. The plan may pass over that person, to keep them for another ticket that's waiting.
 - While someone is unresponsive, a ticket that they let run out isn't offered to them again until each qualified colleague on duty has had as many chances.
 - A handover happens in the minute that the shift ends. The ticket keeps its deadline and the work done, and competes with the others that are waiting. If the worker was down then, it hands over when it's back, even if that shift has begun again, and `as_of` says when the shift ended.
+- Events that arrive together are weighed together. In a replay that's those of one minute, up to an `accept` of a waiting ticket.
 - Someone who is `away` stays so, across shifts, until `back`.
 
 Restarts and a changed config

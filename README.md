@@ -24,7 +24,7 @@ Or run it on the real clock:
 The exit code is 1 if any line was refused, and 2 if the command couldn't go on.
 
 ## The config
-[example/center.json](example/center.json) has every setting. It's read at the start.
+[example/center.json](example/center.json) has every setting. It's read at the start. The rules of the time zones are built into the program, so build it with a newer Stet when a country changes its clocks.
 
 - `accept_minutes`: how long an offer stands.
 - `late_share`: the percentage of each skill's staff on duty that late tickets keep.
@@ -49,7 +49,7 @@ The worker's own entries are:
 | Entry | What it means |
 |-|-|
 | `offered` | `staff` is to take the ticket, for this `reason`. `from` names a colleague who has worked on it. |
-| `taken_back`, `handover` | `staff` no longer has the offer, or the accepted ticket, for this `cause`. |
+| `taken_back`, `handover` | `staff` no longer has the offer, or the accepted ticket, for this `cause`. `as_of` is when their shift ended, if that was earlier. |
 | `deferred` | The ticket is expected to be late, and waits behind others, for this `reason`. |
 | `late`, `on_time` | The ticket now counts as a miss, or turns out not to be one. |
 | `refused` | That `line` of the input was wrong, for this `reason`. |
@@ -75,16 +75,16 @@ The plan is made again for each offer, and for a report. Its cost depends on how
 When many people come free together, as at a change of shift, multiply by their number. Meanwhile the worker stops after each quarter of a second, or each offer if that takes longer, to announce what it has and to read its input. To measure it, run `PROGRAM=… test/load.py 20000 crowded` in an empty folder.
 
 ## What's proved
-[src/rules.stet](src/rules.stet) states the rules that the proofs use. They hold for `run` and `replay`, with any config and any events.
+[src/rules.stet](src/rules.stet) states the rules that the proofs use. They hold for `run` and `replay`, with any config and any events, except where they say otherwise.
 
 - **Clocks.** A ticket's clock counts its own client's working minutes from its opening, leaving out those when a question was outstanding. A backdated event takes effect at its own time. The ticket keeps the hours that it was promised, across restarts too. Which minutes are working ones is only tested.
 - **Reassignment.** No offer, acceptance, taking back or handover changes any ticket's clock.
 - **Ties.** A ticket whose contract can afford a miss is never offered while an otherwise equal one waits that someone may take, and whose contract can't. That goes for late tickets too. The work left, which is part of being equal, is only tested.
-- **The late share.** While late tickets have less than their share of a skill's staff, and someone may take one, only such tickets are offered. They go in the order that NOTES.md gives, and beyond their share they wait for the others. This is about each offer: nobody is interrupted to restore the share.
-- **Staff.** Nobody has two tickets, and a ticket is only offered to someone who is qualified, on duty and not away. Whenever the worker waits, no ticket is with someone who has gone home or let its offer run out, and none waits while someone who may take it is idle. No ticket is taken from someone who may keep it, except by a question or its end. Keeping the lists of who is away and who let an offer run out is only tested.
+- **The late share.** While late tickets have less than their share of a skill's staff, and someone may take one, only such tickets are offered. They go in the order that NOTES.md gives, and beyond their share they wait for the others. NOTES.md also says who counts toward the share. This is about each offer: nobody is interrupted to restore the share. That every late ticket is started in the end is only tested.
+- **Staff.** Nobody has two tickets, and a ticket is only offered to someone who is qualified, on duty and not away. Whenever the worker rests, no ticket is with someone who has gone home or let its offer run out, and none waits while someone who may take it is idle. Here and above, anyone who is qualified, on duty and free may take a ticket, unless they're unresponsive and have missed it more often than a colleague on duty. Nobody keeps a ticket through time off duty, even if the worker was down. No ticket is taken from someone who may keep it, except by a question or its end. Keeping the lists of who is away, who is unresponsive and who let an offer run out is only tested.
 - **Timers.** No deadline passes, no offer runs out and no holder's shift ends before the minute that the worker sets its timer for. That it wakes then, and when a shift begins, is only tested.
 - **Allowances.** Each ticket is counted once, for its own client and month. At each offer and report, the misses are just the unfinished tickets whose clocks are over the promise, and those that were over it when they were finished. Spending the misses that are left keeps the promised share, and one more breaks it. The allowances that are worked out for the plan are each month's own, and never more than is left. Which month a minute is in, and the figures that are printed, are only tested.
-- **Refusals.** An event that's refused changes nothing, though in a replay its time still passes. That a valid event is accepted is only tested.
+- **Refusals.** An event that's refused changes nothing in `run`. In a replay its time still passes, and an `accept` of a waiting ticket has that minute's offers made first, even if it's then refused. That a valid event is accepted is only tested.
 - **Saving.** The worker prints a batch of entries only after the journal has written and synced it. What's written, and that reading it back restores the desk, are only tested.
 
 ## What's checked as it runs
@@ -93,6 +93,7 @@ When many people come free together, as at a change of shift, multiply by their 
 
 ## What's only tested
 - An independent auditor follows random days minute by minute, through a change of clocks, a holiday and the end of a month, with backdated events and second questions. It checks the clocks, ties, late share, who gets each ticket, handovers and the figures in the entries.
-- The plan is a heuristic. For one person it's compared with a search of every schedule, with one contract or with equal efforts. For a team, its schedules are checked to be possible, and a simulated week of rushes has to keep every promise.
+- The plan is a heuristic. For one person it's compared with a search of every schedule, with one contract or with equal efforts, and without the margin. For a team, its schedules are checked to be possible, and a simulated week of rushes has to keep every promise.
+- Under endless overload, the late ticket that's first in line is started soon, in drawn teams with shared skills, and with people who are absent, miss offers or are never free.
 - Reading the config and the events, and the wording of reasons and reports.
-- Restarts, changed configs, signals, kills, power cuts, failing disks, damaged input and reports beside a busy worker run on a simulated machine. The scripts in test/ run the built program, with both shapes of backlog at 10,000 tickets.
+- Restarts, changed configs, signals, kills, power cuts, failing disks, damaged input and reports beside a busy worker run on a simulated machine. The scripts in test/ run the built program, with both shapes of backlog at 10,000 tickets. They also check that it listens while it plans, and doesn't slow down over weeks of unanswered offers.
