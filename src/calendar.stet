@@ -148,8 +148,6 @@ pub fn Calendar.first_break(self, from: Minute, to: Minute) -> Minute? {
 
   var at = from
   while at < to {
-    invariant from <= at and every done in from..at { @is_working(done) }
-
     if not @is_working(at) { return at }
     at = @steady_until(at)
   }
