@@ -58,7 +58,8 @@ fn work(edit desk: Desk, edit team: [Worker]) {
   }
 }
 
-// The late ticket that's first in line has to be started in the time that four tickets take.
+// The late ticket that's first in line has to be started in the time that four tickets take. An
+// offer of it that a forgetful person misses may cost that offer's time, and one more ticket's.
 fn expect_no_starvation(edit rng: random.Rng, edit team: [Worker]) {
   var desk = Desk.new(config.parse(center(team, 10 + rng.below(20))))
   var start_by = Map<Text, Int>()
@@ -82,7 +83,11 @@ fn expect_no_starvation(edit rng: random.Rng, edit team: [Worker]) {
     dispatch.assign(edit desk)
     late = desk.tickets.values().filter(one => one.is_counted_late and one.last_worker is none)
     first = late.min_by(ticket => ticket.number) else continue
-    expect minute <= start_by.get_or_insert(first.id, minute + 4 * work_minutes)
+    missed = first.lapses.filter(
+      (name, _) => team[name.to_int() else panic("a number")].habit is :forgetful
+    )
+    delay = missed.values().sum() * (desk.config.accept_minutes + work_minutes)
+    expect minute <= start_by.get_or_insert(first.id, minute + 4 * work_minutes) + delay
   }
 }
 
@@ -95,7 +100,7 @@ test "no late ticket waits for good while some of the team aren't at their desks
 }
 
 test "no late ticket waits for good while some miss offers, and others are never free" {
-  var rng = random.new(each(0..20))
+  var rng = random.new(each(0..80))
   var team = List.filled(1 + rng.below(3), Worker { skills: "x", habit: :forgetful })
   team.grow_by(1 + rng.below(2), Worker { skills: "x z", habit: :occupied })
   rng.shuffle(edit team)
