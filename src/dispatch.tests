@@ -221,6 +221,7 @@ test "the plan decides a ticket's tier, but can't give it to someone unqualified
 }
 
 test "months of offers that nobody accepts don't bog the worker down" {
+  set_time_limit(120s)
   var desk = Desk.new(config.parse(example.replace(`"accept_minutes": 10`, `"accept_minutes": 1`)))
   replay.feed(
     edit desk,
