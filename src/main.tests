@@ -339,3 +339,96 @@ test "reports run beside a busy worker, and see at least what it has announced" 
     expect run_command(show_report).stdout.count(" billing ") == 10
   })
 }
+
+// A center in UTC, with ten minutes to accept. Gold may miss nothing, and plain half of its
+// tickets. Its staff are the first of Asha, Bala and Chitra, and only Bala can do db.
+fn small_center(staff: Size) -> Text {
+  office = `{"zone":"UTC","hours":["mon-fri 09:00-17:00"]}`
+  people = [
+    `"asha":{"shift":"day","skills":["app"]}`,
+    `"bala":{"shift":"day","skills":["app","db"]}`,
+    `"chitra":{"shift":"day","skills":["app"]}`,
+  ]
+
+  `{"accept_minutes":10,"late_share":25,"skills":{"app":30,"db":110},"clients":{`
+    + "\"gold\":\{\"share\":100,\"within_hours\":2,\"calendar\":{office}},"
+    + "\"plain\":\{\"share\":50,\"within_hours\":2,\"calendar\":{office}}},"
+    + "\"shifts\":\{\"day\":{office}},\"staff\":\{{people[..staff].join(",")}}}"
+}
+
+const cases = embed "../test/cases/"
+
+fn case_file(name: Str) -> Str {
+  (_, bytes) = cases.first_where(((file, _)) => file == name) else panic("a file in test/cases")
+  bytes.utf8() else panic("text")
+}
+
+// Replays NAME.jsonl in the small center, and expects just the entries in NAME.out.
+fn expect_replay(name: Str, staff: Size, exit_code: Int = 0) {
+  with_tool(() => {
+    write_file("center.json", small_center(staff))
+    result = run_command("replay --config center.json", input: case_file("{name}.jsonl"))
+    expect result.stdout == case_file("{name}.out") and result.exit_code == exit_code
+  })
+}
+
+test "a missed offer is made again, while a colleague is on a long job" with scenarios {
+  expect_replay("offered_again", staff: 2)
+}
+
+test "each missed offer makes the wait longer, and a colleague who comes free goes first"
+    with scenarios {
+  expect_replay("longer_waits", staff: 2)
+}
+
+test "the wait counts everyone's missed offers, and ends with whoever has missed fewest"
+    with scenarios {
+  expect_replay("two_absent", staff: 3)
+}
+
+// Bala is on a long job from 09:00, and Asha is offered G1 at 09:05.
+fn worker_with_bala_busy() -> HostProcess {
+  write_file("center.json", small_center(2))
+  worker = start_command(run)
+  send(worker, `{"type":"open","ticket":"LONG","client":"plain","skill":"db"}` + "\n")
+  send(worker, `{"type":"accept","ticket":"LONG","staff":"bala"}` + "\n")
+  wait(5m)
+  send(worker, `{"type":"open","ticket":"G1","client":"gold","skill":"app"}` + "\n")
+  worker
+}
+
+fn offers_of(id: Str) -> List<Text> {
+  gist(run_command("history --data data {id}").stdout).filter(line => line.contains("offered"))
+}
+
+test "the worker wakes when a wait is up, with no event" with scenarios {
+  on_monday("09:00", () => {
+    _ = worker_with_bala_busy()
+    wait(95m)
+    expect offers_of("G1")
+      == ["09:05", "09:25", "09:55", "10:35"].map(time => "{time} offered asha")
+  })
+}
+
+test "a restart doesn't begin the wait again" with scenarios {
+  on_monday("09:00", () => {
+    first = worker_with_bala_busy()
+    wait(40m)
+    first.signal(each(:term, :kill))
+    wait(5m)
+    _ = start_command(run)
+    wait(10m)
+    expect offers_of("G1") == ["09:05", "09:25", "09:55"].map(time => "{time} offered asha")
+  })
+}
+
+test "a wait counts from when the offer was taken back, if the worker was down when it ran out"
+    with scenarios {
+  on_monday("09:00", () => {
+    worker_with_bala_busy().signal(:kill)
+    wait(25m)
+    _ = start_command(run)
+    wait(15m)
+    expect offers_of("G1") == ["09:05 offered asha", "09:40 offered asha"]
+  })
+}

@@ -1,0 +1,4 @@
+{"at":"2027-01-11T09:00:00Z","type":"open","ticket":"LONG","client":"plain","skill":"db"}
+{"at":"2027-01-11T09:00:00Z","type":"accept","ticket":"LONG","staff":"bala"}
+{"at":"2027-01-11T09:05:00Z","type":"open","ticket":"G1","client":"gold","skill":"app"}
+{"at":"2027-01-11T10:25:00Z","type":"finish","ticket":"LONG"}
