@@ -111,6 +111,7 @@ data Case {
   offered_at: Int? = none,  // It's none once it's accepted.
   last_worker: Staff? = none,
   lapses: List<Staff> = [],
+  wait_left: Int = 0,  // The minutes for which it's still kept from unresponsive people.
 }
 
 fn Case.is_late(self) -> Bool { @used > @client.promised }
@@ -162,6 +163,7 @@ data Auditor {
 fn Auditor.tick(edit self) {
   for id in @cases.keys() {
     edit one = @cases[id]
+    if one.wait_left > 0 { one.wait_left -= 1 }
     if one.is_paused or one.is_finished { continue }
     one.used += Int(one.client.is_open(@time))
     one.worked += Int(one.holder is not none and one.offered_at is none)
@@ -181,7 +183,8 @@ fn Auditor.may_take(self, staff: Staff, one: Case) -> Bool {
   one.is_waiting()
     and @team(one.skill).has(staff)
     and not @cases.any((_, held) => held.holder == staff)
-    and (not @unresponsive.has(staff)
+    and (one.wait_left == 0
+      or not @unresponsive.has(staff)
       or @team(one.skill).all(other => lapses <= one.lapses.count(who => who == other)))
 }
 
@@ -297,6 +300,7 @@ fn Auditor.hear(edit self, entry: Entry) {
       one.holder = none
       if is_on_duty {
         one.lapses.push(staff)
+        one.wait_left = 5 * one.lapses.size
         @unresponsive.add(staff)
       }
     }

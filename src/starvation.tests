@@ -114,3 +114,41 @@ test "no late ticket waits for good while its staff are shared with a larger ski
   rng.shuffle(edit team)
   expect_no_starvation(edit rng, edit team)
 }
+
+// Returns how many minutes pass before a ticket is accepted, up to a day. The first of the team can
+// also do z, and has one such job after another. The others are gone from their desks at first.
+fn minutes_until_started(job_minutes: Int, others: Size, gone_minutes: Int, opened_at: Int) -> Int {
+  var team: List<Worker> = [Worker { skills: "x z", habit: :prompt }]
+  team.grow_by(others, Worker { skills: "x", habit: :absent })
+  var desk = Desk.new(config.parse(center(team, 25)))
+  for minute in -opened_at..24 * 60 {
+    timers.advance(edit desk, utc("2027-01-04 00:00") + minute)
+    if (minute + opened_at) % job_minutes == 0 {
+      if desk.in_hand.get("0") is some(job) { tell(edit desk, "finish", job) }
+      tell(edit desk, "open", "Z{minute}", `,"client":"patient","skill":"z"`)
+    }
+
+    if minute == 0 { tell(edit desk, "open", "T", `,"client":"c","skill":"x"`) }
+    dispatch.assign(edit desk)
+    if desk.tickets.get("T")?.hold is some(hold) and (hold.staff == "0" or minute >= gone_minutes) {
+      return minute
+    }
+
+    if desk.ticket_of("0") is some(job) and job.last_worker is none {
+      tell(edit desk, "accept", job.id, `,"staff":"0"`)
+    }
+  }
+
+  24 * 60
+}
+
+test "a ticket doesn't wait beside someone who is back, for longer than they were gone" {
+  gone = 1 + 7 * each(0..40)
+  expect minutes_until_started(2000, each(1..=3), gone, opened_at: 1) < 2 * gone + 10
+}
+
+test "offers to people who have gone for good don't keep a ticket from a busy colleague" {
+  // Whatever the rhythm of the jobs, the ticket can't be on offer each time that one ends.
+  job = 5 * each(1..=12)
+  expect minutes_until_started(job, each(1..=3), 2000, opened_at: each(1, 4, 13)) < 8 * 60
+}
