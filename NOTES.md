@@ -8,7 +8,6 @@ SPEC.md is a brief, so these are decisions that the owner may want to change.
 - **A share of which staff?** Of those on duty who have the skill that the late ticket needs, rounded up. So a lone expert does late tickets first, even if that costs a miss that a contract can't afford. Rounding down would let late tickets wait forever.
 - **Is a contract that's already broken still protected?** Yes, like one with no misses left, since more tickets can bring it back.
 - **May a miss be spent only to give another contract a margin?** Yes. A ticket can be given up although all would just fit by their estimates, even if that's its contract's last miss. SPEC.md only speaks of choosing "when some must be late". Without the margin, a small overrun costs a miss that can't be afforded.
-- **Should a ticket wait for a busy colleague, beside an idle person who missed its offer?** Yes, until that person accepts something or sends `back`, even if it's late or becomes so. Offering it to them again and again would suit someone who stepped out, but if they've gone, the colleague would keep finding it on offer.
 - **Should a time that's far ahead be believed?** Yes. One mistyped year in a replay, or a machine's clock that's briefly ahead, makes every running ticket late, and the worker's time never goes back. In `run` that's saved, and only editing the journal undoes it. A limit would also refuse a real long gap.
 
 ## Rules that must always hold
@@ -19,6 +18,8 @@ SPEC.md is a brief, so these are decisions that the owner may want to change.
 5. A ticket is with at most one person, who is qualified and on duty. It doesn't stay with someone who hasn't accepted it or has gone home, and doesn't wait while someone who may take it is idle.
 6. A contract that stays within the misses it's said to have keeps its promise.
 7. Nothing that the worker has announced is forgotten, even after a crash.
+8. Once its wait after a missed offer is up, no ticket waits beside someone who is qualified, on duty and idle.
+9. Offers to people who have left their desks never keep a ticket from a colleague for good.
 
 ## Other rules
 Time
@@ -41,7 +42,8 @@ Staff
 - Someone who has a late ticket counts toward the late share of each of their skills, but not against an older late ticket of another skill. Since each skill's share is also rounded up, a center with many skills gives late tickets more than `late_share` of its whole staff.
 - Someone who lets an offer run out is *unresponsive* until they accept one or send `back`. They still get offers, but those don't count toward the late share until they're accepted. So late tickets can have more than their share for a while.
 - Between people who can start equally soon, a ticket goes to whoever has let the fewest of its offers run out, then to whoever last worked on it, then to the one with the fewest skills, then to the one longest without an offer. The plan may pass over that person, to keep them for another ticket that's waiting.
-- While someone is unresponsive, a ticket that they let run out isn't offered to them again until each qualified colleague on duty has had as many chances.
+- While someone is unresponsive, a ticket that they let run out isn't offered to them again until each qualified colleague on duty has had as many chances, or the ticket's wait is up. That goes for late tickets too.
+- That wait is `accept_minutes` times the number of the ticket's offers that have run out, whoever had them, since it was last accepted. It's counted in ordinary minutes from the latest of those `taken_back` entries, through pauses and restarts. From the minute when it's up, until another offer runs out, anyone qualified, on duty and free may take the ticket.
 - A handover happens in the minute that the shift ends. The ticket keeps its deadline and the work done, and competes with the others that are waiting. If the worker was down then, it hands over when it's back, even if that shift has begun again, and `as_of` says when the shift ended.
 - Events that arrive together are weighed together. In a replay that's those of one minute, up to an `accept` of a waiting ticket.
 - Someone who is `away` stays so, across shifts, until `back`.

@@ -57,7 +57,7 @@ The worker's own entries are:
 ## How it chooses
 Before each offer, it plans the waiting tickets over the staff's shifts, in order of deadline. When one doesn't fit, the miss goes to the contract with the most misses left, and between equals to the longer ticket. Since estimates can be wrong, a contract also gets a margin of time at the cost of any with more than twice as many misses left.
 
-Someone who is free then gets, in this order: a late ticket, if those have less than their share of the staff; a ticket that can be on time; one that's expected to be late; any other late one. [NOTES.md](NOTES.md) has the details and the open questions.
+Someone who is free then gets, in this order: a late ticket, if those have less than their share of the staff; a ticket that can be on time; one that's expected to be late; any other late one. After an offer runs out, the ticket is kept for a while for colleagues who haven't missed it, and that wait grows with each missed offer. [NOTES.md](NOTES.md) has the details and the open questions.
 
 ## How fast it is
 The plan is made again for each offer, and for a report. Its cost depends on how many waiting tickets aren't late yet, how many people can do each, and how many tickets fit in a person's queue before they're due. Late tickets cost little. These are the times for one offer with 300 staff, on one machine, and they vary by about a third from run to run.
@@ -81,8 +81,8 @@ When many people come free together, as at a change of shift, multiply by their 
 - **Reassignment.** No offer, acceptance, taking back or handover changes any ticket's clock.
 - **Ties.** A ticket whose contract can afford a miss is never offered while an otherwise equal one waits that someone may take, and whose contract can't. That goes for late tickets too. The work left, which is part of being equal, is only tested.
 - **The late share.** While late tickets have less than their share of a skill's staff, and someone may take one, only such tickets are offered. They go in the order that NOTES.md gives, and beyond their share they wait for the others. NOTES.md also says who counts toward the share. This is about each offer: nobody is interrupted to restore the share. That every late ticket is started in the end is only tested.
-- **Staff.** Nobody has two tickets, and a ticket is only offered to someone who is qualified, on duty and not away. Whenever the worker rests, no ticket is with someone who has gone home or let its offer run out, and none waits while someone who may take it is idle. Here and above, anyone who is qualified, on duty and free may take a ticket, unless they're unresponsive and have missed it more often than a colleague on duty. Nobody keeps a ticket through time off duty, even if the worker was down. No ticket is taken from someone who may keep it, except by a question or its end. Keeping the lists of who is away, who is unresponsive and who let an offer run out is only tested.
-- **Timers.** No deadline passes, no offer runs out and no holder's shift ends before the minute that the worker sets its timer for. That it wakes then, and when a shift begins, is only tested.
+- **Staff.** Nobody has two tickets, and a ticket is only offered to someone who is qualified, on duty and not away. Whenever the worker rests, no ticket is with someone who has gone home or let its offer run out, and none waits while someone who may take it is idle. Here and above, anyone who is qualified, on duty and free may take a ticket, unless they're unresponsive, have missed it more often than a colleague on duty, and its wait isn't up. That wait is counted as NOTES.md says, across restarts too. Nobody keeps a ticket through time off duty, even if the worker was down. No ticket is taken from someone who may keep it, except by a question or its end. Keeping the lists of who is away, who is unresponsive and who let an offer run out is only tested.
+- **Timers.** No deadline passes, no offer runs out and no holder's shift ends before the minute that the worker sets its timer for. Until then, no ticket whose wait is up waits beside someone who is qualified, on duty and idle. That it wakes then is only tested.
 - **Allowances.** Each ticket is counted once, for its own client and month. At each offer and report, the misses are just the unfinished tickets whose clocks are over the promise, and those that were over it when they were finished. Spending the misses that are left keeps the promised share, and one more breaks it. The allowances that are worked out for the plan are each month's own, and never more than is left. Which month a minute is in, and the figures that are printed, are only tested.
 - **Refusals.** An event that's refused changes nothing in `run`. In a replay its time still passes, and an `accept` of a waiting ticket has that minute's offers made first, even if it's then refused. That a valid event is accepted is only tested.
 - **Saving.** The worker prints a batch of entries only after the journal has written and synced it. What's written, and that reading it back restores the desk, are only tested.
@@ -92,8 +92,9 @@ When many people come free together, as at a change of shift, multiply by their 
 - A journal is refused if a line can't be read, or doesn't fit those before it, as when it gives someone a second ticket. It has no checksums, so damage that leaves a plausible entry isn't noticed.
 
 ## What's only tested
-- An independent auditor follows random days minute by minute, through a change of clocks, a holiday and the end of a month, with backdated events and second questions. It checks the clocks, ties, late share, who gets each ticket, handovers and the figures in the entries.
+- An independent auditor follows random days minute by minute, through a change of clocks, a holiday and the end of a month, with backdated events and second questions. It checks the clocks, ties, late share, who gets each ticket, the waits after missed offers, handovers and the figures in the entries.
 - The plan is a heuristic. For one person it's compared with a search of every schedule, with one contract or with equal efforts, and without the margin. For a team, its schedules are checked to be possible, and a simulated week of rushes has to keep every promise.
 - Under endless overload, the late ticket that's first in line is started soon, in drawn teams with shared skills, and with people who are absent, miss offers or are never free.
+- Offers to people who have left their desks don't keep a ticket from a colleague who does one job after another, for jobs of 5 to 60 minutes.
 - Reading the config and the events, and the wording of reasons and reports.
 - Restarts, changed configs, signals, kills, power cuts, failing disks, damaged input and reports beside a busy worker run on a simulated machine. The scripts in test/ run the built program, with both shapes of backlog at 10,000 tickets. They also check that it listens while it plans, and doesn't slow down over weeks of unanswered offers.

@@ -1,7 +1,7 @@
 // A view of the staff at one moment: who is on duty, what they have, and who may take a ticket.
 import ./config { Person }
 import ./desk { Desk }
-import ./minutes { Minute }
+import ./minutes { Length, Minute }
 import ./rules
 import ./ticket { Ticket }
 
@@ -15,7 +15,12 @@ pub data Member {
 
 // It leaves out those who are away. Specialists come first, to keep the others free for what only
 // they can do, and then whoever has gone longest without an offer.
-pub type Crew { pub readonly members: List<Member>, teams: Map<Text, Team> }
+pub type Crew {
+  pub readonly members: List<Member>,
+  teams: Map<Text, Team>,
+  now: Minute,
+  accept_minutes: Length,
+}
   claim every skill: Text { is_team(@teams.get(skill) else nobody, @members, skill) }
 
 // The members who have one skill.
@@ -27,10 +32,12 @@ pub fn Crew.of(desk: Desk) -> Crew {
 
   members = members_of(desk)
   teams = teams_of(members)
-  Crew { members, teams }
+  Crew { members, teams, now: desk.now, accept_minutes: desk.config.accept_minutes }
 }
 
-pub spec fn Crew.is_view_of(self, desk: Desk) -> Bool { are_present(@members, desk) }
+pub spec fn Crew.is_view_of(self, desk: Desk) -> Bool {
+  are_present(@members, desk) and @now == desk.now and @accept_minutes == desk.config.accept_minutes
+}
 
 spec fn are_present(members: [Member], desk: Desk) -> Bool {
   (every member in members { member.is_view_of(desk) })
@@ -157,8 +164,8 @@ pub fn Crew.on_late_tickets(self, ticket: Ticket) -> Size {
 }
 
 // The members who may be given a ticket, now or later, with the best choice first. Someone who is
-// unresponsive waits until each colleague on duty has had as many chances at it. Otherwise two
-// people who aren't at their desks could pass it between them all day.
+// unresponsive waits until each colleague on duty has had as many chances at it, or the ticket's
+// wait is up. Otherwise two people who aren't at their desks could pass it between them all day.
 pub fn Crew.eligible(self, ticket: Ticket) -> List<Size> {
   claim every index in result { @team(ticket.skill).members.has(index) }
   claim every index in @team(ticket.skill).members {
@@ -168,9 +175,12 @@ pub fn Crew.eligible(self, ticket: Ticket) -> List<Size> {
   var eligible = copy @team(ticket.skill).members
   if ticket.last_worker is some(name) { eligible.sort_by(index => @members[index].name != name) }
   if not ticket.lapses.is_empty() and @fewest_lapses(ticket) is some(fewest) {
-    eligible.retain(
-      index => not @members[index].is_unresponsive or @lapses(index, ticket) <= fewest
-    )
+    if @now < ticket.kept_until(@accept_minutes) {
+      eligible.retain(
+        index => not @members[index].is_unresponsive or @lapses(index, ticket) <= fewest
+      )
+    }
+
     eligible.sort_by_int(index => @lapses(index, ticket))
   }
 
@@ -178,7 +188,7 @@ pub fn Crew.eligible(self, ticket: Ticket) -> List<Size> {
 }
 
 spec fn Crew.has_turn(self, member: Int, ticket: Ticket) -> Bool {
-  every other in @team(ticket.skill).members {
+  rules.is_wait_up(ticket, @accept_minutes, @now) or every other in @team(ticket.skill).members {
     if @members[member].is_unresponsive and @members[other].is_on_duty {
       rules.lapses(ticket, @members[member].name) <= rules.lapses(ticket, @members[other].name)
     }

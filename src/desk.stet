@@ -122,6 +122,13 @@ fn Desk.apply(edit self, fact: Fact) {
   claim if succeeds { takes_effect(old self, self, fact) }
   claim if fails { identical(self, old self) }
 
+  // A restart applies the same entries, so it neither begins a wait again nor cuts it short.
+  claim if succeeds {
+    every id, ticket in @tickets {
+      if (old @tickets).get(id) is some(was) { keeps_wait(fact, was, ticket, @now) }
+    }
+  }
+
   // A ticket only leaves when it's finished, and then it's among the outcomes for good.
   claim if succeeds and fact is :finished(finished) {
     period = (old @tickets)[finished.ticket].period()
@@ -208,6 +215,19 @@ spec fn changes_ticket(fact: Fact, was: Ticket, ticket: Ticket, now: Minute) -> 
       :taken_back(release) | :handover(release) => was.hold?.staff == release.staff
       else => true
     }
+}
+
+// A ticket's wait only grows, and begins again, when an offer of it runs out. Accepting it ends
+// that.
+spec fn keeps_wait(fact: Fact, was: Ticket, ticket: Ticket, now: Minute) -> Bool {
+  (before, after) = (was.lapses.values().sum(), ticket.lapses.values().sum())
+  match fact {
+    :accepted(accepted) if accepted.ticket == was.id => after == 0
+    :taken_back(release) | :handover(release)
+      if release.ticket == was.id and release.cause is :not_accepted =>
+        after == before + 1 and ticket.last_lapse_at == now
+    else => after == before and ticket.last_lapse_at == was.last_lapse_at
+  }
 }
 
 // A restart applies the same entries, so this also holds under a new config.
@@ -323,7 +343,7 @@ fn Desk.release(edit self, release: Release) {
   free_holder(edit @in_hand, ticket)
   ticket.release(at)
   if release.cause is :not_accepted {
-    ticket.note_lapse(release.staff)
+    ticket.note_lapse(release.staff, @now)
     @unresponsive.add(release.staff)
   }
 }

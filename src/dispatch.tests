@@ -276,11 +276,11 @@ test "someone who missed an offer gets it again by saying that they're back" {
     "09:00 open A thames billing",
     "09:00 open B thames network",
     "09:00 accept B bala",
-    "09:30 back asha",
+    "09:15 back asha",
   ]
 
   expect decisions(story, two_on_billing)[2..]
-    == ["09:10 A taken back, not_accepted", "09:30 A to asha at 30"]
+    == ["09:10 A taken back, not_accepted", "09:15 A to asha at 15"]
 }
 
 test "one skill's late tickets can't keep taking another skill's share" {

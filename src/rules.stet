@@ -80,16 +80,22 @@ pub spec fn is_up_to_date(desk: Desk, at: Minute) -> Bool {
   }
 }
 
-// Rule 5. Someone may take a waiting ticket if they're available and idle. If they're unresponsive,
-// they also have to have let its offers run out no more often than any available colleague.
+// Each offer that has run out adds `accept_minutes` to the wait, which begins with the latest.
+pub spec fn is_wait_up(ticket: Ticket, accept_minutes: Int, at: Int) -> Bool {
+  at - ticket.last_lapse_at >= accept_minutes * ticket.lapses.values().sum()
+}
+
+// Rule 5. Someone may take a waiting ticket if they're available and idle. Until its wait is up,
+// someone unresponsive also has to have missed it no more often than any available colleague.
 pub spec fn may_take(desk: Desk, staff: Str, ticket: Ticket) -> Bool {
   is_available(desk, staff, ticket.skill, desk.now)
     and not desk.in_hand.has(staff)
-    and every other, _ in desk.config.staff {
-      if desk.unresponsive.has(staff) and is_available(desk, other, ticket.skill, desk.now) {
-        lapses(ticket, staff) <= lapses(ticket, other)
-      }
-    }
+    and (is_wait_up(ticket, desk.config.accept_minutes, desk.now)
+      or every other, _ in desk.config.staff {
+        if desk.unresponsive.has(staff) and is_available(desk, other, ticket.skill, desk.now) {
+          lapses(ticket, staff) <= lapses(ticket, other)
+        }
+      })
 }
 
 pub spec fn has_taker(desk: Desk, ticket: Ticket) -> Bool {
@@ -172,6 +178,17 @@ pub spec fn is_fair_offer(desk: Desk, id: Str, staff: Str) -> Bool {
 // Rule 5. No ticket waits while someone who may take it is idle.
 pub spec fn is_fully_assigned(desk: Desk) -> Bool {
   every _, ticket in desk.tickets { not can_start(desk, ticket) }
+}
+
+// Rule 8. Once its wait is up, no ticket waits beside someone who is qualified, on duty and idle.
+pub spec fn neglects_nothing(desk: Desk, at: Minute) -> Bool {
+  every _, ticket in desk.tickets {
+    if ticket.is_waiting() and is_wait_up(ticket, desk.config.accept_minutes, at) {
+      every staff, _ in desk.config.staff {
+        desk.in_hand.has(staff) or not is_available(desk, staff, ticket.skill, at)
+      }
+    }
+  }
 }
 
 // What may be recorded. Every change to a desk has to prove this, apart from a restart's.

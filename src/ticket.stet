@@ -21,6 +21,7 @@ pub type Ticket {
   pub readonly last_worker: Text? = none,
   // How many of its offers each person has let run out, since it was last accepted.
   pub readonly lapses: Map<Text, Int> = Map(),
+  pub readonly last_lapse_at: Minute = 0,  // When the latest of those was taken back.
   pub readonly is_deferred: Bool = false,
   pub is_counted_late: Bool = false,
   effort: Length,
@@ -94,7 +95,16 @@ pub fn Ticket.release(edit self, now: Minute) {
   @hold = none
 }
 
-pub fn Ticket.note_lapse(edit self, staff: Str) { @lapses.increment(staff) }
+pub fn Ticket.note_lapse(edit self, staff: Str, now: Minute) {
+  @lapses.get_or_insert(staff, 0) += 1
+  @last_lapse_at = now
+}
+
+// The minute from which it's no longer kept from unresponsive people. The wait grows with each
+// lapse, so that a busy colleague can't keep finding it on offer to someone who has gone.
+pub fn Ticket.kept_until(self, accept_minutes: Length) -> Int {
+  @last_lapse_at + accept_minutes * @lapses.values().sum()
+}
 
 fn Ticket.minutes_worked(self, now: Minute) -> Size {
   @worked + if @hold is some(hold) and hold.is_accepted { now - hold.since } else { 0 }

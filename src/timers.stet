@@ -181,10 +181,16 @@ pub fn next_due(desk: Desk) -> Minute? {
     every at in desk.now..(result else end_of_time) { rules.is_up_to_date(desk, at) }
   }
 
+  // Once the offers have been made, no ticket is neglected, now or while the worker sleeps.
+  claim if rules.is_fully_assigned(desk) {
+    every at in desk.now..(result else end_of_time) { rules.neglects_nothing(desk, at) }
+  }
+
   var next: Int = end_of_time, is_any_running = false
   for _, ticket in desk.tickets {
     invariant every done, one in desk.tickets {
-      _rest.has(done) or (is_quiet(desk, one, next) and (is_any_running or one.hold is none))
+      _rest.has(done)
+        or (is_quiet(desk, one, next) and (is_any_running or not one.clock.is_running))
     }
 
     if ticket.clock.is_running { is_any_running = true }
@@ -192,6 +198,9 @@ pub fn next_due(desk: Desk) -> Minute? {
     if ticket.hold is some(hold) and not hold.is_accepted {
       next = min(next, hold.since + desk.config.accept_minutes)
     }
+
+    kept_until = ticket.kept_until(desk.config.accept_minutes)
+    if ticket.is_waiting() and desk.now < kept_until { next = min(next, kept_until) }
   }
 
   if is_any_running {
@@ -215,12 +224,38 @@ pub fn next_due(desk: Desk) -> Minute? {
     }
   }
 
+  prove if rules.is_fully_assigned(desk) {
+    every at in desk.now..next { rules.neglects_nothing(desk, at) }
+  } by {
+    prove every at in desk.now..next { rules.neglects_nothing(desk, at) } by {
+      stays_assigned(desk, at)
+    }
+  }
+
   if next < end_of_time { next } else { none }
 }
 
-// The ticket doesn't become late before `until`, and its offer doesn't run out.
+// If no wait ends and no shift begins, there's still nothing to offer.
+proof fn stays_assigned(desk: Desk, at: Minute) {
+  require rules.is_fully_assigned(desk) and desk.now <= at
+  require every _, ticket in desk.tickets {
+    is_quiet(desk, ticket, at + 1)
+      and if ticket.clock.is_running {
+        every _, shift in desk.config.shifts { shift.is_working(at) == shift.is_working(desk.now) }
+      }
+  }
+
+  claim rules.neglects_nothing(desk, at)
+}
+
+// The ticket doesn't become late before `until`, its offer doesn't run out and its wait doesn't
+// end.
 spec fn is_quiet(desk: Desk, ticket: Ticket, until: Int) -> Bool {
   (if ticket.clock.due(desk.now) is some(due) { until <= due + 1 })
+    and (if ticket.is_waiting()
+        and not rules.is_wait_up(ticket, desk.config.accept_minutes, desk.now) {
+          not rules.is_wait_up(ticket, desk.config.accept_minutes, until - 1)
+        })
     and if ticket.hold is some(hold) and not hold.is_accepted {
       until <= hold.since + desk.config.accept_minutes
     }
