@@ -432,3 +432,42 @@ test "a wait counts from when the offer was taken back, if the worker was down w
     expect offers_of("G1") == ["09:05 offered asha", "09:40 offered asha"]
   })
 }
+
+const from_the_future = `[{"type":"back","at":"2099-01-05T09:00:00Z","staff":"asha"}]` + "\n"
+const open_g1 = `{"type":"open","ticket":"G1","client":"gold","skill":"app"}` + "\n"
+
+test "a journal from the future stops the worker and the report, and is left as it is"
+    with scenarios {
+  on_monday("09:00", () => {
+    write_file("center.json", small_center(1))
+    journal = from_the_future + each("", `[{"type":"aw`)
+    write_file("data/journal.jsonl", journal)
+    expect run_command(each(run, show_report), input: open_g1) == CommandResult {
+      exit_code: 2,
+      stderr: "triage: the machine's clock, 2027-01-11T09:00:00Z, is more than 60 minutes behind "
+        + "the worker's time, 2099-01-05T09:00:00Z\n",
+    }
+
+    expect read_file("data/journal.jsonl") == journal and read_file("data/dropped.txt") is none
+    expect gist(run_command("history --data data").stdout) == ["09:00 back asha"]
+  })
+}
+
+test "a worker stops when a clock that was ahead is put right, and the journal can be mended"
+    with scenarios {
+  on_monday("09:00", () => {
+    worker = start_command(run)
+    send(worker, open("A") + `{"type":"ask","ticket":"A"}` + "\n")
+    move_clock(365 * 24h)
+    send(worker, open("B"))
+    move_clock(-365 * 24h)
+    expect worker.wait_for_exit(61s) == 2
+
+    // This is what README.md says to do.
+    lines = (read_file("data/journal.jsonl") else panic("a journal")).lines()
+    kept = lines.filter(line => not line.contains(`"at":"2028`))
+    write_file("data/journal.jsonl", kept.map(line => "{line}\n").join(""))
+    expect gist(run_command(run, input: open("B")).stdout) == ["09:01 opened", "09:01 offered asha"]
+    expect gist(run_command("history --data data A").stdout) == ["09:00 opened", "09:00 asked"]
+  })
+}
