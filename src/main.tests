@@ -471,3 +471,61 @@ test "a worker stops when a clock that was ahead is put right, and the journal c
     expect gist(run_command("history --data data A").stdout) == ["09:00 opened", "09:00 asked"]
   })
 }
+
+// What first meets a clock that has gone back.
+type Witness = new_worker | new_report | next_event | wrong_line | end_of_input | idle_worker
+
+// The worker's time is 09:00. Either the command goes on at that time, or it says why it can't, and
+// saves and prints nothing more.
+fn expect_time_stands_or_stops(behind: Int, witness: Witness) {
+  on_monday("09:00", () => {
+    var process = start_command(run)
+    send(process, open("A"))
+    saved = read_file("data/journal.jsonl")
+    move_clock(-1m * behind)
+    if witness is :new_worker | :new_report {
+      process.signal(:kill)
+      _ = process.wait_for_exit(1s)
+      process = start_command(if witness is :new_worker { run } else { show_report })
+    }
+
+    printed = process.stdout()
+    match witness {
+      :new_worker | :next_event => process.type_text(asha_accepts)
+      :wrong_line => process.type_text("?\n")
+      :idle_worker => {
+        // A minute passes, but the clock is held back.
+        for _ in 0..3 {
+          wait(20s)
+          move_clock(-20s)
+        }
+
+        expect process.wait_for_exit(1s) == if behind > 60 { 2 } else { none }
+      }
+      :new_report | :end_of_input => {}
+    }
+
+    process.close_input()
+    exit_code = process.wait_for_exit(1s)
+    news = process.stdout()[printed.size..]
+    if behind <= 60 {
+      expect exit_code == Int(witness is :wrong_line)
+      expect news.count("2027-01-11T09:00:00Z") == Int(witness is not :end_of_input | :idle_worker)
+      return
+    }
+
+    expect exit_code == 2 and news == "" and read_file("data/journal.jsonl") == saved
+    clock = minutes.Stamp { minute: utc("2027-01-11 09:00") - behind }
+    expect process.stderr().contains("{clock}")
+      and process.stderr().contains("2027-01-11T09:00:00Z")
+  })
+}
+
+test "a clock may be just 60 minutes behind" with scenarios {
+  expect_time_stands_or_stops(each(60, 61), each(Witness.all))
+}
+
+test "time never stands still for more than an hour" (behind: u16, witness: Witness)
+    with scenarios {
+  expect_time_stands_or_stops(Int(behind), witness)
+}
