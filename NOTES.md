@@ -8,7 +8,6 @@ SPEC.md is a brief, so these are decisions that the owner may want to change.
 - **A share of which staff?** Of those on duty who have the skill that the late ticket needs, rounded up. So a lone expert does late tickets first, even if that costs a miss that a contract can't afford. Rounding down would let late tickets wait forever.
 - **Is a contract that's already broken still protected?** Yes, like one with no misses left, since more tickets can bring it back.
 - **May a miss be spent only to give another contract a margin?** Yes. A ticket can be given up although all would just fit by their estimates, even if that's its contract's last miss. SPEC.md only speaks of choosing "when some must be late". Without the margin, a small overrun costs a miss that can't be afforded.
-- **Should a time that's far ahead be believed?** Yes. One mistyped year in a replay, or a machine's clock that's briefly ahead, makes every running ticket late, and the worker's time never goes back. In `run` that's saved, and only editing the journal undoes it. A limit would also refuse a real long gap.
 
 ## Rules that must always hold
 1. My ticket's clock counts exactly my working minutes, leaving out those when a question to me was outstanding.
@@ -27,7 +26,8 @@ Time
 - Hours that run past midnight belong to the day on which they begin, and so does a holiday's effect on them.
 - A promise, an estimate and `accept_minutes` are each from one minute to 366 days' worth of minutes. Times are from 1970 to 9999.
 - `open`, `ask`, `answer` and `finish` can be backdated by `at`, but not to before the ticket's opening or its last question or answer. Other events take effect when they arrive. In `run`, an `at` in the next minute counts as now, and a later one is refused.
-- If the machine's clock goes back, the worker's time stands still until it catches up.
+- The worker's time never goes back. A time that's far ahead is believed, in `run` and in a replay, since it may be a real long gap. So it makes every running ticket late.
+- While the machine's clock is up to 60 minutes behind the worker's time, that stands still. Any further, and `run` and `report` stop, as README.md says. A running worker looks at the clock before it takes in what it has read, and each minute while it's idle.
 
 Tickets
 - A ticket is a miss as soon as it's late, finished or not. Its id can't be used again, so an `open` or a `finish` that's sent twice is refused the second time.

@@ -23,6 +23,19 @@ Or run it on the real clock:
 
 The exit code is 1 if any line was refused, and 2 if the command couldn't go on.
 
+## If the clock is wrong
+The worker's time never goes back. While the machine's clock is up to 60 minutes behind it, it stands still. If the clock is further behind, `run` and `report` exit with 2 and give both times on standard error, and nothing more is saved or printed. A running worker stops within a minute, and before it takes in another event. `history` still works, and `replay` believes any time.
+
+To recover, see which of the two times is wrong.
+
+- **The machine's clock is behind.** Set it right, and start the worker again.
+- **The worker's time is ahead,** because the clock was for a while. Start the worker again, which is enough if it saved nothing then. If it still stops:
+  1. Keep a copy of journal.jsonl, in the `--data` folder.
+  2. Find the journal's first line whose `at` is in the future, and delete that line and all that follow it.
+  3. Start the worker, and send again the events that those lines confirmed, with their true times in `at`. The misses and offers in those lines are forgotten, and the worker decides afresh, so an `accept` has to wait for its new offer.
+
+Either way, also send again any event that no entry confirmed.
+
 ## The config
 [example/center.json](example/center.json) has every setting. It's read at the start. The rules of the time zones are built into the program, so build it with a newer Stet when a country changes its clocks.
 
@@ -97,4 +110,4 @@ When many people come free together, as at a change of shift, multiply by their 
 - Under endless overload, the late ticket that's first in line is started soon, in drawn teams with shared skills, and with people who are absent, miss offers or are never free.
 - Offers to people who have left their desks don't keep a ticket from a colleague who does one job after another, for jobs of 5 to 60 minutes.
 - Reading the config and the events, and the wording of reasons and reports.
-- Restarts, changed configs, signals, kills, power cuts, failing disks, damaged input and reports beside a busy worker run on a simulated machine. The scripts in test/ run the built program, with both shapes of backlog at 10,000 tickets. They also check that it listens while it plans, and doesn't slow down over weeks of unanswered offers.
+- Restarts, changed configs, clocks that go back, signals, kills, power cuts, failing disks, damaged input and reports beside a busy worker run on a simulated machine. The scripts in test/ run the built program, with both shapes of backlog at 10,000 tickets. They also check that it listens while it plans, and doesn't slow down over weeks of unanswered offers.

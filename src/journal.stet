@@ -11,29 +11,34 @@ import ./events { Refusal }
 pub data Damaged { line: Int, reason: Text }
 
 // `end` is where the last whole batch ends.
-pub unique type Journal { path: Path, end: Size, _lock: io.Lock }
+pub unique type Journal { folder: Path, end: Size, _lock: io.Lock }
 
 pub data InUse {}
 
 fn path_in(folder: Path) -> Path { "{folder}/journal.jsonl" }
 
-// Opens the journal for the folder's only worker, and passes on each entry that it has.
+// Opens the journal for the folder's only worker, and passes on each entry that it has. This leaves
+// its bytes as they are, so call `repair` before adding any.
 pub fn Journal.open(folder: Path, restore: fn(Entry) fails Refusal) -> Journal {
   io.make_folders(folder)
   lock = io.lock("{folder}/lock", 0s) catch io.Error { reason: :busy, .. } { fail InUse {} }
-  path = path_in(folder)
+  log = io.open_appender(path_in(folder))
+  Journal { folder, end: read_batches(log.file, log.size, restore), _lock: lock }
+}
+
+// Cuts off an unfinished last line, and syncs what the last worker may not have.
+pub fn Journal.repair(self) {
+  path = path_in(@folder)
   var log = io.open_appender(path)
-  end = read_batches(log.file, log.size, restore)
-  if end < log.size {
+  if @end < log.size {
     // A crash leaves such a line, but so can damage to what was announced, so a copy is kept.
-    dropped = log.file.read_exact(end, log.size - end) else fail io.error(path, :changed)
-    io.append_lines("{folder}/dropped.txt", dropped)
+    dropped = log.file.read_exact(@end, log.size - @end) else fail io.error(path, :changed)
+    io.append_lines("{@folder}/dropped.txt", dropped)
     Log.line("triage: moved the journal's last line, which was unfinished, to dropped.txt")
   }
 
-  log.cut_to(end)
+  log.cut_to(@end)
   log.sync()
-  Journal { path, end, _lock: lock }
 }
 
 // The entries are on the disk when this returns.
@@ -42,8 +47,9 @@ pub fn Journal.add(edit self, batch: [Entry]) {
   claim before io.Appender.sync(_) { io.Appender.add returned _ }
   claim before io.Appender.add(_, _) { not io.Appender.sync called }
 
-  var log = io.open_appender(@path)
-  if log.size != @end { fail io.error(@path, :changed) }
+  path = path_in(@folder)
+  var log = io.open_appender(path)
+  if log.size != @end { fail io.error(path, :changed) }
 
   log.add("{json.encode(batch)}\n")
   log.sync()

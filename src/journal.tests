@@ -19,8 +19,14 @@ fn saved() -> List<Entry> {
   found
 }
 
+fn open_to_add() -> Journal {
+  journal = Journal.open("data", _ => {})
+  journal.repair()
+  journal
+}
+
 fn add_batches(batches: [List<Int>]) {
-  var journal = Journal.open("data", _ => {})
+  var journal = open_to_add()
   for numbers in batches { journal.add(batch(numbers)) }
 }
 
@@ -64,7 +70,7 @@ test "a batch that a killed worker hadn't synced is safe once the next one has t
 }
 
 test "a journal that's removed isn't silently begun again" {
-  var journal = Journal.open("data", _ => {})
+  var journal = open_to_add()
   journal.add(batch([1]))
   io.remove("data/journal.jsonl")
   expect journal.add(batch([2])) fails io.Error { reason: :changed, .. }
@@ -74,7 +80,7 @@ test "a power cut loses no batch that was added" {
   Disk.power_loss_after = each(0..20)
   var added = List<Int>()
   {
-    var journal = Journal.open("data", _ => {})
+    var journal = open_to_add()
     for number in 0..4 {
       journal.add(batch(List.filled(100, number)))
       added.append(List.filled(100, number))

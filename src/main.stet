@@ -87,7 +87,7 @@ fn print_report(center: Center) {
   journal.read(center.data.path(), entry => desk.restore(entry))
 
   // Tickets go on getting later if the worker is down. This saves nothing.
-  timers.advance(edit desk, worker.now())
+  timers.advance(edit desk, worker.now(desk))
   Console.print(report.text(desk).trim_end())
 }
 

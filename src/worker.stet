@@ -1,5 +1,4 @@
 // The live worker. One loop owns the desk, and waits for input and for the next timer together.
-import clock
 import error
 import io
 import streams
@@ -12,7 +11,7 @@ import ./entries { Entry }
 import ./events
 import ./intake
 import ./journal { Journal }
-import ./minutes { Minute }
+import ./minutes { Minute, Stamp }
 import ./rules
 import ./timers
 
@@ -20,16 +19,24 @@ import ./timers
 // this, a long round of them could run out before anyone saw them.
 const planning_time = 250ms
 
+// How far the machine's clock may be behind the worker's time, which stands still meanwhile.
+const max_lag_minutes = 60
+
 // Works until the input ends or the task is canceled, and returns how many lines were refused.
 pub fn run(take config: Config, folder: Path) -> Int {
   claim never uses Stdout except [announce]
 
   var desk = Desk.new(config)
   var journal = Journal.open(folder, entry => desk.restore(entry))
+
+  // If the clock is wrong, not even the repair is saved.
+  _ = now(desk)
+  journal.repair()
+
   var lines = streams.LineReader.new(system.no_limit), input = List<u8>()
   var has_ended = false, refusals = 0
   loop {
-    timers.advance(edit desk, now())
+    timers.advance(edit desk, now(desk))
 
     // Events that arrive together are weighed together, and share one write to the disk.
     while next_line(edit lines, edit input, has_ended) {
@@ -61,8 +68,23 @@ pub fn run(take config: Config, folder: Path) -> Int {
   }
 }
 
-pub fn now() -> Minute {
-  minutes.containing(Clock.now()) else fail error.other("the machine's date is out of range")
+// The machine's time. It fails if that's too far behind the desk's.
+pub fn now(desk: Desk) -> Minute {
+  claim if succeeds { desk.now <= result + 60 }
+
+  moment = Clock.now()
+  minute = minutes.containing(moment) else fail error.other("the machine's date is out of range")
+  if is_far_behind(moment, desk.now) {
+    fail error.other(
+      "the machine's clock, {Stamp { minute }}, is more than {max_lag_minutes} minutes behind the worker's time, {Stamp { minute: desk.now }}"
+    )
+  }
+
+  minute
+}
+
+fn is_far_behind(moment: Moment, worker_time: Minute) -> Bool {
+  minutes.start_of(worker_time) - moment > 1m * max_lag_minutes
 }
 
 fn next_line(edit lines: streams.LineReader, edit input: List<u8>, has_ended: Bool) -> Bool {
@@ -74,8 +96,17 @@ fn wait_for_input(desk: Desk) -> Stdin.read {
   proved require rules.is_up_to_date(desk, desk.now) and rules.is_fully_assigned(desk)
 
   wake_at = minutes.start_of(timers.next_due(desk) else minutes.end_of_time)
-  (input, _) = tasks.race(() => Stdin.read(1 << 16), () => clock.sleep_until(wake_at))
+  (input, _) = tasks.race(() => Stdin.read(1 << 16), () => sleep_until(wake_at, desk.now))
   input
+}
+
+// Looks at the clock each minute, and wakes early if it has gone too far back.
+fn sleep_until(wake_at: Moment, worker_time: Minute) {
+  loop {
+    moment = Clock.now()
+    if moment >= wake_at or is_far_behind(moment, worker_time) { return }
+    if tasks.sleep(min(wake_at - moment, 1m)) is not :woke { return }
+  }
 }
 
 // Takes only what has arrived already.
