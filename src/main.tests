@@ -529,3 +529,7 @@ test "time never stands still for more than an hour" (behind: u16, witness: Witn
     with scenarios {
   expect_time_stands_or_stops(Int(behind), witness)
 }
+
+test "a refused accept doesn't have that minute's offers made early" with scenarios {
+  expect_replay("refused_accept", staff: 1, exit_code: 1)
+}
