@@ -19,6 +19,7 @@ SPEC.md is a brief, so these are decisions that the owner may want to change.
 7. Nothing that the worker has announced is forgotten, even after a crash.
 8. Once its wait after a missed offer is up, no ticket waits beside someone who is qualified, on duty and idle.
 9. Offers to people who have left their desks never keep a ticket from a colleague for good.
+10. A refused line changes nothing in a replay, except that its time passes.
 
 ## Other rules
 Time

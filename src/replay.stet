@@ -1,7 +1,7 @@
 // Runs the worker's rules over dated events, with no real clock.
 import ./desk { Desk }
 import ./dispatch
-import ./events { Refusal }
+import ./events { Message, Refusal }
 import ./intake
 import ./minutes { Minute }
 import ./rules
@@ -17,6 +17,15 @@ pub fn feed(edit desk: Desk, line: [u8], between_steps: fn(edit Desk)) {
   message = events.parse(line)
   at = message.at else fail Refusal { reason: "in a replay, every event needs its time in `at`" }
   run_until(edit desk, at.minute, between_steps)
+  take_in(edit desk, message)
+}
+
+fn take_in(edit desk: Desk, message: Message) {
+  proved require rules.is_up_to_date(desk, desk.now)
+  claim rules.is_up_to_date(desk, desk.now)
+
+  // Rule 10. Its time has passed, and a refused line changes nothing else.
+  claim if fails { identical(desk, old desk) }
 
   // The offer that's being accepted may have been made in this same minute.
   if message.event.value is :accept(accept) and desk.ticket(accept.ticket).is_waiting() {

@@ -485,3 +485,57 @@ test "every rule holds through the end of a month, and into a holiday" {
   set_time_limit(120s)
   audit(:month_ends, each(0..12), each(3, 8, 16), each(false, true))
 }
+
+// Any kind of event about a few tickets, so that many are wrong, and many share a minute.
+fn any_line(edit rng: random.Rng, at: Int, oldest: Int) -> Text {
+  (ticket, staff) = ("T{oldest + rng.below(4)}", ["p", "q", "r", "s", "nobody"][rng.below(5)])
+  kinds = ["open", "open", "accept", "accept", "accept", "ask", "answer", "finish", "away", "back"]
+  kind = kinds[rng.below(kinds.size)]
+  fields = match kind {
+    "open" => {
+      (client, skill) = (Client.all[rng.below(3)].name, ["x", "x", "y", "z"][rng.below(4)])
+      "\"ticket\":\"{ticket}\",\"client\":\"{client}\",\"skill\":\"{skill}\""
+    }
+    "accept" => "\"ticket\":\"{ticket}\",\"staff\":\"{staff}\""
+    "away" | "back" => "\"staff\":\"{staff}\""
+    else => "\"ticket\":\"{ticket}\""
+  }
+
+  "\{\"at\":\"{minutes.start_of(at)}\",\"type\":\"{kind}\",{fields}}"
+}
+
+test "a replay is the same without its refused lines" {
+  var rng = random.new(each(0..100)), now = utc("2027-01-11 10:00")
+  var whole = Desk.new(config.parse(center)), cleaned = Desk.new(config.parse(center))
+  for step in 0..200 {
+    if rng.below(8) == 0 { now += rng.below(12) }
+    line = any_line(edit rng, now, step / 8)
+    feed(edit whole, line, _ => {}) catch _ { continue }
+    feed(edit cleaned, line, _ => {})
+  }
+
+  // Only the time of the last refused lines is missing.
+  run_until(edit cleaned, now, _ => {})
+  dispatch.assign(edit whole)
+  dispatch.assign(edit cleaned)
+  expect whole.take_entries() == cleaned.take_entries()
+}
+
+test "an accept works just when the end of that minute would have brought its offer" {
+  var rng = random.new(each(0..100)), now = utc("2027-01-11 10:00")
+  var desk = Desk.new(config.parse(center))
+  for step in 0..200 {
+    if rng.below(8) == 0 { now += rng.below(12) }
+    line = any_line(edit rng, now, step / 8)
+    run_until(edit desk, now, _ => {})
+    _ = desk.take_entries()
+    var rested = copy desk, is_taken = true
+    feed(edit desk, line, _ => {}) catch _ { is_taken = false }
+
+    :accept(accept) = events.parse(line).event.value else continue
+    dispatch.assign(edit rested)
+    hold = rested.tickets.get(accept.ticket)?.hold
+    expect is_taken
+      == (hold is some(offer) and offer.staff == accept.staff and not offer.is_accepted)
+  }
+}
