@@ -87,6 +87,8 @@ The plan is made again for each offer, and for a report. Its cost depends on how
 
 When many people come free together, as at a change of shift, multiply by their number. Meanwhile the worker stops after each quarter of a second, or each offer if that takes longer, to announce what it has and to read its input. To measure it, run `PROGRAM=… test/load.py 20000 crowded` in an empty folder.
 
+In a replay, an `accept` of a waiting ticket by someone who is qualified and free has that minute's offers worked out on a copy of the unfinished tickets, which takes about 2 ms for 10,000. If it's then refused, the offers are thrown away, so each such line costs a whole round of them.
+
 ## What's proved
 [src/rules.stet](src/rules.stet) states the rules that the proofs use. They hold for `run` and `replay`, with any config and any events, except where they say otherwise.
 
@@ -97,7 +99,7 @@ When many people come free together, as at a change of shift, multiply by their 
 - **Staff.** Nobody has two tickets, and a ticket is only offered to someone who is qualified, on duty and not away. Whenever the worker rests, no ticket is with someone who has gone home or let its offer run out, and none waits while someone who may take it is idle. Here and above, anyone who is qualified, on duty and free may take a ticket, unless they're unresponsive, have missed it more often than a colleague on duty, and its wait isn't up. That wait is counted as NOTES.md says, across restarts too. Nobody keeps a ticket through time off duty, even if the worker was down. No ticket is taken from someone who may keep it, except by a question or its end. Keeping the lists of who is away, who is unresponsive and who let an offer run out is only tested.
 - **Timers.** No deadline passes, no offer runs out and no holder's shift ends before the minute that the worker sets its timer for. Until then, no ticket whose wait is up waits beside someone who is qualified, on duty and idle. That it wakes then is only tested.
 - **Allowances.** Each ticket is counted once, for its own client and month. At each offer and report, the misses are just the unfinished tickets whose clocks are over the promise, and those that were over it when they were finished. Spending the misses that are left keeps the promised share, and one more breaks it. The allowances that are worked out for the plan are each month's own, and never more than is left. Which month a minute is in, and the figures that are printed, are only tested.
-- **Refusals.** An event that's refused changes nothing in `run`. In a replay its time still passes, and an `accept` of a waiting ticket has that minute's offers made first, even if it's then refused. That a valid event is accepted is only tested.
+- **Refusals.** An event that's refused changes nothing in `run`. In a replay it changes nothing either, except that its time passes. That a valid event is accepted is only tested, as is an `accept` of an offer of that same minute.
 - **Saving.** The worker prints a batch of entries only after the journal has written and synced it. What's written, and that reading it back restores the desk, are only tested.
 
 ## What's checked as it runs

@@ -15,8 +15,9 @@ pub type Period = (Text, time.YearMonth)
 // How a ticket ended.
 pub data Outcome { period: Period, is_late: Bool }
 
+// A replay copies the desk to try out offers, so the large parts that those leave alone are shared.
 pub type Desk {
-  pub readonly config: Config,
+  pub readonly config: Frozen<Config>,
   pub readonly now: Minute = 0,
   pub readonly tickets: Map<Text, Ticket> = Map(),
   pub readonly standings: Map<Period, Standing> = Map(),
@@ -25,7 +26,7 @@ pub type Desk {
   pub readonly unresponsive: Set<Text> = Set(),
   pub readonly in_hand: Map<Text, Text> = Map(),         // The ticket that each busy person has.
   pub readonly last_offered: Map<Text, Minute> = Map(),  // For each person.
-  finished: Set<Text> = Set(),
+  finished: Frozen<Set<Text>> = Frozen.of(Set<Text>()),
   unannounced: List<Entry> = [],
   pub readonly outcomes: ProofOnly<List<Outcome>> = proof_only([]),
 }
@@ -61,7 +62,7 @@ pub type Desk {
       and ticket.clock.has_true_deadline(contract.calendar)
   }
 
-pub fn Desk.new(take config: Config) -> Desk { Desk { config } }
+pub fn Desk.new(take config: Config) -> Desk { Desk { config: Frozen.of(config) } }
 
 // The desk's time never goes back, even if the machine's does.
 pub fn Desk.move_to(edit self, now: Minute) { @now = max(@now, now) }
@@ -301,7 +302,7 @@ fn Desk.finish(edit self, id: Str, is_late: Bool, as_of: Stamp?) {
   ticket = @tickets.swap_remove(id) else panic("it was just found")
   free_holder(edit @in_hand, ticket)
   if not is_late { @standings[ticket.period()].met += 1 }
-  @finished.add(id)
+  _ = @finished.edit_value(finished => finished.add(id))
   @outcomes = proof_only(@outcomes + [Outcome { period: ticket.period(), is_late }])
 }
 

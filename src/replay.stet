@@ -1,7 +1,7 @@
 // Runs the worker's rules over dated events, with no real clock.
 import ./desk { Desk }
 import ./dispatch
-import ./events { Message, Refusal }
+import ./events { Accept, Message, Refusal }
 import ./intake
 import ./minutes { Minute }
 import ./rules
@@ -27,12 +27,30 @@ fn take_in(edit desk: Desk, message: Message) {
   // Rule 10. Its time has passed, and a refused line changes nothing else.
   claim if fails { identical(desk, old desk) }
 
-  // The offer that's being accepted may have been made in this same minute.
-  if message.event.value is :accept(accept) and desk.ticket(accept.ticket).is_waiting() {
-    dispatch.assign(edit desk)
+  if not (message.event.value is :accept(accept) and may_be_offered(desk, accept)) {
+    return intake.handle(edit desk, message)
   }
 
-  intake.handle(edit desk, message)
+  // The offer that's being accepted may be among this minute's, which only stand if it is.
+  var trial = copy desk
+  dispatch.assign(edit trial)
+  intake.handle(edit trial, message)
+  desk = trial
+}
+
+// Working out the offers can be slow, so this rules out what it can without them.
+fn may_be_offered(desk: Desk, accept: Accept) -> Bool {
+  claim if desk.tickets.get(accept.ticket) is some(ticket) {
+    if ticket.is_waiting() and rules.may_take(desk, accept.staff, ticket) { result }
+  }
+
+  ticket = desk.tickets.get(accept.ticket) else return false
+  person = desk.config.staff.get(accept.staff) else return false
+  ticket.is_waiting()
+    and person.skills.has(ticket.skill)
+    and not desk.in_hand.has(accept.staff)
+    and not desk.away.has(accept.staff)
+    and desk.config.shift_of(person).is_working(desk.now)
 }
 
 // Makes the offers of every minute before `end`.

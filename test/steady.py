@@ -17,10 +17,13 @@ with open("center.json", "w") as file:
     json.dump({
         "accept_minutes": 1,
         "late_share": 20,
-        "skills": {"x": 30},
+        "skills": {"x": 30, "y": 30},
         "clients": {"c": {"share": 90, "within_hours": 4, "calendar": calendar("09:00-17:00")}},
-        "shifts": {"early": calendar("00:00-12:00"), "late": calendar("12:00-24:00")},
-        "staff": {f"p{n}": {"shift": ["early", "late"][n % 2], "skills": ["x"]} for n in range(6)},
+        "shifts": {"early": calendar("00:00-12:00"), "late": calendar("12:00-24:00"), "all": calendar("00:00-24:00")},
+        "staff": {
+            **{f"p{n}": {"shift": ["early", "late"][n % 2], "skills": ["x"]} for n in range(6)},
+            "quick": {"shift": "all", "skills": ["y"]},
+        },
     }, file)
 
 
@@ -28,12 +31,18 @@ def opening(ticket):
     return {"type": "open", "ticket": ticket, "client": "c", "skill": "x"}
 
 
-# What happens in each hour. Nobody accepts an offer, so those run out too.
+def done_at_once(ticket):
+    accept = {"type": "accept", "ticket": ticket, "staff": "quick"}
+    return [{**opening(ticket), "skill": "y"}, accept, {"type": "finish", "ticket": ticket}]
+
+
+# What happens in each hour. Nobody accepts an offer of those few tickets, so those run out too.
 stories = {
     "nothing": lambda hour: [],
     "questions": lambda hour: [{"type": kind, "ticket": "A", "question": f"q{hour}"} for kind in ["ask", "answer"]],
     "absences": lambda hour: [{"type": kind, "staff": f"p{hour % 6}"} for kind in ["away", "back"]],
     "other tickets": lambda hour: [opening(f"T{hour}"), {"type": "finish", "ticket": f"T{hour}"}],
+    "quick accepts": lambda hour: [event for n in range(100) for event in done_at_once(f"T{hour}-{n}")],
 }
 
 
