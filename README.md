@@ -108,7 +108,7 @@ In a replay, an `accept` of a waiting ticket by someone who is qualified and fre
 
 ## What's only tested
 - An independent auditor follows random days minute by minute, through a change of clocks, a holiday and the end of a month, with backdated events and second questions. It checks the clocks, ties, late share, who gets each ticket, the waits after missed offers, handovers and the figures in the entries.
-- The plan is a heuristic. For one person it's compared with a search of every schedule, with one contract or with equal efforts, and without the margin. For a team, its schedules are checked to be possible, and a simulated week of rushes has to keep every promise.
+- The plan is a heuristic. For one person it's compared with a search of every schedule, with one contract or with equal efforts, and without the margin. The margin's size is tested to the minute. For a team, its schedules are checked to be possible, and a simulated week of rushes has to keep every promise.
 - Under endless overload, the late ticket that's first in line is started soon, in drawn teams with shared skills, and with people who are absent, miss offers or are never free.
 - Offers to people who have left their desks don't keep a ticket from a colleague who does one job after another, for jobs of 5 to 60 minutes.
 - Reading the config and the events, and the wording of reasons and reports.

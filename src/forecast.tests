@@ -163,3 +163,33 @@ test "a ticket in hand spends a miss just when too few staffed minutes are left 
   is_doomed = ticket.hold is not none and staffed < ticket.effort_left(desk.now)
   expect desk.spare("A") == -Int(is_doomed)
 }
+
+test "the margin is half the work left, plus the time to accept" {
+  (accept_minutes, left, worked) = (each(1, 10, 17), each(2, 9, 40, 41), each(0, 6))
+  source = example.replace(`"accept_minutes": 10`, "\"accept_minutes\": {accept_minutes}")
+  var desk = Desk.new(config.parse(source))
+  desk.move_to(utc("2027-01-11 09:00"))
+  for id in ["X", "Y"] {
+    desk.arrive(id, "rhein", "network", 1)
+    desk.tell("\{\"type\":\"finish\",\"ticket\":\"{id}\"}")
+  }
+
+  // Thames can't afford a miss. Its ticket is due at 11:00, and may have been begun.
+  desk.arrive("T", "thames", "billing", left + worked)
+  dispatch.assign(edit desk)
+  desk.tell(`{"type":"accept","ticket":"T","staff":"asha"}`)
+  desk.move_to(desk.now + worked)
+  for kind in ["away", "back"] { desk.tell("\{\"type\":\"{kind}\",\"staff\":\"asha\"}") }
+
+  // Rhein can, and its ticket is due first. Both would fit, with this much time to spare.
+  short_by = each(0, 1)
+  spare = accept_minutes + left / 2 - short_by
+  effort = 120 - worked - left - spare
+  desk.tell(
+    `{"type":"open","ticket":"R","client":"rhein","skill":"billing","at":"2027-01-11T08:59:00Z",`
+      + "\"effort_minutes\":{effort}}"
+  )
+
+  start = if short_by == 0 { desk.now + effort } else { desk.now }
+  expect desk.fates()[0] is :on_time(_, planned) and planned == start
+}

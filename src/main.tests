@@ -533,3 +533,11 @@ test "time never stands still for more than an hour" (behind: u16, witness: Witn
 test "a refused accept doesn't have that minute's offers made early" with scenarios {
   expect_replay("refused_accept", staff: 1, exit_code: 1)
 }
+
+test "a miss is spent for another contract's margin, when that's a minute short" with scenarios {
+  expect_replay("margin_kept", staff: 1)
+}
+
+test "no miss is spent for a margin that just fits" with scenarios {
+  expect_replay("margin_just_fits", staff: 1)
+}
