@@ -541,3 +541,11 @@ test "a miss is spent for another contract's margin, when that's a minute short"
 test "no miss is spent for a margin that just fits" with scenarios {
   expect_replay("margin_just_fits", staff: 1)
 }
+
+test "a worker whose clock is right repairs the journal, even with nothing to save" with scenarios {
+  on_monday("09:00", () => {
+    write_file("data/journal.jsonl", `[{"type":"aw`)
+    expect run_command(run).exit_code == 0 and read_file("data/journal.jsonl") == ""
+    expect (read_file("data/dropped.txt") else "").starts_with(`[{"type":"aw`)
+  })
+}
