@@ -1,13 +1,7 @@
 # Notes
 
 ## Open questions
-SPEC.md is a brief, so these are decisions that the owner may want to change.
-
-- **Over what period is a promise measured?** A calendar month in the client's zone. A ticket belongs to the month in which it was opened.
-- **May a contract spend misses that it hasn't earned yet?** No. The allowance comes from the tickets opened so far that month, so early in a month every contract has none.
-- **A share of which staff?** Of those on duty who have the skill that the late ticket needs, rounded up. So a lone expert does late tickets first, even if that costs a miss that a contract can't afford. Rounding down would let late tickets wait forever.
-- **Is a contract that's already broken still protected?** Yes, like one with no misses left, since more tickets can bring it back.
-- **May a miss be spent only to give another contract a margin?** Yes. A ticket can be given up although all would just fit by their estimates, even if that's its contract's last miss. SPEC.md only speaks of choosing "when some must be late". Without the margin, a small overrun costs a miss that can't be afforded.
+None.
 
 ## Rules that must always hold
 1. My ticket's clock counts exactly my working minutes, leaving out those when a question to me was outstanding.
@@ -30,15 +24,22 @@ Time
 - The worker's time never goes back. A time that's far ahead is believed, in `run` and in a replay, since it may be a real long gap. So it makes every running ticket late.
 - While the machine's clock is up to 60 minutes behind the worker's time, that stands still. Any further, and `run` and `report` stop, as README.md says. A running worker looks at the clock before it takes in what it has read, and each minute while it's idle.
 
+Contracts
+- A promise is measured over a calendar month in the client's zone. A ticket belongs to the month in which it was opened.
+- A contract can't spend misses that it hasn't earned yet. The allowance comes from the tickets opened so far that month, so early in a month every contract has none.
+- A contract that's already broken is protected like one with no misses left, since more tickets can bring it back.
+- A miss may be spent only to give another contract a margin. So a ticket can be given up although all would just fit by their estimates, even if that's its contract's last miss. Without the margin, a small overrun costs a miss that can't be afforded.
+
 Tickets
 - A ticket is a miss as soon as it's late, finished or not. Its id can't be used again, so an `open` or a `finish` that's sent twice is refused the second time.
 - Anyone may ask about a ticket or finish it, whoever has it. Either frees that person. An answered ticket waits its turn again.
 - "Otherwise equal" means the same skill, deadline and estimated work left. Late tickets go in the order that they became late, and one that was paused while late goes by when it was answered, as if that were its deadline.
-- A ticket that has outrun its estimate is expected to need another quarter of it. The plan's margin is half the work left, plus `accept_minutes`.
+- A ticket that has outrun its estimate is expected to need another quarter of it. The plan's margin is half the work left, rounded down, plus `accept_minutes`.
 - In the plan, a ticket in hand has already spent a miss if its work left is more than the shifts of those who are qualified have before it's due.
 - `deferred` is announced once in each wait, and only when an offer is made. An offer or a question ends a wait. It's a forecast, and the ticket may still be on time.
 
 Staff
+- The late share is of those on duty who have the skill that the late ticket needs, rounded up. So a lone expert does late tickets first, even if that costs a miss that a contract can't afford. Rounding down would let late tickets wait forever.
 - A person has one ticket at a time, and is never interrupted. So the late share is restored as people come free.
 - Someone who has a late ticket counts toward the late share of each of their skills, but not against an older late ticket of another skill. Since each skill's share is also rounded up, a center with many skills gives late tickets more than `late_share` of its whole staff.
 - Someone who lets an offer run out is *unresponsive* until they accept one or send `back`. They still get offers, but those don't count toward the late share until they're accepted. So late tickets can have more than their share for a while.

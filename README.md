@@ -70,7 +70,7 @@ The worker's own entries are:
 ## How it chooses
 Before each offer, it plans the waiting tickets over the staff's shifts, in order of deadline. When one doesn't fit, the miss goes to the contract with the most misses left, and between equals to the longer ticket. Since estimates can be wrong, a contract also gets a margin of time at the cost of any with more than twice as many misses left.
 
-Someone who is free then gets, in this order: a late ticket, if those have less than their share of the staff; a ticket that can be on time; one that's expected to be late; any other late one. After an offer runs out, the ticket is kept for a while for colleagues who haven't missed it, and that wait grows with each missed offer. [NOTES.md](NOTES.md) has the details and the open questions.
+Someone who is free then gets, in this order: a late ticket, if those have less than their share of the staff; a ticket that can be on time; one that's expected to be late; any other late one. After an offer runs out, the ticket is kept for a while for colleagues who haven't missed it, and that wait grows with each missed offer. [NOTES.md](NOTES.md) has the details.
 
 ## How fast it is
 The plan is made again for each offer, and for a report. Its cost depends on how many waiting tickets aren't late yet, how many people can do each, and how many tickets fit in a person's queue before they're due. Late tickets cost little. These are the times for one offer with 300 staff, on one machine, and they vary by about a third from run to run.
@@ -112,4 +112,4 @@ In a replay, an `accept` of a waiting ticket by someone who is qualified and fre
 - Under endless overload, the late ticket that's first in line is started soon, in drawn teams with shared skills, and with people who are absent, miss offers or are never free.
 - Offers to people who have left their desks don't keep a ticket from a colleague who does one job after another, for jobs of 5 to 60 minutes.
 - Reading the config and the events, and the wording of reasons and reports.
-- Restarts, changed configs, clocks that go back, signals, kills, power cuts, failing disks, damaged input and reports beside a busy worker run on a simulated machine. The scripts in test/ run the built program, with both shapes of backlog at 10,000 tickets. They also check that it listens while it plans, and doesn't slow down over weeks of unanswered offers.
+- Restarts, changed configs, clocks that go back, signals, kills, power cuts, failing disks, damaged input and reports beside a busy worker run on a simulated machine. The scripts in test/ run the built program, with both shapes of backlog at 10,000 tickets. They also check that it listens while it plans, and doesn't slow down over weeks of unanswered offers or finished tickets.
