@@ -6,25 +6,29 @@ None.
 ## Rules that must always hold
 1. My ticket's clock counts exactly my working minutes, leaving out those when a question to me was outstanding.
 2. Passing a ticket to someone else never resets or stops its clock.
-3. Between otherwise equal tickets, the contract with no misses left goes first.
+3. Between otherwise equal tickets, the one whose promise has no misses left goes first.
 4. Tickets that are already late keep their share of the staff.
 5. A ticket is with at most one person, who is qualified and on duty. It doesn't stay with someone who hasn't accepted it or has gone home, and doesn't wait while someone who may take it is idle.
-6. A contract that stays within the misses it's said to have keeps its promise.
+6. A promise that stays within the misses it's said to have is kept. Those are as things stand, so a ticket that's regraded away can take some with it.
 7. Nothing that the worker has announced is forgotten, even after a crash.
 8. Once its wait after a missed offer is up, no ticket waits beside someone who is qualified, on duty and idle.
 9. Offers to people who have left their desks never keep a ticket from a colleague for good.
 10. A refused line changes nothing in a replay, except that its time passes.
+11. A regrade never changes what a ticket's clock has counted, or whether it's late at the regrade's own time.
+12. However often it's regraded, a ticket that has spent more than a severity's hours at that severity is late, unless the config was changed.
+13. Every ticket, and every miss, counts toward exactly one promise.
 
 ## Other rules
 Time
 - Time is counted in whole minutes, and an event's seconds are dropped. A ticket is late once its clock is over the promise, so one that runs out at closing time is on time until the client opens again.
 - Hours that run past midnight belong to the day on which they begin, and so does a holiday's effect on them.
 - A promise, an estimate and `accept_minutes` are each from one minute to 366 days' worth of minutes. Times are from 1970 to 9999.
-- `open`, `ask`, `answer` and `finish` can be backdated by `at`, but not to before the ticket's opening or its last question or answer. Other events take effect when they arrive. In `run`, an `at` in the next minute counts as now, and a later one is refused.
+- `open`, `ask`, `answer`, `regrade` and `finish` can be backdated by `at`, but not to before the ticket's opening or its last question, answer or regrade. Other events take effect when they arrive. In `run`, an `at` in the next minute counts as now, and a later one is refused.
 - The worker's time never goes back. A time that's far ahead is believed, in `run` and in a replay, since it may be a real long gap. So it makes every running ticket late.
 - While the machine's clock is up to 60 minutes behind the worker's time, that stands still. Any further, and `run` and `report` stop, as README.md says. A running worker looks at the clock before it takes in what it has read, and each minute while it's idle.
 
 Contracts
+- Each of a client's severities is a promise of its own, with its own monthly counts and allowance. What's said here of a contract goes for each of them. Severity gives no other precedence, and late tickets of all severities share one queue.
 - A promise is measured over a calendar month in the client's zone. A ticket belongs to the month in which it was opened.
 - A contract can't spend misses that it hasn't earned yet. The allowance comes from the tickets opened so far that month, so early in a month every contract has none.
 - A contract that's already broken is protected like one with no misses left, since more tickets can bring it back.
@@ -36,7 +40,13 @@ Tickets
 - "Otherwise equal" means the same skill, deadline and estimated work left. Late tickets go in the order that they became late, and one that was paused while late goes by when it was answered, as if that were its deadline.
 - A ticket that has outrun its estimate is expected to need another quarter of it. The plan's margin is half the work left, rounded down, plus `accept_minutes`.
 - In the plan, a ticket in hand has already spent a miss if its work left is more than the shifts of those who are qualified have before it's due.
-- `deferred` is announced once in each wait, and only when an offer is made. An offer or a question ends a wait. It's a forecast, and the ticket may still be on time.
+- `deferred` is announced once in each wait, and only when an offer is made. An offer, a question or a regrade ends a wait. It's a forecast, and the ticket may still be on time.
+
+Regrades
+- A regraded ticket counts only toward its new severity, in the month when it was opened, along with any miss. The promise that it leaves loses the allowance that it earned, even if that breaks it.
+- Whoever has the ticket, or its offer, keeps it. Its estimate, its work done and its wait after a missed offer are unchanged.
+- A regrade is refused if the ticket is unknown or finished, if the client lacks that severity, if it's backdated too far, if the ticket already has that severity, or if its clock was over its promise at the regrade's own time. The first of those is the reason given.
+- In the report, a promise has a row for each month in which it has tickets, so one whose tickets have all left has none. Within a month and client, `standard` comes first, and then the others by name.
 
 Staff
 - The late share is of those on duty who have the skill that the late ticket needs, rounded up. So a lone expert does late tickets first, even if that costs a miss that a contract can't afford. Rounding down would let late tickets wait forever.
@@ -53,5 +63,6 @@ Staff
 Restarts and a changed config
 - A crash can fall between saving an entry and printing it. `history` has it, and an offer that nobody saw runs out as usual.
 - A last line of the journal that's unfinished, or isn't JSON, is left out, since a power cut can leave either. The next `run` moves it to dropped.txt, in the same folder. Any other line that can't be read, or doesn't fit those before it, stops the command.
-- A ticket keeps the hours that it was promised when it was opened. A new calendar applies to the whole life of unfinished tickets, and a new `share` to every month.
-- A client that the journal names has to stay in the config. Staff can be removed, and their tickets are handed over.
+- A ticket keeps its severity, and the minutes that it was promised when it was opened or last regraded. So a new `within_hours` applies only to later openings and regrades, but a new `share` applies to every month.
+- A new calendar applies to the whole life of unfinished tickets, and so to the minutes that they have spent at each severity. A saved regrade stands, even if the ticket was late then by the new calendar.
+- A client or a severity that the journal names has to stay in the config. Staff can be removed, and their tickets are handed over.
