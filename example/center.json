@@ -18,7 +18,8 @@
       "calendar": {
         "zone": "Europe/Berlin",
         "hours": ["mon-thu 08:00-18:00", "fri 08:00-14:00"]
-      }
+      },
+      "severities": { "urgent": { "share": 95, "within_hours": 1 } }
     }
   },
   "shifts": {

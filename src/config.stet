@@ -8,8 +8,14 @@ import ./minutes { Length, per_day }
 
 pub type Name = Text where not it.is_empty(), "can't be empty"
 
-// `share` percent of the tickets are to be finished within `promised` working minutes.
-pub data Contract { share: Percent, promised: Length, calendar: Calendar }
+// The severity that has the client's own share and hours.
+pub const standard = "standard"
+
+// `share` percent of the tickets are to be finished `within` so many working minutes.
+pub data Promise { share: Percent, within: Length }
+
+// A client's promise for each of its severities, and the calendar that they all go by.
+pub data Contract { promises: Map<Text, Promise>, calendar: Calendar }
 
 pub data Person is Json { shift: Text, skills: List<Text> }
   where Set.of(@skills).size == @skills.size, "a skill is listed twice"
@@ -38,7 +44,15 @@ data ConfigFile is Json {
 }
 
 type DecimalHours = Decimal(2)
-data ClientFile { share: Percent, within_hours: DecimalHours, calendar: CalendarFile }
+
+data ClientFile {
+  share: Percent,
+  within_hours: DecimalHours,
+  calendar: CalendarFile,
+  severities: Map<Text, PromiseFile> = Map(),
+}
+
+data PromiseFile { share: Percent, within_hours: DecimalHours }
 data CalendarFile { zone: Text, hours: List<Text>, holidays: List<time.Date> = [] }
 
 pub fn parse(source: [u8]) -> Config {
@@ -71,11 +85,31 @@ pub fn parse(source: [u8]) -> Config {
 }
 
 fn ClientFile.contract(self, owner: Str) -> Contract {
-  promised = whole_minutes(@within_hours) else fail Invalid {
+  var promises = Map<Text, Promise>()
+  promises[standard] = PromiseFile { share: @share, within_hours: @within_hours }.promise(owner)
+  for name, severity in @severities {
+    if name.is_empty() {
+      fail Invalid { message: "{owner}: a severity's name can't be empty" }
+    }
+
+    if name == standard {
+      fail Invalid {
+        message: "{owner}: {standard} is its own share and hours, and can't be listed",
+      }
+    }
+
+    promises[name] = severity.promise("{owner}, severity {name}")
+  }
+
+  Contract { promises, calendar: @calendar.calendar(owner) }
+}
+
+fn PromiseFile.promise(self, owner: Str) -> Promise {
+  within = whole_minutes(@within_hours) else fail Invalid {
     message: "{owner}: within_hours must come to whole minutes, from 1 to a year",
   }
 
-  Contract { share: @share, promised, calendar: @calendar.calendar(owner) }
+  Promise { share: @share, within }
 }
 
 fn whole_minutes(hours: DecimalHours) -> Length? {

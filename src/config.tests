@@ -8,7 +8,12 @@ fn complaint(before: Str, after: Str) -> Text {
 
 test "the example is read" {
   config = parse(example)
-  expect config.contract("thames").promised == 120 and config.contract("rhein").share == 60
+  expect config.contract("thames").promises
+    == Map.of_pairs([("standard", Promise { share: 100, within: 120 })])
+  expect config.contract("rhein").promises == Map.of_pairs([
+    ("standard", Promise { share: 60, within: 120 }),
+    ("urgent", Promise { share: 95, within: 60 }),
+  ])
   expect config.contract("thames").calendar.holidays.size == 2
   expect config.shift_of(config.staff["chitra"]).hours
     == [Hours { days: [:mon, :tue, :wed, :thu, :fri], from: 18 * 60, to: 26 * 60 }]
@@ -43,4 +48,23 @@ test "a promise is a whole number of minutes" {
   hours = each("0", "-1", "0.01", "90000000000000000")
   expect complaint(`"within_hours": 2`, "\"within_hours\": {hours}")
     == "client thames: within_hours must come to whole minutes, from 1 to a year"
+}
+
+test "a severity needs a name of its own" {
+  expect complaint("urgent", "") == "client rhein: a severity's name can't be empty"
+  expect complaint("urgent", "standard")
+    == "client rhein: standard is its own share and hours, and can't be listed"
+}
+
+test "a severity needs just a share and hours, within the usual limits" {
+  (fields, named) = each(
+    (`"within_hours": 1`, "share"),
+    (`"share": 95`, "within_hours"),
+    (`"share": 101, "within_hours": 1`, "share"),
+    (`"share": 95, "within_hours": 0`, "client rhein, severity urgent: within_hours must"),
+    (`"share": 95, "within_hours": 8785`, "client rhein, severity urgent: within_hours must"),
+    (`"share": 95, "within_hours": 1, "calendar": {}`, "isn't allowed here"),
+  )
+
+  expect complaint(`"share": 95, "within_hours": 1`, fields).contains(named)
 }

@@ -2,7 +2,7 @@
 import format
 import time
 import ./allowance { Standing }
-import ./config { Config }
+import ./config { Config, standard }
 import ./entries { Entry, Fact, Opened, Question, Release }
 import ./events { Refusal }
 import ./minutes { Minute, Stamp }
@@ -35,7 +35,7 @@ pub type Desk {
   claim every outcome in @outcomes { @standings.has(outcome.period) }
   claim every period, standing in @standings {
     @config.contracts.get(period.0) is some(contract)
-      and standing.share == contract.share
+      and standing.share == contract.promises[standard].share
       and standing.opened
         == @outcomes.count(outcome => outcome.period == period)
           + @tickets.values().count(ticket => ticket.period() == period)
@@ -255,7 +255,9 @@ fn Desk.open(edit self, opened: Opened) {
   at = @past_time(opened.as_of)
   @tickets[id] = Ticket.open(opened, @tickets.size + @finished.size, contract.calendar, at)
   period = (opened.client, opened.month)
-  @standings.get_or_insert(period, Standing { share: contract.share }).opened += 1
+  @standings.get_or_insert(period, Standing {
+    share: contract.promises[standard].share,
+  }).opened += 1
 }
 
 fn Desk.past_time(self, as_of: Stamp?) -> Minute {

@@ -1,4 +1,5 @@
 // Turns each event into an entry on the desk, or else refuses it.
+import ./config { standard }
 import ./desk { Desk }
 import ./entries { Finished, Opened, Refused }
 import ./events { Message, Open, Presence, Refusal }
@@ -54,7 +55,7 @@ spec fn keeps_time(before: Desk, after: Desk, message: Message) -> Bool {
   at = if message.at is some(at) and at.minute < before.now { at.minute } else { before.now }
   match message.event.value {
     :open(open) => before.config.contracts.get(open.client) is some(contract)
-      and rules.was_opened(after, open.ticket, open.client, contract.promised, at)
+      and rules.was_opened(after, open.ticket, open.client, contract.promises[standard].within, at)
       and after.tickets[open.ticket].month == contract.calendar.month_of(at)
     :ask(ask) => rules.was_asked(before, after, ask.ticket, ask.question, at)
     :answer(answer) => rules.was_answered(before, after, answer.ticket, answer.question, at)
@@ -93,7 +94,7 @@ fn opened(desk: Desk, open: Open, at: Minute) -> Opened {
     client: open.client,
     skill: open.skill,
     month: contract.calendar.month_of(at),
-    promised_minutes: contract.promised,
+    promised_minutes: contract.promises[standard].within,
     effort_minutes: open.effort_minutes else usual_effort,
   }
 }
