@@ -11,6 +11,16 @@ pub type Name = Text where not it.is_empty(), "can't be empty"
 // The severity that has the client's own share and hours.
 pub const standard = "standard"
 
+// An entry leaves out the standard severity.
+pub fn unless_standard(severity: Str) -> Text? {
+  if severity == standard { none } else { severity }
+}
+
+// What a promise is called in reports and reasons, as in gold/urgent.
+pub fn promise_name(client: Str, severity: Str) -> Text {
+  if severity == standard { client } else { "{client}/{severity}" }
+}
+
 // `share` percent of the tickets are to be finished `within` so many working minutes.
 pub data Promise { share: Percent, within: Length }
 

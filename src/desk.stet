@@ -2,15 +2,15 @@
 import format
 import time
 import ./allowance { Standing }
-import ./config { Config, standard }
+import ./config { Config, Promise, standard }
 import ./entries { Entry, Fact, Opened, Question, Release }
 import ./events { Refusal }
 import ./minutes { Minute, Stamp }
 import ./rules
 import ./ticket { Hold, Ticket }
 
-// A client, and a month of its calendar.
-pub type Period = (Text, time.YearMonth)
+// A client, one of its severities, and a month of its calendar.
+pub type Period = (Text, Text, time.YearMonth)
 
 // How a ticket ended.
 pub data Outcome { period: Period, is_late: Bool }
@@ -30,12 +30,13 @@ pub type Desk {
   unannounced: List<Entry> = [],
   pub readonly outcomes: ProofOnly<List<Outcome>> = proof_only([]),
 }
-  // Rule 6. Every ticket is counted once, in its own client's month, and so is every miss.
+  // Rules 6 and 13. Every ticket is counted once, in its own promise's month, and so is every miss.
   claim every _, ticket in @tickets { @standings.has(ticket.period()) }
   claim every outcome in @outcomes { @standings.has(outcome.period) }
   claim every period, standing in @standings {
     @config.contracts.get(period.0) is some(contract)
-      and standing.share == contract.promises[standard].share
+      and contract.promises.get(period.1) is some(promise)
+      and standing.share == promise.share
       and standing.opened
         == @outcomes.count(outcome => outcome.period == period)
           + @tickets.values().count(ticket => ticket.period() == period)
@@ -96,6 +97,13 @@ pub fn Desk.ticket(self, id: Str) -> read Ticket {
   if @finished.has(id) { fail Refusal { reason: "{id} is already finished" } }
 
   @tickets.get(id) else fail Refusal { reason: "there's no ticket {id}" }
+}
+
+pub fn Desk.promise(self, client: Str, severity: Str) -> Promise {
+  contract = @config.contracts.get(client)
+    else fail Refusal { reason: "there's no client {client}" }
+  contract.promises.get(severity)
+    else fail Refusal { reason: "{client} has no severity {severity}" }
 }
 
 pub fn Desk.ticket_of(self, staff: Str) -> read Ticket? { @tickets.get(try @in_hand.get(staff)) }
@@ -234,8 +242,13 @@ spec fn keeps_wait(fact: Fact, was: Ticket, ticket: Ticket, now: Minute) -> Bool
 // A restart applies the same entries, so this also holds under a new config.
 spec fn keeps_time(before: Desk, after: Desk, fact: Fact) -> Bool {
   match fact {
-    :opened(Opened { ticket, as_of, client, promised_minutes, .. }) =>
-      rules.was_opened(after, ticket, client, promised_minutes, as_of?.minute else before.now)
+    :opened(Opened { ticket, as_of, client, severity, promised_minutes, .. }) => rules.was_opened(
+      after,
+      ticket,
+      client,
+      promised_minutes,
+      as_of?.minute else before.now,
+    ) and after.tickets[ticket].severity == (severity else standard)
     :asked(Question { ticket, as_of, question, .. }) =>
       rules.was_asked(before, after, ticket, question, as_of?.minute else before.now)
     :answered(Question { ticket, as_of, question, .. }) =>
@@ -250,14 +263,12 @@ fn Desk.open(edit self, opened: Opened) {
     fail Refusal { reason: "{id} has been opened before" }
   }
 
-  contract = @config.contracts.get(opened.client)
-    else fail Refusal { reason: "there's no client {opened.client}" }
+  share = @promise(opened.client, opened.severity else standard).share
+  calendar = @config.contract(opened.client).calendar
   at = @past_time(opened.as_of)
-  @tickets[id] = Ticket.open(opened, @tickets.size + @finished.size, contract.calendar, at)
-  period = (opened.client, opened.month)
-  @standings.get_or_insert(period, Standing {
-    share: contract.promises[standard].share,
-  }).opened += 1
+  ticket = Ticket.open(opened, @tickets.size + @finished.size, calendar, at)
+  @standings.get_or_insert(ticket.period(), Standing { share }).opened += 1
+  @tickets[id] = ticket
 }
 
 fn Desk.past_time(self, as_of: Stamp?) -> Minute {

@@ -29,11 +29,13 @@ pub type Fact =
 
 pub Fact is Json { tag = :member("type") }
 
-// Here and below, `as_of` is when a backdated event happened.
+// Here and below, `as_of` is when a backdated event happened, and a `severity` that's none is the
+// standard one.
 pub data Opened {
   ticket: Text,
   as_of: Stamp?,
   client: Text,
+  severity: Text? = none,
   skill: Text,
   month: time.YearMonth,
   promised_minutes: Length,
@@ -52,7 +54,7 @@ pub data Finished {
   freed: Text?,
 }
 
-pub data Verdict { ticket: Text, client: Text, misses_left: Int }
+pub data Verdict { ticket: Text, client: Text, severity: Text? = none, misses_left: Int }
 
 // `from` is the last person who worked on the ticket, if that was someone else.
 pub data Offered {

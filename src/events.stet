@@ -18,7 +18,7 @@ pub type Event =
 
 pub Event is Json { tag = :member("type") }
 
-pub data Open { ticket: Name, client: Name, skill: Name, effort_minutes: Length? }
+pub data Open { ticket: Name, client: Name, severity: Name?, skill: Name, effort_minutes: Length? }
 pub data Accept { ticket: Name, staff: Name }
 
 // A question only needs a name if the ticket may have several outstanding.

@@ -64,19 +64,21 @@ fn allowances(
   doomed: [read Ticket],
   tickets: [read Ticket],
 ) -> (List<Size>, List<Int>) {
-  // Tickets share an allowance just when they have the same client and month.
+  // Tickets share an allowance just when they have the same client, severity and month.
   claim result.0.size == tickets.size
   claim every i in 0..tickets.size {
     every j in 0..tickets.size {
       (result.0[i] == result.0[j])
-        == (tickets[i].client == tickets[j].client and tickets[i].month == tickets[j].month)
+        == (tickets[i].client == tickets[j].client
+          and tickets[i].severity == tickets[j].severity
+          and tickets[i].month == tickets[j].month)
     }
   }
 
   // The plan is never told that a contract can afford more than it can.
   claim every index, ticket in tickets {
     result.1.get(result.0[index]) is some(left)
-      and desk.standings.get((ticket.client, ticket.month)) is some(standing)
+      and desk.standings.get((ticket.client, ticket.severity, ticket.month)) is some(standing)
       and standing.keeps_promise(standing.missed + left)
   }
 
@@ -156,32 +158,36 @@ fn overrunning(desk: Desk, crew: Crew) -> List<read Ticket> {
 
 // What the ticket's contract has left, less its tickets in hand that are going to be late.
 fn misses_left_ahead(desk: Desk, doomed: [read Ticket], ticket: Ticket) -> Int {
-  desk.misses_left(ticket)
-    - doomed.count(held => held.client == ticket.client and held.month == ticket.month)
+  desk.misses_left(ticket) - doomed.count(
+    held => held.client == ticket.client
+      and held.severity == ticket.severity
+      and held.month == ticket.month
+  )
 }
 
 // Why a ticket is expected to be late, or none if it isn't.
 pub fn Forecast.reason_to_miss(self, index: Size) -> Text? {
-  client = @tickets[index].client
+  promise = @tickets[index].promise_name()
   match @fates[index] {
     :on_time(_, _) => none
     :out_of_reach => "nobody qualified is free soon enough to finish it in time"
-    :crowded_out(spare) => "not all can be on time, and {affords(client, spare)}"
+    :crowded_out(spare) => "not all can be on time, and {affords(promise, spare)}"
     :gave_way(spare, to, their_spare) => {
       other = @tickets[to]
       if spare > their_spare {
-        "gives way to {other.id}: {affords(client, spare)}, and {affords(other.client, their_spare)}"
+        theirs = affords(other.promise_name(), their_spare)
+        "gives way to {other.id}: {affords(promise, spare)}, and {theirs}"
       } else {
-        "gives way to {other.id}, which is shorter: {affords(client, spare)}"
+        "gives way to {other.id}, which is shorter: {affords(promise, spare)}"
       }
     }
   }
 }
 
-fn affords(client: Str, spare: Int) -> Text {
+fn affords(promise: Str, spare: Int) -> Text {
   if spare == 0 {
-    "{client} has no misses to spare"
+    "{promise} has no misses to spare"
   } else {
-    "{client} can afford {spare.with_noun("miss", "misses")}"
+    "{promise} can afford {spare.with_noun("miss", "misses")}"
   }
 }

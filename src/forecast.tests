@@ -193,3 +193,30 @@ test "the margin is half the work left, plus the time to accept" {
   start = if short_by == 0 { desk.now + effort } else { desk.now }
   expect desk.fates()[0] is :on_time(_, planned) and planned == start
 }
+
+fn Desk.arrive_urgent(edit self, id: Str, effort: Int) {
+  fields = `"client":"rhein","severity":"urgent","skill":"billing"`
+  @tell("\{\"type\":\"open\",\"ticket\":\"{id}\",{fields},\"effort_minutes\":{effort}}")
+}
+
+test "each severity has its own allowance in the plan, and its own name in a reason" {
+  var desk = desk_at("2027-01-11 09:00")
+  for id in ["X", "Y"] {
+    desk.arrive(id, "rhein", "network", 1)
+    desk.tell("\{\"type\":\"finish\",\"ticket\":\"{id}\"}")
+  }
+
+  desk.arrive("S", "rhein", "billing", 40)
+  desk.move_to(desk.now + 61)
+  desk.arrive_urgent("U", 40)
+  expect Forecast.of(desk, Crew.of(desk)).reason_to_miss(0)
+    == "gives way to U: rhein can afford 1 miss, and rhein/urgent has no misses to spare"
+}
+
+test "a ticket in hand that's going to be late spends a miss of its own severity" {
+  var desk = desk_at("2027-01-11 09:00")
+  desk.arrive_urgent("U", 61)
+  dispatch.assign(edit desk)
+  desk.arrive("S", "rhein", "billing", 10)
+  expect desk.spare("U") == -1 and desk.spare("S") == 0
+}

@@ -1,5 +1,5 @@
 // Turns each event into an entry on the desk, or else refuses it.
-import ./config { standard }
+import ./config { standard, unless_standard }
 import ./desk { Desk }
 import ./entries { Finished, Opened, Refused }
 import ./events { Message, Open, Presence, Refusal }
@@ -50,12 +50,15 @@ pub fn handle(edit desk: Desk, message: Message) {
   }
 }
 
-// A clock goes by the time in the event, and a new ticket gets its client's promise and month.
+// A clock goes by the time in the event, and a new ticket gets its severity's hours, and its
+// client's month.
 spec fn keeps_time(before: Desk, after: Desk, message: Message) -> Bool {
   at = if message.at is some(at) and at.minute < before.now { at.minute } else { before.now }
   match message.event.value {
     :open(open) => before.config.contracts.get(open.client) is some(contract)
-      and rules.was_opened(after, open.ticket, open.client, contract.promises[standard].within, at)
+      and contract.promises.get(open.severity else "standard") is some(promise)
+      and rules.was_opened(after, open.ticket, open.client, promise.within, at)
+      and after.tickets[open.ticket].severity == (open.severity else "standard")
       and after.tickets[open.ticket].month == contract.calendar.month_of(at)
     :ask(ask) => rules.was_asked(before, after, ask.ticket, ask.question, at)
     :answer(answer) => rules.was_answered(before, after, answer.ticket, answer.question, at)
@@ -83,8 +86,8 @@ fn backdated(desk: Desk, at: Minute) -> Stamp? {
 }
 
 fn opened(desk: Desk, open: Open, at: Minute) -> Opened {
-  contract = desk.config.contracts.get(open.client)
-    else fail Refusal { reason: "there's no client {open.client}" }
+  severity = open.severity else standard
+  promise = desk.promise(open.client, severity)
   usual_effort = desk.config.skills.get(open.skill)
     else fail Refusal { reason: "there's no skill {open.skill}" }
 
@@ -92,9 +95,10 @@ fn opened(desk: Desk, open: Open, at: Minute) -> Opened {
     ticket: open.ticket,
     as_of: backdated(desk, at),
     client: open.client,
+    severity: unless_standard(severity),
     skill: open.skill,
-    month: contract.calendar.month_of(at),
-    promised_minutes: contract.promises[standard].within,
+    month: desk.config.contract(open.client).calendar.month_of(at),
+    promised_minutes: promise.within,
     effort_minutes: open.effort_minutes else usual_effort,
   }
 }

@@ -69,6 +69,10 @@ test "an event that doesn't fit is refused, and changes nothing" {
     ),
     (`{"type":"open","ticket":"T2","client":"x","skill":"billing"}`, "there's no client x"),
     (`{"type":"open","ticket":"T2","client":"rhein","skill":"x"}`, "there's no skill x"),
+    (
+      `{"type":"open","ticket":"T2","client":"thames","severity":"urgent","skill":"billing"}`,
+      "thames has no severity urgent",
+    ),
     (`{"type":"accept","ticket":"T1","staff":"asha"}`, "T1 isn't on offer to asha"),
     (`{"type":"answer","ticket":"T1"}`, "no such question about T1 is outstanding"),
     (`{"type":"finish","ticket":"T2"}`, "there's no ticket T2"),

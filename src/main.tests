@@ -195,7 +195,7 @@ fn report_after_change(before: Str, after: Str) -> List<Text> {
   wait(30m)
   write_file("center.json", example.replace(before, after))
   _ = run_command(run, input: open("B"))
-  run_command(show_report).stdout.lines().map(line => line.words().list().join(" "))
+  report_rows()
 }
 
 test "a ticket keeps the hours that it was promised" with scenarios {
@@ -547,5 +547,63 @@ test "a worker whose clock is right repairs the journal, even with nothing to sa
     write_file("data/journal.jsonl", `[{"type":"aw`)
     expect run_command(run).exit_code == 0 and read_file("data/journal.jsonl") == ""
     expect (read_file("data/dropped.txt") else "").starts_with(`[{"type":"aw`)
+  })
+}
+
+// Asha alone serves gold, which has 4 hours, 2 if it's high and 1 if it's urgent, and plain.
+fn severities() -> Str { case_file("severities.json") }
+
+// Replays NAME.jsonl with those severities, and expects just what's in NAME.out.
+fn expect_graded_replay(name: Str, options: Str = "", exit_code: Int = 0) {
+  with_tool(() => {
+    write_file("center.json", severities())
+    result = run_command("replay --config center.json{options}", input: case_file("{name}.jsonl"))
+    expect result.stdout == case_file("{name}.out") and result.exit_code == exit_code
+  })
+}
+
+test "a ticket gets its severity's hours, and its miss counts there" with scenarios {
+  expect_graded_replay("own_hours")
+}
+
+test "between one client's equal tickets, the severity with no misses left goes first"
+    with scenarios {
+  expect_graded_replay("own_allowance")
+}
+
+fn open_as(id: Str, client: Str, severity: Str) -> Text {
+  fields = "\"ticket\":\"{id}\",\"client\":\"{client}\",\"severity\":\"{severity}\""
+  "\{\"type\":\"open\",{fields},\"skill\":\"app\"}\n"
+}
+
+fn report_rows() -> List<Text> {
+  run_command(show_report).stdout.lines().map(line => line.words().list().join(" "))
+}
+
+test "the report keeps a client's severities together, and apart from a client of the same name"
+    with scenarios {
+  on_monday("09:00", () => {
+    write_file("center.json", severities().replace("plain", "gold/high"))
+    input = open_as("A", "gold/high", "standard")
+      + ["urgent", "high", "standard"].map(name => open_as(name, "gold", name)).join("")
+    expect run_command(run, input: input).exit_code == 0
+    expect report_rows()[3..7] == [
+      "gold 2027-01 50% 1 0 0 0 no misses left",
+      "gold/high 2027-01 50% 1 0 0 0 no misses left",
+      "gold/urgent 2027-01 100% 1 0 0 0 no misses left",
+      "gold/high 2027-01 50% 1 0 0 0 no misses left",
+    ]
+  })
+}
+
+test "a severity that a ticket was opened with has to stay in the config" with scenarios {
+  on_monday("09:00", () => {
+    write_file("center.json", severities())
+    _ = run_command(run, input: open_as("A", "gold", "high"))
+    write_file("center.json", severities().replace("high", "low"))
+    expect run_command(each(run, show_report)) == CommandResult {
+      exit_code: 2,
+      stderr: "triage: can't use line 1 of the journal: gold has no severity high\n",
+    }
   })
 }

@@ -354,7 +354,7 @@ fn Auditor.hear(edit self, entry: Entry) {
 
 fn Auditor.check_standings(self, desk: Desk) {
   expect desk.standings.values().sum(standing => standing.opened) == @cases.size
-  for (client, month), standing in desk.standings {
+  for (client, _, month), standing in desk.standings {
     cases = @cases.values().filter(one => one.client.name == client and one.month == "{month}")
     expect standing.opened == cases.size and standing.missed == cases.count(one => one.is_late())
     expect standing.met == cases.count(one => one.is_finished and not one.is_late())

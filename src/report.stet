@@ -1,6 +1,7 @@
-// The standing of each contract, and what's happening to each unfinished ticket.
+// The standing of each promise, and what's happening to each unfinished ticket.
 import unicode
 import ./allowance { Standing }
+import ./config { promise_name, standard }
 import ./crew { Crew }
 import ./desk { Desk }
 import ./forecast { Forecast }
@@ -19,11 +20,14 @@ fn contract_table(desk: Desk) -> Text {
     ["client", "month", "promise", "tickets", "met", "missed", "allowed", "standing"],
   ]
 
-  for (client, month) in desk.standings.keys()
-      .sorted_by(((client, month)) => (month.year, month.month, client[..])) {
-    standing = desk.standings[(client, month)]
+  periods = desk.standings.keys().sorted_by(((client, severity, month)) => {
+    (month.year, month.month, client[..], severity != standard, severity[..])
+  })
+
+  for (client, severity, month) in periods {
+    standing = desk.standings[(client, severity, month)]
     rows.push([
-      client,
+      promise_name(client, severity),
       "{month}",
       "{standing.share.text().without_trailing_zeros()}%",
       "{standing.opened}",
@@ -60,7 +64,7 @@ fn ticket_table(desk: Desk) -> Text {
     var state = state_of(ticket, crew)
     if reasons_to_miss.get(id) is some(reason) { state.add(", expected to be late: {reason}") }
     minutes_used = "{desk.used(ticket, desk.now)}/{ticket.clock.promised}"
-    rows.push([id, ticket.client, ticket.skill, minutes_used, due_of(ticket, desk), state])
+    rows.push([id, ticket.promise_name(), ticket.skill, minutes_used, due_of(ticket, desk), state])
   }
 
   unicode.format_table(rows, [:left, :left, :left, :right])

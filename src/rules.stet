@@ -138,7 +138,7 @@ pub spec fn is_owed(desk: Desk, ticket: Ticket) -> Bool {
 }
 
 pub spec fn can_afford_a_miss(desk: Desk, ticket: Ticket) -> Bool {
-  desk.standings.get((ticket.client, ticket.month)) is some(standing)
+  desk.standings.get((ticket.client, ticket.severity, ticket.month)) is some(standing)
     and standing.keeps_promise(standing.missed + 1)
 }
 

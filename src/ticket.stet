@@ -1,6 +1,7 @@
 // An unfinished ticket: its clock, its outstanding questions and who has it.
 import time
 import ./calendar { Calendar }
+import ./config { standard }
 import ./entries { Opened }
 import ./minutes { Length, Minute }
 import ./ticket_clock { TicketClock }
@@ -11,6 +12,7 @@ pub data Hold { staff: Text, since: Minute, is_accepted: Bool }
 pub type Ticket {
   pub readonly id: Text,
   pub readonly client: Text,
+  pub readonly severity: Text,
   pub readonly skill: Text,
   pub readonly month: time.YearMonth,
   pub readonly number: Size,  // In order of arrival.
@@ -37,6 +39,7 @@ pub fn Ticket.open(opened: Opened, number: Size, calendar: Calendar, at: Minute)
   Ticket {
     id: opened.ticket,
     client: opened.client,
+    severity: opened.severity else standard,
     skill: opened.skill,
     month: opened.month,
     number,
@@ -69,7 +72,9 @@ pub fn Ticket.answer(edit self, question: Text?, calendar: Calendar, at: Minute)
   @last_event_at = at
 }
 
-pub fn Ticket.period(self) -> (Text, time.YearMonth) { (@client, @month) }
+pub fn Ticket.period(self) -> (Text, Text, time.YearMonth) { (@client, @severity, @month) }
+
+pub fn Ticket.promise_name(self) -> Text { config.promise_name(@client, @severity) }
 
 pub fn Ticket.is_waiting(self) -> Bool { @clock.is_running and @hold is none }
 

@@ -1,4 +1,5 @@
 // What happens because time has passed: offers run out, shifts end and tickets become late.
+import ./config { unless_standard }
 import ./desk { Desk }
 import ./entries { Cause, Fact, Release, Verdict }
 import ./minutes { Minute, Stamp, end_of_time }
@@ -113,7 +114,8 @@ pub fn judge(edit desk: Desk, id: Str) {
   if is_late == ticket.is_counted_late { return }
 
   misses_left = desk.misses_left_if(ticket, is_late)
-  verdict = Verdict { ticket: id, client: ticket.client, misses_left }
+  severity = unless_standard(ticket.severity)
+  verdict = Verdict { ticket: id, client: ticket.client, severity, misses_left }
   desk.decide(if is_late { :late(verdict) } else { :on_time(verdict) })
 }
 
