@@ -3,7 +3,7 @@ import format
 import time
 import ./allowance { Standing }
 import ./config { Config, Promise, standard }
-import ./entries { Entry, Fact, Opened, Question, Release }
+import ./entries { Entry, Fact, Opened, Question, Regraded, Release }
 import ./events { Refusal }
 import ./minutes { Minute, Stamp }
 import ./rules
@@ -122,7 +122,7 @@ pub fn Desk.used(self, ticket: Ticket, at: Minute) -> Size {
 
 // Either makes the whole change, or refuses it.
 fn Desk.apply(edit self, fact: Fact) {
-  // Only a ticket's own questions and its end touch its clock. So reassignment never does.
+  // Only a ticket's own questions, regrades and end touch its clock. So reassignment never does.
   claim every id, before in old @tickets {
     concerns_clock(fact, id) or (@tickets.get(id) is some(after) and after.clock == before.clock)
   }
@@ -151,6 +151,7 @@ fn Desk.apply(edit self, fact: Fact) {
     :opened(opened) => @open(opened)
     :asked(asked) => @ask(asked.ticket, asked.question, asked.as_of)
     :answered(answered) => @answer(answered.ticket, answered.question, answered.as_of)
+    :regraded(regraded) => @regrade(regraded)
     :finished(finished) => @finish(finished.ticket, finished.is_late, finished.as_of)
     :late(verdict) => @count_late(verdict.ticket, true)
     :on_time(verdict) => @count_late(verdict.ticket, false)
@@ -173,6 +174,7 @@ fn Desk.apply(edit self, fact: Fact) {
 spec fn concerns_clock(fact: Fact, id: Str) -> Bool {
   match fact {
     :asked(question) | :answered(question) => question.ticket == id
+    :regraded(regraded) => regraded.ticket == id
     :finished(finished) => finished.ticket == id
     else => false
   }
@@ -248,7 +250,7 @@ spec fn keeps_time(before: Desk, after: Desk, fact: Fact) -> Bool {
       client,
       promised_minutes,
       as_of?.minute else before.now,
-    ) and after.tickets[ticket].severity == (severity else standard)
+    ) and after.tickets[ticket].grade.severity == (severity else standard)
     :asked(Question { ticket, as_of, question, .. }) =>
       rules.was_asked(before, after, ticket, question, as_of?.minute else before.now)
     :answered(Question { ticket, as_of, question, .. }) =>
@@ -279,11 +281,14 @@ fn Desk.past_time(self, as_of: Stamp?) -> Minute {
 }
 
 // When an event of this ticket's clock happened. Those can be backdated, but not reordered.
-fn Desk.time_of(self, id: Str, as_of: Stamp?) -> Minute {
+pub fn Desk.time_of(self, id: Str, as_of: Stamp?) -> Minute {
   at = @past_time(as_of)
-  if at < @ticket(id).last_event_at {
+  ticket = @ticket(id)
+  if at < ticket.last_event_at {
     fail Refusal { reason: "that's before {id}'s opening, or its last question or answer" }
   }
+
+  if at < ticket.grade.changed_at { fail Refusal { reason: "that's before {id}'s last regrade" } }
 
   at
 }
@@ -307,6 +312,27 @@ fn Desk.answer(edit self, id: Str, question: Text?, as_of: Stamp?) {
   }
 
   ticket.answer(question, @config.contract(ticket.client).calendar, at)
+}
+
+// A saved regrade stands, even if the ticket was late then by a new calendar.
+fn Desk.regrade(edit self, regraded: Regraded) {
+  id = regraded.ticket
+  at = @time_of(id, regraded.as_of)
+  share = @promise(@tickets[id].client, regraded.severity).share
+  edit ticket = @tickets[id]
+  if ticket.grade.severity != regraded.was {
+    fail Refusal { reason: "{id} doesn't have severity {regraded.was}" }
+  }
+
+  misses = Int(ticket.is_counted_late)
+  edit left = @standings[ticket.period()]
+  left.opened -= 1
+  left.missed -= misses
+
+  ticket.regrade(regraded, @config.contract(ticket.client).calendar, at)
+  edit joined = @standings.get_or_insert(ticket.period(), Standing { share })
+  joined.opened += 1
+  joined.missed += misses
 }
 
 fn Desk.finish(edit self, id: Str, is_late: Bool, as_of: Stamp?) {

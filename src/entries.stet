@@ -15,6 +15,7 @@ pub type Fact =
   | opened(Opened)
   | asked(Question)
   | answered(Question)
+  | regraded(Regraded)
   | finished(Finished)
   | late(Verdict)
   | on_time(Verdict)  // It was called late, but a backdated event or a new calendar says otherwise.
@@ -44,6 +45,15 @@ pub data Opened {
 
 // `freed` is the person who had the ticket until now.
 pub data Question { ticket: Text, as_of: Stamp?, question: Text?, used_minutes: Int, freed: Text? }
+
+pub data Regraded {
+  ticket: Text,
+  as_of: Stamp?,
+  was: Text,
+  severity: Text,
+  used_minutes: Int,
+  promised_minutes: Length,
+}
 
 pub data Finished {
   ticket: Text,
@@ -80,6 +90,7 @@ pub fn Fact.ticket(self) -> Str? {
   match self {
     :opened(opened) => opened.ticket
     :asked(question) | :answered(question) => question.ticket
+    :regraded(regraded) => regraded.ticket
     :finished(finished) => finished.ticket
     :late(verdict) | :on_time(verdict) => verdict.ticket
     :offered(offered) => offered.ticket

@@ -12,6 +12,7 @@ pub type Event =
   | accept(Accept)
   | ask(Question)
   | answer(Question)
+  | regrade(Regrade)
   | finish(Finish)
   | away(Presence)
   | back(Presence)
@@ -23,6 +24,7 @@ pub data Accept { ticket: Name, staff: Name }
 
 // A question only needs a name if the ticket may have several outstanding.
 pub data Question { ticket: Name, question: Name? }
+pub data Regrade { ticket: Name, severity: Name }
 pub data Finish { ticket: Name }
 pub data Presence { staff: Name }
 

@@ -70,7 +70,7 @@ fn allowances(
     every j in 0..tickets.size {
       (result.0[i] == result.0[j])
         == (tickets[i].client == tickets[j].client
-          and tickets[i].severity == tickets[j].severity
+          and tickets[i].grade.severity == tickets[j].grade.severity
           and tickets[i].month == tickets[j].month)
     }
   }
@@ -78,7 +78,7 @@ fn allowances(
   // The plan is never told that a contract can afford more than it can.
   claim every index, ticket in tickets {
     result.1.get(result.0[index]) is some(left)
-      and desk.standings.get((ticket.client, ticket.severity, ticket.month)) is some(standing)
+      and desk.standings.get((ticket.client, ticket.grade.severity, ticket.month)) is some(standing)
       and standing.keeps_promise(standing.missed + left)
   }
 
@@ -160,7 +160,7 @@ fn overrunning(desk: Desk, crew: Crew) -> List<read Ticket> {
 fn misses_left_ahead(desk: Desk, doomed: [read Ticket], ticket: Ticket) -> Int {
   desk.misses_left(ticket) - doomed.count(
     held => held.client == ticket.client
-      and held.severity == ticket.severity
+      and held.grade.severity == ticket.grade.severity
       and held.month == ticket.month
   )
 }

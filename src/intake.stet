@@ -1,8 +1,8 @@
 // Turns each event into an entry on the desk, or else refuses it.
 import ./config { standard, unless_standard }
 import ./desk { Desk }
-import ./entries { Finished, Opened, Refused }
-import ./events { Message, Open, Presence, Refusal }
+import ./entries { Finished, Opened, Refused, Regraded }
+import ./events { Message, Open, Presence, Refusal, Regrade }
 import ./minutes { Minute, Stamp }
 import ./rules
 import ./timers
@@ -37,6 +37,10 @@ pub fn handle(edit desk: Desk, message: Message) {
       desk.record(:answered(question(desk, answer, at)))
       timers.judge(edit desk, answer.ticket)
     }
+    :regrade(regrade) => {
+      desk.record(:regraded(regraded(desk, regrade, at)))
+      timers.judge(edit desk, regrade.ticket)
+    }
     :finish(finish) => desk.record(:finished(finished(desk, finish.ticket, at)))
     :away(presence) => {
       check_staff(desk, presence)
@@ -58,14 +62,14 @@ spec fn keeps_time(before: Desk, after: Desk, message: Message) -> Bool {
     :open(open) => before.config.contracts.get(open.client) is some(contract)
       and contract.promises.get(open.severity else "standard") is some(promise)
       and rules.was_opened(after, open.ticket, open.client, promise.within, at)
-      and after.tickets[open.ticket].severity == (open.severity else "standard")
+      and after.tickets[open.ticket].grade.severity == (open.severity else "standard")
       and after.tickets[open.ticket].month == contract.calendar.month_of(at)
     :ask(ask) => rules.was_asked(before, after, ask.ticket, ask.question, at)
     :answer(answer) => rules.was_answered(before, after, answer.ticket, answer.question, at)
     :finish(finish) => before.tickets.get(finish.ticket) is some(ticket)
       and after.outcomes.last() is some(outcome)
       and outcome.is_late == rules.is_late(before, ticket, at)
-    :accept(_) | :away(_) | :back(_) => true
+    :accept(_) | :regrade(_) | :away(_) | :back(_) => true
   }
 }
 
@@ -111,6 +115,28 @@ fn question(desk: Desk, event: events.Question, at: Minute) -> entries.Question 
     question: event.question,
     used_minutes: desk.used(ticket, at),
     freed: ticket.hold?.staff,
+  }
+}
+
+fn regraded(desk: Desk, regrade: Regrade, at: Minute) -> Regraded {
+  Regrade { ticket: id, severity } = regrade
+  ticket = desk.ticket(id)
+  within = desk.promise(ticket.client, severity).within
+  as_of = backdated(desk, at)
+  used = desk.used(ticket, desk.time_of(id, as_of))
+  if severity == ticket.grade.severity {
+    fail Refusal { reason: "{id} already has severity {severity}" }
+  }
+
+  if used > ticket.clock.promised { fail Refusal { reason: "{id} was already late then" } }
+
+  Regraded {
+    ticket: id,
+    as_of,
+    was: ticket.grade.severity,
+    severity,
+    used_minutes: used,
+    promised_minutes: ticket.grade.promise_at(severity, within, ticket.clock.promised, used),
   }
 }
 

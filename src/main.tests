@@ -607,3 +607,36 @@ test "a severity that a ticket was opened with has to stay in the config" with s
     }
   })
 }
+
+test "a raised ticket gets the new hours from now, but no more than it had" with scenarios {
+  expect_graded_replay("raised")
+}
+
+test "a ticket that's lowered and raised again doesn't get its hours twice" with scenarios {
+  expect_graded_replay("raised_again")
+}
+
+test "a regrade can be backdated to when the ticket was on time, and gives the miss back"
+    with scenarios {
+  expect_graded_replay("backdated_regrade", exit_code: 1)
+}
+
+test "a regraded ticket takes its allowance with it, even if that breaks a promise" with scenarios {
+  expect_graded_replay("regraded_report", " --report")
+}
+
+test "a severity or a regrade that doesn't fit is refused" with scenarios {
+  expect_graded_replay("refused_regrades", exit_code: 1)
+}
+
+test "a severity that only a finished ticket's regrade names has to stay in the config"
+    with scenarios {
+  on_monday("09:00", () => {
+    write_file("center.json", severities())
+    write_file("data/journal.jsonl", case_file("lost_severity.journal"))
+    expect run_command(each(run, show_report)) == CommandResult {
+      exit_code: 2,
+      stderr: "triage: can't use line 1 of the journal: gold has no severity critical\n",
+    }
+  })
+}

@@ -348,6 +348,7 @@ fn Auditor.hear(edit self, entry: Entry) {
       expect one.is_waiting() and not one.is_late() and not one.is_deferred
       one.is_deferred = true
     }
+    :regraded(_) => panic("no ticket here is regraded")
     :refused(_) => panic("no event here is wrong")
   }
 }

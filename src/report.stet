@@ -26,6 +26,7 @@ fn contract_table(desk: Desk) -> Text {
 
   for (client, severity, month) in periods {
     standing = desk.standings[(client, severity, month)]
+    if standing.opened == 0 { continue }  // Its tickets have all been regraded.
     rows.push([
       promise_name(client, severity),
       "{month}",

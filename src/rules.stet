@@ -138,7 +138,7 @@ pub spec fn is_owed(desk: Desk, ticket: Ticket) -> Bool {
 }
 
 pub spec fn can_afford_a_miss(desk: Desk, ticket: Ticket) -> Bool {
-  desk.standings.get((ticket.client, ticket.severity, ticket.month)) is some(standing)
+  desk.standings.get((ticket.client, ticket.grade.severity, ticket.month)) is some(standing)
     and standing.keeps_promise(standing.missed + 1)
 }
 
@@ -206,6 +206,7 @@ pub spec fn allows(desk: Desk, fact: Fact) -> Bool {
     :opened(_)
       | :asked(_)
       | :answered(_)
+      | :regraded(_)
       | :accepted(_)
       | :deferred(_)
       | :away(_)

@@ -1,8 +1,9 @@
-// An unfinished ticket: its clock, its outstanding questions and who has it.
+// An unfinished ticket: its severity, its clock, its outstanding questions and who has it.
 import time
 import ./calendar { Calendar }
 import ./config { standard }
-import ./entries { Opened }
+import ./entries { Opened, Regraded }
+import ./grade { Grade }
 import ./minutes { Length, Minute }
 import ./ticket_clock { TicketClock }
 
@@ -12,7 +13,7 @@ pub data Hold { staff: Text, since: Minute, is_accepted: Bool }
 pub type Ticket {
   pub readonly id: Text,
   pub readonly client: Text,
-  pub readonly severity: Text,
+  pub readonly grade: Grade,
   pub readonly skill: Text,
   pub readonly month: time.YearMonth,
   pub readonly number: Size,  // In order of arrival.
@@ -39,7 +40,7 @@ pub fn Ticket.open(opened: Opened, number: Size, calendar: Calendar, at: Minute)
   Ticket {
     id: opened.ticket,
     client: opened.client,
-    severity: opened.severity else standard,
+    grade: Grade(opened.severity else standard),
     skill: opened.skill,
     month: opened.month,
     number,
@@ -72,9 +73,15 @@ pub fn Ticket.answer(edit self, question: Text?, calendar: Calendar, at: Minute)
   @last_event_at = at
 }
 
-pub fn Ticket.period(self) -> (Text, Text, time.YearMonth) { (@client, @severity, @month) }
+pub fn Ticket.regrade(edit self, regraded: Regraded, calendar: Calendar, at: Minute) {
+  @grade.change(regraded.severity, @clock.used(calendar, at), at)
+  @clock.change_promise(calendar, regraded.promised_minutes)
+  @is_deferred = false
+}
 
-pub fn Ticket.promise_name(self) -> Text { config.promise_name(@client, @severity) }
+pub fn Ticket.period(self) -> (Text, Text, time.YearMonth) { (@client, @grade.severity, @month) }
+
+pub fn Ticket.promise_name(self) -> Text { config.promise_name(@client, @grade.severity) }
 
 pub fn Ticket.is_waiting(self) -> Bool { @clock.is_running and @hold is none }
 

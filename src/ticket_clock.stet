@@ -1,4 +1,4 @@
-// A ticket's clock. It knows nothing of the staff, and only a pause or its end can change it.
+// A ticket's clock. It knows nothing of the staff, and only a pause or its end changes its count.
 import ./calendar { Calendar, counts_add_up }
 import ./minutes { Minute, end_of_time }
 
@@ -50,8 +50,17 @@ pub fn TicketClock.resume(edit self, calendar: Calendar, at: Minute) {
   claim @shows(calendar, at) == (old self).shows(calendar, at) and @has_true_deadline(calendar)
 
   (@since, @is_running) = (at, true)
-  @deadline = if @banked <= @promised {
-    calendar.last_within(at, @promised - @banked)
+  @set_deadline(calendar)
+}
+
+pub fn TicketClock.change_promise(edit self, calendar: Calendar, promised: Size) {
+  @promised = promised
+  @set_deadline(calendar)
+}
+
+fn TicketClock.set_deadline(edit self, calendar: Calendar) {
+  @deadline = if @is_running and @banked <= @promised {
+    calendar.last_within(@since, @promised - @banked)
   } else {
     none
   }

@@ -114,7 +114,7 @@ pub fn judge(edit desk: Desk, id: Str) {
   if is_late == ticket.is_counted_late { return }
 
   misses_left = desk.misses_left_if(ticket, is_late)
-  severity = unless_standard(ticket.severity)
+  severity = unless_standard(ticket.grade.severity)
   verdict = Verdict { ticket: id, client: ticket.client, severity, misses_left }
   desk.decide(if is_late { :late(verdict) } else { :on_time(verdict) })
 }
