@@ -1,4 +1,4 @@
-import ./entries { Finished, Offered, Verdict }
+import ./entries { Finished, Offered, Regraded, Verdict }
 import ./events { Accept }
 import ./helpers { example_config, utc }
 
@@ -101,5 +101,21 @@ test "a damaged entry can't take a ticket from someone who doesn't have it" {
   release = Release { ticket: "T1", staff: "asha", cause: :not_accepted }
   expect desk.record(each(Fact.taken_back(release), Fact.handover(release))) fails Refusal {
     reason: "asha doesn't have T1",
+  }
+}
+
+test "a damaged entry can't regrade a ticket from a severity that it doesn't have" {
+  var desk = desk_with_ticket()
+  regraded = Regraded {
+    ticket: "T1",
+    as_of: none,
+    was: "urgent",
+    severity: "standard",
+    used_minutes: 0,
+    promised_minutes: 120,
+  }
+
+  expect desk.record(:regraded(regraded)) fails Refusal {
+    reason: "T1 doesn't have severity urgent",
   }
 }

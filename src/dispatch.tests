@@ -17,6 +17,7 @@ fn decisions(story: [Str], changes: [(Str, Str)] = []) -> List<Text> {
     fields = match words[1..] {
       ["open", id, client, skill] =>
         "\"ticket\":\"{id}\",\"client\":\"{client}\",\"skill\":\"{skill}\""
+      ["regrade", id, severity] => "\"ticket\":\"{id}\",\"severity\":\"{severity}\""
       ["accept", id, staff] => "\"ticket\":\"{id}\",\"staff\":\"{staff}\""
       ["away" | "back", staff] => "\"staff\":\"{staff}\""
       [_, id] => "\"ticket\":\"{id}\""
@@ -365,4 +366,13 @@ test "a deferral gives the reason for the choice, and not what followed from it"
   assign(edit desk)
   reason = "not all can be on time, and thames has no misses to spare"
   expect desk.take_entries().last()?.fact.value == :deferred(Deferred { ticket: "B", reason })
+}
+
+test "a regraded ticket may be deferred afresh" {
+  story = ["09:00 open A rhein billing", "09:00 open B rhein billing", "09:00 open C rhein billing"]
+  others = ["09:01 open N thames network", "09:02 finish N", "09:03 open O thames network"]
+  expect decisions(story[..] + others).filter(line => line.contains("C ")) == ["09:00 C deferred"]
+  expect decisions(story[..] + others + ["09:03 regrade C urgent"])
+      .filter(line => line.contains("C "))
+    == ["09:00 C deferred", "09:03 C deferred"]
 }

@@ -109,3 +109,55 @@ test "an event that's sent twice is refused the second time" {
     `{"type":"open","ticket":"T1","client":"thames","skill":"billing"}`,
   ) fails Refusal { reason: "T1 has been opened before" }
 }
+
+fn regrade(severity: Str, at: Str) -> Text {
+  fields = "\"severity\":\"{severity}\",\"at\":\"2027-01-11T{at}:00Z\""
+  "\{\"type\":\"regrade\",\"ticket\":\"R1\",{fields}}"
+}
+
+// R1 has two hours from 09:00, and one if it's urgent.
+fn desk_with_rhein() -> Desk {
+  var desk = Desk.new(example_config())
+  _ = tell(edit desk, "09:00", `{"type":"open","ticket":"R1","client":"rhein","skill":"billing"}`)
+  desk
+}
+
+test "a backdated regrade can make a ticket late, at its new severity" {
+  var desk = desk_with_rhein()
+  said = tell(edit desk, "10:30", regrade("urgent", at: "09:10")).lines().map(line => "{line}")
+  expect said[0].ends_with(`"used_minutes":10,"promised_minutes":70}`)
+  expect said[1..] == [
+    `{"type":"late","at":"2027-01-11T10:30:00Z","ticket":"R1","client":"rhein",`
+      + `"severity":"urgent","misses_left":-1}`,
+  ]
+  expect desk.ticket("R1").clock.queue_time() == utc("2027-01-11 10:10")
+}
+
+test "a ticket that's late either way takes its miss along, and isn't called late again" {
+  var desk = desk_with_rhein()
+  said = tell(edit desk, "12:00", regrade("urgent", at: "09:10"))
+  expect said.count(`"type":"late"`) == 1 and said.ends_with(`"promised_minutes":70}` + "\n")
+  expect desk.standings.values().map(one => (one.opened, one.missed)) == [(0, 0), (1, 1)]
+}
+
+test "a regrade can't go before a question, even of a ticket that was late by the question" {
+  var desk = desk_with_rhein()
+  _ = tell(edit desk, each("10:00", "12:00"), `{"type":"ask","ticket":"R1"}`)
+  expect tell(edit desk, "12:30", regrade("urgent", at: "09:59")) fails Refusal {
+    reason: "that's before R1's opening, or its last question or answer",
+  }
+}
+
+test "nothing can be backdated to before a regrade of a paused ticket" {
+  var desk = desk_with_rhein()
+  _ = tell(edit desk, "09:10", `{"type":"ask","ticket":"R1"}`)
+  _ = tell(edit desk, "09:30", regrade("urgent", at: "09:30"))
+  other = `{"at":"2027-01-11T09:29:00Z","ticket":"R1","type":"KIND"}`
+  line = each(
+    other.replace("KIND", "answer"),
+    other.replace("KIND", "finish"),
+    regrade("standard", at: "09:29"),
+  )
+
+  expect tell(edit desk, "09:40", line) fails Refusal { reason: "that's before R1's last regrade" }
+}

@@ -640,3 +640,59 @@ test "a severity that only a finished ticket's regrade names has to stay in the 
     }
   })
 }
+
+fn regrade_a(severity: Str) -> Text {
+  "\{\"type\":\"regrade\",\"ticket\":\"A\",\"severity\":\"{severity}\"}\n"
+}
+
+// Ticket A is urgent from 09:00 to 09:50, and then standard. At 10:00, the config is changed.
+fn lower_then_change(before: Str, after: Str) {
+  write_file("center.json", severities())
+  _ = run_command(run, input: open_as("A", "gold", "urgent"))
+  wait(50m)
+  expect run_command(run, input: regrade_a("standard")).exit_code == 0
+  wait(10m)
+  write_file("center.json", severities().replace(before, after))
+}
+
+test "the minutes spent at a severity survive a restart, and come off its present hours"
+    with scenarios {
+  (hours, promised) = each(("1", 70), ("2", 130), ("0.5", 60))
+  on_monday("09:00", () => {
+    lower_then_change(`"within_hours":1}`, "\"within_hours\":{hours}}")
+    expect run_command(run, input: regrade_a("urgent")).exit_code == 0
+    expect report_rows()[6].starts_with("A gold/urgent app 60/{promised} ")
+    expect gist(run_command("history --data data A").stdout).filter(line => line.contains("regr"))
+      == ["09:50 regraded", "10:00 regraded"]
+  })
+}
+
+test "a regraded ticket keeps its promised minutes, and a promise that it left has no row"
+    with scenarios {
+  on_monday("09:00", () => {
+    lower_then_change(`"share":50,"within_hours":4`, `"share":0,"within_hours":3`)
+    report = report_rows()
+    expect report[3..5] == ["gold 2027-01 0% 1 0 0 1 1 miss left", ""]
+    expect report[6].starts_with("A gold app 60/240 2027-01-11T13:00:00Z")
+  })
+}
+
+test "a new calendar recounts the minutes that were spent at a severity" with scenarios {
+  on_monday("09:00", () => {
+    lower_then_change("09:00-17:00", "09:20-17:00")
+    expect run_command(run, input: regrade_a("urgent")).stdout
+      .contains(`"used_minutes":40,"promised_minutes":70`)
+  })
+}
+
+test "a saved regrade stands, even if the ticket was late then by a new calendar" with scenarios {
+  on_monday("07:00", () => {
+    write_file("center.json", severities())
+    _ = run_command(run, input: open_as("A", "gold", "urgent"))
+    wait(150m)
+    _ = run_command(run, input: regrade_a("high"))
+    write_file("center.json", severities().replace("09:00-17:00", "07:00-17:00"))
+    expect gist(run_command(run).stdout) == ["09:30 late"]
+    expect report_rows()[6].starts_with("A gold/high app 150/120 late")
+  })
+}
