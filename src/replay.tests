@@ -9,11 +9,14 @@ const center = `
   {"accept_minutes":5,"late_share":40,"skills":{"x":30,"y":30},
   "clients":{
     "a":{"share":100,"within_hours":1,"calendar":{"zone":"Europe/Berlin",
-      "hours":["mon-fri 11:00-14:00","sun 00:00-02:30","sun 03:00-05:00","sun 22:00-04:00"]}},
+      "hours":["mon-fri 11:00-14:00","sun 00:00-02:30","sun 03:00-05:00","sun 22:00-04:00"]},
+      "severities":{"low":{"share":40,"within_hours":1.5},"top":{"share":75,"within_hours":0.25}}},
     "b":{"share":50,"within_hours":1,"calendar":{"zone":"UTC",
-      "hours":["mon-fri 10:00-13:00","sat-sun 21:00-03:00"]}},
+      "hours":["mon-fri 10:00-13:00","sat-sun 21:00-03:00"]},
+      "severities":{"low":{"share":0,"within_hours":1},"top":{"share":100,"within_hours":1}}},
     "c":{"share":80,"within_hours":2,"calendar":{"zone":"UTC",
-      "hours":["mon-sun 00:00-24:00"],"holidays":["2027-11-01"]}}},
+      "hours":["mon-sun 00:00-24:00"],"holidays":["2027-11-01"]},
+      "severities":{"low":{"share":50,"within_hours":3},"top":{"share":100,"within_hours":0.5}}}},
   "shifts":{
     "day":{"zone":"Asia/Kolkata","hours":["mon-fri 09:30-17:30","sun-mon 01:30-07:00"]},
     "eve":{"zone":"Asia/Kolkata","hours":["mon-fri 17:00-20:00","sun-mon 06:30-09:00"],
@@ -42,11 +45,23 @@ fn is_during(local: Int, days: Str, from: Int, to: Int) -> Bool {
 
 fn is_holiday(local: Int) -> Bool { november <= local < november + 1440 }
 
-table Client | promised: Int | share: Int {
-  a          | 60            | 100
-  b          | 60            | 50
-  c          | 120           | 80
+type Client = a | b | c
+type Severity = standard | low | top
+
+// The minutes, and the share.
+table terms(client: Client, severity: Severity) -> (Int, Int) {
+  :a | :standard => (60, 100)
+  :a | :low      => (90, 40)
+  :a | :top      => (15, 75)
+  :b | :standard => (60, 50)
+  :b | :low      => (60, 0)
+  :b | :top      => (60, 100)
+  :c | :standard => (120, 80)
+  :c | :low      => (180, 50)
+  :c | :top      => (30, 100)
 }
+
+fn severity_named(name: Str) -> Severity { Severity.from_name(name) else panic("a severity") }
 
 fn Client.local(self, time: Int) -> Int {
   if self is not :a { return time }
@@ -98,6 +113,8 @@ data Case {
   skill: Text,
   month: Text,
   opened: Int,
+  severities: List<(Int, Severity)>,  // Each that it has had, and from when.
+  promised: Int,
   questions: List<Question> = [],
   last_event: Int,
   used: Int = 0,
@@ -114,7 +131,8 @@ data Case {
   wait_left: Int = 0,  // The minutes for which it's still kept from unresponsive people.
 }
 
-fn Case.is_late(self) -> Bool { @used > @client.promised }
+fn Case.severity(self) -> Severity { @severities[@severities.size - 1].1 }
+fn Case.is_late(self) -> Bool { @used > @promised }
 fn Case.is_waiting(self) -> Bool { not @is_finished and not @is_paused and @holder is none }
 
 fn Case.effort_left(self) -> Int {
@@ -122,7 +140,7 @@ fn Case.effort_left(self) -> Int {
 }
 
 fn Case.shares_allowance(self, other: Case) -> Bool {
-  @client == other.client and @month == other.month
+  @client == other.client and @severity() == other.severity() and @month == other.month
 }
 
 fn Case.counts(self, minute: Int) -> Bool {
@@ -138,6 +156,36 @@ fn Case.reading(self, time: Int) -> Int {
   total
 }
 
+fn Case.spent(self, severity: Severity, time: Int) -> Int {
+  var total = 0
+  for minute in @opened..time {
+    had = @severities.last_where(((from, _)) => from <= minute) else panic("it had one")
+    total += Int(had.1 == severity and @counts(minute))
+  }
+
+  total
+}
+
+fn Case.regrade(edit self, severity: Severity, at: Int) {
+  (hours, _) = terms(@client, severity)
+  if hours >= @promised {
+    @promised = hours
+  } else {
+    // Takes minutes from what's left of the promise, until they fit in what's left of the hours.
+    (used, spent) = (@reading(at), @spent(severity, at))
+    while @promised > used and spent + (@promised - used) > hours { @promised -= 1 }
+  }
+
+  @severities.push((at, severity))
+}
+
+// Rule 12.
+fn Case.check_hours(self, time: Int) {
+  for severity in Severity.all {
+    expect @is_late() or @spent(severity, time) <= terms(@client, severity).0
+  }
+}
+
 // Counts the whole life of the ticket again, since an event may have been backdated.
 fn Case.recount(edit self, event: Int, now: Int) {
   (@last_event, @used, @due) = (event, @reading(now), event)
@@ -145,7 +193,7 @@ fn Case.recount(edit self, event: Int, now: Int) {
   var used = @reading(event)
   while not @is_paused {
     used += Int(@counts(@due))
-    if used > @client.promised { return }
+    if used > @promised { return }
     @due += 1
   }
 }
@@ -153,6 +201,7 @@ fn Case.recount(edit self, event: Int, now: Int) {
 data Auditor {
   time: Int,
   may_backdate: Bool,
+  has_severities: Bool,
   cases: Map<Text, Case> = Map(),
   away: Set<Staff> = Set(),
   unresponsive: Set<Staff> = Set(),
@@ -195,7 +244,7 @@ fn Auditor.misses_left(self, of: Case) -> Int {
   opened = @cases.count((_, one) => one.shares_allowance(of))
   var left = -@cases.count((_, one) => one.shares_allowance(of) and one.is_called_late)
   for late in 1..=opened {
-    if (opened - late) * 100 >= opened * of.client.share { left += 1 }
+    if (opened - late) * 100 >= opened * terms(of.client, of.severity()).1 { left += 1 }
   }
 
   left
@@ -270,11 +319,16 @@ fn Auditor.hear(edit self, entry: Entry) {
       at = @sent_at[opened.ticket]
       month = client.month(at)
       expect "{opened.month}" == month
+      severity = severity_named(opened.severity else "standard")
+      (promised, _) = terms(client, severity)
+      expect opened.promised_minutes == promised
       @cases[opened.ticket] = Case {
         client,
         skill: opened.skill,
         month,
         opened: at,
+        severities: [(at, severity)],
+        promised,
         last_event: at,
       }
 
@@ -324,10 +378,20 @@ fn Auditor.hear(edit self, entry: Entry) {
 
       one.recount(at, @time)
     }
+    :regraded(regraded) => {
+      at = @sent_at[regraded.ticket]
+      edit one = @cases[regraded.ticket]
+      expect regraded.was == one.severity().name and regraded.used_minutes == one.reading(at)
+      one.regrade(severity_named(regraded.severity), at)
+      expect regraded.promised_minutes == one.promised and one.reading(at) <= one.promised
+      one.recount(at, @time)
+      one.is_deferred = false
+    }
     :finished(finished) => {
       edit one = @cases[finished.ticket]
       one.used = one.reading(@sent_at[finished.ticket])
       expect finished.used_minutes == one.used and finished.is_late == one.is_late()
+      one.check_hours(@sent_at[finished.ticket])
       expect finished.freed == one.holder?.name
       (one.is_finished, one.is_called_late, one.holder) = (true, finished.is_late, none)
       expect finished.misses_left == @misses_left(@cases[finished.ticket])
@@ -335,6 +399,8 @@ fn Auditor.hear(edit self, entry: Entry) {
     :late(verdict) | :on_time(verdict) => {
       edit one = @cases[verdict.ticket]
       expect one.is_late() == (entry.fact.value is :late(_)) and one.is_called_late != one.is_late()
+      expect verdict.severity
+        == if one.severity() is :standard { none } else { one.severity().name }
       one.is_called_late = one.is_late()
       expect verdict.misses_left == @misses_left(@cases[verdict.ticket])
     }
@@ -348,15 +414,17 @@ fn Auditor.hear(edit self, entry: Entry) {
       expect one.is_waiting() and not one.is_late() and not one.is_deferred
       one.is_deferred = true
     }
-    :regraded(_) => panic("no ticket here is regraded")
     :refused(_) => panic("no event here is wrong")
   }
 }
 
 fn Auditor.check_standings(self, desk: Desk) {
   expect desk.standings.values().sum(standing => standing.opened) == @cases.size
-  for (client, _, month), standing in desk.standings {
-    cases = @cases.values().filter(one => one.client.name == client and one.month == "{month}")
+  for (client, severity, month), standing in desk.standings {
+    cases = @cases.values().filter(one => {
+      one.client.name == client and one.severity().name == severity and one.month == "{month}"
+    })
+
     expect standing.opened == cases.size and standing.missed == cases.count(one => one.is_late())
     expect standing.met == cases.count(one => one.is_finished and not one.is_late())
   }
@@ -392,7 +460,7 @@ fn Auditor.happenings(edit self, edit rng: random.Rng, pace: Int) -> List<Sent> 
   for id in @cases.keys() {
     one = @cases[id]
     if one.is_finished { continue }
-    roll = rng.below(400)
+    (count, roll) = (sent.size, rng.below(400))
     if roll < if one.is_paused { 40 } else { 3 } {
       // A question with no name, or a second one.
       (name, field) = if rng.below(3) == 0 { ("2", `,"question":"2"`) } else { ("", "") }
@@ -404,12 +472,23 @@ fn Auditor.happenings(edit self, edit rng: random.Rng, pace: Int) -> List<Sent> 
     } else if roll >= if one.holder is none { 399 } else { 386 } {
       sent.push(@clock_event(edit rng, "finish", id, ""))
     }
+
+    // A ticket has one event in a minute at most, and isn't regraded if it was late by then.
+    if @has_severities and sent.size == count and rng.below(20) == 0 {
+      severity = Severity.all[(Int(one.severity()) + 1 + rng.below(2)) % 3]
+      regrade = @clock_event(edit rng, "regrade", id, ",\"severity\":\"{severity.name}\"")
+      if one.reading(@sent_at[id]) <= one.promised { sent.push(regrade) }
+    }
   }
 
   // They come in threes, so that there are ties.
   for index in 0..if rng.below(180) < pace { 3 } else { 0 } {
     (client, skill) = (Client.all[rng.below(3)].name, if rng.below(4) == 0 { "y" } else { "x" })
-    fields = ",\"client\":\"{client}\",\"skill\":\"{skill}\""
+    var fields = ",\"client\":\"{client}\",\"skill\":\"{skill}\""
+    if @has_severities {
+      fields.add(",\"severity\":\"{Severity.all[rng.below(3)].name}\"")
+    }
+
     sent.push(@clock_event(edit rng, "open", "T{@cases.size + index}", fields))
   }
 
@@ -429,10 +508,10 @@ fn hear_all(edit auditor: Auditor, edit desk: Desk, edit heard: List<Entry>) {
   }
 }
 
-fn audit(day: Day, seed: Int, pace: Int, may_backdate: Bool) {
+fn audit(day: Day, seed: Int, pace: Int, may_backdate: Bool, has_severities: Bool = false) {
   var rng = random.new(seed)
   var desk = Desk.new(config.parse(center))
-  var auditor = Auditor { time: utc(day.start), may_backdate }
+  var auditor = Auditor { time: utc(day.start), may_backdate, has_severities }
   var all_sent = List<Sent>(), heard = List<Entry>()
   for now in auditor.time..auditor.time + 360 {
     timers.advance(edit desk, now)
@@ -487,10 +566,18 @@ test "every rule holds through the end of a month, and into a holiday" {
   audit(:month_ends, each(0..12), each(3, 8, 16), each(false, true))
 }
 
+test "every rule holds when tickets have severities, and are regraded again and again" {
+  set_time_limit(120s)
+  audit(each(Day.all), each(0..4), each(3, 8, 16), each(false, true), has_severities: true)
+}
+
 // Any kind of event about a few tickets, so that many are wrong, and many share a minute.
 fn any_line(edit rng: random.Rng, at: Int, oldest: Int) -> Text {
   (ticket, staff) = ("T{oldest + rng.below(4)}", ["p", "q", "r", "s", "nobody"][rng.below(5)])
-  kinds = ["open", "open", "accept", "accept", "accept", "ask", "answer", "finish", "away", "back"]
+  kinds = [
+    "open", "open", "accept", "accept", "accept", "ask", "answer", "regrade", "finish", "away",
+    "back",
+  ]
   kind = kinds[rng.below(kinds.size)]
   fields = match kind {
     "open" => {
@@ -498,6 +585,10 @@ fn any_line(edit rng: random.Rng, at: Int, oldest: Int) -> Text {
       "\"ticket\":\"{ticket}\",\"client\":\"{client}\",\"skill\":\"{skill}\""
     }
     "accept" => "\"ticket\":\"{ticket}\",\"staff\":\"{staff}\""
+    "regrade" => {
+      severity = ["standard", "low", "top", "unknown"][rng.below(4)]
+      "\"ticket\":\"{ticket}\",\"severity\":\"{severity}\""
+    }
     "away" | "back" => "\"staff\":\"{staff}\""
     else => "\"ticket\":\"{ticket}\""
   }
