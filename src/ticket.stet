@@ -13,7 +13,7 @@ pub data Hold { staff: Text, since: Minute, is_accepted: Bool }
 pub type Ticket {
   pub readonly id: Text,
   pub readonly client: Text,
-  pub readonly grade: Grade,
+  pub readonly grade: Frozen<Grade>,  // Shared, so that a replay can copy tickets cheaply.
   pub readonly skill: Text,
   pub readonly month: time.YearMonth,
   pub readonly number: Size,  // In order of arrival.
@@ -40,7 +40,7 @@ pub fn Ticket.open(opened: Opened, number: Size, calendar: Calendar, at: Minute)
   Ticket {
     id: opened.ticket,
     client: opened.client,
-    grade: Grade(opened.severity else standard),
+    grade: Frozen.of(Grade(opened.severity else standard)),
     skill: opened.skill,
     month: opened.month,
     number,
@@ -74,7 +74,8 @@ pub fn Ticket.answer(edit self, question: Text?, calendar: Calendar, at: Minute)
 }
 
 pub fn Ticket.regrade(edit self, regraded: Regraded, calendar: Calendar, at: Minute) {
-  @grade.change(regraded.severity, @clock.used(calendar, at), at)
+  used = @clock.used(calendar, at)
+  @grade.edit_value(grade => grade.change(regraded.severity, used, at))
   @clock.change_promise(calendar, regraded.promised_minutes)
   @is_deferred = false
 }
