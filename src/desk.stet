@@ -73,6 +73,9 @@ pub fn Desk.record(edit self, take fact: Fact) {
   proved require rules.allows(self, fact)
   claim if succeeds { takes_effect(old self, self, fact) }
 
+  // Rule 12 holds of a new desk, and only a restart changes a ticket without coming through here.
+  claim if rules.keeps_hours(old self) { rules.keeps_hours(self) }
+
   @apply(fact)
   @unannounced.push(Entry { at: Stamp { minute: @now }, fact: format.Flat(fact) })
 }
@@ -135,6 +138,13 @@ fn Desk.apply(edit self, fact: Fact) {
   claim if succeeds {
     every id, ticket in @tickets {
       if (old @tickets).get(id) is some(was) { keeps_wait(fact, was, ticket, @now) }
+    }
+  }
+
+  // Only a ticket's own regrade changes its promise, and nothing moves it to another month.
+  claim if succeeds {
+    every id, ticket in @tickets {
+      if (old @tickets).get(id) is some(was) { keeps_promise(fact, was, ticket) }
     }
   }
 
@@ -241,6 +251,14 @@ spec fn keeps_wait(fact: Fact, was: Ticket, ticket: Ticket, now: Minute) -> Bool
   }
 }
 
+spec fn keeps_promise(fact: Fact, was: Ticket, ticket: Ticket) -> Bool {
+  ticket.month == was.month and match fact {
+    :regraded(regraded) if regraded.ticket == was.id =>
+      ticket.clock.promised == regraded.promised_minutes
+    else => ticket.clock.promised == was.clock.promised and identical(ticket.grade, was.grade)
+  }
+}
+
 // A restart applies the same entries, so this also holds under a new config.
 spec fn keeps_time(before: Desk, after: Desk, fact: Fact) -> Bool {
   match fact {
@@ -250,11 +268,13 @@ spec fn keeps_time(before: Desk, after: Desk, fact: Fact) -> Bool {
       client,
       promised_minutes,
       as_of?.minute else before.now,
-    ) and after.tickets[ticket].grade.severity == (severity else standard)
+    ) and rules.was_graded(after.tickets[ticket], severity else "standard")
     :asked(Question { ticket, as_of, question, .. }) =>
       rules.was_asked(before, after, ticket, question, as_of?.minute else before.now)
     :answered(Question { ticket, as_of, question, .. }) =>
       rules.was_answered(before, after, ticket, question, as_of?.minute else before.now)
+    :regraded(Regraded { ticket, as_of, severity, .. }) =>
+      rules.was_regraded(before, after, ticket, severity, as_of?.minute else before.now)
     else => true
   }
 }

@@ -7,6 +7,12 @@ pub type Grade {
   reading: Size = 0,                    // What its clock read then.
   earlier: Map<Text, Size> = Map(),     // How many of those minutes each severity had.
 }
+  claim every _, minutes in @earlier { minutes <= @reading }
+
+// How many of the minutes were counted at this severity, once the ticket's clock reads `used`.
+pub spec fn Grade.spent(self, severity: Str, used: Int) -> Int {
+  (@earlier.get(severity) else 0) + if severity == @severity { used - @reading } else { 0 }
+}
 
 pub fn Grade.new(severity: Str) -> Grade { Grade { severity } }
 

@@ -62,14 +62,20 @@ spec fn keeps_time(before: Desk, after: Desk, message: Message) -> Bool {
     :open(open) => before.config.contracts.get(open.client) is some(contract)
       and contract.promises.get(open.severity else "standard") is some(promise)
       and rules.was_opened(after, open.ticket, open.client, promise.within, at)
-      and after.tickets[open.ticket].grade.severity == (open.severity else "standard")
+      and rules.was_graded(after.tickets[open.ticket], open.severity else "standard")
       and after.tickets[open.ticket].month == contract.calendar.month_of(at)
     :ask(ask) => rules.was_asked(before, after, ask.ticket, ask.question, at)
     :answer(answer) => rules.was_answered(before, after, answer.ticket, answer.question, at)
+    :regrade(regrade) => rules.was_regraded(before, after, regrade.ticket, regrade.severity, at)
+      and before.tickets.get(regrade.ticket) is some(was)
+      and after.tickets.get(regrade.ticket) is some(ticket)
+      and ticket.clock.promised == rules.new_promise(before, was, regrade.severity, at)
+      // Rule 11.
+      and rules.is_late(after, ticket, at) == rules.is_late(before, was, at)
     :finish(finish) => before.tickets.get(finish.ticket) is some(ticket)
       and after.outcomes.last() is some(outcome)
       and outcome.is_late == rules.is_late(before, ticket, at)
-    :accept(_) | :regrade(_) | :away(_) | :back(_) => true
+    :accept(_) | :away(_) | :back(_) => true
   }
 }
 

@@ -10,7 +10,7 @@ pub spec fn reading(desk: Desk, ticket: Ticket, at: Minute) -> Int {
   ticket.clock.shows(contract.calendar, at)
 }
 
-// Rule 1. A clock starts at 0, and the ticket keeps the promise that was made then.
+// Rule 1. A clock starts at 0, with the promise that was made then.
 pub spec fn was_opened(desk: Desk, id: Str, client: Str, promised: Int, at: Minute) -> Bool {
   desk.tickets.get(id) is some(ticket)
     and ticket.client == client
@@ -37,6 +37,7 @@ pub spec fn was_answered(before: Desk, after: Desk, id: Str, question: Text?, at
 
 spec fn carries_on(desk: Desk, was: Ticket, ticket: Ticket, at: Minute) -> Bool {
   was.last_event_at <= at
+    and was.grade.changed_at <= at
     and ticket.last_event_at == at
     and ticket.client == was.client
     and ticket.clock.promised == was.clock.promised
@@ -55,6 +56,75 @@ spec fn counts_on(desk: Desk, ticket: Ticket, at: Minute, start: Int) -> Bool {
 
 pub spec fn is_late(desk: Desk, ticket: Ticket, at: Minute) -> Bool {
   reading(desk, ticket, at) > ticket.clock.promised
+}
+
+// The minutes that the client's promise for this severity gives, if it has one.
+pub spec fn hours(desk: Desk, client: Str, severity: Str) -> Int? {
+  (try (try desk.config.contracts.get(client)).promises.get(severity)).within
+}
+
+// A new ticket's minutes all count at the severity that it was opened with.
+pub spec fn was_graded(ticket: Ticket, severity: Str) -> Bool {
+  ticket.grade.severity == severity and every other: Text {
+    every used: Int {
+      ticket.grade.spent(other, used) == if other == severity { used } else { 0 }
+    }
+  }
+}
+
+// Rule 11. The clock counts just as it would have, but from `at` on, at the new severity.
+pub spec fn was_regraded(before: Desk, after: Desk, id: Str, severity: Str, at: Minute) -> Bool {
+  was = before.tickets.get(id) else return false
+  ticket = after.tickets.get(id) else return false
+  then = reading(before, was, at)
+  (ticket.grade.severity == severity and ticket.grade.changed_at == at)
+    and ticket.client == was.client
+    and ticket.questions == was.questions
+    and ticket.last_event_at == was.last_event_at
+    and (every time: Minute { reading(after, ticket, time) == reading(before, was, time) })
+    and every other: Text {
+      every used: Int {
+        ticket.grade.spent(other, used)
+          == was.grade.spent(other, then) + if other == severity { used - then } else { 0 }
+      }
+    }
+}
+
+pub spec fn may_regrade(desk: Desk, ticket: Ticket, severity: Str, at: Minute) -> Bool {
+  hours(desk, ticket.client, severity) is not none
+    and severity != ticket.grade.severity
+    and ticket.last_event_at <= at
+    and ticket.grade.changed_at <= at
+    and not is_late(desk, ticket, at)
+}
+
+// What a ticket is promised if it's regraded at this time.
+pub spec fn new_promise(desk: Desk, ticket: Ticket, severity: Str, at: Minute) -> Int {
+  within = hours(desk, ticket.client, severity) else return ticket.clock.promised
+  if within >= ticket.clock.promised { return within }
+
+  used = reading(desk, ticket, at)
+  left = within - ticket.grade.spent(severity, used)
+  if left <= 0 { used } else { min(used + left, ticket.clock.promised) }
+}
+
+// Rule 12. By its last minute on time, no ticket has spent more than a severity's hours at it.
+pub spec fn keeps_hours(desk: Desk) -> Bool {
+  every _, ticket in desk.tickets {
+    every severity: Text {
+      if hours(desk, ticket.client, severity) is some(within) {
+        ticket.grade.spent(severity, ticket.clock.promised) <= within
+      }
+    }
+  }
+}
+
+pub proof fn overstaying_is_late(desk: Desk, id: Str, severity: Str, at: Minute) {
+  require keeps_hours(desk)
+  claim if desk.tickets.get(id) is some(ticket)
+      and hours(desk, ticket.client, severity) is some(within) {
+    ticket.grade.spent(severity, reading(desk, ticket, at)) <= within or is_late(desk, ticket, at)
+  }
 }
 
 // Whether someone has this skill, is on their shift and isn't away.
@@ -193,6 +263,10 @@ pub spec fn neglects_nothing(desk: Desk, at: Minute) -> Bool {
 
 // What may be recorded. Every change to a desk has to prove this, apart from a restart's.
 pub spec fn allows(desk: Desk, fact: Fact) -> Bool {
+  if fact is :opened(opened) {
+    return hours(desk, opened.client, opened.severity else "standard") == opened.promised_minutes
+  }
+
   id = fact.ticket() else return true
   ticket = desk.tickets.get(id) else return true
   match fact {
@@ -201,12 +275,16 @@ pub spec fn allows(desk: Desk, fact: Fact) -> Bool {
       ticket.hold is none or not may_stay(desk, ticket, release.as_of?.minute else desk.now)
     :late(_) => is_late(desk, ticket, desk.now)
     :on_time(_) => not is_late(desk, ticket, desk.now)
+    :regraded(regraded) => {
+      at = regraded.as_of?.minute else desk.now
+      may_regrade(desk, ticket, regraded.severity, at)
+        and regraded.promised_minutes == new_promise(desk, ticket, regraded.severity, at)
+    }
     :finished(finished) =>
       finished.is_late == is_late(desk, ticket, finished.as_of?.minute else desk.now)
     :opened(_)
       | :asked(_)
       | :answered(_)
-      | :regraded(_)
       | :accepted(_)
       | :deferred(_)
       | :away(_)

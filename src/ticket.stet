@@ -74,6 +74,8 @@ pub fn Ticket.answer(edit self, question: Text?, calendar: Calendar, at: Minute)
 }
 
 pub fn Ticket.regrade(edit self, regraded: Regraded, calendar: Calendar, at: Minute) {
+  claim @grade.severity == regraded.severity
+
   used = @clock.used(calendar, at)
   @grade.edit_value(grade => grade.change(regraded.severity, used, at))
   @clock.change_promise(calendar, regraded.promised_minutes)
