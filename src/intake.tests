@@ -1,3 +1,4 @@
+import ./dispatch
 import ./helpers { example_config, utc }
 
 // Handles one line at a time on Monday, and returns what's announced.
@@ -160,4 +161,12 @@ test "nothing can be backdated to before a regrade of a paused ticket" {
   )
 
   expect tell(edit desk, "09:40", line) fails Refusal { reason: "that's before R1's last regrade" }
+}
+
+test "a regrade leaves the holder, the estimate and the work done" {
+  var desk = desk_with_rhein()
+  dispatch.assign(edit desk)
+  _ = tell(edit desk, "09:05", `{"type":"accept","ticket":"R1","staff":"asha"}`)
+  _ = tell(edit desk, "09:30", regrade("urgent", at: each("09:02", "09:30")))
+  expect desk.in_hand.get("asha") == "R1" and desk.ticket("R1").effort_left(desk.now) == 35
 }

@@ -18,7 +18,12 @@ with open("center.json", "w") as file:
         "accept_minutes": 1,
         "late_share": 20,
         "skills": {"x": 30, "y": 30},
-        "clients": {"c": {"share": 90, "within_hours": 4, "calendar": calendar("09:00-17:00")}},
+        "clients": {"c": {
+            "share": 90,
+            "within_hours": 4,
+            "calendar": calendar("09:00-17:00"),
+            "severities": {"urgent": {"share": 100, "within_hours": 1}},
+        }},
         "shifts": {"early": calendar("00:00-12:00"), "late": calendar("12:00-24:00"), "all": calendar("00:00-24:00")},
         "staff": {
             **{f"p{n}": {"shift": ["early", "late"][n % 2], "skills": ["x"]} for n in range(6)},
@@ -36,6 +41,11 @@ def done_at_once(ticket):
     return [{**opening(ticket), "skill": "y"}, accept, {"type": "finish", "ticket": ticket}]
 
 
+def regrades(hour):
+    pause = [{"type": "ask", "ticket": "A"}] if hour == 0 else []  # Or it would soon be late.
+    return pause + [{"type": "regrade", "ticket": "A", "severity": name} for name in ["urgent", "standard"] * 100]
+
+
 # What happens in each hour. Nobody accepts an offer of those few tickets, so those run out too.
 stories = {
     "nothing": lambda hour: [],
@@ -43,6 +53,7 @@ stories = {
     "absences": lambda hour: [{"type": kind, "staff": f"p{hour % 6}"} for kind in ["away", "back"]],
     "other tickets": lambda hour: [opening(f"T{hour}"), {"type": "finish", "ticket": f"T{hour}"}],
     "quick accepts": lambda hour: [event for n in range(100) for event in done_at_once(f"T{hour}-{n}")],
+    "regrades": regrades,
 }
 
 
