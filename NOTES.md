@@ -40,7 +40,7 @@ Tickets
 - "Otherwise equal" means the same skill, deadline and estimated work left. Late tickets go in the order that they became late, and one that was paused while late goes by when it was answered, as if that were its deadline.
 - A ticket that has outrun its estimate is expected to need another quarter of it. The plan's margin is half the work left, rounded down, plus `accept_minutes`.
 - In the plan, a ticket in hand has already spent a miss if its work left is more than the shifts of those who are qualified have before it's due.
-- `deferred` is announced once in each wait, and only when an offer is made. An offer, a question or a regrade ends a wait. It's a forecast, and the ticket may still be on time.
+- `deferred` is announced once in each wait, and only when an offer is made. An offer or a question ends a wait, and after a regrade it may be announced afresh. It's a forecast, and the ticket may still be on time.
 
 Regrades
 - A regraded ticket counts only toward its new severity, in the month when it was opened, along with any miss. The promise that it leaves loses the allowance that it earned, even if that breaks it.

@@ -42,7 +42,7 @@ Either way, also send again any event that no entry confirmed.
 - `accept_minutes`: how long an offer stands.
 - `late_share`: the percentage of each skill's staff on duty that late tickets keep.
 - `skills`: the minutes of work that a ticket of each kind usually takes.
-- `clients`: `share` percent of each one's tickets are to be finished `within_hours` of its `calendar`.
+- `clients`: `share` percent of each one's tickets are to be finished `within_hours` of its `calendar`. That's its severity `standard`. Optional `severities` names others, each with a `share` and `within_hours` of its own, on the same calendar.
 - `shifts`: a calendar for each. A calendar has a `zone`, `hours` such as `mon-fri 18:00-02:00`, and optional `holidays`.
 - `staff`: each person's `shift` and `skills`.
 
@@ -51,9 +51,10 @@ Both are JSON objects, one on a line, with a `type`. An event may say when it ha
 
 | Event | Its fields | The entry that confirms it |
 |-|-|-|
-| `open` | `ticket`, `client`, `skill`, and optionally `effort_minutes` | `opened` |
+| `open` | `ticket`, `client`, `skill`, and optionally `severity` and `effort_minutes` | `opened` |
 | `accept` | `ticket`, `staff` | `accepted` |
 | `ask`, `answer` | `ticket`, and a name in `question` if several may be outstanding | `asked`, `answered` |
+| `regrade` | `ticket`, `severity` | `regraded` |
 | `finish` | `ticket` | `finished` |
 | `away`, `back` | `staff` | `away`, `back` |
 
@@ -66,6 +67,16 @@ The worker's own entries are:
 | `deferred` | The ticket is expected to be late, and waits behind others, for this `reason`. |
 | `late`, `on_time` | The ticket now counts as a miss, or turns out not to be one. |
 | `refused` | That `line` of the input was wrong, for this `reason`. |
+
+## Severities
+Each severity is a promise of its own, with its own monthly counts and allowance, so what this page says of a contract goes for each. Reports and reasons call it `gold/urgent`, or just `gold` for `standard`. `opened`, `late` and `on_time` have a `severity` unless it's `standard`.
+
+A `regrade` moves a ticket that isn't late to another severity, where it then counts. Its clock runs on, or stays paused, and only its promised minutes change:
+
+- If the new severity's hours are at least its present promise, it's promised those hours, from its opening.
+- Otherwise it's promised what its clock reads, plus the new hours, but never more than its present promise. Minutes that it has already spent at that severity come off those hours, down to none.
+
+So a four-hour ticket that's raised to one hour is promised 120 minutes if it has used 60, and 240 if it has used 210. `regraded` gives the severity that it `was`, its new `severity`, its `used_minutes` and its `promised_minutes`. A late ticket can be regraded only by backdating that to when it was on time.
 
 ## How it chooses
 Before each offer, it plans the waiting tickets over the staff's shifts, in order of deadline. When one doesn't fit, the miss goes to the contract with the most misses left, and between equals to the longer ticket. Since estimates can be wrong, a contract also gets a margin of time at the cost of any with more than twice as many misses left.
@@ -92,13 +103,15 @@ In a replay, an `accept` of a waiting ticket by someone who is qualified and fre
 ## What's proved
 [src/rules.stet](src/rules.stet) states the rules that the proofs use. They hold for `run` and `replay`, with any config and any events, except where they say otherwise.
 
-- **Clocks.** A ticket's clock counts its own client's working minutes from its opening, leaving out those when a question was outstanding. A backdated event takes effect at its own time. The ticket keeps the hours that it was promised, across restarts too. Which minutes are working ones is only tested.
+- **Clocks.** A ticket's clock counts its own client's working minutes from its opening, leaving out those when a question was outstanding. A backdated event takes effect at its own time. The ticket is promised its severity's hours, and keeps them until it's regraded, across restarts too. Which minutes are working ones is only tested.
 - **Reassignment.** No offer, acceptance, taking back or handover changes any ticket's clock.
+- **Regrades.** A regrade never changes what a ticket's clock counts, or whether it's late at the regrade's own time. The ticket is promised the minutes that are given above. It keeps its month, its holder and its wait after a missed offer. That it keeps its estimate and work done is only tested.
+- **A severity's hours.** However often it's regraded, a ticket that has spent more than a severity's hours at that severity is late. Every event and decision keeps that true. That it's still true after a restart with the same config is only tested.
 - **Ties.** A ticket whose contract can afford a miss is never offered while an otherwise equal one waits that someone may take, and whose contract can't. That goes for late tickets too. The work left, which is part of being equal, is only tested.
 - **The late share.** While late tickets have less than their share of a skill's staff, and someone may take one, only such tickets are offered. They go in the order that NOTES.md gives, and beyond their share they wait for the others. NOTES.md also says who counts toward the share. This is about each offer: nobody is interrupted to restore the share. That every late ticket is started in the end is only tested.
 - **Staff.** Nobody has two tickets, and a ticket is only offered to someone who is qualified, on duty and not away. Whenever the worker rests, no ticket is with someone who has gone home or let its offer run out, and none waits while someone who may take it is idle. Here and above, anyone who is qualified, on duty and free may take a ticket, unless they're unresponsive, have missed it more often than a colleague on duty, and its wait isn't up. That wait is counted as NOTES.md says, across restarts too. Nobody keeps a ticket through time off duty, even if the worker was down. No ticket is taken from someone who may keep it, except by a question or its end. Keeping the lists of who is away, who is unresponsive and who let an offer run out is only tested.
 - **Timers.** No deadline passes, no offer runs out and no holder's shift ends before the minute that the worker sets its timer for. Until then, no ticket whose wait is up waits beside someone who is qualified, on duty and idle. That it wakes then is only tested.
-- **Allowances.** Each ticket is counted once, for its own client and month. At each offer and report, the misses are just the unfinished tickets whose clocks are over the promise, and those that were over it when they were finished. Spending the misses that are left keeps the promised share, and one more breaks it. The allowances that are worked out for the plan are each month's own, and never more than is left. Which month a minute is in, and the figures that are printed, are only tested.
+- **Allowances.** Each ticket is counted once, for its own client, present severity and month, and so is each miss. At each offer and report, the misses are just the unfinished tickets whose clocks are over the promise, and those that were over it when they were finished. Spending the misses that are left keeps the promised share, and one more breaks it. The allowances that are worked out for the plan are each severity's and month's own, and never more than is left. Which month a minute is in, and the figures that are printed, are only tested.
 - **Refusals.** An event that's refused changes nothing in `run`. In a replay it changes nothing either, except that its time passes. That a valid event is accepted is only tested, as is an `accept` of an offer of that same minute.
 - **Saving.** The worker prints a batch of entries only after the journal has written and synced it. What's written, and that reading it back restores the desk, are only tested.
 
@@ -107,9 +120,9 @@ In a replay, an `accept` of a waiting ticket by someone who is qualified and fre
 - A journal is refused if a line can't be read, or doesn't fit those before it, as when it gives someone a second ticket. It has no checksums, so damage that leaves a plausible entry isn't noticed.
 
 ## What's only tested
-- An independent auditor follows random days minute by minute, through a change of clocks, a holiday and the end of a month, with backdated events and second questions. It checks the clocks, ties, late share, who gets each ticket, the waits after missed offers, handovers and the figures in the entries.
+- An independent auditor follows random days minute by minute, through a change of clocks, a holiday and the end of a month, with backdated events, second questions and regrades. It checks the clocks, promised minutes, ties, late share, who gets each ticket, the waits after missed offers, handovers and the figures in the entries.
 - The plan is a heuristic. For one person it's compared with a search of every schedule, with one contract or with equal efforts, and without the margin. The margin's size is tested to the minute. For a team, its schedules are checked to be possible, and a simulated week of rushes has to keep every promise.
 - Under endless overload, the late ticket that's first in line is started soon, in drawn teams with shared skills, and with people who are absent, miss offers or are never free.
 - Offers to people who have left their desks don't keep a ticket from a colleague who does one job after another, for jobs of 5 to 60 minutes.
 - Reading the config and the events, and the wording of reasons and reports.
-- Restarts, changed configs, clocks that go back, signals, kills, power cuts, failing disks, damaged input and reports beside a busy worker run on a simulated machine. The scripts in test/ run the built program, with both shapes of backlog at 10,000 tickets. They also check that it listens while it plans, and doesn't slow down over weeks of unanswered offers or finished tickets.
+- Restarts, changed configs, clocks that go back, signals, kills, power cuts, failing disks, damaged input and reports beside a busy worker run on a simulated machine. The scripts in test/ run the built program, with both shapes of backlog at 10,000 tickets. They also check that it listens while it plans, and doesn't slow down over weeks of unanswered offers, finished tickets or regrades.
