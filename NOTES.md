@@ -1,7 +1,7 @@
 # Notes
 
 ## Open questions
-None.
+- Should someone who lacks a ticket's corrected skill be able to keep it? A reskill is meant to leave the ticket with its holder, and let an offer run to its end, but rule 5 says that a ticket is only with someone who is qualified. Rule 5 is kept, so that person loses the ticket or the offer at once. Letting them carry on would need an exception to rule 5.
 
 ## Rules that must always hold
 1. My ticket's clock counts exactly my working minutes, leaving out those when a question to me was outstanding.
@@ -17,6 +17,8 @@ None.
 11. A regrade never changes what a ticket's clock has counted, or whether it's late at the regrade's own time.
 12. However often it's regraded, a ticket that has spent more than a severity's hours at that severity is late, unless the config was changed.
 13. Every ticket, and every miss, counts toward exactly one promise.
+14. Correcting a ticket's skill never changes its clock, its deadline or the promise that it counts toward.
+15. A ticket's corrected skill and estimate survive a restart.
 
 ## Other rules
 Time
@@ -40,7 +42,7 @@ Tickets
 - "Otherwise equal" means the same skill, deadline and estimated work left. Late tickets go in the order that they became late, and one that was paused while late goes by when it was answered, as if that were its deadline.
 - A ticket that has outrun its estimate is expected to need another quarter of it. The plan's margin is half the work left, rounded down, plus `accept_minutes`.
 - In the plan, a ticket in hand has already spent a miss if its work left is more than the shifts of those who are qualified have before it's due.
-- `deferred` is announced once in each wait, and only when an offer is made. An offer or a question ends a wait, and after a regrade it may be announced afresh. It's a forecast, and the ticket may still be on time.
+- `deferred` is announced once in each wait, and only when an offer is made. An offer or a question ends a wait, and after a regrade or a reskill it may be announced afresh. It's a forecast, and the ticket may still be on time.
 
 Regrades
 - A regraded ticket counts only toward its new severity, in the month when it was opened, along with any miss. The promise that it leaves loses the allowance that it earned, even if that breaks it.
@@ -48,9 +50,16 @@ Regrades
 - A regrade is refused if the ticket is unknown or finished, if the client lacks that severity, if it's backdated too far, if the ticket already has that severity, or if its clock was over its promise at the regrade's own time. The first of those is the reason given.
 - In the report, a promise has a row for each month in which it has tickets, so one whose tickets have all left has none. Within a month and client, `standard` comes first, and then the others by name.
 
+Reskills
+- A reskill takes effect when it arrives, and other events can still be backdated to before it.
+- The estimate becomes `effort_minutes`, or else the new skill's usual minutes, even if the ticket was opened with an estimate of its own. All the work done so far counts against it, whoever did it.
+- Whoever has the ticket, or its offer, keeps it if they have the new skill, and the offer ends when it would have. Otherwise a `handover` or `taken_back` follows at once, with the cause `not_qualified`. That isn't a missed offer, so it adds nothing to the wait and makes nobody unresponsive.
+- A paused ticket stays paused. A late one stays late and keeps its place in the queue, but goes by the new skill's late share. The wait after a missed offer is unchanged.
+- A reskill is refused if the ticket is unknown or finished, if there's no such skill, or if the ticket already has that skill, even with a new estimate. The first of those is the reason given.
+
 Staff
 - The late share is of those on duty who have the skill that the late ticket needs, rounded up. So a lone expert does late tickets first, even if that costs a miss that a contract can't afford. Rounding down would let late tickets wait forever.
-- A person has one ticket at a time, and is never interrupted. So the late share is restored as people come free.
+- A person has one ticket at a time, and is never interrupted for another. So the late share is restored as people come free.
 - Someone who has a late ticket counts toward the late share of each of their skills, but not against an older late ticket of another skill. Since each skill's share is also rounded up, a center with many skills gives late tickets more than `late_share` of its whole staff.
 - Someone who lets an offer run out is *unresponsive* until they accept one or send `back`. They still get offers, but those don't count toward the late share until they're accepted. So late tickets can have more than their share for a while.
 - Between people who can start equally soon, a ticket goes to whoever has let the fewest of its offers run out, then to whoever last worked on it, then to the one with the fewest skills, then to the one longest without an offer. The plan may pass over that person, to keep them for another ticket that's waiting.
@@ -64,5 +73,6 @@ Restarts and a changed config
 - A crash can fall between saving an entry and printing it. `history` has it, and an offer that nobody saw runs out as usual.
 - A last line of the journal that's unfinished, or isn't JSON, is left out, since a power cut can leave either. The next `run` moves it to dropped.txt, in the same folder. Any other line that can't be read, or doesn't fit those before it, stops the command.
 - A ticket keeps its severity, and the minutes that it was promised when it was opened or last regraded. So a new `within_hours` applies only to later openings and regrades, but a new `share` applies to every month.
+- A ticket keeps the skill and the estimate that it was opened or last reskilled with, even if that skill's usual minutes change or it leaves the config.
 - A new calendar applies to the whole life of unfinished tickets, and so to the minutes that they have spent at each severity. A saved regrade stands, even if the ticket was late then by the new calendar.
 - A client or a severity that the journal names has to stay in the config. Staff can be removed, and their tickets are handed over.
