@@ -3,7 +3,7 @@ import format
 import time
 import ./allowance { Standing }
 import ./config { Config, Promise, standard }
-import ./entries { Entry, Fact, Opened, Question, Regraded, Release }
+import ./entries { Entry, Fact, Opened, Question, Regraded, Release, Reskilled }
 import ./events { Refusal }
 import ./minutes { Minute, Stamp }
 import ./rules
@@ -162,6 +162,7 @@ fn Desk.apply(edit self, fact: Fact) {
     :asked(asked) => @ask(asked.ticket, asked.question, asked.as_of)
     :answered(answered) => @answer(answered.ticket, answered.question, answered.as_of)
     :regraded(regraded) => @regrade(regraded)
+    :reskilled(reskilled) => @reskill(reskilled)
     :finished(finished) => @finish(finished.ticket, finished.is_late, finished.as_of)
     :late(verdict) => @count_late(verdict.ticket, true)
     :on_time(verdict) => @count_late(verdict.ticket, false)
@@ -228,7 +229,7 @@ spec fn changes_ticket(fact: Fact, was: Ticket, ticket: Ticket, now: Minute) -> 
 
   (ticket.is_counted_late, ticket.hold) == (is_counted_late, hold)
     and ticket.client == was.client
-    and ticket.skill == was.skill
+    and ticket.skill == (if fact is :reskilled(reskilled) { reskilled.skill } else { was.skill })
     and (concerns_clock(fact, was.id) or ticket.clock == was.clock)
     and match fact {
       // Whoever it names as the holder is the one who had the ticket.
@@ -353,6 +354,15 @@ fn Desk.regrade(edit self, regraded: Regraded) {
   edit joined = @standings.get_or_insert(ticket.period(), Standing { share })
   joined.opened += 1
   joined.missed += misses
+}
+
+fn Desk.reskill(edit self, reskilled: Reskilled) {
+  id = reskilled.ticket
+  if @ticket(id).skill != reskilled.was {
+    fail Refusal { reason: "{id} doesn't have skill {reskilled.was}" }
+  }
+
+  @tickets[id].reskill(reskilled.skill, reskilled.effort_minutes)
 }
 
 fn Desk.finish(edit self, id: Str, is_late: Bool, as_of: Stamp?) {

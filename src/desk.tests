@@ -119,3 +119,11 @@ test "a damaged entry can't regrade a ticket from a severity that it doesn't hav
     reason: "T1 doesn't have severity urgent",
   }
 }
+
+test "a damaged entry can't reskill a ticket from a skill that it doesn't have" {
+  var desk = desk_with_ticket()
+  reskilled = Reskilled { ticket: "T1", was: "network", skill: "billing", effort_minutes: 60 }
+  expect desk.record(:reskilled(reskilled)) fails Refusal {
+    reason: "T1 doesn't have skill network",
+  }
+}

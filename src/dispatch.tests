@@ -18,6 +18,7 @@ fn decisions(story: [Str], changes: [(Str, Str)] = []) -> List<Text> {
       ["open", id, client, skill] =>
         "\"ticket\":\"{id}\",\"client\":\"{client}\",\"skill\":\"{skill}\""
       ["regrade", id, severity] => "\"ticket\":\"{id}\",\"severity\":\"{severity}\""
+      ["reskill", id, skill] => "\"ticket\":\"{id}\",\"skill\":\"{skill}\""
       ["accept", id, staff] => "\"ticket\":\"{id}\",\"staff\":\"{staff}\""
       ["away" | "back", staff] => "\"staff\":\"{staff}\""
       [_, id] => "\"ticket\":\"{id}\""
@@ -373,6 +374,43 @@ test "a regraded ticket may be deferred afresh" {
   others = ["09:01 open N thames network", "09:02 finish N", "09:03 open O thames network"]
   expect decisions(story[..] + others).filter(line => line.contains("C ")) == ["09:00 C deferred"]
   expect decisions(story[..] + others + ["09:03 regrade C urgent"])
+      .filter(line => line.contains("C "))
+    == ["09:00 C deferred", "09:03 C deferred"]
+}
+
+test "someone who lacks a ticket's new skill hands it over at once, and is free for another" {
+  story = [
+    "09:00 open A thames billing",
+    "09:01 accept A asha",
+    "09:10 open B thames billing",
+    "09:20 reskill A network",
+  ]
+
+  expect decisions(story)[1..] == [
+    "09:20 A handed over, not_qualified",
+    "09:20 A to bala from asha at 20",
+    "09:20 B to asha at 10",
+  ]
+}
+
+test "an offer to someone who lacks the new skill is taken back at once, and isn't a missed one" {
+  story = ["09:00 open A thames billing", "09:05 reskill A network", "09:06 reskill A billing"]
+  expect decisions(story)[1..] == [
+    "09:05 A taken back, not_qualified",
+    "09:05 A to bala at 5",
+    "09:06 A taken back, not_qualified",
+    "09:06 A to asha at 6",
+  ]
+
+  // Had Asha missed it, Bala would go first.
+  expect decisions(story[..2] + ["09:05 reskill A billing"], two_on_billing)[1..]
+    == ["09:05 A taken back, not_qualified", "09:05 A to asha at 5"]
+}
+
+test "a reskilled ticket may be deferred afresh" {
+  story = ["09:00 open A rhein billing", "09:00 open B rhein billing", "09:00 open C rhein billing"]
+  there_and_back = ["09:03 reskill C network", "09:03 reskill C billing"]
+  expect decisions(story[..] + there_and_back + ["09:03 open N thames network"])
       .filter(line => line.contains("C "))
     == ["09:00 C deferred", "09:03 C deferred"]
 }

@@ -16,6 +16,7 @@ pub type Fact =
   | asked(Question)
   | answered(Question)
   | regraded(Regraded)
+  | reskilled(Reskilled)
   | finished(Finished)
   | late(Verdict)
   | on_time(Verdict)  // It was called late, but a backdated event or a new calendar says otherwise.
@@ -55,6 +56,8 @@ pub data Regraded {
   promised_minutes: Length,
 }
 
+pub data Reskilled { ticket: Text, was: Text, skill: Text, effort_minutes: Length }
+
 pub data Finished {
   ticket: Text,
   as_of: Stamp?,
@@ -91,6 +94,7 @@ pub fn Fact.ticket(self) -> Str? {
     :opened(opened) => opened.ticket
     :asked(question) | :answered(question) => question.ticket
     :regraded(regraded) => regraded.ticket
+    :reskilled(reskilled) => reskilled.ticket
     :finished(finished) => finished.ticket
     :late(verdict) | :on_time(verdict) => verdict.ticket
     :offered(offered) => offered.ticket

@@ -13,6 +13,7 @@ pub type Event =
   | ask(Question)
   | answer(Question)
   | regrade(Regrade)
+  | reskill(Reskill)
   | finish(Finish)
   | away(Presence)
   | back(Presence)
@@ -25,6 +26,7 @@ pub data Accept { ticket: Name, staff: Name }
 // A question only needs a name if the ticket may have several outstanding.
 pub data Question { ticket: Name, question: Name? }
 pub data Regrade { ticket: Name, severity: Name }
+pub data Reskill { ticket: Name, skill: Name, effort_minutes: Length? }
 pub data Finish { ticket: Name }
 pub data Presence { staff: Name }
 

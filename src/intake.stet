@@ -1,9 +1,9 @@
 // Turns each event into an entry on the desk, or else refuses it.
 import ./config { standard, unless_standard }
 import ./desk { Desk }
-import ./entries { Finished, Opened, Refused, Regraded }
-import ./events { Message, Open, Presence, Refusal, Regrade }
-import ./minutes { Minute, Stamp }
+import ./entries { Finished, Opened, Refused, Regraded, Reskilled }
+import ./events { Message, Open, Presence, Refusal, Regrade, Reskill }
+import ./minutes { Length, Minute, Stamp }
 import ./rules
 import ./timers
 
@@ -41,6 +41,10 @@ pub fn handle(edit desk: Desk, message: Message) {
       desk.record(:regraded(regraded(desk, regrade, at)))
       timers.judge(edit desk, regrade.ticket)
     }
+    :reskill(reskill) => {
+      desk.record(:reskilled(reskilled(desk, reskill)))
+      timers.check_holder(edit desk, reskill.ticket)
+    }
     :finish(finish) => desk.record(:finished(finished(desk, finish.ticket, at)))
     :away(presence) => {
       check_staff(desk, presence)
@@ -75,7 +79,7 @@ spec fn keeps_time(before: Desk, after: Desk, message: Message) -> Bool {
     :finish(finish) => before.tickets.get(finish.ticket) is some(ticket)
       and after.outcomes.last() is some(outcome)
       and outcome.is_late == rules.is_late(before, ticket, at)
-    :accept(_) | :away(_) | :back(_) => true
+    :accept(_) | :reskill(_) | :away(_) | :back(_) => true
   }
 }
 
@@ -95,12 +99,15 @@ fn backdated(desk: Desk, at: Minute) -> Stamp? {
   if at < desk.now { Stamp { minute: at } } else { none }
 }
 
+fn estimate(desk: Desk, skill: Str, given: Length?) -> Length {
+  usual = desk.config.skills.get(skill) else fail Refusal { reason: "there's no skill {skill}" }
+  given else usual
+}
+
 fn opened(desk: Desk, open: Open, at: Minute) -> Opened {
   severity = open.severity else standard
   promise = desk.promise(open.client, severity)
-  usual_effort = desk.config.skills.get(open.skill)
-    else fail Refusal { reason: "there's no skill {open.skill}" }
-
+  effort_minutes = estimate(desk, open.skill, open.effort_minutes)
   Opened {
     ticket: open.ticket,
     as_of: backdated(desk, at),
@@ -109,7 +116,7 @@ fn opened(desk: Desk, open: Open, at: Minute) -> Opened {
     skill: open.skill,
     month: desk.config.contract(open.client).calendar.month_of(at),
     promised_minutes: promise.within,
-    effort_minutes: open.effort_minutes else usual_effort,
+    effort_minutes,
   }
 }
 
@@ -144,6 +151,15 @@ fn regraded(desk: Desk, regrade: Regrade, at: Minute) -> Regraded {
     used_minutes: used,
     promised_minutes: ticket.grade.promise_at(severity, within, ticket.clock.promised, used),
   }
+}
+
+fn reskilled(desk: Desk, reskill: Reskill) -> Reskilled {
+  Reskill { ticket: id, skill, .. } = reskill
+  was = desk.ticket(id).skill
+  effort_minutes = estimate(desk, skill, reskill.effort_minutes)
+  if skill == was { fail Refusal { reason: "{id} already has skill {skill}" } }
+
+  Reskilled { ticket: id, was, skill, effort_minutes }
 }
 
 fn finished(desk: Desk, id: Str, at: Minute) -> Finished {

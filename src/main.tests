@@ -553,10 +553,14 @@ test "a worker whose clock is right repairs the journal, even with nothing to sa
 // Asha alone serves gold, which has 4 hours, 2 if it's high and 1 if it's urgent, and plain.
 fn severities() -> Str { case_file("severities.json") }
 
-// Replays NAME.jsonl with those severities, and expects just what's in NAME.out.
 fn expect_graded_replay(name: Str, options: Str = "", exit_code: Int = 0) {
+  expect_replay_in(severities(), name, options, exit_code)
+}
+
+// Replays NAME.jsonl with this config, and expects just what's in NAME.out.
+fn expect_replay_in(center: Str, name: Str, options: Str = "", exit_code: Int = 0) {
   with_tool(() => {
-    write_file("center.json", severities())
+    write_file("center.json", center)
     result = run_command("replay --config center.json{options}", input: case_file("{name}.jsonl"))
     expect result.stdout == case_file("{name}.out") and result.exit_code == exit_code
   })
@@ -695,4 +699,39 @@ test "a saved regrade stands, even if the ticket was late then by a new calendar
     expect gist(run_command(run).stdout) == ["09:30 late"]
     expect report_rows()[6].starts_with("A gold/high app 150/120 late")
   })
+}
+
+// Asha does app and db by day, and Meera does net in the evening. Those take 30, 60 and 20 minutes.
+fn skills() -> Str { case_file("skills.json") }
+
+test "a reskilled ticket is offered by its new skill, with the clock that it had" with scenarios {
+  expect_replay_in(skills(), "reskilled_waiting")
+}
+
+test "a reskill takes effect when it arrives, and a qualified holder carries on" with scenarios {
+  expect_replay_in(skills(), "reskilled_in_hand")
+}
+
+test "an offer to someone who has the new skill runs to its usual end" with scenarios {
+  expect_replay_in(skills(), "reskilled_on_offer")
+}
+
+test "a reskilled ticket stays paused, and its answer can be backdated" with scenarios {
+  expect_replay_in(skills(), "reskilled_paused")
+}
+
+test "a reskilled ticket stays late, and has the new skill's late share" with scenarios {
+  expect_replay_in(skills(), "reskilled_late")
+}
+
+test "the plan goes by the new skill's usual minutes" with scenarios {
+  expect_replay_in(skills(), "reskilled_deferred")
+}
+
+test "the plan and the report go by a reskill's own estimate and skill" with scenarios {
+  expect_replay_in(skills(), "reskilled_report", " --report")
+}
+
+test "a reskill that doesn't fit is refused" with scenarios {
+  expect_replay_in(skills(), "refused_reskills", exit_code: 1)
 }

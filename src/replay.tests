@@ -414,6 +414,7 @@ fn Auditor.hear(edit self, entry: Entry) {
       expect one.is_waiting() and not one.is_late() and not one.is_deferred
       one.is_deferred = true
     }
+    :reskilled(_) => panic("no reskill is sent here")
     :refused(_) => panic("no event here is wrong")
   }
 }

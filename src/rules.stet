@@ -285,6 +285,7 @@ pub spec fn allows(desk: Desk, fact: Fact) -> Bool {
     :opened(_)
       | :asked(_)
       | :answered(_)
+      | :reskilled(_)
       | :accepted(_)
       | :deferred(_)
       | :away(_)

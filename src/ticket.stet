@@ -82,6 +82,11 @@ pub fn Ticket.regrade(edit self, regraded: Regraded, calendar: Calendar, at: Min
   @is_deferred = false
 }
 
+pub fn Ticket.reskill(edit self, skill: Str, effort: Length) {
+  (@skill, @effort) = (skill, effort)
+  @is_deferred = false
+}
+
 pub fn Ticket.period(self) -> (Text, Text, time.YearMonth) { (@client, @grade.severity, @month) }
 
 pub fn Ticket.promise_name(self) -> Text { config.promise_name(@client, @grade.severity) }

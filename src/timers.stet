@@ -49,7 +49,7 @@ pub fn advance(edit desk: Desk, now: Minute) {
     if ticket.is_counted_late != ticket.clock.is_late(desk.now) { misjudged.push(id) }
     hold = ticket.hold else continue
     release = release_due(desk, ticket, hold, since) else continue
-    facts.push(if hold.is_accepted { :handover(release) } else { :taken_back(release) })
+    facts.push(release_fact(hold, release))
   }
 
   for index, id in misjudged {
@@ -76,6 +76,10 @@ pub fn advance(edit desk: Desk, now: Minute) {
   }
 
   proof deadlines_are_true(desk, desk.now)
+}
+
+fn release_fact(hold: Hold, release: Release) -> Fact {
+  if hold.is_accepted { :handover(release) } else { :taken_back(release) }
 }
 
 spec fn releases(fact: Fact, id: Str) -> Bool {
@@ -117,6 +121,14 @@ pub fn judge(edit desk: Desk, id: Str) {
   severity = unless_standard(ticket.grade.severity)
   verdict = Verdict { ticket: id, client: ticket.client, severity, misses_left }
   desk.decide(if is_late { :late(verdict) } else { :on_time(verdict) })
+}
+
+// Takes one ticket from its holder, if they may no longer keep it.
+pub fn check_holder(edit desk: Desk, id: Str) {
+  ticket = desk.tickets[id]
+  hold = ticket.hold else return
+  cause = cause_to_release(desk, ticket, hold) else return
+  desk.decide(release_fact(hold, Release { ticket: id, staff: hold.staff, cause }))
 }
 
 // The deadlines, which the code goes by, agree with the clocks.
@@ -166,7 +178,7 @@ fn release_due(desk: Desk, ticket: Ticket, hold: Hold, since: Minute) -> Release
 fn cause_to_release(desk: Desk, ticket: Ticket, hold: Hold) -> Cause? {
   claim if ticket.hold == hold { (result is none) == rules.may_stay(desk, ticket, desk.now) }
 
-  // A restart may have brought a new list of staff.
+  // A restart may have brought a new list of staff, or a reskill a new skill.
   person = desk.config.staff.get(hold.staff) else return :not_qualified
   if not person.skills.has(ticket.skill) { return :not_qualified }
   if desk.away.has(hold.staff) { return :away }
