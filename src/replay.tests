@@ -119,6 +119,7 @@ data Case {
   last_event: Int,
   used: Int = 0,
   due: Int = 0,  // Its last minute on time, or when it was answered if it was late by then.
+  effort: Int = 30,
   worked: Int = 0,
   is_paused: Bool = false,
   is_finished: Bool = false,
@@ -136,7 +137,7 @@ fn Case.is_late(self) -> Bool { @used > @promised }
 fn Case.is_waiting(self) -> Bool { not @is_finished and not @is_paused and @holder is none }
 
 fn Case.effort_left(self) -> Int {
-  if @worked < 30 { 30 - @worked } else { 8 }
+  if @worked < @effort { @effort - @worked } else { (@effort + 3) / 4 }
 }
 
 fn Case.shares_allowance(self, other: Case) -> Bool {
@@ -202,11 +203,13 @@ data Auditor {
   time: Int,
   may_backdate: Bool,
   has_severities: Bool,
+  has_reskills: Bool,
   cases: Map<Text, Case> = Map(),
   away: Set<Staff> = Set(),
   unresponsive: Set<Staff> = Set(),
   last_offered: Map<Staff, Int> = Map(),
-  sent_at: Map<Text, Int> = Map(),  // The time that each ticket's latest event gave.
+  sent_at: Map<Text, Int> = Map(),      // The time that each ticket's latest event gave.
+  sent_effort: Map<Text, Int> = Map(),  // The estimate that its latest reskill should give.
 }
 
 fn Auditor.tick(edit self) {
@@ -312,6 +315,10 @@ fn Auditor.check_offer(self, offered: Offered, staff: Staff) {
 
 fn named(name: Str) -> Staff { Staff.from_name(name) else panic("one of the staff") }
 
+fn other_skill(skill: Str) -> Text {
+  if skill == "x" { "y" } else { "x" }
+}
+
 fn Auditor.hear(edit self, entry: Entry) {
   match entry.fact.value {
     :opened(opened) => {
@@ -351,6 +358,7 @@ fn Auditor.hear(edit self, entry: Entry) {
       is_on_duty = @team(@cases[release.ticket].skill).has(staff)
       edit one = @cases[release.ticket]
       expect one.holder == staff and (not is_on_duty or one.offered_at == @time - 5)
+      expect (release.cause is :not_qualified) == (not staff.skills.contains(one.skill))
       one.holder = none
       if is_on_duty {
         one.lapses.push(staff)
@@ -387,6 +395,14 @@ fn Auditor.hear(edit self, entry: Entry) {
       one.recount(at, @time)
       one.is_deferred = false
     }
+    :reskilled(reskilled) => {
+      effort = @sent_effort[reskilled.ticket]
+      edit one = @cases[reskilled.ticket]
+      skill = other_skill(one.skill)
+      expect (reskilled.was, reskilled.skill, reskilled.effort_minutes)
+        == (one.skill, skill, effort)
+      (one.skill, one.effort, one.is_deferred) = (skill, effort, false)
+    }
     :finished(finished) => {
       edit one = @cases[finished.ticket]
       one.used = one.reading(@sent_at[finished.ticket])
@@ -414,7 +430,6 @@ fn Auditor.hear(edit self, entry: Entry) {
       expect one.is_waiting() and not one.is_late() and not one.is_deferred
       one.is_deferred = true
     }
-    :reskilled(_) => panic("no reskill is sent here")
     :refused(_) => panic("no event here is wrong")
   }
 }
@@ -429,6 +444,10 @@ fn Auditor.check_standings(self, desk: Desk) {
     expect standing.opened == cases.size and standing.missed == cases.count(one => one.is_late())
     expect standing.met == cases.count(one => one.is_finished and not one.is_late())
   }
+}
+
+fn Auditor.check_work_left(self, desk: Desk) {
+  for id, ticket in desk.tickets { expect ticket.effort_left(@time) == @cases[id].effort_left() }
 }
 
 fn Auditor.check_at_rest(self) {
@@ -455,6 +474,18 @@ fn Auditor.clock_event(edit self, edit rng: random.Rng, kind: Str, id: Str, fiel
   @event(kind, "\"ticket\":\"{id}\"{fields}", @sent_at[id])
 }
 
+// Half of these have their own estimate. Any time that they give makes no difference.
+fn Auditor.reskill(edit self, edit rng: random.Rng, id: Str) -> Sent {
+  var fields = "\"ticket\":\"{id}\",\"skill\":\"{other_skill(@cases[id].skill)}\""
+  @sent_effort[id] = 30
+  if rng.below(2) == 0 {
+    @sent_effort[id] = 1 + rng.below(60)
+    fields.add(",\"effort_minutes\":{@sent_effort[id]}")
+  }
+
+  @event("reskill", fields, @time - if @may_backdate { rng.below(90) } else { 0 })
+}
+
 // What happens in one minute. `pace` is how many tickets arrive in an hour or so.
 fn Auditor.happenings(edit self, edit rng: random.Rng, pace: Int) -> List<Sent> {
   var sent = List<Sent>()
@@ -479,6 +510,10 @@ fn Auditor.happenings(edit self, edit rng: random.Rng, pace: Int) -> List<Sent> 
       severity = Severity.all[(Int(one.severity()) + 1 + rng.below(2)) % 3]
       regrade = @clock_event(edit rng, "regrade", id, ",\"severity\":\"{severity.name}\"")
       if one.reading(@sent_at[id]) <= one.promised { sent.push(regrade) }
+    }
+
+    if @has_reskills and sent.size == count and rng.below(20) == 0 {
+      sent.push(@reskill(edit rng, id))
     }
   }
 
@@ -509,10 +544,17 @@ fn hear_all(edit auditor: Auditor, edit desk: Desk, edit heard: List<Entry>) {
   }
 }
 
-fn audit(day: Day, seed: Int, pace: Int, may_backdate: Bool, has_severities: Bool = false) {
+fn audit(
+  day: Day,
+  seed: Int,
+  pace: Int,
+  may_backdate: Bool,
+  has_severities: Bool = false,
+  has_reskills: Bool = false,
+) {
   var rng = random.new(seed)
   var desk = Desk.new(config.parse(center))
-  var auditor = Auditor { time: utc(day.start), may_backdate, has_severities }
+  var auditor = Auditor { time: utc(day.start), may_backdate, has_severities, has_reskills }
   var all_sent = List<Sent>(), heard = List<Entry>()
   for now in auditor.time..auditor.time + 360 {
     timers.advance(edit desk, now)
@@ -525,6 +567,7 @@ fn audit(day: Day, seed: Int, pace: Int, may_backdate: Bool, has_severities: Boo
     dispatch.assign(edit desk)
     hear_all(edit auditor, edit desk, edit heard)
     auditor.check_at_rest()
+    auditor.check_work_left(desk)
     if now % 60 == 29 { auditor.check_standings(desk) }
     auditor.tick()
   }
@@ -572,12 +615,24 @@ test "every rule holds when tickets have severities, and are regraded again and 
   audit(each(Day.all), each(0..4), each(3, 8, 16), each(false, true), has_severities: true)
 }
 
+test "every rule holds when tickets are reskilled again and again, whoever has them" {
+  set_time_limit(120s)
+  audit(
+    each(Day.all),
+    each(0..3),
+    each(3, 8, 16),
+    each(false, true),
+    has_severities: each(false, true),
+    has_reskills: true,
+  )
+}
+
 // Any kind of event about a few tickets, so that many are wrong, and many share a minute.
 fn any_line(edit rng: random.Rng, at: Int, oldest: Int) -> Text {
   (ticket, staff) = ("T{oldest + rng.below(4)}", ["p", "q", "r", "s", "nobody"][rng.below(5)])
   kinds = [
     "open", "open", "accept", "accept", "accept", "ask", "answer", "regrade", "finish", "away",
-    "back",
+    "back", "reskill",
   ]
   kind = kinds[rng.below(kinds.size)]
   fields = match kind {
@@ -590,6 +645,7 @@ fn any_line(edit rng: random.Rng, at: Int, oldest: Int) -> Text {
       severity = ["standard", "low", "top", "unknown"][rng.below(4)]
       "\"ticket\":\"{ticket}\",\"severity\":\"{severity}\""
     }
+    "reskill" => "\"ticket\":\"{ticket}\",\"skill\":\"{["x", "y", "z"][rng.below(3)]}\""
     "away" | "back" => "\"staff\":\"{staff}\""
     else => "\"ticket\":\"{ticket}\""
   }
