@@ -735,3 +735,60 @@ test "the plan and the report go by a reskill's own estimate and skill" with sce
 test "a reskill that doesn't fit is refused" with scenarios {
   expect_replay_in(skills(), "refused_reskills", exit_code: 1)
 }
+
+// Asha takes ticket A at 09:00, as app, and it's reskilled at 09:20. The worker is left running.
+fn reskill_in_hand(fields: Str) -> HostProcess {
+  write_file("center.json", skills())
+  worker = start_command(run)
+  send(worker, open_as("A", "gold", "standard"))
+  send(worker, asha_accepts)
+  wait(20m)
+  send(worker, "\{\"type\":\"reskill\",\"ticket\":\"A\",{fields}}\n")
+  worker
+}
+
+test "the new skill and estimate survive a stop, a kill or a power cut" with scenarios {
+  // At 09:30, Asha has done 30 minutes of A, and B's 30 just fit after another 210.
+  (effort, fits) = each((210, true), (211, false))
+  on_monday("09:00", () => {
+    worker = reskill_in_hand("\"skill\":\"db\",\"effort_minutes\":{effort + 30}")
+    match each(0..3) {
+      0 => worker.signal(:term)
+      1 => worker.signal(:kill)
+      else => power_loss()
+    }
+
+    wait(10m)
+    expect gist(run_command(run, input: open_as("B", "gold", "standard")).stdout)
+      == ["09:30 opened"]
+    report = report_rows()
+    expect report[6] == "A gold db 30/240 2027-01-11T13:00:00Z with asha"
+    expect report[7].ends_with("waiting") == fits
+  })
+}
+
+test "a ticket's history has its reskill, and the handover that it caused" with scenarios {
+  on_monday("09:00", () => {
+    _ = reskill_in_hand(`"skill":"net"`)
+    expect run_command("history --data data A").stdout.lines()[3..] == [
+      `{"type":"reskilled","at":"2027-01-11T09:20:00Z","ticket":"A","was":"app","skill":"net",`
+        + `"effort_minutes":20}`,
+      `{"type":"handover","at":"2027-01-11T09:20:00Z","ticket":"A","staff":"asha",`
+        + `"cause":"not_qualified"}`,
+    ]
+  })
+}
+
+test "a ticket keeps a skill that has left the config, until it's reskilled again" with scenarios {
+  on_monday("09:00", () => {
+    reskill_in_hand(`"skill":"net"`).signal(:kill)
+    wait(1s)
+    write_file("center.json", skills().replace("net", "web"))
+    expect report_rows()[6].starts_with("A gold net 20/240 ")
+
+    reskill = `{"type":"reskill","ticket":"A","skill":"net"}`
+    expect run_command(run, input: reskill).stdout.contains("there's no skill net")
+    expect gist(run_command(run, input: reskill.replace("net", "db")).stdout)
+      == ["09:20 reskilled", "09:20 offered asha"]
+  })
+}

@@ -46,6 +46,10 @@ def regrades(hour):
     return pause + [{"type": "regrade", "ticket": "A", "severity": name} for name in ["urgent", "standard"] * 100]
 
 
+def reskills(hour):
+    return [{"type": "reskill", "ticket": "A", "skill": skill} for skill in ["y", "x"] * 100]
+
+
 # What happens in each hour. Nobody accepts an offer of those few tickets, so those run out too.
 stories = {
     "nothing": lambda hour: [],
@@ -54,6 +58,7 @@ stories = {
     "other tickets": lambda hour: [opening(f"T{hour}"), {"type": "finish", "ticket": f"T{hour}"}],
     "quick accepts": lambda hour: [event for n in range(100) for event in done_at_once(f"T{hour}-{n}")],
     "regrades": regrades,
+    "reskills": reskills,
 }
 
 
