@@ -72,6 +72,7 @@ pub fn Desk.move_to(edit self, now: Minute) { @now = max(@now, now) }
 pub fn Desk.record(edit self, take fact: Fact) {
   proved require rules.allows(self, fact)
   claim if succeeds { takes_effect(old self, self, fact) }
+  claim if succeeds { keeps_time(old self, self, fact) }
 
   // Rule 12 holds of a new desk, and only a restart changes a ticket without coming through here.
   claim if rules.keeps_hours(old self) { rules.keeps_hours(self) }
@@ -191,7 +192,7 @@ spec fn concerns_clock(fact: Fact, id: Str) -> Bool {
   }
 }
 
-// What a fact does to its own ticket's holder and verdict. It leaves the other tickets alone.
+// What a fact does to its own ticket's holder, verdict and skill. It leaves the others alone.
 pub spec fn takes_effect(before: Desk, after: Desk, fact: Fact) -> Bool {
   identical(after.config, before.config)
     and after.now == before.now
@@ -229,7 +230,7 @@ spec fn changes_ticket(fact: Fact, was: Ticket, ticket: Ticket, now: Minute) -> 
 
   (ticket.is_counted_late, ticket.hold) == (is_counted_late, hold)
     and ticket.client == was.client
-    and ticket.skill == (if fact is :reskilled(reskilled) { reskilled.skill } else { was.skill })
+    and keeps_skill(fact, was, ticket)
     and (concerns_clock(fact, was.id) or ticket.clock == was.clock)
     and match fact {
       // Whoever it names as the holder is the one who had the ticket.
@@ -237,6 +238,16 @@ spec fn changes_ticket(fact: Fact, was: Ticket, ticket: Ticket, now: Minute) -> 
       :taken_back(release) | :handover(release) => was.hold?.staff == release.staff
       else => true
     }
+}
+
+// Rule 15. A restart applies the same entries, and only a reskill changes the skill or the
+// estimate.
+spec fn keeps_skill(fact: Fact, was: Ticket, ticket: Ticket) -> Bool {
+  if fact is :reskilled(reskilled) {
+    ticket.skill == reskilled.skill and ticket.effort == reskilled.effort_minutes
+  } else {
+    ticket.skill == was.skill and ticket.effort == was.effort
+  }
 }
 
 // A ticket's wait only grows, and begins again, when an offer of it runs out. Accepting it ends

@@ -34,17 +34,19 @@ pub fn handle(edit desk: Desk, message: Message) {
       timers.judge(edit desk, ask.ticket)
     }
     :answer(answer) => {
-      desk.record(:answered(question(desk, answer, at)))
+      answered = question(desk, answer, at)
+      spec name = answered.question
+      desk.record(:answered(answered))
+      prove rules.was_answered(old desk, desk, answer.ticket, name, at)
+      prove rules.was_answered(old desk, desk, answer.ticket, answer.question, at)
       timers.judge(edit desk, answer.ticket)
+      prove rules.was_answered(old desk, desk, answer.ticket, answer.question, at)
     }
     :regrade(regrade) => {
       desk.record(:regraded(regraded(desk, regrade, at)))
       timers.judge(edit desk, regrade.ticket)
     }
-    :reskill(reskill) => {
-      desk.record(:reskilled(reskilled(desk, reskill)))
-      timers.check_holder(edit desk, reskill.ticket)
-    }
+    :reskill(reskill) => correct_skill(edit desk, reskill)
     :finish(finish) => desk.record(:finished(finished(desk, finish.ticket, at)))
     :away(presence) => {
       check_staff(desk, presence)
@@ -79,8 +81,29 @@ spec fn keeps_time(before: Desk, after: Desk, message: Message) -> Bool {
     :finish(finish) => before.tickets.get(finish.ticket) is some(ticket)
       and after.outcomes.last() is some(outcome)
       and outcome.is_late == rules.is_late(before, ticket, at)
-    :accept(_) | :reskill(_) | :away(_) | :back(_) => true
+    :reskill(_) => rules.keeps_clocks_and_promises(before, after)
+    :accept(_) | :away(_) | :back(_) => true
   }
+}
+
+// Rule 5 outranks leaving the day alone, so someone who lacks the new skill loses the ticket.
+fn correct_skill(edit desk: Desk, reskill: Reskill) {
+  claim rules.keeps_clocks_and_promises(old desk, desk)
+  claim if fails { identical(desk, old desk) }
+  claim if rules.is_up_to_date(old desk, old desk.now) { rules.is_up_to_date(desk, desk.now) }
+  claim if succeeds and rules.is_up_to_date(old desk, old desk.now) {
+    desk.config.skills.get(reskill.skill) is some(usual)
+      and rules.was_reskilled(
+        old desk,
+        desk,
+        reskill.ticket,
+        reskill.skill,
+        reskill.effort_minutes else usual,
+      )
+  }
+
+  desk.record(:reskilled(reskilled(desk, reskill)))
+  timers.check_holder(edit desk, reskill.ticket)
 }
 
 pub fn refuse(edit desk: Desk, line_number: Int, refusal: Refusal) {
@@ -121,6 +144,12 @@ fn opened(desk: Desk, open: Open, at: Minute) -> Opened {
 }
 
 fn question(desk: Desk, event: events.Question, at: Minute) -> entries.Question {
+  claim if succeeds {
+    result.ticket == event.ticket
+      and result.question == event.question
+      and (result.as_of?.minute else desk.now) == min(at, desk.now)
+  }
+
   ticket = desk.ticket(event.ticket)
   entries.Question {
     ticket: ticket.id,

@@ -127,6 +127,34 @@ pub proof fn overstaying_is_late(desk: Desk, id: Str, severity: Str, at: Minute)
   }
 }
 
+// Rule 14. No clock, deadline, verdict or count has changed, and nor has how far back an event may
+// be dated.
+pub spec fn keeps_clocks_and_promises(before: Desk, after: Desk) -> Bool {
+  identical(after.standings, before.standings) and every id, was in before.tickets {
+    after.tickets.get(id) is some(ticket)
+      and ticket.clock == was.clock
+      and ticket.client == was.client
+      and identical(ticket.grade, was.grade)
+      and ticket.month == was.month
+      and ticket.is_counted_late == was.is_counted_late
+      and ticket.questions == was.questions
+      and ticket.last_event_at == was.last_event_at
+  }
+}
+
+// The work done and the wait are as they were. So is the hold, unless rule 5 forbids it.
+pub spec fn was_reskilled(before: Desk, after: Desk, id: Str, skill: Str, effort: Int) -> Bool {
+  was = before.tickets.get(id) else return false
+  ticket = after.tickets.get(id) else return false
+  keeps_hold = was.hold is some(hold) and is_available(before, hold.staff, skill, before.now)
+  (ticket.skill == skill and ticket.effort == effort)
+    and ticket.minutes_worked(after.now) == was.minutes_worked(before.now)
+    and ticket.hold == (if keeps_hold { was.hold } else { none })
+    and identical(ticket.lapses, was.lapses)
+    and ticket.last_lapse_at == was.last_lapse_at
+    and identical(after.unresponsive, before.unresponsive)
+}
+
 // Whether someone has this skill, is on their shift and isn't away.
 pub spec fn is_available(desk: Desk, staff: Str, skill: Str, at: Minute) -> Bool {
   desk.config.staff.get(staff) is some(person)

@@ -27,7 +27,7 @@ pub type Ticket {
   pub readonly last_lapse_at: Minute = 0,  // When the latest of those was taken back.
   pub readonly is_deferred: Bool = false,
   pub is_counted_late: Bool = false,
-  effort: Length,
+  pub readonly effort: Length,
   worked: Size = 0,  // The minutes of earlier holds.
 }
   // The clock is paused exactly while a question is outstanding, and then nobody has the ticket.
@@ -126,7 +126,7 @@ pub fn Ticket.kept_until(self, accept_minutes: Length) -> Int {
   @last_lapse_at + accept_minutes * @lapses.values().sum()
 }
 
-fn Ticket.minutes_worked(self, now: Minute) -> Size {
+pub fn Ticket.minutes_worked(self, now: Minute) -> Size {
   @worked + if @hold is some(hold) and hold.is_accepted { now - hold.since } else { 0 }
 }
 
