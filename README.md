@@ -55,6 +55,7 @@ Both are JSON objects, one on a line, with a `type`. An event may say when it ha
 | `accept` | `ticket`, `staff` | `accepted` |
 | `ask`, `answer` | `ticket`, and a name in `question` if several may be outstanding | `asked`, `answered` |
 | `regrade` | `ticket`, `severity` | `regraded` |
+| `reskill` | `ticket`, `skill`, and optionally `effort_minutes` | `reskilled` |
 | `finish` | `ticket` | `finished` |
 | `away`, `back` | `staff` | `away`, `back` |
 
@@ -77,6 +78,11 @@ A `regrade` moves a ticket that isn't late to another severity, where it then co
 - Otherwise it's promised what its clock reads, plus the new hours, but never more than its present promise. Minutes that it has already spent at that severity come off those hours, down to none.
 
 So a four-hour ticket that's raised to one hour is promised 120 minutes if it has used 60, and 240 if it has used 210. `regraded` gives the severity that it `was`, its new `severity`, its `used_minutes` and its `promised_minutes`. A late ticket can be regraded only by backdating that to when it was on time.
+
+## Correcting a skill
+A `reskill` gives an unfinished ticket another skill, which offers, the plan and the report then go by. Its estimate becomes `effort_minutes`, or else the new skill's usual minutes, and the work already done counts against that. Its clock, its deadline and its promise stay as they were. It takes effect when it arrives, even if its `at` is earlier. `reskilled` gives the skill that it `was`, its new `skill` and its `effort_minutes`.
+
+Whoever has the ticket, or its offer, keeps it if they have the new skill. If they don't, a `handover` or `taken_back` follows at once, with the cause `not_qualified`, since a ticket is only ever with someone who is qualified.
 
 ## How it chooses
 Before each offer, it plans the waiting tickets over the staff's shifts, in order of deadline. When one doesn't fit, the miss goes to the contract with the most misses left, and between equals to the longer ticket. Since estimates can be wrong, a contract also gets a margin of time at the cost of any with more than twice as many misses left.
@@ -106,6 +112,7 @@ In a replay, an `accept` of a waiting ticket by someone who is qualified and fre
 - **Clocks.** A ticket's clock counts its own client's working minutes from its opening, leaving out those when a question was outstanding. A backdated event takes effect at its own time. The ticket is promised its severity's hours, and keeps them until it's regraded, across restarts too. Which minutes are working ones is only tested.
 - **Reassignment.** No offer, acceptance, taking back or handover changes any ticket's clock.
 - **Regrades.** A regrade never changes what a ticket's clock counts, or whether it's late at the regrade's own time. The ticket is promised the minutes that are given above. It keeps its month, its holder and its wait after a missed offer. That it keeps its estimate and work done is only tested.
+- **Reskills.** A reskill never changes a ticket's clock, its deadline, whether it's paused or late, the promise and month that it counts toward, or how far back its events can be dated. The ticket gets the skill and the estimate that are given above, and keeps its work done and its wait after a missed offer. Its holder keeps it, or its offer with the same end, just when they have the new skill. Applying a `reskilled` entry, as a restart does, sets the skill and the estimate, and no other entry changes them. That the entry is written and read back is only tested, as are the refusals and being `deferred` afresh.
 - **A severity's hours.** However often it's regraded, a ticket that has spent more than a severity's hours at that severity is late. Every event and decision keeps that true. That it's still true after a restart with the same config is only tested.
 - **Ties.** A ticket whose contract can afford a miss is never offered while an otherwise equal one waits that someone may take, and whose contract can't. That goes for late tickets too. The work left, which is part of being equal, is only tested.
 - **The late share.** While late tickets have less than their share of a skill's staff, and someone may take one, only such tickets are offered. They go in the order that NOTES.md gives, and beyond their share they wait for the others. NOTES.md also says who counts toward the share. This is about each offer: nobody is interrupted to restore the share. That every late ticket is started in the end is only tested.
@@ -120,9 +127,9 @@ In a replay, an `accept` of a waiting ticket by someone who is qualified and fre
 - A journal is refused if a line can't be read, or doesn't fit those before it, as when it gives someone a second ticket. It has no checksums, so damage that leaves a plausible entry isn't noticed.
 
 ## What's only tested
-- An independent auditor follows random days minute by minute, through a change of clocks, a holiday and the end of a month, with backdated events, second questions and regrades. It checks the clocks, promised minutes, ties, late share, who gets each ticket, the waits after missed offers, handovers and the figures in the entries.
+- An independent auditor follows random days minute by minute, through a change of clocks, a holiday and the end of a month, with backdated events, second questions, regrades and reskills. It checks the clocks, promised minutes, work left, ties, late share, who gets each ticket, the waits after missed offers, handovers and the figures in the entries.
 - The plan is a heuristic. For one person it's compared with a search of every schedule, with one contract or with equal efforts, and without the margin. The margin's size is tested to the minute. For a team, its schedules are checked to be possible, and a simulated week of rushes has to keep every promise.
 - Under endless overload, the late ticket that's first in line is started soon, in drawn teams with shared skills, and with people who are absent, miss offers or are never free.
 - Offers to people who have left their desks don't keep a ticket from a colleague who does one job after another, for jobs of 5 to 60 minutes.
 - Reading the config and the events, and the wording of reasons and reports.
-- Restarts, changed configs, clocks that go back, signals, kills, power cuts, failing disks, damaged input and reports beside a busy worker run on a simulated machine. The scripts in test/ run the built program, with both shapes of backlog at 10,000 tickets. They also check that it listens while it plans, and doesn't slow down over weeks of unanswered offers, finished tickets or regrades.
+- Restarts, changed configs, clocks that go back, signals, kills, power cuts, failing disks, damaged input and reports beside a busy worker run on a simulated machine. The scripts in test/ run the built program, with both shapes of backlog at 10,000 tickets. They also check that it listens while it plans, and doesn't slow down over weeks of unanswered offers, finished tickets, regrades or reskills.
