@@ -51,9 +51,9 @@ Regrades
 - In the report, a promise has a row for each month in which it has tickets, so one whose tickets have all left has none. Within a month and client, `standard` comes first, and then the others by name.
 
 Reskills
-- A reskill takes effect when it arrives, and other events can still be backdated to before it.
-- The estimate becomes `effort_minutes`, or else the new skill's usual minutes, even if the ticket was opened with an estimate of its own. All the work done so far counts against it, whoever did it.
-- Whoever has the ticket, or its offer, keeps it if they have the new skill, and the offer ends when it would have. Otherwise a `handover` or `taken_back` follows at once, with the cause `not_qualified`. That isn't a missed offer, so it adds nothing to the wait and makes nobody unresponsive.
+- Other events can still be backdated to before a reskill.
+- The estimate is replaced even if the ticket was opened with one of its own. All the work done so far counts against it, whoever did it.
+- An offer to someone who has the new skill ends when it would have. One that's taken back because they lack it isn't a missed offer, so it adds nothing to the wait and makes nobody unresponsive.
 - A paused ticket stays paused. A late one stays late and keeps its place in the queue, but goes by the new skill's late share. The wait after a missed offer is unchanged.
 - A reskill is refused if the ticket is unknown or finished, if there's no such skill, or if the ticket already has that skill, even with a new estimate. The first of those is the reason given.
 
