@@ -107,20 +107,28 @@ When many people come free together, as at a change of shift, multiply by their 
 In a replay, an `accept` of a waiting ticket by someone who is qualified and free has that minute's offers worked out on a copy of the unfinished tickets, which takes about 2 ms for 10,000. If it's then refused, the offers are thrown away, so each such line costs a whole round of them.
 
 ## What's proved
-[src/rules.stet](src/rules.stet) states the rules that the proofs use. They hold for `run` and `replay`, with any config and any events, except where they say otherwise.
+These rules hold for `run` and `replay`, with any config and any events. [src/rules.stet](src/rules.stet) states them for the proofs, and [NOTES.md](NOTES.md) explains the terms. Four things that they rest on are only tested:
 
-- **Clocks.** A ticket's clock counts its own client's working minutes from its opening, leaving out those when a question was outstanding. A backdated event takes effect at its own time. The ticket is promised its severity's hours, and keeps them until it's regraded, across restarts too. Which minutes are working ones is only tested.
+- **Input and output:** reading the config and the events, accepting every valid event, and the figures and reasons that are printed.
+- **Calendars:** which minutes are a client's working ones or part of a shift, and which month a minute is in.
+- **Restarts:** that the journal is written and read back faithfully. If it is, a ticket keeps its promised minutes, its skill, its estimate and its wait after a missed offer.
+- **The plan:** which ticket is given up, and who is chosen for each. Nothing proves that misses fall on the contracts that can afford them, beyond the rule for ties, or that a miss was needed at all. [REVIEWS.md](REVIEWS.md) has cases where it wasn't.
+
+The rules:
+
+- **Clocks.** A ticket's clock counts its own client's working minutes from its opening, leaving out those when a question was outstanding. A backdated `open`, `ask`, `answer`, `regrade` or `finish` takes effect at its own time. The ticket is promised its severity's hours, and keeps them until it's regraded.
 - **Reassignment.** No offer, acceptance, taking back or handover changes any ticket's clock.
-- **Regrades.** A regrade never changes what a ticket's clock counts, or whether it's late at the regrade's own time. The ticket is promised the minutes that are given above. It keeps its month, its holder and its wait after a missed offer. That it keeps its estimate and work done is only tested.
-- **Reskills.** A reskill never changes a ticket's clock, its deadline, whether it's paused or late, the promise and month that it counts toward, or how far back its events can be dated. The ticket gets the skill and the estimate that are given above, and keeps its work done and its wait after a missed offer. Its holder keeps it, or its offer with the same end, just when they have the new skill. Applying a `reskilled` entry, as a restart does, sets the skill and the estimate, and no other entry changes them. That the entry is written and read back is only tested, as are the refusals and being `deferred` afresh.
-- **A severity's hours.** However often it's regraded, a ticket that has spent more than a severity's hours at that severity is late. Every event and decision keeps that true. That it's still true after a restart with the same config is only tested.
-- **Ties.** A ticket whose contract can afford a miss is never offered while an otherwise equal one waits that someone may take, and whose contract can't. That goes for late tickets too. The work left, which is part of being equal, is only tested.
-- **The late share.** While late tickets have less than their share of a skill's staff, and someone may take one, only such tickets are offered. They go in the order that NOTES.md gives, and beyond their share they wait for the others. NOTES.md also says who counts toward the share. This is about each offer: nobody is interrupted to restore the share. That every late ticket is started in the end is only tested.
-- **Staff.** Nobody has two tickets, and a ticket is only offered to someone who is qualified, on duty and not away. Whenever the worker rests, no ticket is with someone who has gone home or let its offer run out, and none waits while someone who may take it is idle. Here and above, anyone who is qualified, on duty and free may take a ticket, unless they're unresponsive, have missed it more often than a colleague on duty, and its wait isn't up. That wait is counted as NOTES.md says, across restarts too. Nobody keeps a ticket through time off duty, even if the worker was down. No ticket is taken from someone who may keep it, except by a question or its end. Keeping the lists of who is away, who is unresponsive and who let an offer run out is only tested.
-- **Timers.** No deadline passes, no offer runs out and no holder's shift ends before the minute that the worker sets its timer for. Until then, no ticket whose wait is up waits beside someone who is qualified, on duty and idle. That it wakes then is only tested.
-- **Allowances.** Each ticket is counted once, for its own client, present severity and month, and so is each miss. At each offer and report, the misses are just the unfinished tickets whose clocks are over the promise, and those that were over it when they were finished. Spending the misses that are left keeps the promised share, and one more breaks it. The allowances that are worked out for the plan are each severity's and month's own, and never more than is left. Which month a minute is in, and the figures that are printed, are only tested.
-- **Refusals.** An event that's refused changes nothing in `run`. In a replay it changes nothing either, except that its time passes. That a valid event is accepted is only tested, as is an `accept` of an offer of that same minute.
-- **Saving.** The worker prints a batch of entries only after the journal has written and synced it. What's written, and that reading it back restores the desk, are only tested.
+- **Regrades.** A regrade never changes what a ticket's clock counts, or whether it's late at the regrade's own time. The ticket is promised the minutes that [Severities](#severities) gives. It keeps its month, its holder, its estimate and its wait after a missed offer. That it keeps its work done is only tested.
+- **A severity's hours.** However often it's regraded, a ticket that has spent more than a severity's hours at that severity is late. That this survives a restart is only tested, and it needn't hold once the config has changed.
+- **Reskills.** A reskill never changes a ticket's clock, its deadline, whether it's paused or late, the promise and month that it counts toward, or how far back its events can be dated. The ticket gets the skill and the estimate that [Correcting a skill](#correcting-a-skill) gives, and nothing else changes those. It keeps its work done and its wait after a missed offer. Its holder keeps it, or its offer, if they have the new skill, and loses it if they don't. Which reskills are refused, and being `deferred` afresh, are only tested.
+- **Staff.** Nobody has two tickets, and a ticket is only offered to someone who is qualified, on duty and not away. Nobody keeps a ticket through time off duty, even if the worker was down, or keeps an offer that has run out. Nobody else loses one, except by a question or its end.
+- **Idle staff.** Once the worker has made its offers, no ticket waits while someone is free to take it. That means anyone who is qualified, on duty and idle, with one exception: until the ticket's wait is up, it's kept from an unresponsive person who has missed it more often than a colleague on duty. Recording who is away, who is unresponsive and who missed an offer is only tested.
+- **Ties.** A ticket whose contract can afford a miss is never offered before an otherwise equal one whose contract can't, if someone is free to take that one. That goes for late tickets too. Only tickets that the worker has already read are compared. Working out the work left, which is part of being equal, is only tested.
+- **The late share.** While late tickets have less than their share of a skill's staff, and someone is free to take one, only such tickets are offered. They go in the order that NOTES.md gives, and beyond their share they wait for the others. Nobody is interrupted to restore the share. That every late ticket is started in the end is only tested.
+- **Timers.** The worker never sets its timer for later than the next minute when a ticket becomes late, an offer runs out, a holder's shift ends, or a ticket whose wait is up could go to someone idle. That it wakes then is only tested.
+- **Allowances.** Each ticket, and each miss, is counted once, for its own client, present severity and month. At each offer and report, the misses are exactly the tickets whose clocks are over the promise, or were when they were finished. Spending the misses that are left keeps the promised share of the tickets counted so far, and one more breaks it. A later regrade can take some of those misses away. The plan is never told that a promise has more misses left than it has, but that it's told of them all is only tested.
+- **Refusals.** A refused event changes nothing, except that in a replay its time passes.
+- **Saving.** The worker prints a batch of entries only after the journal has written and synced it.
 
 ## What's checked as it runs
 - The person that the plan proposes for a ticket is checked before each offer, so no rule above depends on the plan.
