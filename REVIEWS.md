@@ -63,3 +63,62 @@ Each of these was seen. README.md or NOTES.md allows it, or leaves it open, but 
 10. **An accepted ticket is never taken back for lack of progress.** A half-hour job stayed seven hours with its holder, and went late, beside an idle colleague.
 
 Also, `report` and `history` exit with 101 when their output's disk is full, where README.md says 2. They do say that they couldn't write.
+
+## 2027-01-09, second review, at 5f94b7c
+Three more bugs, all in which tickets are left to miss. The first two need a change of shift. No lost entry or panic was seen. The bugs above weren't tried again, since the code is the same.
+
+### What was tried
+- 3,000 afternoons with two people, 2 to 5 tickets and true estimates, against a search of the offers that could have been made. A 100% promise had a miss that it needn't have in 1 of 1,000 with one shift, in 60 where one shift follows the other, and in 126 where they overlap.
+- The `deferred` reasons of 20,000 small backlogs, for a ticket that gives way to a longer one that's called shorter, or to one that's given up too.
+- 120 runs of the built worker with its input in random pieces, most of them ended by a signal or a kill. The history had all that was announced.
+- Offers running out and a ticket going late on the real clock, and a restart with offers outstanding.
+- Each setting of the example config with about 30 odd values, odd paths, closed standard streams, CRLF and a byte-order mark.
+- A year's journal of 876,000 tickets (450 MB): a restart or a report takes 5 s. A replay of eight hours in which 300 staff answer no offer, with 10,000 late tickets, takes 56 s.
+
+### Bugs
+Each input is for `replay --config example/center.json`, where asha's shift ends at 12:30Z and chitra's begins. In **Seen**, each offer is then accepted at once, and the work takes just its estimate. Bugs 1 and 3 begin with these lines, so that rhein's third ticket earns it a miss:
+
+    {"type":"open","ticket":"P1","client":"rhein","skill":"billing","at":"2027-01-11T09:00:00Z"}
+    {"type":"finish","ticket":"P1","at":"2027-01-11T09:00:00Z"}
+    {"type":"open","ticket":"P2","client":"rhein","skill":"billing","at":"2027-01-11T09:00:00Z"}
+    {"type":"finish","ticket":"P2","at":"2027-01-11T09:00:00Z"}
+
+#### 1. Before a change of shift, the miss falls on the promise that can't afford it
+Input:
+
+    {"type":"open","ticket":"T1","client":"thames","skill":"billing","effort_minutes":50,"at":"2027-01-11T11:30:00Z"}
+    {"type":"open","ticket":"T2","client":"thames","skill":"billing","effort_minutes":50,"at":"2027-01-11T11:30:00Z"}
+    {"type":"open","ticket":"R","client":"rhein","skill":"billing","effort_minutes":30,"at":"2027-01-11T11:00:00Z"}
+
+**Right:** R gives way, and T1 and T2 are on time. There are 130 minutes of work to do by 13:30, and one person for billing at a time, so one ticket must be late. SPEC.md chooses that by allowance: rhein has a miss left, and thames has none. The program does just this if asha's shift runs on to 02:00 and chitra is removed, which gives the same staffed minutes.
+
+**Seen:** R is offered first, and `--report` at 11:30 expects no ticket to be late. T2 is only `deferred` at 12:30, and is late at 13:31. thames ends "broken by 1", and rhein still has "1 miss left".
+
+#### 2. The pressing ticket goes to someone who is about to leave, and misses though both could be on time
+In the config, make the evening shift `mon-fri 16:00-02:00`, so that it overlaps the day's, and rhein's `within_hours` 16. Input:
+
+    {"type":"open","ticket":"T","client":"thames","skill":"billing","at":"2027-01-11T12:20:00Z"}
+    {"type":"open","ticket":"R","client":"rhein","skill":"billing","effort_minutes":240,"at":"2027-01-11T12:20:00Z"}
+
+**Right:** T, which takes an hour and is due at 14:20, goes to chitra, who has eight hours left. R, which is due on Wednesday, goes to asha, who has ten minutes. Both are then on time, and SPEC.md spends a miss only when some must be late. The program does just this if chitra has only billing and is listed first. NOTES.md's order among free people does favor asha, but it lets the plan keep a person for another ticket, and nobody gains by this choice.
+
+**Seen:** T is offered to asha, as "it's next in the plan, and can be on time", and R to chitra. T is handed over at 12:30 and waits until 16:20, while chitra does R. It's late at 14:21, with no `deferred` before that, and thames is "broken by 1".
+
+#### 3. A contract's last miss is spent for a ticket that's given up too
+Input:
+
+    {"type":"open","ticket":"T1","client":"thames","skill":"billing","effort_minutes":110,"at":"2027-01-11T10:00:00Z"}
+    {"type":"open","ticket":"T2","client":"thames","skill":"billing","effort_minutes":30,"at":"2027-01-11T10:00:00Z"}
+    {"type":"open","ticket":"R","client":"rhein","skill":"billing","effort_minutes":40,"at":"2027-01-11T09:00:00Z"}
+
+**Right:** asha does R and then T2, and only T1 is late. T1 and T2 can't both be on time, whatever happens to R, so R's miss buys nothing. Nor is it the miss for a margin that NOTES.md allows, since T2 is done 50 minutes early, and without T1 the program itself does R and then T2.
+
+**Seen:** in the same minute, T1 is `deferred` as "gives way to T2, which is shorter", and R as "gives way to T1". asha does T2 first, so R and T1 are both late. thames is broken just the same, and rhein has "no misses left".
+
+### For the owner to decide
+Each of these was seen, and README.md or NOTES.md allows it.
+
+1. **A short outage can put the whole staff on late tickets.** Four people have offers, one of a late ticket and three of tickets promised 100%, and `late_share` is 25. The worker comes back 15 minutes later. Their `accept`s, dated a minute after the offers, are refused, and all four count as unresponsive. So all four are offered late tickets, each as "had 0 of 4", and the other three tickets are `deferred`. One round of missed offers does the same with no outage.
+2. **Raising a ticket's severity can send it to the back of the queue.** A 90-minute ticket that's next in line is regraded to a one-hour severity. It can't be on time, so its only expert gets an eight-hour job that's due in 40 hours. It's finished after 9.5 hours, where it would have taken 1.5.
+3. **Lowering a ticket's severity can give it no more time.** Five hours into a 40-hour promise, a ticket is raised by mistake to a one-hour severity, and ten minutes later lowered to the four-hour one. It still has just 50 minutes left.
+4. **An offer stands for up to a minute less than `accept_minutes`,** since seconds are dropped. With a setting of 1, an offer made at 32 seconds past was taken back 28 seconds later.
