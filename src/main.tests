@@ -792,3 +792,34 @@ test "a ticket keeps a skill that has left the config, until it's reskilled agai
       == ["09:20 reskilled", "09:20 offered asha"]
   })
 }
+
+// Asha does app and db, and Bala app and net, at all hours. Gold has 90 minutes and may miss
+// nothing. Bulk has 8 hours, and may miss half of its tickets.
+fn experts() -> Str { case_file("experts.json") }
+
+// The same, where gold has the severity urgent, and bulk has this name.
+fn experts_with_client(name: Str) -> Text {
+  urgent = `"severities":{"urgent":{"share":90,"within_hours":1}},`
+  experts().replace(`"gold":{`, `"gold":{` + urgent).replace("bulk", name)
+}
+
+test "a client can't have the name of another's severity, even if a journal uses both"
+    with scenarios {
+  on_monday("09:00", () => {
+    write_file("center.json", experts_with_client("bulk"))
+    input = open_as("A", "gold", "urgent") + open_as("B", "bulk", "standard")
+    expect run_command(run, input: input).exit_code == 0
+    journal = read_file("data/journal.jsonl") else panic("a journal")
+    write_file("data/journal.jsonl", journal.replace("bulk", "gold/urgent"))
+    write_file("center.json", experts_with_client("gold/urgent"))
+    expect run_command(each(run, show_report, "replay --config center.json --report"))
+      == CommandResult {
+        exit_code: 2,
+        stderr: "triage: the config is wrong: two promises would be called gold/urgent\n",
+      }
+  })
+}
+
+test "a client's name may have a slash" with scenarios {
+  expect_replay_in(experts_with_client("gold/asia"), "slash_in_name", " --report")
+}
