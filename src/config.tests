@@ -68,3 +68,22 @@ test "a severity needs just a share and hours, within the usual limits" {
 
   expect complaint(`"share": 95, "within_hours": 1`, fields).contains(named)
 }
+
+test "a config is refused just when two of its promises would have one name" {
+  clients = ["a", "a/b", "a/b/c", "a/", "a/standard", "b"]
+  severities = ["b", "c", "b/c", "/b"]
+  first = each(0..clients.size)
+  var entries = List<Text>(), names = List<Text>()
+  for client in [clients[first], clients[(first + each(1..clients.size)) % clients.size]] {
+    severity = severities[each(0..severities.size)]
+    entry = `"CLIENT":{TERMS,"severities":{"SEVERITY":{TERMS}},`
+      + `"calendar":{"zone":"UTC","hours":["mon 09:00-17:00"]}},`
+    entries.push(entry.replace("CLIENT", client).replace("SEVERITY", severity))
+    names.extend(["{client}", "{client}/{severity}"])
+  }
+
+  added = entries.join("").replace("TERMS", `"share":90,"within_hours":1`)
+  twice = names.first_where(name => names.count(other => other == name) > 1)
+  expect complaint(`"clients": {`, `"clients": {` + added)
+    == if twice is some(name) { "two promises would be called {name}" } else { "nothing" }
+}
