@@ -70,7 +70,7 @@ The worker's own entries are:
 | `refused` | That `line` of the input was wrong, for this `reason`. |
 
 ## Severities
-Each severity is a promise of its own, with its own monthly counts and allowance, so what this page says of a contract goes for each. Reports and reasons call it `gold/urgent`, or just `gold` for `standard`. `opened`, `late` and `on_time` have a `severity` unless it's `standard`.
+Each severity is a promise of its own, with its own monthly counts and allowance, so what this page says of a contract goes for each. Reports and reasons call it `gold/urgent`, or just `gold` for `standard`. A name may have a slash of its own, but a config in which two promises would be called the same is refused, even if the journal uses both. `opened`, `late` and `on_time` have a `severity` unless it's `standard`.
 
 A `regrade` moves a ticket that isn't late to another severity, where it then counts. Its clock runs on, or stays paused, and only its promised minutes change:
 

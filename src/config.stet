@@ -74,6 +74,10 @@ pub fn parse(source: [u8]) -> Config {
     fail Invalid { message: "a name can't be empty" }
   }
 
+  if repeated_promise_name(contracts) is some(name) {
+    fail Invalid { message: "two promises would be called {name}" }
+  }
+
   for name, person in file.staff {
     if not shifts.has(person.shift) {
       fail Invalid { message: "staff {name}: there's no shift {person.shift}" }
@@ -92,6 +96,19 @@ pub fn parse(source: [u8]) -> Config {
     shifts,
     staff: file.staff,
   }
+}
+
+// Clients and severities may have slashes in their names, so two promises could be called the same.
+fn repeated_promise_name(contracts: Map<Text, Contract>) -> Text? {
+  var names = Set<Text>()
+  for client, contract in contracts {
+    for severity, _ in contract.promises {
+      name = promise_name(client, severity)
+      if not names.add(name) { return name }
+    }
+  }
+
+  none
 }
 
 fn ClientFile.contract(self, owner: Str) -> Contract {

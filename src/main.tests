@@ -584,18 +584,18 @@ fn report_rows() -> List<Text> {
   run_command(show_report).stdout.lines().map(line => line.words().list().join(" "))
 }
 
-test "the report keeps a client's severities together, and apart from a client of the same name"
+test "the report keeps a client's severities together, and apart from a client with a name like theirs"
     with scenarios {
   on_monday("09:00", () => {
-    write_file("center.json", severities().replace("plain", "gold/high"))
-    input = open_as("A", "gold/high", "standard")
+    write_file("center.json", severities().replace("plain", "gold/low"))
+    input = open_as("A", "gold/low", "standard")
       + ["urgent", "high", "standard"].map(name => open_as(name, "gold", name)).join("")
     expect run_command(run, input: input).exit_code == 0
     expect report_rows()[3..7] == [
       "gold 2027-01 50% 1 0 0 0 no misses left",
       "gold/high 2027-01 50% 1 0 0 0 no misses left",
       "gold/urgent 2027-01 100% 1 0 0 0 no misses left",
-      "gold/high 2027-01 50% 1 0 0 0 no misses left",
+      "gold/low 2027-01 50% 1 0 0 0 no misses left",
     ]
   })
 }
