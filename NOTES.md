@@ -1,7 +1,7 @@
 # Notes
 
 ## Open questions
-- Should someone who lacks a ticket's corrected skill be able to keep it? A reskill is meant to leave the ticket with its holder, and let an offer run to its end, but rule 5 says that a ticket is only with someone who is qualified. Rule 5 is kept, so that person loses the ticket or the offer at once. Letting them carry on would need an exception to rule 5.
+None.
 
 ## Rules that must always hold
 1. My ticket's clock counts exactly my working minutes, leaving out those when a question to me was outstanding.
