@@ -823,3 +823,17 @@ test "a client can't have the name of another's severity, even if a journal uses
 test "a client's name may have a slash" with scenarios {
   expect_replay_in(experts_with_client("gold/asia"), "slash_in_name", " --report")
 }
+
+// So many of bulk's tickets, and then one of gold's.
+fn bulk_then_gold(count: Size) -> Text {
+  bulk = open_g1.replace("gold", "bulk")
+  List.filled_by(count, number => bulk.replace("G1", "B{number}")).join("") + open_g1
+}
+
+test "the last ticket of a long file is weighed with the others" with scenarios {
+  on_monday("09:00", () => {
+    write_file("center.json", experts())
+    expect run_command(run, input: bulk_then_gold(each(900, 1100))).exit_code == 0
+    expect offers_of("G1") == ["09:00 offered asha"]
+  })
+}
