@@ -837,3 +837,44 @@ test "the last ticket of a long file is weighed with the others" with scenarios 
     expect offers_of("G1") == ["09:00 offered asha"]
   })
 }
+
+fn blank_kilobytes(count: Size) -> Text { "{" ".repeat(1023)}\n".repeat(count) }
+
+type Arrival = at_first_start | at_restart | while_idle
+
+test "no offer is made while input is waiting, however much there is and whenever it comes"
+    with scenarios {
+  on_monday("09:00", () => {
+    (arrival, size) = (each(Arrival.all), each(0, 1, 63, 64, 65, 128, 300))
+    if arrival is :at_restart {
+      write_file("center.json", experts().replace(`["app",`, "["))
+      earlier = ["X", "Y"].map(id => open_as(id, "bulk", "standard")).join("")
+      expect run_command(run, input: earlier).exit_code == 0
+    }
+
+    write_file("center.json", experts())
+    worker = start_command(run)
+    if arrival is :while_idle { wait(10s) }
+    send(worker, bulk_then_gold(2).replace(open_g1, blank_kilobytes(size) + open_g1))
+    (before, _) = worker.stdout().cut_text(`"offered"`)
+    expect before.count(`"opened"`) == 3 and offers_of("G1") == ["09:00 offered asha"]
+  })
+}
+
+test "a sender who never pauses holds the offers up for five seconds" with scenarios {
+  on_monday("09:00", () => {
+    worker = start_command(run)
+    wait(each(0s, 20s))
+    worker.type_text(open("A"))
+    for tenth in 1..=52 {
+      for _ in 0..20 {
+        worker.type_text(blank_kilobytes(4))
+        wait(5ms)
+      }
+
+      if tenth < 50 { expect not worker.stdout().contains("offered") }
+    }
+
+    expect gist(worker.stdout()) == ["09:00 opened", "09:00 offered asha"]
+  })
+}
