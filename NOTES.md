@@ -66,7 +66,7 @@ Staff
 - While someone is unresponsive, a ticket that they let run out isn't offered to them again until each qualified colleague on duty has had as many chances, or the ticket's wait is up. That goes for late tickets too.
 - That wait is `accept_minutes` times the number of the ticket's offers that have run out, whoever had them, since it was last accepted. It's counted in ordinary minutes from the latest of those `taken_back` entries, through pauses and restarts. From the minute when it's up, until another offer runs out, anyone qualified, on duty and free may take the ticket.
 - A handover happens in the minute that the shift ends. The ticket keeps its deadline and the work done, and competes with the others that are waiting. If the worker was down then, it hands over when it's back, even if that shift has begun again, and `as_of` says when the shift ended.
-- Events that arrive together are weighed together. In a replay that's those of one minute, up to an `accept` of a waiting ticket that isn't refused.
+- Events that arrive together are weighed together. In `run` that's all that are waiting, and a sender of 4 KB or more at a time has 10 ms to send the next piece. Once its five seconds are up, it finishes that round of offers before it waits again. After a signal, it saves what it has read and leaves the offers to the next run. In a replay that's those of one minute, up to an `accept` of a waiting ticket that isn't refused.
 - Someone who is `away` stays so, across shifts, until `back`.
 
 Restarts and a changed config

@@ -21,6 +21,8 @@ Or run it on the real clock:
 | `history` | Prints the saved entries, of all tickets or one. It can run beside the worker. |
 | `replay` | Runs the same rules over events that each have an `at`, and saves nothing. |
 
+Before it makes offers, `run` takes in all the input that's already waiting, and confirms it as it goes. It does so for five seconds at most, so that a sender who never pauses can't stop the offers.
+
 The exit code is 1 if any line was refused, and 2 if the command couldn't go on.
 
 ## If the clock is wrong

@@ -19,6 +19,14 @@ import ./timers
 // this, a long round of them could run out before anyone saw them.
 const planning_time = 250ms
 
+// How long waiting input may hold up the offers. Without this, a sender who never pauses could
+// stop them.
+const reading_time = 5s
+
+// A shorter read than this has taken all that there was. After any other, the sender may need a
+// moment to fill its pipe again.
+const full_read_bytes = 4096
+
 // How far the machine's clock may be behind the worker's time, which stands still meanwhile.
 const max_lag_minutes = 60
 
@@ -34,11 +42,12 @@ pub fn run(take config: Config, folder: Path) -> Int {
   journal.repair()
 
   var lines = streams.LineReader.new(system.no_limit), input = List<u8>()
-  var has_ended = false, refusals = 0
+  var has_ended = false, refusals = 0, offer_by = Clock.monotonic() + reading_time
   loop {
+    patience = if 0 < input.size < full_read_bytes { 0s } else { 10ms }
     timers.advance(edit desk, now(desk))
 
-    // Events that arrive together are weighed together, and share one write to the disk.
+    // The events of one read share one write to the disk.
     while next_line(edit lines, edit input, has_ended) {
       if lines.line().trim().is_empty() { continue }
       intake.handle(edit desk, events.parse(lines.line())) catch refusal {
@@ -47,8 +56,14 @@ pub fn run(take config: Config, folder: Path) -> Int {
       }
     }
 
-    stop_at = Clock.monotonic() + planning_time
-    is_assigned = dispatch.assign_until(edit desk, () => Clock.monotonic() >= stop_at)
+    // All of the input that's waiting is weighed together.
+    var next: Stdin.read = if has_ended { :timed_out } else { glance_at_input(patience) }
+    has_paused = next is not :ok(_) | :closed and not tasks.is_canceled()
+    var is_assigned = false
+    if has_paused or Clock.monotonic() >= offer_by {
+      stop_at = Clock.monotonic() + planning_time
+      is_assigned = dispatch.assign_until(edit desk, () => Clock.monotonic() >= stop_at)
+    }
 
     // What has been read is saved and announced, even if a signal has come.
     batch = desk.take_entries()
@@ -56,9 +71,12 @@ pub fn run(take config: Config, folder: Path) -> Int {
       tasks.uncanceled(forever, () => announce(edit journal, batch))
     }
 
-    if (has_ended and is_assigned) or tasks.is_canceled() { return refusals }
+    if has_ended and is_assigned { return refusals }
+    if tasks.is_canceled() and next is not :ok(_) { return refusals }
 
-    match if is_assigned { wait_for_input(desk) } else { glance_at_input() } {
+    if is_assigned and next is :timed_out | :canceled { next = wait_for_input(desk) }
+    if is_assigned or has_paused { offer_by = Clock.monotonic() + reading_time }
+    match take next {
       :ok(bytes) => input = bytes
       :closed => has_ended = true
       :timed_out | :canceled => {}
@@ -109,9 +127,11 @@ fn sleep_until(wake_at: Moment, worker_time: Minute) {
   }
 }
 
-// Takes only what has arrived already.
-fn glance_at_input() -> Stdin.read {
-  (input, _) = tasks.race(() => Stdin.read(1 << 16), () => tasks.sleep(10ms))
+// Takes only what has arrived already, or does within this time.
+fn glance_at_input(patience: Duration) -> Stdin.read {
+  if tasks.is_canceled() { return :canceled }
+
+  (input, _) = tasks.race(() => Stdin.read(1 << 16), () => tasks.sleep(patience))
   input
 }
 
