@@ -4,28 +4,63 @@ import ./crew { Crew, follows_rules }
 import ./desk { Desk }
 import ./entries { Deferred, Offered }
 import ./forecast { Forecast }
-import ./minutes { Stamp }
+import ./minutes { Minute, Stamp }
 import ./rules
 import ./ticket { Ticket }
+
+// With more tickets than this to plan, one plan serves for a whole round of offers.
+const large_backlog = 1000
+
+// What a plan says about the next offers. It's only a heuristic, so no rule depends on it.
+pub type Advice {
+  takers: Map<Text, Text> = Map(),  // Who is to have each ticket that starts now.
+  misses: Set<Text> = Set(),
+  is_lasting: Bool = false,
+}
+
+pub fn Advice.new() -> Advice { Advice {} }
+
+fn Advice.of(forecast: Forecast, crew: Crew, now: Minute) -> Advice {
+  var advice = Advice { is_lasting: forecast.tickets.size > large_backlog }
+  for index, ticket in forecast.tickets {
+    if forecast.fates[index] is :on_time(lane, start) {
+      if start == now { advice.takers[ticket.id] = crew.members[lane].name }
+    } else {
+      advice.misses.add(ticket.id)
+    }
+  }
+
+  advice
+}
+
+// The member who is to have this ticket now, if they may.
+fn Advice.taker(self, crew: Crew, ticket: Ticket) -> Size? {
+  claim if result is some(member) { crew.is_open_to(member, ticket) }
+
+  name = try @takers.get(ticket.id)
+  taker = try crew.members.find_where(member => member.name == name)
+  if crew.may_take(taker, ticket) { taker } else { none }
+}
 
 // Makes offers until nobody who is free may take a waiting ticket.
 pub fn assign(edit desk: Desk) {
   proved require rules.is_up_to_date(desk, desk.now)
   claim rules.is_up_to_date(desk, desk.now) and rules.is_fully_assigned(desk)
 
-  if not assign_until(edit desk, () => false) { panic("nothing stops it") }
+  var advice = Advice.new()
+  if not assign_until(edit desk, edit advice, () => false) { panic("nothing stops it") }
 }
 
-// The plan is made afresh for each offer, which can be slow, so this may be stopped after any of
-// them. Returns whether it finished.
-pub fn assign_until(edit desk: Desk, should_stop: fn() -> Bool) -> Bool {
+// Planning can be slow, so this may be stopped after any offer. Returns whether it finished. To go
+// on, pass the same advice if nothing has happened since, or else a new one.
+pub fn assign_until(edit desk: Desk, edit advice: Advice, should_stop: fn() -> Bool) -> Bool {
   proved require rules.is_up_to_date(desk, desk.now)
   claim rules.is_up_to_date(desk, desk.now)
   claim if result { rules.is_fully_assigned(desk) }
 
   // The first reason is kept, because once others have the staff, a ticket is merely out of reach.
   var reasons_to_miss = Map<Text, Text>(), is_stopped = false
-  while not is_stopped and next_offer(desk, edit reasons_to_miss) is some(offered) {
+  while not is_stopped and next_offer(desk, edit advice, edit reasons_to_miss) is some(offered) {
     invariant rules.is_up_to_date(desk, desk.now)
 
     desk.decide(:offered(offered))
@@ -67,7 +102,7 @@ spec fn stands_for(candidate: Candidate, desk: Desk, ticket: Ticket) -> Bool {
     and candidate.effort == ticket.effort_left(desk.now)
 }
 
-fn next_offer(desk: Desk, edit reasons_to_miss: Map<Text, Text>) -> Offered? {
+fn next_offer(desk: Desk, edit advice: Advice, edit reasons_to_miss: Map<Text, Text>) -> Offered? {
   claim if result is some(offered) {
     rules.is_fair_offer(desk, offered.ticket, offered.staff)
   } else {
@@ -86,13 +121,13 @@ fn next_offer(desk: Desk, edit reasons_to_miss: Map<Text, Text>) -> Offered? {
     return none
   }
 
-  forecast = Forecast.of(desk, crew)
-  for index, ticket in forecast.tickets {
-    if ticket.is_deferred or reasons_to_miss.has(ticket.id) { continue }
-    if forecast.reason_to_miss(index) is some(reason) { reasons_to_miss[ticket.id] = reason }
+  if not advice.is_lasting {
+    forecast = Forecast.of(desk, crew)
+    advice = Advice.of(forecast, crew, desk.now)
+    note_misses(edit reasons_to_miss, forecast)
   }
 
-  Options { candidates, takers } = options(desk, crew, forecast)
+  Options { candidates, takers } = options(desk, crew, advice)
 
   // So the panic below never happens.
   prove not candidates.is_empty()
@@ -110,32 +145,40 @@ fn next_offer(desk: Desk, edit reasons_to_miss: Map<Text, Text>) -> Offered? {
   }
 }
 
-fn options(desk: Desk, crew: Crew, forecast: Forecast) -> Options {
+fn note_misses(edit reasons_to_miss: Map<Text, Text>, forecast: Forecast) {
+  for index, ticket in forecast.tickets {
+    if ticket.is_deferred or reasons_to_miss.has(ticket.id) { continue }
+    if forecast.reason_to_miss(index) is some(reason) { reasons_to_miss[ticket.id] = reason }
+  }
+}
+
+fn options(desk: Desk, crew: Crew, advice: Advice) -> Options {
   proved require every _, ticket in desk.tickets { crew.agrees_on(desk, ticket) }
-  proved require forecast.covers(desk)
   claim result.are_sound(desk, crew)
   claim every id, ticket in desk.tickets {
     if rules.can_start(desk, ticket) { result.has(id) }
   }
 
+  planned = forecast.tickets_to_plan(desk)
   var options = Options {}
-  for index, ticket in forecast.tickets {
+  for index, ticket in planned {
     invariant options.are_sound(desk, crew)
-    invariant every done in forecast.tickets[..index] {
+    invariant every done in planned[..index] {
       if rules.can_start(desk, done) { options.has(done.id) }
     }
 
     first_free = crew.first_free(ticket) else continue
-
-    // The plan is only a heuristic, so the person that it proposes is checked.
-    (tier, taker): (Tier, Size) = match forecast.fates[index] {
-      :on_time(lane, start) if start == desk.now and crew.may_take(lane, ticket) => (:up_next, lane)
-      :on_time(_, _) => (:on_track, first_free)
-      :out_of_reach | :crowded_out(_) | :gave_way(_, _, _) => (:expected_miss, first_free)
+    taker = advice.taker(crew, ticket)
+    tier: Tier = if advice.misses.has(ticket.id) {
+      :expected_miss
+    } else if taker is none {
+      :on_track
+    } else {
+      :up_next
     }
 
     options.candidates.push(candidate(desk, ticket, tier))
-    options.takers.push(taker)
+    options.takers.push(taker else first_free)
   }
 
   for _, ticket in desk.tickets {

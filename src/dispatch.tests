@@ -214,11 +214,12 @@ test "the plan decides a ticket's tier, but can't give it to someone unqualified
     fates: [:out_of_reach, :on_time(0, desk.now + 5)],
   }
 
-  expect options(desk, crew, forecast).candidates.map(one => one.tier)
+  expect options(desk, crew, Advice.of(forecast, crew, desk.now)).candidates.map(one => one.tier)
     == [:expected_miss, :on_track]
 
   wrong = Forecast { ..forecast, fates: [:on_time(0, desk.now), :on_time(1, desk.now)] }
-  expect options(desk, crew, wrong).takers.map(index => crew.members[index].name)
+  expect options(desk, crew, Advice.of(wrong, crew, desk.now)).takers
+      .map(index => crew.members[index].name)
     == ["asha", "asha"]
 }
 
@@ -349,9 +350,9 @@ test "stopping between offers changes none of them" {
     intake.handle(edit whole, events.parse(line.replace("ID", id).replace("SKILL", skill)))
   }
 
-  var stopped = copy whole, stops = 0
+  var stopped = copy whole, stops = 0, advice = Advice.new()
   assign(edit whole)
-  while not assign_until(edit stopped, () => true) { stops += 1 }
+  while not assign_until(edit stopped, edit advice, () => true) { stops += 1 }
   expect stopped.in_hand == whole.in_hand and stops == whole.in_hand.size
 }
 

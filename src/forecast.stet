@@ -11,19 +11,14 @@ import ./timeline { Timeline }
 pub data Forecast { tickets: List<read Ticket>, fates: List<Fate> }
 
 pub fn Forecast.of(desk: Desk, crew: Crew) -> Forecast {
-  claim result.covers(desk)
-
-  var tickets = List<read Ticket>(), late_work = Map<Text, Size>()
+  var late_work = Map<Text, Size>()
   for _, ticket in desk.tickets {
-    if not ticket.is_waiting() { continue }
-    if ticket.is_counted_late {
+    if ticket.is_waiting() and ticket.is_counted_late {
       late_work.get_or_insert(ticket.skill, 0) += ticket.effort_left(desk.now)
-    } else {
-      tickets.push(ticket)
     }
   }
 
-  tickets.sort_by_int(ticket => ticket.number)
+  tickets = tickets_to_plan(desk)
   shifts = shifts_ahead(desk, tickets)
   var lanes = crew.members.map(member => Lane {
     timeline: Timeline.of(shifts[member.person.shift]),
@@ -47,12 +42,25 @@ pub fn Forecast.of(desk: Desk, crew: Crew) -> Forecast {
   Forecast { tickets, fates: plan.make(lanes, jobs, misses_left) }
 }
 
-pub spec fn Forecast.covers(self, desk: Desk) -> Bool {
-  (every ticket in @tickets {
+// The waiting tickets that aren't late, in order of arrival.
+pub fn tickets_to_plan(desk: Desk) -> List<read Ticket> {
+  claim are_all_to_plan(result, desk)
+
+  var tickets = List<read Ticket>()
+  for _, ticket in desk.tickets {
+    if ticket.is_waiting() and not ticket.is_counted_late { tickets.push(ticket) }
+  }
+
+  tickets.sort_by_int(ticket => ticket.number)
+  tickets
+}
+
+pub spec fn are_all_to_plan(tickets: [read Ticket], desk: Desk) -> Bool {
+  (every ticket in tickets {
     identical(desk.tickets.get(ticket.id), ticket) and is_planned(ticket)
   })
     and every id, ticket in desk.tickets {
-      if is_planned(ticket) { @tickets.any(other => other.id == id) }
+      if is_planned(ticket) { tickets.any(other => other.id == id) }
     }
 }
 

@@ -878,3 +878,18 @@ test "a sender who never pauses holds the offers up for five seconds" with scena
     expect gist(worker.stdout()) == ["09:00 opened", "09:00 offered asha"]
   })
 }
+
+test "a large backlog's plan is made again after an event, and as time passes" with scenarios {
+  on_monday("09:00", () => {
+    write_file("center.json", experts())
+    worker = start_command(run)
+    send(worker, bulk_then_gold(1100))
+    send(worker, open_g1.replace(`"G1"`, `"LONG","effort_minutes":91`))
+    send(worker, `{"type":"finish","ticket":"B0"}` + "\n")
+    expect gist(run_command("history --data data LONG").stdout).last() == "09:00 deferred"
+
+    // Nobody accepts G1, and after 09:30 it can't be on time.
+    wait(45m)
+    expect gist(run_command("history --data data G1").stdout).last() == "09:40 deferred"
+  })
+}

@@ -43,13 +43,17 @@ pub fn run(take config: Config, folder: Path) -> Int {
 
   var lines = streams.LineReader.new(system.no_limit), input = List<u8>()
   var has_ended = false, refusals = 0, offer_by = Clock.monotonic() + reading_time
+  var advice = dispatch.Advice.new()
   loop {
     patience = if 0 < input.size < full_read_bytes { 0s } else { 10ms }
-    timers.advance(edit desk, now(desk))
+    minute = now(desk)
+    if minute > desk.now { advice = dispatch.Advice.new() }
+    timers.advance(edit desk, minute)
 
     // The events of one read share one write to the disk.
     while next_line(edit lines, edit input, has_ended) {
       if lines.line().trim().is_empty() { continue }
+      advice = dispatch.Advice.new()
       intake.handle(edit desk, events.parse(lines.line())) catch refusal {
         intake.refuse(edit desk, lines.number, refusal)
         refusals += 1
@@ -62,7 +66,8 @@ pub fn run(take config: Config, folder: Path) -> Int {
     var is_assigned = false
     if has_paused or Clock.monotonic() >= offer_by {
       stop_at = Clock.monotonic() + planning_time
-      is_assigned = dispatch.assign_until(edit desk, () => Clock.monotonic() >= stop_at)
+      is_assigned =
+        dispatch.assign_until(edit desk, edit advice, () => Clock.monotonic() >= stop_at)
     }
 
     // What has been read is saved and announced, even if a signal has come.

@@ -1,8 +1,8 @@
 #!/usr/bin/env python3
-"""Checks that the built worker, $PROGRAM, still listens while it has a minute's planning to do."""
+"""Checks that the built worker, $PROGRAM, still listens during a long round of offers."""
 import json, os, random, signal, subprocess, threading
 
-TICKETS, STAFF = 10_000, 300
+TICKETS, STAFF = 10_000, 2_000
 rng = random.Random(1)
 always = {"zone": "UTC", "hours": ["mon-sun 00:00-24:00"]}
 run = [os.environ["PROGRAM"], "run", "--config", "center.json", "--data", "data"]
