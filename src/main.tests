@@ -893,3 +893,7 @@ test "a large backlog's plan is made again after an event, and as time passes" w
     expect gist(run_command("history --data data G1").stdout).last() == "09:40 deferred"
   })
 }
+
+test "a contract's last miss isn't spent for a ticket that's given up too" with scenarios {
+  expect_replay_in(example.utf8_lossy(), "last_miss", " --report")
+}
