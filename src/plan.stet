@@ -37,6 +37,11 @@ type Planner {
 
 // Returns each job's fate.
 pub fn make(lanes: [Lane], jobs: [Job], misses_left: [Int]) -> List<Fate> {
+  // No job is given up for one that's given up too.
+  claim every fate in result {
+    if fate is :gave_way(_, to, _) { result.get(to) is some(:on_time(_, _)) }
+  }
+
   var planner = Planner {
     lanes,
     jobs,

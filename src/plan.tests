@@ -1,3 +1,4 @@
+import random
 import ./calendar { Span }
 
 fn lanes(count: Size) -> List<Lane> {
@@ -113,4 +114,40 @@ test "a longer ticket isn't given up unless that makes room" {
   // The shift ends soon, so the last job has to start long before it's due.
   urgent = Job { ..job(0, 10, 100), start_by: 5, safe_start_by: 5 }
   expect kept(make(lanes(1), [job(0, 20, 40), job(0, 20, 40), urgent], [0])) == [true, true, false]
+}
+
+// Up to ten jobs of three contracts, which are too many for this team.
+fn backlog(edit rng: random.Rng, team: Size) -> List<Job> {
+  List.filled_by(3 + rng.below(8), _ => {
+    qualified = List.filled_by(team, lane => Size(lane)).filter(_ => rng.below(4) > 0)
+    job(rng.below(3), 1 + rng.below(12), 4 + rng.below(12), qualified)
+  })
+}
+
+test "a job only gives way to one that's kept, and only if no queue has room for it" {
+  var rng = random.new(each(0..10))
+  for _ in 0..300 {
+    team = 1 + rng.below(3)
+    jobs = backlog(edit rng, team)
+    fates = make(lanes(team), jobs, [0, rng.below(3), rng.below(5)])
+    var queues = List.filled(team, List<(Int, Job)>())
+    for index, fate in fates {
+      if fate is :gave_way(_, to, _) { expect fates[to] is :on_time(_, _) }
+      if fate is :on_time(lane, start) { queues[lane].push((start, jobs[index])) }
+    }
+
+    for index, lost in jobs {
+      if fates[index] is :on_time(_, _) { continue }
+      expect not lost.lanes.any(lane => has_room(queues[lane], lost))
+    }
+  }
+}
+
+// Whether a job can go before, between or after these, which have their starts, with none late.
+fn has_room(queue: [(Int, Job)], added: Job) -> Bool {
+  places = queue.map(((start, _)) => start) + [queue.sum(((_, one)) => one.effort)]
+  places.any(at => {
+    at + added.effort <= added.due
+      and queue.all(((start, one)) => start < at or start + added.effort + one.effort <= one.due)
+  })
 }
