@@ -19,6 +19,7 @@ None.
 13. Every ticket, and every miss, counts toward exactly one promise.
 14. Correcting a ticket's skill never changes its clock, its deadline or the promise that it counts toward.
 15. A ticket's corrected skill and estimate survive a restart.
+16. No ticket is given up for one that the same plan gives up too.
 
 ## Other rules
 Time

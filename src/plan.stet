@@ -64,7 +64,8 @@ pub fn make(lanes: [Lane], jobs: [Job], misses_left: [Int]) -> List<Fate> {
 
   reachable.sort_by(index => (jobs[index].due, planner.misses_left[jobs[index].contract]))
   for job in reachable { planner.add(job) }
-  planner.into_fates()
+  planner.reinstate(reachable)
+  with_final_reasons(jobs, planner.into_fates())
 }
 
 fn Planner.add(edit self, job: Size) {
@@ -82,13 +83,17 @@ fn Planner.add(edit self, job: Size) {
 
 // Estimates are often wrong, so a job that's planned to the last minute is as likely late as not.
 // A contract with more than twice as much to spare takes that risk in its place.
+const margin_factor = 2
+
+fn is_owed_margin(spare: Int, their_spare: Int) -> Bool { their_spare > margin_factor * spare }
+
 fn Planner.room_for_safety(self, job: Size) -> Sacrifice? {
   Job { lanes, safe_start_by, .. } = @jobs[job]
   soonest = try lanes.filter_map(lane => @start(job, lane, @lanes[lane].busy)).min()
   by = max(safe_start_by else soonest, soonest)
   if lanes.any(lane => @starts_by(by, lane, @loads[lane])) { return none }
 
-  cheapest(lanes.filter_map(lane => @sacrifice_richer(lane, by, 2 * @spare(job))))
+  cheapest(lanes.filter_map(lane => @sacrifice_richer(lane, by, margin_factor * @spare(job))))
 }
 
 fn cheapest(options: [Sacrifice]) -> Sacrifice? {
@@ -230,6 +235,92 @@ fn Planner.sacrifice_longer(self, job: Size, lane: Size) -> Sacrifice? {
   if not @fits(job, lane, @loads[lane] - minutes) { return none }
 
   Sacrifice { lane, jobs: [other], least_spare: @spare(other), minutes }
+}
+
+// A job may have been given up for one that has since been given up too, or moved. So each gets
+// another chance, and those whose contracts have the least to spare get theirs first.
+fn Planner.reinstate(edit self, reachable: [Size]) {
+  var lost = reachable.filter(job => @fates[job] is :crowded_out(_) | :gave_way(_, _, _))
+  if lost.is_empty() { return }
+
+  lost.sort_by(job => (@spare_if_kept(job), @jobs[job].effort))
+  var places = List.filled_by(@lanes.size, lane => @places(lane))
+  for job in lost {
+    for lane in @jobs[job].lanes {
+      position = @free_place(job, lane, places[lane]) else continue
+      @queues[lane].insert(position, job)
+      @loads[lane] += @jobs[job].effort
+      @misses_left[@jobs[job].contract] += 1
+      places[lane] = @places(lane)
+      break
+    }
+  }
+}
+
+fn Planner.spare_if_kept(self, lost: Size) -> Int { max(@misses_left[@jobs[lost].contract] + 1, 0) }
+
+// A place in a queue has `load` before it, and the jobs after it can wait for `room` more minutes.
+data Place { load: Size, room: Int }
+
+// The place before each job in a lane's queue, and the one at its end.
+fn Planner.places(self, lane: Size) -> List<Place> {
+  var load = @loads[lane], room = Int.max_value()
+  var places: List<Place> = [Place { load, room }]
+  for job in reverse @queues[lane] {
+    start_by = @jobs[job].start_by else panic("a queued job can be on time")
+    load -= @jobs[job].effort
+    room = min(room, @lanes[lane].timeline.greatest_load(start_by) - load)
+    places.push(Place { load, room })
+  }
+
+  places.reverse()
+  places
+}
+
+// Where a lost job can go without making another late, or taking a margin that it has to leave.
+fn Planner.free_place(self, job: Size, lane: Size, places: [Place]) -> Size? {
+  Job { effort, due, .. } = @jobs[job]
+  var position = places.partition_point(place => place.room < effort)
+  if not @fits(job, lane, places[position].load) { return none }
+
+  for at in position..@queues[lane].size {
+    other = @queues[lane][at]
+    needs_margin = is_owed_margin(@spare(other), @spare_if_kept(job))
+      and not (@jobs[other].safe_start_by is some(by)
+        and @starts_by(by, lane, places[at].load + effort))
+    if not needs_margin and @jobs[other].due > due { continue }
+    if @fits(job, lane, places[at + 1].load) {
+      position = at + 1
+    } else if needs_margin {
+      return none
+    }
+  }
+
+  position
+}
+
+// A job that gave way to one that gave way in turn has really made room for the last in that chain.
+fn with_final_reasons(jobs: [Job], fates: [Fate]) -> List<Fate> {
+  claim every fate in result {
+    if fate is :gave_way(_, to, _) { result.get(to) is some(:on_time(_, _)) }
+  }
+
+  List.filled_by(fates.size, job => final_reason(jobs, fates, job))
+}
+
+fn final_reason(jobs: [Job], fates: [Fate], job: Size) -> Fate {
+  claim (result is :on_time(_, _)) == (fates[job] is :on_time(_, _))
+  claim if result is :gave_way(_, to, _) { fates.get(to) is some(:on_time(_, _)) }
+
+  :gave_way(spare, _, _) = fates[job] else return fates[job]
+  var link = job
+  while fates[link] is :gave_way(_, to, their_spare) {
+    is_preferred = (their_spare, jobs[to].effort) < (spare, jobs[job].effort)
+    if fates[to] is :on_time(_, _) and is_preferred { return :gave_way(spare, to, their_spare) }
+    link = to
+  }
+
+  :crowded_out(spare)
 }
 
 fn Planner.into_fates(take self) -> List<Fate> {

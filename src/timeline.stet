@@ -30,6 +30,18 @@ pub fn Timeline.start_after(self, load: Size) -> Minute? {
   none
 }
 
+// The most minutes of other work that can come first, if new work is to start by this time. It's
+// negative if no work can start by then.
+pub fn Timeline.greatest_load(self, start_by: Minute) -> Int {
+  var total = 0
+  for span in @spans {
+    if span.from > start_by { break }
+    total += min(span.to, start_by + 1) - span.from
+  }
+
+  total - 1
+}
+
 // The last minute at which this much work can start, and still be done by `due`.
 pub fn Timeline.latest_start(self, effort: Size, due: Minute) -> Minute? {
   var left: Int = effort
@@ -48,6 +60,7 @@ test "work skips the gaps" {
     Timeline.of([Span { from: 50, to: 60 }, Span { from: 10, to: 20 }, Span { from: 15, to: 30 }])
   expect timeline.start_after(19) == 29 and timeline.start_after(20) == 50
   expect timeline.start_after(30) is none
+  expect [9, 10, 29, 49, 50].map(by => timeline.greatest_load(by)) == [-1, 0, 19, 19, 20]
   expect timeline.latest_start(5, 55) == 50 and timeline.latest_start(6, 55) == 29
   expect timeline.latest_start(20, 40) == 10 and timeline.latest_start(21, 40) is none
 }
