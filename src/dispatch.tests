@@ -1,3 +1,4 @@
+import random
 import ./config
 import ./events
 import ./helpers { example, utc }
@@ -414,4 +415,29 @@ test "a reskilled ticket may be deferred afresh" {
   expect decisions(story[..] + there_and_back + ["09:03 open N thames network"])
       .filter(line => line.contains("C "))
     == ["09:00 C deferred", "09:03 C deferred"]
+}
+
+test "in one round of offers, no ticket gives way to one that's deferred too" {
+  var rng = random.new(each(0..10))
+  var empty = Desk.new(config.parse(example.replace(two_on_billing[0].0, two_on_billing[0].1)))
+  timers.advance(edit empty, utc("2027-01-11 10:00"))
+  for _ in 0..300 {
+    var desk = copy empty
+    for number in 0..4 + rng.below(8) {
+      (client, skill) =
+        (["thames", "rhein"][rng.below(2)], ["billing", "network"][rng.below(4) / 3])
+      line = "\{\"type\":\"open\",\"ticket\":\"{number}.\",\"client\":\"{client}\",\"skill\":\"{skill}\","
+        + "\"effort_minutes\":{10 + rng.below(90)},\"at\":\"{Stamp { minute: desk.now - rng.below(60) }}\"}"
+      intake.handle(edit desk, events.parse(line))
+    }
+
+    assign(edit desk)
+    deferrals = desk.take_entries().filter_map(entry => {
+      if entry.fact.value is :deferred(deferred) { deferred } else { none }
+    })
+
+    for lost in deferrals {
+      expect not deferrals.any(other => other.reason.starts_with("gives way to {lost.ticket}"))
+    }
+  }
 }
