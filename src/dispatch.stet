@@ -58,20 +58,21 @@ pub fn assign_until(edit desk: Desk, edit advice: Advice, should_stop: fn() -> B
   claim rules.is_up_to_date(desk, desk.now)
   claim if result { rules.is_fully_assigned(desk) }
 
-  // The first reason is kept, because once others have the staff, a ticket is merely out of reach.
-  var reasons_to_miss = Map<Text, Text>(), is_stopped = false
-  while not is_stopped and next_offer(desk, edit advice, edit reasons_to_miss) is some(offered) {
+  var deferrals = Map<Text, Deferral>(), is_stopped = false
+  while not is_stopped and next_offer(desk, edit advice, edit deferrals) is some(offered) {
     invariant rules.is_up_to_date(desk, desk.now)
 
     desk.decide(:offered(offered))
     is_stopped = should_stop()
   }
 
-  for id, reason in reasons_to_miss {
+  for id, deferral in deferrals {
     invariant is_stopped or rules.is_fully_assigned(desk)
     invariant rules.is_up_to_date(desk, desk.now)
 
-    if desk.tickets[id].is_waiting() { desk.decide(:deferred(Deferred { ticket: id, reason })) }
+    if desk.tickets[id].is_waiting() {
+      desk.decide(:deferred(Deferred { ticket: id, reason: deferral.reason }))
+    }
   }
 
   not is_stopped
@@ -102,7 +103,7 @@ spec fn stands_for(candidate: Candidate, desk: Desk, ticket: Ticket) -> Bool {
     and candidate.effort == ticket.effort_left(desk.now)
 }
 
-fn next_offer(desk: Desk, edit advice: Advice, edit reasons_to_miss: Map<Text, Text>) -> Offered? {
+fn next_offer(desk: Desk, edit advice: Advice, edit deferrals: Map<Text, Deferral>) -> Offered? {
   claim if result is some(offered) {
     rules.is_fair_offer(desk, offered.ticket, offered.staff)
   } else {
@@ -124,7 +125,7 @@ fn next_offer(desk: Desk, edit advice: Advice, edit reasons_to_miss: Map<Text, T
   if not advice.is_lasting {
     forecast = Forecast.of(desk, crew)
     advice = Advice.of(forecast, crew, desk.now)
-    note_misses(edit reasons_to_miss, forecast)
+    update_deferrals(edit deferrals, forecast, advice.misses)
   }
 
   Options { candidates, takers } = options(desk, crew, advice)
@@ -145,10 +146,19 @@ fn next_offer(desk: Desk, edit advice: Advice, edit reasons_to_miss: Map<Text, T
   }
 }
 
-fn note_misses(edit reasons_to_miss: Map<Text, Text>, forecast: Forecast) {
+data Deferral { reason: Text, gives_way_to: Text? }
+
+// The first reason is kept, because once others have the staff, a ticket is merely out of reach.
+// But it no longer holds if a later plan keeps the ticket, or gives up the one that it names.
+fn update_deferrals(edit deferrals: Map<Text, Deferral>, forecast: Forecast, misses: Set<Text>) {
+  deferrals.retain((id, deferral) => {
+    misses.has(id) and not (deferral.gives_way_to is some(other) and misses.has(other))
+  })
+
   for index, ticket in forecast.tickets {
-    if ticket.is_deferred or reasons_to_miss.has(ticket.id) { continue }
-    if forecast.reason_to_miss(index) is some(reason) { reasons_to_miss[ticket.id] = reason }
+    if ticket.is_deferred or deferrals.has(ticket.id) { continue }
+    reason = forecast.reason_to_miss(index) else continue
+    deferrals[ticket.id] = Deferral { reason, gives_way_to: forecast.gives_way_to(index) }
   }
 }
 

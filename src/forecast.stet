@@ -173,6 +173,10 @@ fn misses_left_ahead(desk: Desk, doomed: [read Ticket], ticket: Ticket) -> Int {
   )
 }
 
+pub fn Forecast.gives_way_to(self, index: Size) -> Text? {
+  if @fates[index] is :gave_way(_, to, _) { @tickets[to].id } else { none }
+}
+
 // Why a ticket is expected to be late, or none if it isn't.
 pub fn Forecast.reason_to_miss(self, index: Size) -> Text? {
   promise = @tickets[index].promise_name()
