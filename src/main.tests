@@ -897,3 +897,30 @@ test "a large backlog's plan is made again after an event, and as time passes" w
 test "a contract's last miss isn't spent for a ticket that's given up too" with scenarios {
   expect_replay_in(example.utf8_lossy(), "last_miss", " --report")
 }
+
+test "a pressing ticket goes to someone who stays, even if its last worker is free" with scenarios {
+  overlapping = example
+    .replace("18:00-02:00", "16:00-02:00")
+    .replace("60,\n      \"within_hours\": 2", "60,\n      \"within_hours\": 16")
+  expect_replay_in(overlapping.utf8_lossy(), each("leaving", "last_worker_leaving"), " --report")
+}
+
+test "before a change of shift, the miss falls on the contract that can afford it" with scenarios {
+  expect_replay_in(example.utf8_lossy(), "change_of_shift", " --report")
+}
+
+test "the report foresees a miss after a change of shift, as if one shift ran on" with scenarios {
+  with_tool(() => {
+    one_shift =
+      example.replace("10:00-18:00", "10:00-02:00").replace(`["billing", "network"]`, "[]")
+    write_file("center.json", if each(true, false) { one_shift[..] } else { example })
+    until_1130 = case_file("change_of_shift.jsonl").lines()[..7].join("\n")
+    report = run_command("replay --config center.json --report", input: until_1130).stdout
+    expect report.lines()[7..] == [
+      "T1      thames  billing    0/120  2027-01-11T13:30:00Z  offered to asha",
+      "T2      thames  billing    0/120  2027-01-11T13:30:00Z  waiting",
+      "R       rhein   billing   30/120  2027-01-11T13:00:00Z  waiting, expected to be late: "
+        + "gives way to T2: rhein can afford 1 miss, and thames has no misses to spare",
+    ]
+  })
+}

@@ -1,0 +1,10 @@
+{"type":"open","ticket":"T","client":"thames","skill":"billing","at":"2027-01-11T10:00:00Z"}
+{"type":"accept","ticket":"T","staff":"asha","at":"2027-01-11T10:00:00Z"}
+{"type":"ask","ticket":"T","at":"2027-01-11T10:05:00Z"}
+{"type":"answer","ticket":"T","at":"2027-01-11T12:20:00Z"}
+{"type":"open","ticket":"R","client":"rhein","skill":"billing","at":"2027-01-11T12:20:00Z","effort_minutes":240}
+{"type":"accept","ticket":"T","staff":"chitra","at":"2027-01-11T12:20:00Z"}
+{"type":"accept","ticket":"R","staff":"asha","at":"2027-01-11T12:20:00Z"}
+{"type":"finish","ticket":"T","at":"2027-01-11T13:15:00Z"}
+{"type":"accept","ticket":"R","staff":"chitra","at":"2027-01-11T13:15:00Z"}
+{"type":"finish","ticket":"R","at":"2027-01-11T17:05:00Z"}
