@@ -1,0 +1,211 @@
+// Plays small afternoons in which offers are accepted at once and estimates are true. A search of
+// all the offers that the rules allow says whether every promise could have been kept. It calls
+// none of the code that it judges.
+import random
+import ./config
+import ./desk { Desk }
+import ./dispatch
+import ./events
+import ./helpers { utc }
+import ./intake
+import ./minutes { Stamp }
+import ./timers
+
+// Times are in minutes after noon. Every ticket is due before midnight.
+const noon = utc("2027-01-11 12:00")
+const midnight = 12 * 60
+
+data Person { from: Int = 0, to: Int = midnight, skills: Text = "x" }
+
+// Gold may miss nothing, and bulk half of its tickets.
+data Case { is_gold: Bool, skill: Text, effort: Int, due: Int }
+
+// `finished` is how many of bulk's tickets were on time before noon.
+data Afternoon { staff: List<Person>, cases: List<Case>, finished: Int = 0 }
+
+type Kind =
+  | overlapping  // One person is leaving, and the other is there already.
+  | following    // One person comes when the other leaves.
+
+fn draw(edit rng: random.Rng, kind: Kind) -> Afternoon {
+  change = 5 + 5 * rng.below(18)
+  var staff: List<Person> = match kind {
+    :overlapping => [Person { to: change }, Person {}]
+    :following => [Person { to: change }, Person { from: change }]
+  }
+
+  rng.shuffle(edit staff)
+  cases = List.filled_by(2 + rng.below(5), number => {
+    effort = 10 + 10 * rng.below(if rng.below(4) == 0 { 24 } else { 8 })
+    slack = 10 * rng.below(if rng.below(4) == 0 { 45 } else { 15 })
+    Case { is_gold: rng.below(2) == 0, skill: "x", effort, due: effort + slack + number }
+  })
+
+  Afternoon { staff, cases, finished: rng.below(8) }
+}
+
+fn calendar(hours: Str) -> Text { `{"zone":"UTC","hours":["HOURS"]}`.replace("HOURS", hours) }
+
+fn time_of_day(time: Int) -> Text { "{12 + time / 60}:{(time % 60).zero_pad(2)}" }
+
+fn Afternoon.center(self) -> Text {
+  var shifts = List<Text>(), staff = List<Text>()
+  for number, person in @staff {
+    hours = "mon {time_of_day(person.from)}-{time_of_day(person.to)}"
+    skills = person.skills.words().map(skill => "\"{skill}\"").join(",")
+    shifts.push("\"{number}\":{calendar(hours)}")
+    staff.push("\"{number}\":\{\"shift\":\"{number}\",\"skills\":[{skills}]}")
+  }
+
+  terms = "\"within_hours\":24,\"calendar\":{calendar("mon-sun 00:00-24:00")}"
+  `{"accept_minutes":10,"late_share":25,"skills":{"x":1,"y":1,"z":1},`
+    + "\"clients\":\{\"gold\":\{\"share\":100,{terms}},\"bulk\":\{\"share\":50,{terms}}},"
+    + "\"shifts\":\{{shifts.join(",")}},\"staff\":\{{staff.join(",")}}}"
+}
+
+fn tell(edit desk: Desk, kind: Str, id: Str, fields: Str = "") {
+  intake.handle(edit desk, events.parse("\{\"type\":\"{kind}\",\"ticket\":\"{id}\"{fields}}"))
+}
+
+fn Afternoon.desk_at_noon(self) -> Desk {
+  var desk = Desk.new(config.parse(@center()))
+  timers.advance(edit desk, noon)
+  for number in 0..@finished {
+    tell(edit desk, "open", "F{number}", `,"client":"bulk","skill":"x"`)
+    tell(edit desk, "finish", "F{number}")
+  }
+
+  for number, one in @cases {
+    client = if one.is_gold { "gold" } else { "bulk" }
+    fields = ",\"client\":\"{client}\",\"skill\":\"{one.skill}\",\"effort_minutes\":{one.effort}"
+    opened = Stamp { minute: noon + one.due - 24 * 60 }
+    tell(edit desk, "open", "{number}", "{fields},\"at\":\"{opened}\"")
+  }
+
+  desk
+}
+
+data Outcome { misses: Int, is_promise_broken: Bool, offers: Set<Text> }
+
+// What the worker makes of the afternoon.
+fn Afternoon.play(self) -> Outcome {
+  var desk = @desk_at_noon(), offers = Set<Text>()
+  while not desk.tickets.is_empty() and desk.now < noon + midnight {
+    dispatch.assign(edit desk)
+    var next: Int = noon + midnight
+    for staff, id in copy desk.in_hand {
+      next = min(next, desk.now + desk.tickets[id].effort_left(desk.now))
+      if desk.tickets[id].hold?.is_accepted == true { continue }
+      offers.add("{id} to {staff} at {desk.now - noon}")
+      tell(edit desk, "accept", id, ",\"staff\":\"{staff}\"")
+    }
+
+    timers.advance(edit desk, min(timers.next_due(desk) else next, next))
+    for id, ticket in copy desk.tickets {
+      if ticket.minutes_worked(desk.now) == ticket.effort { tell(edit desk, "finish", id) }
+    }
+  }
+
+  standings = desk.standings.values()
+  is_promise_broken = standings.any(standing => standing.misses_left() < 0)
+  Outcome { misses: standings.sum(standing => standing.missed), is_promise_broken, offers }
+}
+
+// A point in the search: each case's work left, and the case that each person has.
+data State { time: Int, left: List<Int>, hands: List<Int?> }
+
+fn Afternoon.start(self) -> State {
+  State { time: 0, left: @cases.map(one => one.effort), hands: List.filled(@staff.size, none) }
+}
+
+fn Person.serves(self, one: Case, time: Int) -> Bool {
+  @from <= time < @to and @skills.contains(one.skill)
+}
+
+// In so small a team, a skill's late share is one person.
+fn Afternoon.is_owed(self, state: State, one: Case) -> Bool {
+  for number, person in @staff {
+    held = @cases[state.hands[number] else continue]
+    counts = held.due < state.time and (held.skill == one.skill or held.due <= one.due)
+    if counts and person.serves(one, state.time) { return false }
+  }
+
+  one.due < state.time
+}
+
+// Each case and person that the next offer may have.
+fn Afternoon.allowed_offers(self, state: State) -> List<(Int, Int)> {
+  var offers = List<(Int, Int)>()
+  for index, one in @cases {
+    if state.left[index] == 0 or state.hands.has(index) { continue }
+    for number, person in @staff {
+      if state.hands[number] is none and person.serves(one, state.time) {
+        offers.push((index, number))
+      }
+    }
+  }
+
+  owed = offers.filter(((index, _)) => @is_owed(state, @cases[index]))
+  in_time = offers.filter(((index, _)) => @cases[index].due >= state.time)
+  if owed.is_empty() and not in_time.is_empty() { return in_time }
+
+  late = if owed.is_empty() { offers } else { owed }
+  late.filter(((index, _)) => late.all(((other, _)) => @cases[index].due <= @cases[other].due))
+}
+
+// Works until someone finishes, comes or goes.
+fn Afternoon.work(self, take state: State) -> State {
+  var next = midnight
+  for number, person in @staff {
+    for edge in [person.from, person.to] {
+      if edge > state.time { next = min(next, edge) }
+    }
+
+    if state.hands[number] is some(held) { next = min(next, state.time + state.left[held]) }
+  }
+
+  for number, person in @staff {
+    held = state.hands[number] else continue
+    state.left[held] -= next - state.time
+    if state.left[held] == 0 or next == person.to { state.hands[number] = none }
+  }
+
+  State { ..state, time: next }
+}
+
+// Whether some offers from here on keep both promises, if the cases in `missed` are late.
+fn Afternoon.can_keep_promises(self, state: State, take missed: Set<Int> = Set()) -> Bool {
+  for index, one in @cases {
+    if state.left[index] == 0 or state.time + state.left[index] <= one.due { continue }
+    if one.is_gold { return false }
+    missed.add(index)
+  }
+
+  if missed.size > (@finished + @cases.count(one => not one.is_gold)) / 2 { return false }
+  if state.left.sum() == 0 or state.time == midnight { return true }
+
+  offers = @allowed_offers(state)
+  if offers.is_empty() { return @can_keep_promises(@work(state), missed) }
+
+  offers.any(((index, person)) => {
+    var after = copy state
+    after.hands[person] = index
+    @can_keep_promises(after, missed)
+  })
+}
+
+// In how many of 1,000 afternoons a promise is broken, though both could have been kept.
+fn needless_breaches(kind: Kind) -> Int {
+  var rng = random.new(1)
+  List.filled_by(1000, _ => draw(edit rng, kind)).count(afternoon => {
+    afternoon.play().is_promise_broken and afternoon.can_keep_promises(afternoon.start())
+  })
+}
+
+test "where shifts overlap, no promise is broken needlessly" {
+  expect needless_breaches(:overlapping) == 0
+}
+
+test "where one shift follows another, no promise is broken needlessly" {
+  expect needless_breaches(:following) == 0
+}
