@@ -1,6 +1,6 @@
 // The time ahead in which a person, or anyone of a group, is at work.
 import ./calendar { Span }
-import ./minutes { Minute }
+import ./minutes { Minute, end_of_time }
 
 // The spans are in order, and don't overlap.
 pub type Timeline { spans: List<Span> }
@@ -17,6 +17,12 @@ pub fn Timeline.of(take spans: List<Span>) -> Timeline {
   }
 
   Timeline { spans: merged }
+}
+
+// Whether this minute is at work, and when that next changes.
+pub fn Timeline.state_at(self, at: Minute) -> (Bool, Minute) {
+  span = @spans.get(@spans.partition_point(past => past.to <= at)) else return (false, end_of_time)
+  if span.from <= at { (true, span.to) } else { (false, span.from) }
 }
 
 // When new work can start, if this many minutes of other work come first.
@@ -60,6 +66,7 @@ test "work skips the gaps" {
     Timeline.of([Span { from: 50, to: 60 }, Span { from: 10, to: 20 }, Span { from: 15, to: 30 }])
   expect timeline.start_after(19) == 29 and timeline.start_after(20) == 50
   expect timeline.start_after(30) is none
+  expect timeline.state_at(29) == (true, 30) and timeline.state_at(30) == (false, 50)
   expect [9, 10, 29, 49, 50].map(by => timeline.greatest_load(by)) == [-1, 0, 19, 19, 20]
   expect timeline.latest_start(5, 55) == 50 and timeline.latest_start(6, 55) == 29
   expect timeline.latest_start(20, 40) == 10 and timeline.latest_start(21, 40) is none
