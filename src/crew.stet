@@ -153,6 +153,8 @@ fn Member.fills_share(self, skill: Str, queue_time: Minute) -> Bool {
     and @person.skills.has(skill)
 }
 
+pub fn Crew.free_count(self) -> Size { @members.count(member => member.is_free()) }
+
 const nobody = Team {}
 
 pub fn Crew.team(self, skill: Str) -> read Team { @teams.get(skill) else nobody }

@@ -8,8 +8,9 @@ import ./minutes { Minute, Stamp }
 import ./rules
 import ./ticket { Ticket }
 
-// With more tickets than this to plan, one plan serves for a whole round of offers.
+// With more tickets than this to plan, or more people free, one plan serves for a round of offers.
 const large_backlog = 1000
+const large_round = 10
 
 // What a plan says about the next offers. It's only a heuristic, so no rule depends on it.
 pub type Advice {
@@ -21,7 +22,9 @@ pub type Advice {
 pub fn Advice.new() -> Advice { Advice {} }
 
 fn Advice.of(forecast: Forecast, crew: Crew, now: Minute) -> Advice {
-  var advice = Advice { is_lasting: forecast.tickets.size > large_backlog }
+  is_lasting = forecast.tickets.size > large_backlog
+    or min(forecast.tickets.size, crew.free_count()) > large_round
+  var advice = Advice { is_lasting }
   for index, ticket in forecast.tickets {
     if forecast.fates[index] is :on_time(lane, start) {
       if start == now { advice.takers[ticket.id] = crew.members[lane].name }

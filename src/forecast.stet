@@ -1,9 +1,14 @@
 // Puts the desk to the planner, and explains its answer.
+part staging
+
 import ./calendar { Span }
 import ./choice
 import ./crew { Crew }
 import ./desk { Desk, Period }
+import ./minutes { Minute }
 import ./plan { Fate, Job, Lane }
+import ./rehearsal { Scene }
+import ./revision
 import ./ticket { Ticket }
 import ./timeline { Timeline }
 
@@ -11,6 +16,11 @@ import ./timeline { Timeline }
 pub data Forecast { tickets: List<read Ticket>, fates: List<Fate> }
 
 pub fn Forecast.of(desk: Desk, crew: Crew) -> Forecast {
+  // Rule 16. No ticket is given up for one that's given up too.
+  claim every fate in result.fates {
+    if fate is :gave_way(_, to, _) { result.fates.get(to) is some(:on_time(_, _)) }
+  }
+
   var late_work = Map<Text, Size>()
   for _, ticket in desk.tickets {
     if ticket.is_waiting() and ticket.is_counted_late {
@@ -27,8 +37,22 @@ pub fn Forecast.of(desk: Desk, crew: Crew) -> Forecast {
 
   reserve_late_share(edit lanes, desk, crew, late_work)
 
+  doomed = overrunning(desk, crew)
+  (contracts, misses_left) = allowances(desk, doomed, tickets)
+  jobs = jobs_of(desk, crew, tickets, contracts, shifts)
+  draft = Forecast { tickets, fates: plan.make(lanes, jobs, misses_left) }
+  fates = draft.revised(desk, crew, doomed) else return draft
+  Forecast { ..draft, fates: plan.with_final_reasons(jobs, fates) }
+}
+
+fn jobs_of(
+  desk: Desk,
+  crew: Crew,
+  tickets: [read Ticket],
+  contracts: [Size],
+  shifts: Map<Text, List<Span>>,
+) -> List<Job> {
   cover = cover_of(crew, tickets, shifts)
-  (contracts, misses_left) = allowances(desk, overrunning(desk, crew), tickets)
   var jobs = List<Job>()
   for index, ticket in tickets {
     contract = contracts[index]
@@ -39,7 +63,7 @@ pub fn Forecast.of(desk: Desk, crew: Crew) -> Forecast {
     jobs.push(Job { effort, due, start_by, safe_start_by, lanes: crew.eligible(ticket), contract })
   }
 
-  Forecast { tickets, fates: plan.make(lanes, jobs, misses_left) }
+  jobs
 }
 
 // The waiting tickets that aren't late, in order of arrival.

@@ -85,7 +85,7 @@ fn Planner.add(edit self, job: Size) {
 // A contract with more than twice as much to spare takes that risk in its place.
 const margin_factor = 2
 
-fn is_owed_margin(spare: Int, their_spare: Int) -> Bool { their_spare > margin_factor * spare }
+pub fn is_owed_margin(spare: Int, their_spare: Int) -> Bool { their_spare > margin_factor * spare }
 
 fn Planner.room_for_safety(self, job: Size) -> Sacrifice? {
   Job { lanes, safe_start_by, .. } = @jobs[job]
@@ -300,7 +300,7 @@ fn Planner.free_place(self, job: Size, lane: Size, places: [Place]) -> Size? {
 }
 
 // A job that gave way to one that gave way in turn has really made room for the last in that chain.
-fn with_final_reasons(jobs: [Job], fates: [Fate]) -> List<Fate> {
+pub fn with_final_reasons(jobs: [Job], fates: [Fate]) -> List<Fate> {
   claim every fate in result {
     if fate is :gave_way(_, to, _) { result.get(to) is some(:on_time(_, _)) }
   }
@@ -313,8 +313,11 @@ fn final_reason(jobs: [Job], fates: [Fate], job: Size) -> Fate {
   claim if result is :gave_way(_, to, _) { fates.get(to) is some(:on_time(_, _)) }
 
   :gave_way(spare, _, _) = fates[job] else return fates[job]
+
+  // In a revised plan, the chain may run in a circle.
   var link = job
-  while fates[link] is :gave_way(_, to, their_spare) {
+  for _ in fates {
+    :gave_way(_, to, their_spare) = fates[link] else break
     is_preferred = (their_spare, jobs[to].effort) < (spare, jobs[job].effort)
     if fates[to] is :on_time(_, _) and is_preferred { return :gave_way(spare, to, their_spare) }
     link = to

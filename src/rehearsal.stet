@@ -78,7 +78,9 @@ fn Rehearsal.new(scene: Scene, script: [Booking]) -> Rehearsal {
   for job in reverse 0..jobs { rehearsal.waiting[scene.skills[job]].push(job) }
   for booking in reverse script {
     rehearsal.is_kept[booking.job] = booking.is_kept
-    rehearsal.queues[booking.lane].push(booking.job)
+    if scene.jobs[booking.job].lanes.has(booking.lane) {
+      rehearsal.queues[booking.lane].push(booking.job)
+    }
   }
 
   for lane, held in scene.hands {
@@ -111,7 +113,11 @@ fn Rehearsal.is_free(self, lane: Size) -> Bool { @is_on_duty[lane] and @hands[la
 fn Rehearsal.is_late(self, job: Size) -> Bool { @scene.jobs[job].due < @now }
 
 fn Rehearsal.is_on_track(self, job: Size) -> Bool {
-  @is_waiting[job] and @is_kept[job] and @scene.jobs[job].start_by is some(by) and @now <= by
+  if not (@is_waiting[job] and @is_kept[job]) { return false }
+
+  Job { due, start_by, .. } = @scene.jobs[job]
+  by = start_by else return false
+  if @outcome.starts[job] is none { @now <= by } else { @now + @work_left[job] <= due }
 }
 
 // Each skill may propose a job and a lane for it.

@@ -25,6 +25,8 @@ pub fn Timeline.state_at(self, at: Minute) -> (Bool, Minute) {
   if span.from <= at { (true, span.to) } else { (false, span.from) }
 }
 
+pub fn Timeline.first_end(self) -> Minute? { @spans.first()?.to }
+
 // When new work can start, if this many minutes of other work come first.
 pub fn Timeline.start_after(self, load: Size) -> Minute? {
   var left: Int = load

@@ -1,0 +1,339 @@
+// Mends a plan that goes wrong in rehearsal. For each miss it tries small changes, and keeps one
+// only if the misses then cost less. So where no miss is at stake, the plan stands.
+import ./minutes { Minute }
+import ./plan { Fate }
+import ./rehearsal { Booking, Outcome, Scene, Start }
+
+// How many jobs and lanes one plan's trials may play in all.
+const budget = 6000
+
+// Saving a miss earns more trials, up to this many for each person who is free. So a large team can
+// be mended at a change of shift, but little time is lost where nothing helps.
+const trials_for_each_offer = 4
+
+// However many misses share the trials, each that's looked at gets this many.
+const fewest_trials = 8
+
+data Trial { script: List<Booking>, outcome: Outcome, cost: List<Int> }
+
+type Reviser {
+  scene: read Scene,
+  misses_left: [Int],
+  trials_left: Int,
+  trials_to_earn: Int,
+  best: Trial,
+  made_way_for: List<Size?>,  // For each job that a change has made late.
+}
+
+// Whether a scene of this many jobs and lanes gets enough trials to be worth setting up.
+pub fn is_affordable(size: Size, offers: Size) -> Bool {
+  budget / size + trials_for_each_offer * offers >= fewest_trials
+}
+
+// Returns a new fate for each job that needs one, or none if the whole draft stands. `offers` is
+// how many people are free.
+pub fn revise(scene: Scene, draft: [Fate], misses_left: [Int], offers: Size) -> List<Fate?>? {
+  first = Trial.of(scene, misses_left, script_of(scene, draft))
+  is_as_drafted = jobs_of(scene).all(job => {
+    first.outcome.is_on_time[job] == (draft[job] is :on_time(_, _)) or scene.hands.has(job)
+  })
+
+  if is_as_drafted and is_plain(scene) { return none }
+
+  var reviser = Reviser {
+    scene,
+    misses_left,
+    trials_left: max(budget / (scene.jobs.size + scene.hands.size), fewest_trials),
+    trials_to_earn: trials_for_each_offer * offers,
+    best: first,
+    made_way_for: List.filled(draft.size, none),
+  }
+
+  if reviser.try_out(first.script) is some(settled) { reviser.best = settled }
+  while reviser.improve() {}
+  has_tried_all = reviser.trials_left > 0
+  for miss in reviser.targets() {
+    if miss.spare == 0 { reviser.start_afresh(miss) }
+  }
+
+  if reviser.best.cost >= first.cost and (is_as_drafted or not has_tried_all) { return none }
+
+  reviser.fates(draft, has_tried_all)
+}
+
+// With no late job, and no shift that ends, the draft has left nothing out.
+fn is_plain(scene: Scene) -> Bool {
+  first_end = scene.timelines.filter_map(timeline => timeline.first_end()).min() else return true
+  scene.jobs.all(job => scene.now <= job.due <= first_end)
+}
+
+fn jobs_of(scene: Scene) -> List<Size> { List.filled_by(scene.jobs.size, job => Size(job)) }
+
+fn script_of(scene: Scene, draft: [Fate]) -> List<Booking> {
+  var planned = List<(Minute, Booking)>(), others = List<Booking>()
+  for job, fate in draft {
+    if fate is :on_time(lane, start) {
+      planned.push((start, Booking { job, lane }))
+    } else if scene.jobs[job].lanes.first() is some(lane) {
+      others.push(Booking { job, lane, is_kept: false })
+    }
+  }
+
+  planned.sort_by_int(((start, _)) => start)
+  planned.map(((_, booking)) => booking) + others
+}
+
+// The script is put in the order and the lanes that its jobs really had. The cost has a number for
+// each miss, with the one that can least be afforded first, so the lesser list is the better.
+fn Trial.of(scene: Scene, misses_left: [Int], take script: List<Booking>) -> Trial {
+  outcome = rehearsal.play(scene, script)
+  for edit booking in script {
+    booking.lane = outcome.starts[booking.job]?.lane else booking.lane
+  }
+
+  script.sort_by_int(booking => outcome.starts[booking.job]?.at else minutes.end_of_time)
+  cost = misses(scene, misses_left, outcome).map(miss => -miss.spare)
+  Trial { script, outcome, cost }
+}
+
+// The worker offers a ticket that can be on time before one that can't, so it would only follow a
+// script that keeps just those. This corrects one that doesn't, or gives none if it won't settle.
+fn Reviser.try_out(edit self, take script: List<Booking>) -> Trial? {
+  for _ in 0..3 {
+    @trials_left -= 1
+    trial = Trial.of(@scene, @misses_left, script)
+    script = trial.script.map(booking => {
+      Booking { ..booking, is_kept: trial.should_keep(@scene, booking) }
+    })
+
+    if script == trial.script { return trial }
+  }
+
+  none
+}
+
+fn Trial.should_keep(self, scene: Scene, booking: Booking) -> Bool {
+  is_false_start = @outcome.starts[booking.job] is some(start)
+    and scene.jobs[booking.job].start_by is some(by)
+    and start.at <= by
+    and scene.hands[start.lane] != booking.job
+  @outcome.is_on_time[booking.job] or (booking.is_kept and not is_false_start)
+}
+
+// `spare` is what the job's contract could afford, after its misses that are due sooner.
+data Miss { job: Size, spare: Int }
+
+// Those that could have been on time, with the least affordable first.
+fn misses(scene: Scene, misses_left: [Int], outcome: Outcome) -> List<Miss> {
+  var left = copy misses_left, found = List<Miss>()
+  for index, job in scene.jobs {
+    if outcome.is_on_time[index] or job.start_by is none { continue }
+    found.push(Miss { job: index, spare: max(left[job.contract], 0) })
+    left[job.contract] -= 1
+  }
+
+  found.sort_by_int(miss => miss.spare)
+  found
+}
+
+// Tries to avoid each miss in turn, and returns whether anything was gained.
+fn Reviser.improve(edit self) -> Bool {
+  cost = copy @best.cost
+  targets = @targets()
+  for done, target in targets {
+    if @trials_left <= 0 { return false }
+    if @best.outcome.is_on_time[target.job] { continue }
+    @rescue(target, @trials_left / (targets.size - done))
+  }
+
+  @best.cost < cost
+}
+
+// Where no single change saves a miss that can't be afforded, this begins again. One of its lanes
+// gets just that job, or else all that can't afford a miss, and then the others are fitted in.
+fn Reviser.start_afresh(edit self, target: Miss) {
+  for lane in @scene.jobs[target.job].lanes {
+    for is_alone in [false, true] {
+      if @trials_left <= 0 or @best.outcome.is_on_time[target.job] { return }
+      script = @best.script.map(booking => booking.job).sorted().map(job => {
+        Booking { job, lane, is_kept: job == target.job or (@spare(job) == 0 and not is_alone) }
+      })
+
+      fresh = @try_out(script) else continue
+      var other = copy self
+      other.adopt(fresh, target)
+      while other.improve() {}
+      @trials_left = other.trials_left
+      if @is_gain(other.best, target) { @adopt(other.best, target) }
+    }
+  }
+}
+
+fn Reviser.targets(self) -> List<Miss> {
+  misses(@scene, @misses_left, @best.outcome).filter(miss => @is_in_reach(miss.job))
+}
+
+// Whether someone has the job, or will be done with what they have in time to start it.
+fn Reviser.is_in_reach(self, job: Size) -> Bool {
+  start_by = @scene.jobs[job].start_by else return false
+  @scene.jobs[job].lanes.any(lane => {
+    busy = if @scene.hands[lane] is some(held) and held != job {
+      @scene.jobs[held].effort
+    } else {
+      0
+    }
+
+    busy <= @scene.timelines[lane].greatest_load(start_by)
+  })
+}
+
+// Makes the best change that this miss's share of the trials finds.
+fn Reviser.rescue(edit self, target: Miss, share: Int) {
+  var found: Trial? = none
+  for tried, change in @changes(target.job, max(share, fewest_trials)) {
+    if tried >= share and found is not none { break }
+    trial = @try_out(change.applied_to(@best.script, target.job)) else continue
+    if not @is_gain(trial, target) { continue }
+    if not (found is some(other) and @rank(other) <= @rank(trial)) { found = trial }
+  }
+
+  @adopt(found else return, target)
+  earned = min(fewest_trials, @trials_to_earn)
+  @trials_left += earned
+  @trials_to_earn -= earned
+}
+
+fn Reviser.adopt(edit self, take better: Trial, target: Miss) {
+  for job, is_on_time in better.outcome.is_on_time {
+    if @best.outcome.is_on_time[job] and not is_on_time { @made_way_for[job] = target.job }
+  }
+
+  @best = better
+}
+
+// Between equal costs, it's best to leave the next offers alone, and then to go by deadline.
+fn Reviser.rank(self, trial: Trial) -> (List<Int>, Bool, List<Size>) {
+  offered = jobs_of(@scene).filter(job => trial.outcome.starts[job]?.at == @scene.now)
+  is_changed = offered.any(job => trial.outcome.starts[job] != @best.outcome.starts[job])
+  (trial.cost, is_changed, offered)
+}
+
+// A miss that can be afforded isn't saved at the cost of a margin that its contract owes.
+fn Reviser.is_gain(self, trial: Trial, target: Miss) -> Bool {
+  trial.cost < @best.cost
+    and (trial.cost.count(spare => spare == 0) < @best.cost.count(spare => spare == 0)
+      or @lacking_margins(trial, target) <= @lacking_margins(@best, target))
+}
+
+fn Reviser.lacking_margins(self, trial: Trial, target: Miss) -> Int {
+  jobs_of(@scene).count(job => {
+    trial.outcome.is_on_time[job]
+      and plan.is_owed_margin(@spare(job), max(target.spare, 1))
+      and trial.outcome.starts[job] is some(start)
+      and start.at > (@scene.jobs[job].safe_start_by else @scene.now)
+  })
+}
+
+fn Reviser.spare(self, job: Size) -> Int { max(@misses_left[@scene.jobs[job].contract], 0) }
+
+// These name positions in the script.
+type Change =
+  | swap(Size, Size)
+  | replace(Size, by: Size)  // Swaps them, and gives up the first.
+  | move(Size, before: Size)
+  | give_up(Size)
+  | pass(Size, to_lane: Size)
+
+// Any change also keeps the job that it's for.
+fn Change.applied_to(self, original: [Booking], target: Size) -> List<Booking> {
+  var script = original.map(one => Booking { ..one, is_kept: one.is_kept or one.job == target })
+  if self is :replace(at, _) | :give_up(at) { script[at].is_kept = false }
+  match self {
+    :swap(a, b) | :replace(a, b) => {
+      script.swap(a, b)
+      (script[a].lane, script[b].lane) = (original[a].lane, original[b].lane)
+    }
+    :move(from, to) => {
+      moved = Booking { ..script.remove(from), lane: original[to].lane }
+      script.insert(if from < to { to - 1 } else { to }, moved)
+    }
+    :pass(at, lane) => script[at].lane = lane
+    :give_up(_) => {}
+  }
+
+  script
+}
+
+// Up to `limit` changes that may put this job on time, with the likeliest first.
+fn Reviser.changes(self, job: Size, limit: Int) -> List<Change> {
+  script = @best.script
+  own = script.find_where(booking => booking.job == job) else panic("a job in reach is booked")
+  rivals = @rivals(job)
+  var changes = List<Change>()
+  for rival in rivals {
+    if changes.size >= limit { break }
+    changes.extend([:swap(rival, own), :replace(rival, own), :move(own, rival), :give_up(rival)])
+  }
+
+  // Rearranging the others may make room too.
+  for rival in rivals + [own] {
+    if changes.size >= limit { break }
+    for lane in @scene.jobs[script[rival].job].lanes {
+      if lane != script[rival].lane { changes.push(:pass(rival, lane)) }
+    }
+
+    for other in rivals {
+      if rival == own or other <= rival { continue }
+      changes.extend([:swap(rival, other), :move(other, rival)])
+    }
+  }
+
+  changes.truncate(limit)
+  changes
+}
+
+// The positions of the other jobs that start before this one is due. Those with a place that would
+// suit it better come first, and then those that can best afford to lose theirs.
+fn Reviser.rivals(self, job: Size) -> List<Size> {
+  var ranked = List<(Bool, Int, Int, Size)>()
+  for position, booking in @best.script {
+    start = @best.outcome.starts[booking.job] else continue
+    if booking.job == job or start.at >= @scene.jobs[job].due { continue }
+    is_better = @scene.hands[start.lane] != booking.job and @is_better_place(job, start)
+    ranked.push((not is_better, -@spare(booking.job), -booking.job, position))
+  }
+
+  ranked.sorted().map(((_, _, _, position)) => position)
+}
+
+// Whether the job could start there, and sooner than it does, or with someone who stays longer.
+fn Reviser.is_better_place(self, job: Size, place: Start) -> Bool {
+  if not (@scene.jobs[job].start_by is some(by) and place.at <= by) { return false }
+  if not @scene.jobs[job].lanes.has(place.lane) { return false }
+
+  own = @best.outcome.starts[job] else return true
+  place.at < own.at or @shift_end(place) > @shift_end(own)
+}
+
+fn Reviser.shift_end(self, start: Start) -> Minute {
+  @scene.timelines[start.lane].state_at(start.at).1
+}
+
+fn Reviser.fates(self, draft: [Fate], has_tried_all: Bool) -> List<Fate?> {
+  var fates: List<Fate?> = List.filled(draft.size, none)
+  for job, start in @best.outcome.starts {
+    if not (@best.outcome.is_on_time[job] or draft[job] is :on_time(_, _)) { continue }
+    if start is some(Start { lane, at }) { fates[job] = :on_time(lane, at) }
+  }
+
+  // If the trials ran out, a later plan may still avoid a miss that the draft didn't expect.
+  for Miss { job, spare } in misses(@scene, @misses_left, @best.outcome) {
+    if @made_way_for[job] is some(other) {
+      fates[job] = :gave_way(spare, other, @spare(other))
+    } else if draft[job] is :on_time(_, _) and has_tried_all {
+      fates[job] = :crowded_out(spare)
+    }
+  }
+
+  fates
+}
