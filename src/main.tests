@@ -924,3 +924,11 @@ test "the report foresees a miss after a change of shift, as if one shift ran on
     ]
   })
 }
+
+test "a late ticket leaves the only expert free, if a colleague can take it" with scenarios {
+  expect_replay_in(experts(), "only_expert", " --report")
+}
+
+test "a late ticket gets its share first, if only the expert can take it" with scenarios {
+  expect_replay_in(experts(), "late_share_first", " --report")
+}

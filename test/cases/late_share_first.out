@@ -1,0 +1,7 @@
+Standing at 2027-01-11T13:00:00Z
+
+client  month    promise  tickets  met  missed  allowed  standing
+bulk    2027-01      50%        1    0       1        0  broken by 1
+gold    2027-01     100%        1    0       1        0  broken by 1
+
+No ticket is unfinished.
