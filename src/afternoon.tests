@@ -26,19 +26,26 @@ data Afternoon { staff: List<Person>, cases: List<Case>, finished: Int = 0 }
 type Kind =
   | overlapping  // One person is leaving, and the other is there already.
   | following    // One person comes when the other leaves.
+  | one_expert   // Only one person can do y, and a ticket that both can do is late.
 
 fn draw(edit rng: random.Rng, kind: Kind) -> Afternoon {
   change = 5 + 5 * rng.below(18)
   var staff: List<Person> = match kind {
     :overlapping => [Person { to: change }, Person {}]
     :following => [Person { to: change }, Person { from: change }]
+    :one_expert => [Person { skills: "x y" }, Person { skills: "x z" }]
   }
 
   rng.shuffle(edit staff)
   cases = List.filled_by(2 + rng.below(5), number => {
     effort = 10 + 10 * rng.below(if rng.below(4) == 0 { 24 } else { 8 })
     slack = 10 * rng.below(if rng.below(4) == 0 { 45 } else { 15 })
-    Case { is_gold: rng.below(2) == 0, skill: "x", effort, due: effort + slack + number }
+    if kind is :one_expert and number == 0 {
+      return Case { is_gold: false, skill: "x", effort, due: -1 - slack }
+    }
+
+    skill = if kind is :one_expert { ["x", "y", "y", "z"][rng.below(4)] } else { "x" }
+    Case { is_gold: rng.below(2) == 0, skill, effort, due: effort + slack + number }
   })
 
   Afternoon { staff, cases, finished: rng.below(8) }
@@ -208,4 +215,8 @@ test "where shifts overlap, a promise is hardly ever broken needlessly" {
 
 test "where one shift follows another, a promise is hardly ever broken needlessly" {
   expect needless_breaches(:following) <= 1
+}
+
+test "where a late ticket could take the only expert, a promise is hardly ever broken needlessly" {
+  expect needless_breaches(:one_expert) <= 1
 }
