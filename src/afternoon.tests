@@ -220,3 +220,69 @@ test "where one shift follows another, a promise is hardly ever broken needlessl
 test "where a late ticket could take the only expert, a promise is hardly ever broken needlessly" {
   expect needless_breaches(:one_expert) <= 1
 }
+
+// The offers at noon, if each ticket in order of deadline goes to the first person who is free.
+// It's none if a ticket would be late by going on like that.
+fn Afternoon.usual_offers(self) -> List<Text>? {
+  var state = @start(), offers = List<Text>()
+  while state.left.sum() > 0 {
+    for index, one in @cases {
+      if state.left[index] > 0 and state.time + state.left[index] > one.due { return none }
+    }
+
+    if @allowed_offers(state).min_by(((index, _)) => @cases[index].due) is some((index, person)) {
+      state.hands[person] = index
+      if state.time == 0 { offers.push("{index} to {person} at 0") }
+    } else {
+      state = @work(state)
+    }
+  }
+
+  offers
+}
+
+test "where no miss is at stake, someone who is leaving keeps their turn" {
+  var rng = random.new(2)
+  for _ in 0..1000 {
+    var afternoon = draw(edit rng, :overlapping)
+    for edit one in afternoon.cases { one.is_gold = true }  // So that no margin is at stake either.
+    usual = afternoon.usual_offers() else continue
+    outcome = afternoon.play()
+    expect outcome.misses == 0 and outcome.offers.keys()[..2] == usual
+  }
+}
+
+fn gold(effort: Int, due: Int, skill: Str = "x") -> Case {
+  Case { is_gold: true, skill, effort, due }
+}
+
+fn bulk(effort: Int, due: Int) -> Case { Case { is_gold: false, skill: "x", effort, due } }
+
+// The simplest afternoon of each kind, and how many of bulk's tickets have to be late in it.
+fn simplest(kind: Kind) -> (Afternoon, Int) {
+  (staff, cases, misses): (List<Person>, List<Case>, Int) = match kind {
+    :overlapping => ([Person { to: 10 }, Person {}], [gold(60, 120), bulk(240, 700)], 0)
+    :following =>
+      ([Person { to: 60 }, Person { from: 60 }], [gold(50, 120), gold(50, 120), bulk(30, 90)], 1)
+    :one_expert =>
+      ([Person { skills: "x y" }, Person { skills: "x z" }], [gold(60, 90, "y"), bulk(60, -60)], 1)
+  }
+
+  (Afternoon { staff, cases, finished: 1 }, misses)
+}
+
+test "a large team misses no more than its pairs would" {
+  (pair, misses) = simplest(each(Kind.all))
+  count = each(2, 5, 40)
+  var team = Afternoon { staff: [], cases: [], finished: count }
+  for person in pair.staff { team.staff.grow_by(count, person) }
+  for one in pair.cases { team.cases.grow_by(count, one) }
+  outcome = team.play()
+  expect outcome.misses <= count * misses and not outcome.is_promise_broken
+}
+
+test "many tickets that can wait don't hide a miss that's at stake" {
+  (pair, misses) = simplest(each(Kind.all))
+  outcome = Afternoon { ..pair, cases: pair.cases + List.filled(200, bulk(1, 710)) }.play()
+  expect outcome.misses == misses and not outcome.is_promise_broken
+}

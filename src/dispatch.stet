@@ -25,6 +25,7 @@ fn Advice.of(forecast: Forecast, crew: Crew, now: Minute) -> Advice {
   is_lasting = forecast.tickets.size > large_backlog
     or min(forecast.tickets.size, crew.free_count()) > large_round
   var advice = Advice { is_lasting }
+  for id, lane in forecast.takers { advice.takers[id] = crew.members[lane].name }
   for index, ticket in forecast.tickets {
     if forecast.fates[index] is :on_time(lane, start) {
       if start == now { advice.takers[ticket.id] = crew.members[lane].name }
@@ -203,11 +204,11 @@ fn options(desk: Desk, crew: Crew, advice: Advice) -> Options {
     }
 
     if not (ticket.is_counted_late and ticket.is_waiting()) { continue }
-    taker = crew.first_free(ticket) else continue
+    first_free = crew.first_free(ticket) else continue
     on_duty = crew.team(ticket.skill).on_duty
     is_owed = choice.is_share_short(crew.on_late_tickets(ticket), on_duty, desk.config.late_share)
     options.candidates.push(candidate(desk, ticket, if is_owed { :owed_share } else { :late }))
-    options.takers.push(taker)
+    options.takers.push(advice.taker(crew, ticket) else first_free)
   }
 
   options

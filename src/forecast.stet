@@ -13,7 +13,12 @@ import ./ticket { Ticket }
 import ./timeline { Timeline }
 
 // A fate for each waiting ticket that isn't late. A lane is an index of the crew's members.
-pub data Forecast { tickets: List<read Ticket>, fates: List<Fate> }
+pub data Forecast {
+  tickets: List<read Ticket>,
+  fates: List<Fate>,
+  // After a revision, the lane of each ticket that starts now, even if it is or will be late.
+  takers: Map<Text, Size> = Map(),
+}
 
 pub fn Forecast.of(desk: Desk, crew: Crew) -> Forecast {
   // Rule 16. No ticket is given up for one that's given up too.
@@ -41,8 +46,8 @@ pub fn Forecast.of(desk: Desk, crew: Crew) -> Forecast {
   (contracts, misses_left) = allowances(desk, doomed, tickets)
   jobs = jobs_of(desk, crew, tickets, contracts, shifts)
   draft = Forecast { tickets, fates: plan.make(lanes, jobs, misses_left) }
-  fates = draft.revised(desk, crew, doomed) else return draft
-  Forecast { ..draft, fates: plan.with_final_reasons(jobs, fates) }
+  (fates, takers) = draft.revised(desk, crew, doomed) else return draft
+  Forecast { ..draft, fates: plan.with_final_reasons(jobs, fates), takers }
 }
 
 fn jobs_of(

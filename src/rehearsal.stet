@@ -36,6 +36,7 @@ type Rehearsal {
   // For each job.
   work_left: List<Int>,
   is_kept: List<Bool>,
+  booked_lane: List<Size?>,
   is_waiting: List<Bool>,
 
   // For each lane.
@@ -67,6 +68,7 @@ fn Rehearsal.new(scene: Scene, script: [Booking]) -> Rehearsal {
     outcome: Outcome { starts: List.filled(jobs, none), is_on_time: List.filled(jobs, false) },
     work_left: scene.jobs.map(job => Int(job.effort)),
     is_kept: List.filled(jobs, true),
+    booked_lane: List.filled(jobs, none),
     is_waiting: List.filled(jobs, true),
     hands: List.filled(lanes, none),
     is_on_duty: List.filled(lanes, false),
@@ -79,6 +81,7 @@ fn Rehearsal.new(scene: Scene, script: [Booking]) -> Rehearsal {
   for booking in reverse script {
     rehearsal.is_kept[booking.job] = booking.is_kept
     if scene.jobs[booking.job].lanes.has(booking.lane) {
+      rehearsal.booked_lane[booking.job] = booking.lane
       rehearsal.queues[booking.lane].push(booking.job)
     }
   }
@@ -141,6 +144,8 @@ fn Rehearsal.first_job(self, skill: Size, is_wanted: fn(Size) -> Bool) -> (Size,
 }
 
 fn Rehearsal.taker(self, job: Size) -> Size? {
+  if @booked_lane[job] is some(booked) and @is_free(booked) { return booked }
+
   try @scene.jobs[job].lanes.first_where(lane => @is_free(lane))
 }
 

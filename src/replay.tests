@@ -285,8 +285,12 @@ fn Auditor.check_offer(self, offered: Offered, staff: Staff) {
     }
 
     // Only the plan passes over the preferred person, to keep them for another ticket.
-    expect not chosen.is_late() and @cases.any((id, one) => {
-      id != offered.ticket and one.is_waiting() and other.skills.contains(one.skill)
+    expect @cases.any((id, one) => {
+      will_be_handed_over =
+        one.holder is some(holder) and not holder.is_at_work(@time + one.effort_left() - 1)
+      id != offered.ticket
+        and (one.is_waiting() or will_be_handed_over)
+        and other.skills.contains(one.skill)
     })
   }
 

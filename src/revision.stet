@@ -1,10 +1,10 @@
 // Mends a plan that goes wrong in rehearsal. For each miss it tries small changes, and keeps one
 // only if the misses then cost less. So where no miss is at stake, the plan stands.
 import ./minutes { Minute }
-import ./plan { Fate }
+import ./plan { Fate, Job }
 import ./rehearsal { Booking, Outcome, Scene, Start }
 
-// How many jobs and lanes one plan's trials may play in all.
+// How many jobs and lanes one plan's trials may play in all. Fresh starts get half as many again.
 const budget = 6000
 
 // Saving a miss earns more trials, up to this many for each person who is free. So a large team can
@@ -30,9 +30,11 @@ pub fn is_affordable(size: Size, offers: Size) -> Bool {
   budget / size + trials_for_each_offer * offers >= fewest_trials
 }
 
-// Returns a new fate for each job that needs one, or none if the whole draft stands. `offers` is
-// how many people are free.
-pub fn revise(scene: Scene, draft: [Fate], misses_left: [Int], offers: Size) -> List<Fate?>? {
+// For each job, its new fate if it needs one, and when it starts.
+pub data Revision { fates: List<Fate?>, starts: List<Start?> }
+
+// Returns none if the draft stands. `offers` is how many people are free.
+pub fn revise(scene: Scene, draft: [Fate], misses_left: [Int], offers: Size) -> Revision? {
   first = Trial.of(scene, misses_left, script_of(scene, draft))
   is_as_drafted = jobs_of(scene).all(job => {
     first.outcome.is_on_time[job] == (draft[job] is :on_time(_, _)) or scene.hands.has(job)
@@ -40,10 +42,11 @@ pub fn revise(scene: Scene, draft: [Fate], misses_left: [Int], offers: Size) -> 
 
   if is_as_drafted and is_plain(scene) { return none }
 
+  trials = max(budget / (scene.jobs.size + scene.hands.size), fewest_trials)
   var reviser = Reviser {
     scene,
     misses_left,
-    trials_left: max(budget / (scene.jobs.size + scene.hands.size), fewest_trials),
+    trials_left: trials,
     trials_to_earn: trials_for_each_offer * offers,
     best: first,
     made_way_for: List.filled(draft.size, none),
@@ -52,13 +55,15 @@ pub fn revise(scene: Scene, draft: [Fate], misses_left: [Int], offers: Size) -> 
   if reviser.try_out(first.script) is some(settled) { reviser.best = settled }
   while reviser.improve() {}
   has_tried_all = reviser.trials_left > 0
+  reviser.trials_left = max(reviser.trials_left, trials / 2)
   for miss in reviser.targets() {
     if miss.spare == 0 { reviser.start_afresh(miss) }
   }
 
   if reviser.best.cost >= first.cost and (is_as_drafted or not has_tried_all) { return none }
 
-  reviser.fates(draft, has_tried_all)
+  reviser.restore_order()
+  Revision { fates: reviser.fates(draft, has_tried_all), starts: reviser.best.outcome.starts }
 }
 
 // With no late job, and no shift that ends, the draft has left nothing out.
@@ -155,11 +160,10 @@ fn Reviser.start_afresh(edit self, target: Miss) {
   for lane in @scene.jobs[target.job].lanes {
     for is_alone in [false, true] {
       if @trials_left <= 0 or @best.outcome.is_on_time[target.job] { return }
-      script = @best.script.map(booking => booking.job).sorted().map(job => {
-        Booking { job, lane, is_kept: job == target.job or (@spare(job) == 0 and not is_alone) }
-      })
+      fresh = @try_out(@fresh_script(target.job, lane, is_alone)) else continue
 
-      fresh = @try_out(script) else continue
+      // It mustn't give up more jobs than there are trials to fit in again.
+      if (fresh.cost.size - @best.cost.size) * fewest_trials > max(@trials_left, 0) { continue }
       var other = copy self
       other.adopt(fresh, target)
       while other.improve() {}
@@ -167,6 +171,56 @@ fn Reviser.start_afresh(edit self, target: Miss) {
       if @is_gain(other.best, target) { @adopt(other.best, target) }
     }
   }
+}
+
+fn Reviser.fresh_script(self, target: Size, lane: Size, is_alone: Bool) -> List<Booking> {
+  @best.script.sorted_by(booking => booking.job).map(booking => {
+    job = booking.job
+    Job { lanes, start_by, .. } = @scene.jobs[job]
+    if not lanes.has(lane) { return booking }
+    if job == target or (not is_alone and @spare(job) == 0 and start_by is not none) {
+      return Booking { job, lane }
+    }
+
+    Booking { job, lane: lanes.first_where(other => other != lane) else lane, is_kept: false }
+  })
+}
+
+// A change may have passed over someone who then has nothing to do. They get the job after all,
+// unless that costs a miss.
+fn Reviser.restore_order(edit self) {
+  var is_idle = @idle_lanes()
+  for job in jobs_of(@scene) {
+    if not @is_offered_now(job) { continue }
+    at = position_of(@best.script, job)
+    taker = @best.script[at].lane
+    preferred =
+      @scene.jobs[job].lanes.first_where(lane => is_idle[lane] or lane == taker) else continue
+    if preferred == taker { continue }
+
+    var script = copy @best.script
+    script[at].lane = preferred
+    if @try_out(script) is some(trial) and trial.outcome.is_on_time == @best.outcome.is_on_time {
+      @best = trial
+      is_idle = @idle_lanes()
+    }
+  }
+}
+
+fn Reviser.is_offered_now(self, job: Size) -> Bool {
+  @best.outcome.starts[job] is some(start)
+    and start.at == @scene.now
+    and @scene.hands[start.lane] != job
+}
+
+// For each lane, whether it's on duty and gets nothing now.
+fn Reviser.idle_lanes(self) -> List<Bool> {
+  var is_idle = @scene.timelines.map(timeline => timeline.state_at(@scene.now).0)
+  for start in @best.outcome.starts {
+    if start is some(Start { lane, at }) and at == @scene.now { is_idle[lane] = false }
+  }
+
+  is_idle
 }
 
 fn Reviser.targets(self) -> List<Miss> {
@@ -257,19 +311,33 @@ fn Change.applied_to(self, original: [Booking], target: Size) -> List<Booking> {
       moved = Booking { ..script.remove(from), lane: original[to].lane }
       script.insert(if from < to { to - 1 } else { to }, moved)
     }
-    :pass(at, lane) => script[at].lane = lane
-    :give_up(_) => {}
+    :pass(at, lane) => {
+      script[at].lane = lane
+      bring_forward(edit script, target)
+    }
+    :give_up(_) => bring_forward(edit script, target)
   }
 
   script
 }
 
+// Puts a job before all that are due later, so that it's the one to get the room that was made.
+fn bring_forward(edit script: List<Booking>, job: Size) {
+  booking = script.remove(position_of(script, job))
+  script.insert(script.find_where(other => other.job > job) else script.size, booking)
+}
+
+fn position_of(script: [Booking], job: Size) -> Size {
+  script.find_where(booking => booking.job == job) else panic("a job in reach is booked")
+}
+
 // Up to `limit` changes that may put this job on time, with the likeliest first.
 fn Reviser.changes(self, job: Size, limit: Int) -> List<Change> {
   script = @best.script
-  own = script.find_where(booking => booking.job == job) else panic("a job in reach is booked")
+  own = position_of(script, job)
   rivals = @rivals(job)
   var changes = List<Change>()
+  if @pass_to_idle_lane(rivals) is some(change) { changes.push(change) }
   for rival in rivals {
     if changes.size >= limit { break }
     changes.extend([:swap(rival, own), :replace(rival, own), :move(own, rival), :give_up(rival)])
@@ -290,6 +358,18 @@ fn Reviser.changes(self, job: Size, limit: Int) -> List<Change> {
 
   changes.truncate(limit)
   changes
+}
+
+// The first rival that starts now, and that someone who would be left idle could do instead.
+fn Reviser.pass_to_idle_lane(self, rivals: [Size]) -> Change? {
+  is_idle = @idle_lanes()
+  for rival in rivals {
+    job = @best.script[rival].job
+    if not @is_offered_now(job) { continue }
+    if @scene.jobs[job].lanes.first_where(to => is_idle[to]) is some(to) { return :pass(rival, to) }
+  }
+
+  none
 }
 
 // The positions of the other jobs that start before this one is due. Those with a place that would

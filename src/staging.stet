@@ -7,8 +7,13 @@ const rehearsal_depth = 6
 // A ticket in a rehearsal. `index` is its place in the forecast, unless it's late or in hand.
 data Role { ticket: read Ticket, fate: Fate, index: Size? = none }
 
-// The fates after a rehearsal, or none if the draft stands.
-fn Forecast.revised(self, desk: Desk, crew: Crew, doomed: [read Ticket]) -> List<Fate>? {
+// The fates and the takers after a rehearsal, or none if the draft stands.
+fn Forecast.revised(
+  self,
+  desk: Desk,
+  crew: Crew,
+  doomed: [read Ticket],
+) -> (List<Fate>, Map<Text, Size>)? {
   roles = @roles(desk, crew)
   cast = roles.map(role => role.ticket)
   if cast.all(ticket => ticket.is_counted_late) { return none }
@@ -24,7 +29,7 @@ fn Forecast.revised(self, desk: Desk, crew: Crew, doomed: [read Ticket]) -> List
   revised = try revision.revise(scene, draft, misses_left, crew.free_count())
 
   var fates = copy @fates
-  for job, new_fate in revised {
+  for job, new_fate in revised.fates {
     fate = new_fate else continue
     index = roles[job].index else continue
     fates[index] = fate
@@ -37,7 +42,14 @@ fn Forecast.revised(self, desk: Desk, crew: Crew, doomed: [read Ticket]) -> List
     }
   }
 
-  fates
+  var takers = Map<Text, Size>()
+  for job, start in revised.starts {
+    if start is some(rehearsal.Start { lane, at }) and at == desk.now {
+      takers[cast[job].id] = lane
+    }
+  }
+
+  (fates, takers)
 }
 
 // The tickets in hand and those that come next, in order of deadline.
