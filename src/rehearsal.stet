@@ -52,9 +52,14 @@ type Rehearsal {
 // Takes it that offers are accepted at once, that estimates are true, and that nothing arrives.
 pub fn play(scene: Scene, script: [Booking]) -> Outcome {
   var rehearsal = Rehearsal.new(scene, script)
-  while rehearsal.now < end_of_time {
-    rehearsal.assign()
-    rehearsal.advance()
+  rehearsal.assign()
+  for index, job in scene.jobs {
+    while job.start_by is not none
+        and rehearsal.now < job.due
+        and not rehearsal.outcome.is_on_time[index] {
+      rehearsal.advance()
+      rehearsal.assign()
+    }
   }
 
   rehearsal.outcome

@@ -6,6 +6,7 @@ import ./rehearsal { Booking, Outcome, Scene, Start }
 
 // How many jobs and lanes one plan's trials may play in all. Fresh starts get half as many again.
 const budget = 6000
+const size_for_each_offer = 5
 
 // Saving a miss earns more trials, up to this many for each person who is free. So a large team can
 // be mended at a change of shift, but little time is lost where nothing helps.
@@ -30,6 +31,13 @@ pub fn is_affordable(size: Size, offers: Size) -> Bool {
   budget / size + trials_for_each_offer * offers >= fewest_trials
 }
 
+// A scene that's large for its offers gets only a part of the budget, since most of it will be
+// planned again before it happens.
+fn first_trials(size: Size, offers: Size) -> Int {
+  worth = budget * min(size_for_each_offer * max(offers, 1), size) / size
+  max(worth / size, fewest_trials)
+}
+
 // For each job, its new fate if it needs one, and when it starts.
 pub data Revision { fates: List<Fate?>, starts: List<Start?> }
 
@@ -42,7 +50,7 @@ pub fn revise(scene: Scene, draft: [Fate], misses_left: [Int], offers: Size) -> 
 
   if is_as_drafted and is_plain(scene) { return none }
 
-  trials = max(budget / (scene.jobs.size + scene.hands.size), fewest_trials)
+  trials = first_trials(scene.jobs.size + scene.hands.size, offers)
   var reviser = Reviser {
     scene,
     misses_left,

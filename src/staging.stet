@@ -7,6 +7,13 @@ const rehearsal_depth = 6
 // A ticket in a rehearsal. `index` is its place in the forecast, unless it's late or in hand.
 data Role { ticket: read Ticket, fate: Fate, index: Size? = none }
 
+// Whether the ticket is to be on time, with no handover.
+fn Role.is_certain(self, desk: Desk, crew: Crew) -> Bool {
+  :on_time(lane, start) = @fate else return false
+  end = Minute.of(start + @ticket.effort_left(desk.now)) else return false
+  desk.config.shift_of(crew.members[lane].person).first_break(start, end) is none
+}
+
 // The fates and the takers after a rehearsal, or none if the draft stands.
 fn Forecast.revised(
   self,
@@ -15,6 +22,8 @@ fn Forecast.revised(
   doomed: [read Ticket],
 ) -> (List<Fate>, Map<Text, Size>)? {
   roles = @roles(desk, crew)
+  if roles.all(role => role.is_certain(desk, crew)) { return none }
+
   cast = roles.map(role => role.ticket)
   if cast.all(ticket => ticket.is_counted_late) { return none }
 
