@@ -286,3 +286,9 @@ test "many tickets that can wait don't hide a miss that's at stake" {
   outcome = Afternoon { ..pair, cases: pair.cases + List.filled(200, bulk(1, 710)) }.play()
   expect outcome.misses == misses and not outcome.is_promise_broken
 }
+
+test "a large team is offered tickets in its usual order, after a late one" {
+  cases = [bulk(30, -1)] + List.filled(12, gold(30, 600))
+  offers = Afternoon { staff: List.filled(20, Person {}), cases }.play().offers.keys()
+  expect offers == List.filled_by(13, number => "{number} to {number} at 0")
+}

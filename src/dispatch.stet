@@ -4,7 +4,7 @@ import ./crew { Crew, follows_rules }
 import ./desk { Desk }
 import ./entries { Deferred, Offered }
 import ./forecast { Forecast }
-import ./minutes { Minute, Stamp }
+import ./minutes { Stamp }
 import ./rules
 import ./ticket { Ticket }
 
@@ -17,24 +17,45 @@ pub type Advice {
   takers: Map<Text, Text> = Map(),  // Who is to have each ticket that starts now.
   misses: Set<Text> = Set(),
   is_lasting: Bool = false,
+  is_before_late_share: Bool = false,
 }
 
 pub fn Advice.new() -> Advice { Advice {} }
 
-fn Advice.of(forecast: Forecast, crew: Crew, now: Minute) -> Advice {
+fn Advice.of(forecast: Forecast, crew: Crew, desk: Desk) -> Advice {
   is_lasting = forecast.tickets.size > large_backlog
     or min(forecast.tickets.size, crew.free_count()) > large_round
-  var advice = Advice { is_lasting }
+  var advice = Advice { is_lasting, is_before_late_share: is_lasting and is_any_owed(desk, crew) }
   for id, lane in forecast.takers { advice.takers[id] = crew.members[lane].name }
   for index, ticket in forecast.tickets {
     if forecast.fates[index] is :on_time(lane, start) {
-      if start == now { advice.takers[ticket.id] = crew.members[lane].name }
+      if start == desk.now { advice.takers[ticket.id] = crew.members[lane].name }
     } else {
       advice.misses.add(ticket.id)
     }
   }
 
   advice
+}
+
+// A plan only guesses who the late share will take, so it's made again once that's known.
+fn Advice.still_holds(self, desk: Desk, crew: Crew) -> Bool {
+  @is_lasting and (not @is_before_late_share or is_any_owed(desk, crew))
+}
+
+fn is_any_owed(desk: Desk, crew: Crew) -> Bool {
+  desk.tickets.any((_, ticket) => {
+    ticket.is_counted_late
+      and ticket.is_waiting()
+      and crew.first_free(ticket) is not none
+      and is_owed(desk, crew, ticket)
+  })
+}
+
+// Whether late tickets have less than their share of the staff who could do this late one.
+fn is_owed(desk: Desk, crew: Crew, ticket: Ticket) -> Bool {
+  on_duty = crew.team(ticket.skill).on_duty
+  choice.is_share_short(crew.on_late_tickets(ticket), on_duty, desk.config.late_share)
 }
 
 // The member who is to have this ticket now, if they may.
@@ -126,9 +147,9 @@ fn next_offer(desk: Desk, edit advice: Advice, edit deferrals: Map<Text, Deferra
     return none
   }
 
-  if not advice.is_lasting {
+  if not advice.still_holds(desk, crew) {
     forecast = Forecast.of(desk, crew)
-    advice = Advice.of(forecast, crew, desk.now)
+    advice = Advice.of(forecast, crew, desk)
     update_deferrals(edit deferrals, forecast, advice.misses)
   }
 
@@ -205,9 +226,8 @@ fn options(desk: Desk, crew: Crew, advice: Advice) -> Options {
 
     if not (ticket.is_counted_late and ticket.is_waiting()) { continue }
     first_free = crew.first_free(ticket) else continue
-    on_duty = crew.team(ticket.skill).on_duty
-    is_owed = choice.is_share_short(crew.on_late_tickets(ticket), on_duty, desk.config.late_share)
-    options.candidates.push(candidate(desk, ticket, if is_owed { :owed_share } else { :late }))
+    tier: Tier = if is_owed(desk, crew, ticket) { :owed_share } else { :late }
+    options.candidates.push(candidate(desk, ticket, tier))
     options.takers.push(advice.taker(crew, ticket) else first_free)
   }
 

@@ -215,11 +215,11 @@ test "the plan decides a ticket's tier, but can't give it to someone unqualified
     fates: [:out_of_reach, :on_time(0, desk.now + 5)],
   }
 
-  expect options(desk, crew, Advice.of(forecast, crew, desk.now)).candidates.map(one => one.tier)
+  expect options(desk, crew, Advice.of(forecast, crew, desk)).candidates.map(one => one.tier)
     == [:expected_miss, :on_track]
 
   wrong = Forecast { ..forecast, fates: [:on_time(0, desk.now), :on_time(1, desk.now)] }
-  expect options(desk, crew, Advice.of(wrong, crew, desk.now)).takers
+  expect options(desk, crew, Advice.of(wrong, crew, desk)).takers
       .map(index => crew.members[index].name)
     == ["asha", "asha"]
 }
