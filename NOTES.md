@@ -35,6 +35,7 @@ Contracts
 - A promise is measured over a calendar month in the client's zone. A ticket belongs to the month in which it was opened.
 - A contract can't spend misses that it hasn't earned yet. The allowance comes from the tickets opened so far that month, so early in a month every contract has none.
 - A contract that's already broken is protected like one with no misses left, since more tickets can bring it back.
+- Of two rehearsed plans, the better is the one whose least affordable miss is more affordable, and so on down their misses. So any number of misses that can be afforded may be spent to save one that can't.
 - A miss may be spent only to give another contract a margin. So a ticket can be given up although all would just fit by their estimates, even if that's its contract's last miss. Without the margin, a small overrun costs a miss that can't be afforded.
 
 Tickets
@@ -43,7 +44,7 @@ Tickets
 - "Otherwise equal" means the same skill, deadline and estimated work left. Late tickets go in the order that they became late, and one that was paused while late goes by when it was answered, as if that were its deadline.
 - A ticket that has outrun its estimate is expected to need another quarter of it. The plan's margin is half the work left, rounded down, plus `accept_minutes`.
 - In the plan, a ticket in hand has already spent a miss if its work left is more than the shifts of those who are qualified have before it's due.
-- `deferred` is announced once in each wait, and only when an offer is made. An offer or a question ends a wait, and after a regrade or a reskill it may be announced afresh. It's a forecast, and the ticket may still be on time.
+- `deferred` is announced once in each wait, and only when an offer is made. An offer or a question ends a wait, and after a regrade or a reskill it may be announced afresh. It's a forecast, and the ticket may still be on time. It gives the first reason of that round of offers, unless a later plan has kept the ticket, or given up the one that it gave way to.
 
 Regrades
 - A regraded ticket counts only toward its new severity, in the month when it was opened, along with any miss. The promise that it leaves loses the allowance that it earned, even if that breaks it.
@@ -63,7 +64,7 @@ Staff
 - A person has one ticket at a time, and is never interrupted for another. So the late share is restored as people come free.
 - Someone who has a late ticket counts toward the late share of each of their skills, but not against an older late ticket of another skill. Since each skill's share is also rounded up, a center with many skills gives late tickets more than `late_share` of its whole staff.
 - Someone who lets an offer run out is *unresponsive* until they accept one or send `back`. They still get offers, but those don't count toward the late share until they're accepted. So late tickets can have more than their share for a while.
-- Between people who can start equally soon, a ticket goes to whoever has let the fewest of its offers run out, then to whoever last worked on it, then to the one with the fewest skills, then to the one longest without an offer. The plan may pass over that person, to keep them for another ticket that's waiting.
+- Between people who can start equally soon, a ticket goes to whoever has let the fewest of its offers run out, then to whoever last worked on it, then to the one with the fewest skills, then to the one longest without an offer. Where a miss or a margin is at stake, the plan may pass over that person, because they're leaving, or to keep them for a ticket that's waiting or will be handed over. That goes for late tickets too.
 - While someone is unresponsive, a ticket that they let run out isn't offered to them again until each qualified colleague on duty has had as many chances, or the ticket's wait is up. That goes for late tickets too.
 - That wait is `accept_minutes` times the number of the ticket's offers that have run out, whoever had them, since it was last accepted. It's counted in ordinary minutes from the latest of those `taken_back` entries, through pauses and restarts. From the minute when it's up, until another offer runs out, anyone qualified, on duty and free may take the ticket.
 - A handover happens in the minute that the shift ends. The ticket keeps its deadline and the work done, and competes with the others that are waiting. If the worker was down then, it hands over when it's back, even if that shift has begun again, and `as_of` says when the shift ended.

@@ -87,12 +87,23 @@ A `reskill` gives an unfinished ticket another skill, which offers, the plan and
 Whoever has the ticket, or its offer, keeps it if they have the new skill. If they don't, a `handover` or `taken_back` follows at once, with the cause `not_qualified`, since a ticket is only ever with someone who is qualified.
 
 ## How it chooses
-Before each offer, it plans the waiting tickets over the staff's shifts, in order of deadline. When one doesn't fit, the miss goes to the contract with the most misses left, and between equals to the longer ticket. Since estimates can be wrong, a contract also gets a margin of time at the cost of any with more than twice as many misses left.
+Before each offer, it plans the waiting tickets over the staff's shifts, in order of deadline. When one doesn't fit, the miss goes to the contract with the most misses left, and between equals to the longer ticket. Since estimates can be wrong, a contract also gets a margin of time at the cost of any with more than twice as many misses left. At the end, a ticket that was given up is kept after all if there's room for it.
+
+Then it rehearses that plan by its own rules: work that's handed over takes someone else's time, nobody stays idle to be ready for it, and late tickets take their share. If the rehearsal has a miss, it tries other people and other orders, and keeps a change only if the misses are then fewer or more affordable. So a pressing ticket goes to someone who stays, and a late one leaves the only expert free.
 
 Someone who is free then gets, in this order: a late ticket, if those have less than their share of the staff; a ticket that can be on time; one that's expected to be late; any other late one. After an offer runs out, the ticket is kept for a while for colleagues who haven't missed it, and that wait grows with each missed offer. [NOTES.md](NOTES.md) has the details.
 
+### Where it can still miss needlessly
+In drawn afternoons with two people and up to six tickets, about 1 in 1,000 has a promise broken that could have been kept.
+
+- It doesn't try every schedule. A miss can stand if only several changes together would save it, as when three tickets have to be packed around the end of a shift. If no ticket is late, no shift ends and the rehearsal agrees with the plan, it tries no change.
+- It rehearses only each person's next six tickets, and for each skill, six late and six given-up ones for each of its staff. It sees trouble with the others only as they come nearer.
+- It makes fewer trials for a larger team, and none if only one person is free and there are more than 750 people and tickets to rehearse. Until a rehearsal has looked at every miss, the report may not expect one that a handover will cause.
+- It doesn't foresee new tickets, questions, wrong estimates or offers that aren't accepted. A margin is only planned as if someone took over at once at the end of a shift.
+- It keeps its other rules, even at the cost of a miss. Nobody is interrupted or kept idle, and a late ticket that only the expert is free for gets its share first.
+
 ## How fast it is
-The plan is made again for each offer, and for a report. Its cost depends on how many waiting tickets aren't late yet, how many people can do each, and how many tickets fit in a person's queue before they're due. Late tickets cost little. These are the times for one offer with 300 staff, on one machine, and they vary by about a third from run to run.
+The plan is usually made again for each offer, and for a report. Its cost depends on how many waiting tickets aren't late yet, how many people can do each, and how many tickets fit in a person's queue before they're due. Late tickets cost little. These are the times for one offer with 300 staff, on one machine, and they vary by about a third from run to run.
 
 | Tickets waiting | `mixed` | `crowded` |
 |-|-|-|
@@ -104,7 +115,7 @@ The plan is made again for each offer, and for a report. Its cost depends on how
 - `mixed` has 12 skills with 3 to a person, 40 contracts of 4 to 8 hours, and efforts of 15 to 90 minutes. About half of its tickets are late already.
 - `crowded` has 2 skills that everyone has, 20 contracts of 4 to 20 hours, and efforts of 10 to 120 minutes. No ticket is late yet.
 
-When many people come free together, as at a change of shift or a first import, and more than 1,000 waiting tickets aren't late, one plan serves for all of their offers. `run` makes it again after an event, or in a new minute. Meanwhile the worker stops after each quarter of a second, or each offer if that takes longer, to announce what it has and to read its input. To measure it, run `PROGRAM=… test/load.py 20000 crowded` in an empty folder.
+Rehearsals add up to a millisecond or two to an offer. When people come free together, as at a change of shift or a first import, one plan serves for all of their offers if it has more than 1,000 tickets, or more than ten tickets and ten free people. It's made again once late tickets have their share, and in `run` after an event or in a new minute. So 300 offers from 10,000 tickets take a second or two. Meanwhile the worker stops after each quarter of a second, or each offer if that takes longer, to announce what it has and to read its input. To measure it, run `PROGRAM=… test/load.py 20000 crowded` in an empty folder.
 
 In a replay, an `accept` of a waiting ticket by someone who is qualified and free has that minute's offers worked out on a copy of the unfinished tickets, which takes about 2 ms for 10,000. If it's then refused, the offers are thrown away, so each such line costs a whole round of them.
 
@@ -114,7 +125,7 @@ These rules hold for `run` and `replay`, with any config and any events. [src/ru
 - **Input and output:** reading the config and the events, accepting every valid event, and the figures and reasons that are printed.
 - **Calendars:** which minutes are a client's working ones or part of a shift, and which month a minute is in.
 - **Restarts:** that the journal is written and read back faithfully. If it is, a ticket keeps its promised minutes, its skill, its estimate and its wait after a missed offer.
-- **The plan:** which ticket is given up, and who is chosen for each. Nothing proves that misses fall on the contracts that can afford them, beyond the rule for ties, or that a miss was needed at all. [REVIEWS.md](REVIEWS.md) has cases where it wasn't.
+- **The plan:** which ticket is given up, and who is chosen for each. Nothing proves that misses fall on the contracts that can afford them, beyond the rule for ties, or that a miss was needed at all. [It isn't always](#where-it-can-still-miss-needlessly).
 
 The rules:
 
@@ -127,6 +138,7 @@ The rules:
 - **Idle staff.** Once the worker has made its offers, no ticket waits while someone is free to take it. That means anyone who is qualified, on duty and idle, with one exception: until the ticket's wait is up, it's kept from an unresponsive person who has missed it more often than a colleague on duty. Recording who is away, who is unresponsive and who missed an offer is only tested.
 - **Ties.** A ticket whose contract can afford a miss is never offered before an otherwise equal one whose contract can't, if someone is free to take that one. That goes for late tickets too. Only tickets that the worker has already read are compared. Working out the work left, which is part of being equal, is only tested.
 - **The late share.** While late tickets have less than their share of a skill's staff, and someone is free to take one, only such tickets are offered. They go in the order that NOTES.md gives, and beyond their share they wait for the others. Nobody is interrupted to restore the share. That every late ticket is started in the end is only tested.
+- **Giving way.** When a plan says that one ticket gives way to another, it expects the other to be on time. That this holds among the `deferred` entries of a whole round of offers is only tested, and so is keeping a ticket that there's room for.
 - **Timers.** The worker never sets its timer for later than the next minute when a ticket becomes late, an offer runs out, a holder's shift ends, or a ticket whose wait is up could go to someone idle. That it wakes then is only tested.
 - **Allowances.** Each ticket, and each miss, is counted once, for its own client, present severity and month. At each offer and report, the misses are exactly the tickets whose clocks are over the promise, or were when they were finished. Spending the misses that are left keeps the promised share of the tickets counted so far, and one more breaks it. A later regrade can take some of those misses away. The plan is never told that a promise has more misses left than it has, but that it's told of them all is only tested.
 - **Refusals.** A refused event changes nothing, except that in a replay its time passes.
@@ -139,6 +151,8 @@ The rules:
 ## What's only tested
 - An independent auditor follows random days minute by minute, through a change of clocks, a holiday and the end of a month, with backdated events, second questions, regrades and reskills. It checks the clocks, promised minutes, work left, ties, late share, who gets each ticket, the waits after missed offers, handovers and the figures in the entries.
 - The plan is a heuristic. For one person it's compared with a search of every schedule, with one contract or with equal efforts, and without the margin. The margin's size is tested to the minute. For a team, its schedules are checked to be possible, and a simulated week of rushes has to keep every promise.
+- Afternoons with overlapping shifts, one shift after another, or a late ticket and one expert, are compared with a search of all the offers that the rules allow, 1,000 of each. The simplest of each kind is also tried with 80 people, and with 200 more tickets. Where no miss is at stake, the order among free people has to stand.
+- That `run` takes in waiting input before it offers, and for no more than five seconds.
 - Under endless overload, the late ticket that's first in line is started soon, in drawn teams with shared skills, and with people who are absent, miss offers or are never free.
 - Offers to people who have left their desks don't keep a ticket from a colleague who does one job after another, for jobs of 5 to 60 minutes.
 - Reading the config and the events, and the wording of reasons and reports.
