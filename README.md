@@ -97,8 +97,8 @@ Someone who is free then gets, in this order: a late ticket, if those have less 
 In drawn afternoons with two people and up to six tickets, about 1 in 1,000 has a promise broken that could have been kept.
 
 - It doesn't try every schedule. A miss can stand if only several changes together would save it, as when three tickets have to be packed around the end of a shift. If no ticket is late, no shift ends and the rehearsal agrees with the plan, it tries no change.
-- It rehearses only each person's next six tickets, and for each skill, six late and six given-up ones for each of its staff. It sees trouble with the others only as they come nearer.
-- It makes fewer trials for a larger team, and none if only one person is free and there are more than 750 people and tickets to rehearse. Until a rehearsal has looked at every miss, the report may not expect one that a handover will cause.
+- It rehearses only the front of a long backlog. That's six kept, six given-up and six late tickets for each person, and any kept or late ones whose time it might otherwise give away. It sees trouble with the others only as they come nearer.
+- It makes fewer trials for a larger team, and none if there are more than 1,500 people and tickets to rehearse with one person free, or 750 with nobody free. Until a rehearsal has looked at every miss, the report may not expect one that a handover will cause.
 - It doesn't foresee new tickets, questions, wrong estimates or offers that aren't accepted. A margin is only planned as if someone took over at once at the end of a shift.
 - It keeps its other rules, even at the cost of a miss. Nobody is interrupted or kept idle, and a late ticket that only the expert is free for gets its share first.
 
@@ -115,7 +115,7 @@ The plan is usually made again for each offer, and for a report. Its cost depend
 - `mixed` has 12 skills with 3 to a person, 40 contracts of 4 to 8 hours, and efforts of 15 to 90 minutes. About half of its tickets are late already.
 - `crowded` has 2 skills that everyone has, 20 contracts of 4 to 20 hours, and efforts of 10 to 120 minutes. No ticket is late yet.
 
-Rehearsals add up to a millisecond or two to an offer. When people come free together, as at a change of shift or a first import, one plan serves for all of their offers if it has more than 1,000 tickets, or more than ten tickets and ten free people. It's made again once late tickets have their share, and in `run` after an event or in a new minute. So 300 offers from 10,000 tickets take a second or two. Meanwhile the worker stops after each quarter of a second, or each offer if that takes longer, to announce what it has and to read its input. To measure it, run `PROGRAM=… test/load.py 20000 crowded` in an empty folder.
+Rehearsals usually add less than a millisecond to an offer. When people come free together, as at a change of shift or a first import, one plan serves for all of their offers if it has more than 1,000 tickets, or more than ten tickets and ten free people. It's made again once late tickets have their share, and in `run` after an event or in a new minute. So 300 offers from 10,000 tickets take a second or two. Meanwhile the worker stops after each quarter of a second, or each offer if that takes longer, to announce what it has and to read its input. To measure it, run `PROGRAM=… test/load.py 20000 crowded` in an empty folder.
 
 In a replay, an `accept` of a waiting ticket by someone who is qualified and free has that minute's offers worked out on a copy of the unfinished tickets, which takes about 2 ms for 10,000. If it's then refused, the offers are thrown away, so each such line costs a whole round of them.
 

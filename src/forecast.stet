@@ -46,7 +46,12 @@ pub fn Forecast.of(desk: Desk, crew: Crew) -> Forecast {
   (contracts, misses_left) = allowances(desk, doomed, tickets)
   jobs = jobs_of(desk, crew, tickets, contracts, shifts)
   draft = Forecast { tickets, fates: plan.make(lanes, jobs, misses_left) }
-  (fates, takers) = draft.revised(desk, crew, doomed) else return draft
+  (fates, takers) = draft.revised(
+    desk,
+    crew,
+    doomed,
+    job => room_before(jobs[job], draft.fates[job], lanes),
+  ) else return draft
   Forecast { ..draft, fates: plan.with_final_reasons(jobs, fates), takers }
 }
 

@@ -220,3 +220,15 @@ test "a ticket in hand that's going to be late spends a miss of its own severity
   desk.arrive("S", "rhein", "billing", 10)
   expect desk.spare("U") == -1 and desk.spare("S") == 0
 }
+
+test "a rehearsal doesn't give away the time of tickets at the back of a long queue" {
+  count = each(13, 20, 40)
+  tickets = List.filled(count, ("thames"[..], 10, "09:00"[..]))
+  expect reasons("09:00", tickets).count(reason => reason is none) == 12
+}
+
+test "a rehearsal doesn't give away the time of a long queue of late tickets" {
+  (count, fits) = each((11, true), (12, false), (40, false))
+  late = List.filled(count, ("rhein"[..], 10, "07:00"[..]))
+  expect (reasons("09:30", late + [("thames", 10, "09:30")]) == [none]) == fits
+}

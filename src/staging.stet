@@ -1,7 +1,7 @@
 // Chooses the tickets that a draft plan is rehearsed with, and has it revised.
 part of forecast
 
-// How many tickets are rehearsed for each person, of those that are kept, given up and late.
+// How many tickets are rehearsed for each person, at least, of those kept, given up and late.
 const rehearsal_depth = 6
 
 // A ticket in a rehearsal. `index` is its place in the forecast, unless it's late or in hand.
@@ -20,8 +20,9 @@ fn Forecast.revised(
   desk: Desk,
   crew: Crew,
   doomed: [read Ticket],
+  room: fn(Size) -> Int,
 ) -> (List<Fate>, Map<Text, Size>)? {
-  roles = @roles(desk, crew)
+  roles = @roles(desk, crew, room)
   if roles.all(role => role.is_certain(desk, crew)) { return none }
 
   cast = roles.map(role => role.ticket)
@@ -61,14 +62,16 @@ fn Forecast.revised(
   (fates, takers)
 }
 
-// The tickets in hand and those that come next, in order of deadline.
-fn Forecast.roles(self, desk: Desk, crew: Crew) -> List<Role> {
+// The tickets in hand and those that come next, in order of deadline. `room` gives how much more
+// work a kept ticket could wait for.
+fn Forecast.roles(self, desk: Desk, crew: Crew, room: fn(Size) -> Int) -> List<Role> {
   var roles = List<Role>(), queues = List.filled(crew.members.size, List<(Minute, Size)>())
-  var lost = Map<(Text, Bool), List<Role>>()
+  var lost = Map<(Text, Bool), List<Role>>(), last_miss_due = desk.now
   for index, ticket in @tickets {
     if @fates[index] is :on_time(lane, start) {
       queues[lane].push((start, index))
     } else {
+      last_miss_due = max(last_miss_due, ticket.clock.queue_time())
       lost.get_or_insert((ticket.skill, false), [])
         .push(Role { ticket, fate: @fates[index], index })
     }
@@ -79,25 +82,44 @@ fn Forecast.roles(self, desk: Desk, crew: Crew) -> List<Role> {
     lost.get_or_insert((ticket.skill, true), []).push(Role { ticket, fate: :out_of_reach })
   }
 
-  for lane, member in crew.members {
-    if member.ticket is some(ticket) { roles.push(Role { ticket, fate: :on_time(lane, desk.now) }) }
-    for (_, index) in queues[lane].sorted().first_items(rehearsal_depth) {
-      roles.push(Role { ticket: @tickets[index], fate: @fates[index], index })
-    }
-  }
-
   for (skill, is_late), group in lost {
+    staff = crew.team(skill).members.size
     first = group.sorted_by(role => {
       (not is_late and desk.misses_left(role.ticket) > 0, role.ticket.clock.queue_time())
     })
 
-    roles.extend(first.first_items(rehearsal_depth * crew.team(skill).members.size))
+    // Late tickets have to fill their share for as long as a revision might use that time.
+    share = if is_late { choice.share_of(staff, desk.config.late_share) } else { 0 }
+    var time_to_fill = share * (last_miss_due - desk.now)
+    for count, role in first {
+      if count >= rehearsal_depth * staff and time_to_fill <= 0 { break }
+      roles.push(role)
+      time_to_fill -= role.ticket.effort_left(desk.now)
+    }
+  }
+
+  // The back of a queue is only left out if it could wait for all that a revision might keep.
+  lost_work =
+    roles.sum(role => if role.index is none { 0 } else { role.ticket.effort_left(desk.now) })
+  for lane, member in crew.members {
+    if member.ticket is some(ticket) { roles.push(Role { ticket, fate: :on_time(lane, desk.now) }) }
+    queue = queues[lane].sorted()
+    last_tight = queue.find_last_where(((_, index)) => room(index) < lost_work) else 0
+    for (_, index) in queue.first_items(max(last_tight + 1, rehearsal_depth)) {
+      roles.push(Role { ticket: @tickets[index], fate: @fates[index], index })
+    }
   }
 
   keys = roles.map(
     role => (role.ticket.clock.queue_time(), desk.misses_left(role.ticket), role.ticket.number)
   )
   List.filled_by(roles.size, at => at).sorted_by(at => keys[at]).map(at => roles[at])
+}
+
+// The minutes of other work that could come before a kept job, and leave it its margin.
+fn room_before(job: Job, fate: Fate, lanes: [Lane]) -> Int {
+  (:on_time(lane, start), some(by)) = (fate, job.safe_start_by) else return 0
+  lanes[lane].timeline.greatest_load(by) - lanes[lane].timeline.greatest_load(start)
 }
 
 // The tickets that the draft gives up, and that have no role.
