@@ -228,7 +228,7 @@ test "a rehearsal doesn't give away the time of tickets at the back of a long qu
 }
 
 test "a rehearsal doesn't give away the time of a long queue of late tickets" {
-  (count, fits) = each((11, true), (12, false), (40, false))
-  late = List.filled(count, ("rhein"[..], 10, "07:00"[..]))
+  (count, fits) = each((22, true), (23, false), (40, false))
+  late = List.filled(count, ("rhein"[..], 5, "07:00"[..]))
   expect (reasons("09:30", late + [("thames", 10, "09:30")]) == [none]) == fits
 }
