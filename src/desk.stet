@@ -30,7 +30,7 @@ pub type Desk {
   unannounced: List<Entry> = [],
   pub readonly outcomes: ProofOnly<List<Outcome>> = proof_only([]),
 }
-  // Rules 6 and 13. Every ticket is counted once, in its own promise's month, and so is every miss.
+  // Rule 5. Every ticket is counted once, in its own promise's month, and so is every miss.
   claim every _, ticket in @tickets { @standings.has(ticket.period()) }
   claim every outcome in @outcomes { @standings.has(outcome.period) }
   claim every period, standing in @standings {
@@ -47,7 +47,7 @@ pub type Desk {
           + @tickets.values().count(ticket => ticket.period() == period and ticket.is_counted_late)
   }
 
-  // Rule 5. `in_hand` lists just the tickets that are held, so nobody ever has two.
+  // Rule 4. `in_hand` lists just the tickets that are held, so nobody ever has two.
   claim every id, ticket in @tickets {
     if ticket.hold is some(hold) { @in_hand.get(hold.staff) == id }
   }
@@ -74,7 +74,7 @@ pub fn Desk.record(edit self, take fact: Fact) {
   claim if succeeds { takes_effect(old self, self, fact) }
   claim if succeeds { keeps_time(old self, self, fact) }
 
-  // Rule 12 holds of a new desk, and only a restart changes a ticket without coming through here.
+  // Rule 10 holds of a new desk, and only a restart changes a ticket without coming through here.
   claim if rules.keeps_hours(old self) { rules.keeps_hours(self) }
 
   @apply(fact)
@@ -240,7 +240,7 @@ spec fn changes_ticket(fact: Fact, was: Ticket, ticket: Ticket, now: Minute) -> 
     }
 }
 
-// Rule 15. A restart applies the same entries, and only a reskill changes the skill or the
+// Rule 6. A restart applies the same entries, and only a reskill changes the skill or the
 // estimate.
 spec fn keeps_skill(fact: Fact, was: Ticket, ticket: Ticket) -> Bool {
   if fact is :reskilled(reskilled) {

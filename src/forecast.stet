@@ -21,7 +21,7 @@ pub data Forecast {
 }
 
 pub fn Forecast.of(desk: Desk, crew: Crew) -> Forecast {
-  // Rule 16. No ticket is given up for one that's given up too.
+  // Rule 12. No ticket is given up for one that's given up too.
   claim every fate in result.fates {
     if fate is :gave_way(_, to, _) { result.fates.get(to) is some(:on_time(_, _)) }
   }

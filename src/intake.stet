@@ -76,7 +76,7 @@ spec fn keeps_time(before: Desk, after: Desk, message: Message) -> Bool {
       and before.tickets.get(regrade.ticket) is some(was)
       and after.tickets.get(regrade.ticket) is some(ticket)
       and ticket.clock.promised == rules.new_promise(before, was, regrade.severity, at)
-      // Rule 11.
+      // Rule 9.
       and rules.is_late(after, ticket, at) == rules.is_late(before, was, at)
     :finish(finish) => before.tickets.get(finish.ticket) is some(ticket)
       and after.outcomes.last() is some(outcome)
@@ -86,7 +86,7 @@ spec fn keeps_time(before: Desk, after: Desk, message: Message) -> Bool {
   }
 }
 
-// Rule 5 outranks leaving the day alone, so someone who lacks the new skill loses the ticket.
+// Rule 4 outranks leaving the day alone, so someone who lacks the new skill loses the ticket.
 fn correct_skill(edit desk: Desk, reskill: Reskill) {
   claim rules.keeps_clocks_and_promises(old desk, desk)
   claim if fails { identical(desk, old desk) }

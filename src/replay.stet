@@ -24,7 +24,7 @@ fn take_in(edit desk: Desk, message: Message) {
   proved require rules.is_up_to_date(desk, desk.now)
   claim rules.is_up_to_date(desk, desk.now)
 
-  // Rule 10. Its time has passed, and a refused line changes nothing else.
+  // Rule 8. Its time has passed, and a refused line changes nothing else.
   claim if fails { identical(desk, old desk) }
 
   if not (message.event.value is :accept(accept) and may_be_offered(desk, accept)) {

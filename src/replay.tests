@@ -180,7 +180,7 @@ fn Case.regrade(edit self, severity: Severity, at: Int) {
   @severities.push((at, severity))
 }
 
-// Rule 12.
+// Rule 10.
 fn Case.check_hours(self, time: Int) {
   for severity in Severity.all {
     expect @is_late() or @spent(severity, time) <= terms(@client, severity).0

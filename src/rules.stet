@@ -72,7 +72,7 @@ pub spec fn was_graded(ticket: Ticket, severity: Str) -> Bool {
   }
 }
 
-// Rule 11. The clock counts just as it would have, but from `at` on, at the new severity.
+// Rule 9. The clock counts just as it would have, but from `at` on, at the new severity.
 pub spec fn was_regraded(before: Desk, after: Desk, id: Str, severity: Str, at: Minute) -> Bool {
   was = before.tickets.get(id) else return false
   ticket = after.tickets.get(id) else return false
@@ -108,7 +108,7 @@ pub spec fn new_promise(desk: Desk, ticket: Ticket, severity: Str, at: Minute) -
   if left <= 0 { used } else { min(used + left, ticket.clock.promised) }
 }
 
-// Rule 12. By its last minute on time, no ticket has spent more than a severity's hours at it.
+// Rule 10. By its last minute on time, no ticket has spent more than a severity's hours at it.
 pub spec fn keeps_hours(desk: Desk) -> Bool {
   every _, ticket in desk.tickets {
     every severity: Text {
@@ -127,7 +127,7 @@ pub proof fn overstaying_is_late(desk: Desk, id: Str, severity: Str, at: Minute)
   }
 }
 
-// Rule 14. No clock, deadline, verdict or count has changed, and nor has how far back an event may
+// Rule 11. No clock, deadline, verdict or count has changed, and nor has how far back an event may
 // be dated.
 pub spec fn keeps_clocks_and_promises(before: Desk, after: Desk) -> Bool {
   identical(after.standings, before.standings) and every id, was in before.tickets {
@@ -142,7 +142,7 @@ pub spec fn keeps_clocks_and_promises(before: Desk, after: Desk) -> Bool {
   }
 }
 
-// The work done and the wait are as they were. So is the hold, unless rule 5 forbids it.
+// The work done and the wait are as they were. So is the hold, unless rule 4 forbids it.
 pub spec fn was_reskilled(before: Desk, after: Desk, id: Str, skill: Str, effort: Int) -> Bool {
   was = before.tickets.get(id) else return false
   ticket = after.tickets.get(id) else return false
@@ -164,7 +164,7 @@ pub spec fn is_available(desk: Desk, staff: Str, skill: Str, at: Minute) -> Bool
     and shift.is_working(at)
 }
 
-// Rule 5. Whoever has the ticket is available, and has accepted it or still has time to.
+// Rule 4. Whoever has the ticket is available, and has accepted it or still has time to.
 pub spec fn may_stay(desk: Desk, ticket: Ticket, at: Minute) -> Bool {
   hold = ticket.hold else return true
   is_available(desk, hold.staff, ticket.skill, at)
@@ -183,7 +183,7 @@ pub spec fn is_wait_up(ticket: Ticket, accept_minutes: Int, at: Int) -> Bool {
   at - ticket.last_lapse_at >= accept_minutes * ticket.lapses.values().sum()
 }
 
-// Rule 5. Someone may take a waiting ticket if they're available and idle. Until its wait is up,
+// Rule 4. Someone may take a waiting ticket if they're available and idle. Until its wait is up,
 // someone unresponsive also has to have missed it no more often than any available colleague.
 pub spec fn may_take(desk: Desk, staff: Str, ticket: Ticket) -> Bool {
   is_available(desk, staff, ticket.skill, desk.now)
@@ -228,7 +228,7 @@ pub spec fn can_start(desk: Desk, ticket: Ticket) -> Bool {
   ticket.questions.is_empty() and ticket.hold is none and has_taker(desk, ticket)
 }
 
-// Rule 4. Late tickets have less than their share of the staff who could do this one.
+// Rule 3. Late tickets have less than their share of the staff who could do this one.
 pub spec fn is_owed(desk: Desk, ticket: Ticket) -> Bool {
   ticket.is_counted_late
     and on_late_tickets(desk, ticket.skill, ticket.clock.queue_time()) * 100
@@ -249,14 +249,14 @@ pub spec fn are_otherwise_equal(desk: Desk, a: Ticket, b: Ticket) -> Bool {
 
 // Whether one ticket may be offered while another, which could start too, waits.
 pub spec fn may_go_before(desk: Desk, first: Ticket, other: Ticket) -> Bool {
-  // Rule 3.
+  // Rule 2.
   if are_otherwise_equal(desk, first, other)
       and can_afford_a_miss(desk, first)
       and not can_afford_a_miss(desk, other) {
     return false
   }
 
-  // Rule 4.
+  // Rule 3.
   if is_owed(desk, first) != is_owed(desk, other) { return is_owed(desk, first) }
 
   // Late tickets go in turn, and beyond their share they wait for the others.
@@ -273,12 +273,12 @@ pub spec fn is_fair_offer(desk: Desk, id: Str, staff: Str) -> Bool {
     }
 }
 
-// Rule 5. No ticket waits while someone who may take it is idle.
+// Rule 4. No ticket waits while someone who may take it is idle.
 pub spec fn is_fully_assigned(desk: Desk) -> Bool {
   every _, ticket in desk.tickets { not can_start(desk, ticket) }
 }
 
-// Rule 8. Once its wait is up, no ticket waits beside someone who is qualified, on duty and idle.
+// Rule 4. Once its wait is up, no ticket waits beside someone who is qualified, on duty and idle.
 pub spec fn neglects_nothing(desk: Desk, at: Minute) -> Bool {
   every _, ticket in desk.tickets {
     if ticket.is_waiting() and is_wait_up(ticket, desk.config.accept_minutes, at) {
