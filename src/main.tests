@@ -932,3 +932,37 @@ test "a late ticket leaves the only expert free, if a colleague can take it" wit
 test "a late ticket gets its share first, if only the expert can take it" with scenarios {
   expect_replay_in(experts(), "late_share_first", " --report")
 }
+
+test "a pause, a holiday and a change of clocks each move the deadline" with scenarios {
+  expect_replay_in(example.utf8_lossy(), "holiday_pause")
+}
+
+test "a ticket stays paused until both of its questions are answered" with scenarios {
+  expect_replay_in(example.utf8_lossy(), "two_questions", " --report")
+}
+
+test "a ticket's clock runs on through an absence and a change of shift" with scenarios {
+  expect_replay_in(example.utf8_lossy(), "away_and_handover")
+}
+
+test "a reskill hands the ticket to someone who has the new skill" with scenarios {
+  expect_replay_in(example.utf8_lossy(), "reskilled_handover")
+}
+
+test "tickets of the same minute can belong to different months" with scenarios {
+  expect_replay_in(example.utf8_lossy(), "own_months", " --report")
+}
+
+test "between one contract's tickets, the longer gives way" with scenarios {
+  expect_replay_in(example.utf8_lossy(), "longer_gives_way")
+}
+
+test "a large round gives the oldest late ticket its share, and the other goes last"
+    with scenarios {
+  expect_replay_in(case_file("large_team.json"), "usual_order")
+}
+
+test "someone whom a revision passed over and left idle gets their ticket after all"
+    with scenarios {
+  expect_replay_in(case_file("one_leaving.json"), "passed_over")
+}
