@@ -28,11 +28,7 @@ fn Advice.of(forecast: Forecast, crew: Crew, desk: Desk) -> Advice {
   var advice = Advice { is_lasting, is_before_late_share: is_lasting and is_any_owed(desk, crew) }
   for id, lane in forecast.takers { advice.takers[id] = crew.members[lane].name }
   for index, ticket in forecast.tickets {
-    if forecast.fates[index] is :on_time(lane, start) {
-      if start == desk.now { advice.takers[ticket.id] = crew.members[lane].name }
-    } else {
-      advice.misses.add(ticket.id)
-    }
+    if forecast.fates[index] is not :on_time(_, _) { advice.misses.add(ticket.id) }
   }
 
   advice

@@ -210,15 +210,12 @@ test "the plan decides a ticket's tier, but can't give it to someone unqualified
   }
 
   crew = Crew.of(desk)
-  forecast = Forecast {
-    ..Forecast.of(desk, crew),
-    fates: [:out_of_reach, :on_time(0, desk.now + 5)],
-  }
-
+  tickets = Forecast.of(desk, crew).tickets
+  forecast = Forecast.draft(tickets, [:out_of_reach, :on_time(0, desk.now + 5)], desk.now)
   expect options(desk, crew, Advice.of(forecast, crew, desk)).candidates.map(one => one.tier)
     == [:expected_miss, :on_track]
 
-  wrong = Forecast { ..forecast, fates: [:on_time(0, desk.now), :on_time(1, desk.now)] }
+  wrong = Forecast.draft(tickets, [:on_time(0, desk.now), :on_time(1, desk.now)], desk.now)
   expect options(desk, crew, Advice.of(wrong, crew, desk)).takers
       .map(index => crew.members[index].name)
     == ["asha", "asha"]

@@ -7,7 +7,7 @@ import ./crew { Crew }
 import ./desk { Desk, Period }
 import ./minutes { Minute }
 import ./plan { Fate, Job, Lane }
-import ./rehearsal { Scene }
+import ./rehearsal { Scene, Start }
 import ./revision
 import ./ticket { Ticket }
 import ./timeline { Timeline }
@@ -16,8 +16,8 @@ import ./timeline { Timeline }
 pub data Forecast {
   tickets: List<read Ticket>,
   fates: List<Fate>,
-  // After a revision, the lane of each ticket that starts now, even if it is or will be late.
-  takers: Map<Text, Size> = Map(),
+  // The lane of each ticket that the plan starts now. A revised plan has late ones too.
+  takers: Map<Str, Size>,
 }
 
 pub fn Forecast.of(desk: Desk, crew: Crew) -> Forecast {
@@ -45,7 +45,7 @@ pub fn Forecast.of(desk: Desk, crew: Crew) -> Forecast {
   doomed = overrunning(desk, crew)
   (contracts, misses_left) = allowances(desk, doomed, tickets)
   jobs = jobs_of(desk, crew, tickets, contracts, shifts)
-  draft = Forecast { tickets, fates: plan.make(lanes, jobs, misses_left) }
+  draft = Forecast.draft(tickets, plan.make(lanes, jobs, misses_left), desk.now)
   (fates, takers) = draft.revised(
     desk,
     crew,
@@ -53,6 +53,26 @@ pub fn Forecast.of(desk: Desk, crew: Crew) -> Forecast {
     job => room_before(jobs[job], draft.fates[job], lanes),
   ) else return draft
   Forecast { ..draft, fates: plan.with_final_reasons(jobs, fates), takers }
+}
+
+// The forecast that these fates give, before any rehearsal.
+pub fn Forecast.draft(
+  take tickets: List<read Ticket>,
+  take fates: List<Fate>,
+  now: Minute,
+) -> Forecast {
+  takers = takers_on_time(tickets, fates, now)
+  Forecast { tickets, fates, takers }
+}
+
+// The lane of each ticket that starts now, and is to be on time.
+fn takers_on_time(tickets: [read Ticket], fates: [Fate], now: Minute) -> Map<Str, Size> {
+  var takers = Map<Str, Size>()
+  for index, fate in fates {
+    if fate is :on_time(lane, start) and start == now { takers[tickets[index].id] = lane }
+  }
+
+  takers
 }
 
 fn jobs_of(

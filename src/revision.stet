@@ -41,11 +41,12 @@ fn first_trials(size: Size, offers: Size) -> Int {
 // For each job, its new fate if it needs one, and when it starts.
 pub data Revision { fates: List<Fate?>, starts: List<Start?> }
 
-// Returns none if the draft stands. `offers` is how many people are free.
-pub fn revise(scene: Scene, draft: [Fate], misses_left: [Int], offers: Size) -> Revision? {
+// Returns none if the draft stands. `draft` has a start for each job that's kept or in hand, and
+// `offers` is how many people are free.
+pub fn revise(scene: Scene, draft: [Start?], misses_left: [Int], offers: Size) -> Revision? {
   first = Trial.of(scene, misses_left, script_of(scene, draft))
   is_as_drafted = jobs_of(scene).all(job => {
-    first.outcome.is_on_time[job] == (draft[job] is :on_time(_, _)) or scene.hands.has(job)
+    first.outcome.is_on_time[job] == (draft[job] is not none) or scene.hands.has(job)
   })
 
   if is_as_drafted and is_plain(scene) { return none }
@@ -82,11 +83,11 @@ fn is_plain(scene: Scene) -> Bool {
 
 fn jobs_of(scene: Scene) -> List<Size> { List.filled_by(scene.jobs.size, job => Size(job)) }
 
-fn script_of(scene: Scene, draft: [Fate]) -> List<Booking> {
+fn script_of(scene: Scene, draft: [Start?]) -> List<Booking> {
   var planned = List<(Minute, Booking)>(), others = List<Booking>()
-  for job, fate in draft {
-    if fate is :on_time(lane, start) {
-      planned.push((start, Booking { job, lane }))
+  for job, start in draft {
+    if start is some(Start { lane, at }) {
+      planned.push((at, Booking { job, lane }))
     } else if scene.jobs[job].lanes.first() is some(lane) {
       others.push(Booking { job, lane, is_kept: false })
     }
@@ -407,10 +408,10 @@ fn Reviser.shift_end(self, start: Start) -> Minute {
   @scene.timelines[start.lane].state_at(start.at).1
 }
 
-fn Reviser.fates(self, draft: [Fate], has_tried_all: Bool) -> List<Fate?> {
+fn Reviser.fates(self, draft: [Start?], has_tried_all: Bool) -> List<Fate?> {
   var fates: List<Fate?> = List.filled(draft.size, none)
   for job, start in @best.outcome.starts {
-    if not (@best.outcome.is_on_time[job] or draft[job] is :on_time(_, _)) { continue }
+    if not (@best.outcome.is_on_time[job] or draft[job] is not none) { continue }
     if start is some(Start { lane, at }) { fates[job] = :on_time(lane, at) }
   }
 
@@ -418,7 +419,7 @@ fn Reviser.fates(self, draft: [Fate], has_tried_all: Bool) -> List<Fate?> {
   for Miss { job, spare } in misses(@scene, @misses_left, @best.outcome) {
     if @made_way_for[job] is some(other) {
       fates[job] = :gave_way(spare, other, @spare(other))
-    } else if draft[job] is :on_time(_, _) and has_tried_all {
+    } else if draft[job] is not none and has_tried_all {
       fates[job] = :crowded_out(spare)
     }
   }
