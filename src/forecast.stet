@@ -7,6 +7,7 @@ import ./crew { Crew }
 import ./desk { Desk, Period }
 import ./minutes { Minute }
 import ./plan { Fate, Job, Lane }
+import ./ration
 import ./rehearsal { Scene, Start }
 import ./revision
 import ./ticket { Ticket }

@@ -2,40 +2,17 @@
 // only if the misses then cost less. So where no miss is at stake, the plan stands.
 import ./minutes { Minute }
 import ./plan { Fate, Job }
+import ./ration { Portion, Ration }
 import ./rehearsal { Booking, Outcome, Scene, Start }
-
-// How many jobs and lanes one plan's trials may play in all. Fresh starts get half as many again.
-const budget = 6000
-const size_for_each_offer = 5
-
-// Saving a miss earns more trials, up to this many for each person who is free. So a large team can
-// be mended at a change of shift, but little time is lost where nothing helps.
-const trials_for_each_offer = 4
-
-// However many misses share the trials, each that's looked at gets this many.
-const fewest_trials = 8
 
 data Trial { script: List<Booking>, outcome: Outcome, cost: List<Int> }
 
 type Reviser {
   scene: read Scene,
   misses_left: [Int],
-  trials_left: Int,
-  trials_to_earn: Int,
+  ration: Ration,
   best: Trial,
   made_way_for: List<Size?>,  // For each job that a change has made late.
-}
-
-// Whether a scene of this many jobs and lanes gets enough trials to be worth setting up.
-pub fn is_affordable(size: Size, offers: Size) -> Bool {
-  budget / size + trials_for_each_offer * offers >= fewest_trials
-}
-
-// A scene that's large for its offers gets only a part of the budget, since most of it will be
-// planned again before it happens.
-fn first_trials(size: Size, offers: Size) -> Int {
-  worth = budget * min(size_for_each_offer * max(offers, 1), size) / size
-  max(worth / size, fewest_trials)
 }
 
 // For each job, its new fate if it needs one, and when it starts.
@@ -51,20 +28,18 @@ pub fn revise(scene: Scene, draft: [Start?], misses_left: [Int], offers: Size) -
 
   if is_as_drafted and is_plain(scene) { return none }
 
-  trials = first_trials(scene.jobs.size + scene.hands.size, offers)
   var reviser = Reviser {
     scene,
     misses_left,
-    trials_left: trials,
-    trials_to_earn: trials_for_each_offer * offers,
+    ration: Ration(scene.jobs.size + scene.hands.size, offers),
     best: first,
     made_way_for: List.filled(draft.size, none),
   }
 
   if reviser.try_out(first.script) is some(settled) { reviser.best = settled }
   while reviser.improve() {}
-  has_tried_all = reviser.trials_left > 0
-  reviser.trials_left = max(reviser.trials_left, trials / 2)
+  has_tried_all = not reviser.ration.is_spent()
+  reviser.ration.top_up_for_fresh_starts()
   for miss in reviser.targets() {
     if miss.spare == 0 { reviser.start_afresh(miss) }
   }
@@ -113,8 +88,8 @@ fn Trial.of(scene: Scene, misses_left: [Int], take script: List<Booking>) -> Tri
 // The worker offers a ticket that can be on time before one that can't, so it would only follow a
 // script that keeps just those. This corrects one that doesn't, or gives none if it won't settle.
 fn Reviser.try_out(edit self, take script: List<Booking>) -> Trial? {
-  for _ in 0..3 {
-    @trials_left -= 1
+  for _ in 0..ration.trials_to_settle {
+    @ration.spend_trial()
     trial = Trial.of(@scene, @misses_left, script)
     script = trial.script.map(booking => {
       Booking { ..booking, is_kept: trial.should_keep(@scene, booking) }
@@ -155,9 +130,9 @@ fn Reviser.improve(edit self) -> Bool {
   cost = copy @best.cost
   targets = @targets()
   for done, target in targets {
-    if @trials_left <= 0 { return false }
+    if @ration.is_spent() { return false }
     if @best.outcome.is_on_time[target.job] { continue }
-    @rescue(target, @trials_left / (targets.size - done))
+    @rescue(target, @ration.portion(targets.size - done))
   }
 
   @best.cost < cost
@@ -168,15 +143,15 @@ fn Reviser.improve(edit self) -> Bool {
 fn Reviser.start_afresh(edit self, target: Miss) {
   for lane in @scene.jobs[target.job].lanes {
     for is_alone in [false, true] {
-      if @trials_left <= 0 or @best.outcome.is_on_time[target.job] { return }
+      if @ration.is_spent() or @best.outcome.is_on_time[target.job] { return }
       fresh = @try_out(@fresh_script(target.job, lane, is_alone)) else continue
 
       // It mustn't give up more jobs than there are trials to fit in again.
-      if (fresh.cost.size - @best.cost.size) * fewest_trials > max(@trials_left, 0) { continue }
+      if not @ration.covers(fresh.cost.size - @best.cost.size) { continue }
       var other = copy self
       other.adopt(fresh, target)
       while other.improve() {}
-      @trials_left = other.trials_left
+      @ration.go_on_after(other.ration)
       if @is_gain(other.best, target) { @adopt(other.best, target) }
     }
   }
@@ -250,20 +225,18 @@ fn Reviser.is_in_reach(self, job: Size) -> Bool {
   })
 }
 
-// Makes the best change that this miss's share of the trials finds.
-fn Reviser.rescue(edit self, target: Miss, share: Int) {
+// Makes the best change that this miss's portion of the trials finds.
+fn Reviser.rescue(edit self, target: Miss, portion: Portion) {
   var found: Trial? = none
-  for tried, change in @changes(target.job, max(share, fewest_trials)) {
-    if tried >= share and found is not none { break }
+  for tried, change in @changes(target.job, portion.most) {
+    if tried >= portion.fair and found is not none { break }
     trial = @try_out(change.applied_to(@best.script, target.job)) else continue
     if not @is_gain(trial, target) { continue }
     if not (found is some(other) and @rank(other) <= @rank(trial)) { found = trial }
   }
 
   @adopt(found else return, target)
-  earned = min(fewest_trials, @trials_to_earn)
-  @trials_left += earned
-  @trials_to_earn -= earned
+  @ration.earn()
 }
 
 fn Reviser.adopt(edit self, take better: Trial, target: Miss) {

@@ -50,7 +50,7 @@ fn Forecast.revised(
   cast = @cast(desk, crew, room)
   if cast.all(actor => actor.is_certain(desk, crew)) { return none }
   if cast.all(actor => actor.ticket.is_counted_late) { return none }
-  if not revision.is_affordable(cast.size + crew.members.size, crew.free_count()) { return none }
+  if not ration.is_affordable(cast.size + crew.members.size, crew.free_count()) { return none }
 
   tickets = cast.map(actor => actor.ticket)
   (contracts, misses_left) = allowances(desk, doomed + @misses_beyond(cast), tickets)
