@@ -17,7 +17,13 @@ pub data Scene {
   teams: List<List<Size>>,    // The lanes that have each skill.
   jobs: List<Job>,            // In order of deadline, with those that are late or in hand.
   skills: List<Size>,         // For each job.
+  misses_left: List<Int>,     // For each contract.
 }
+
+pub fn Scene.job_indexes(self) -> List<Size> { List.filled_by(@jobs.size, job => Size(job)) }
+
+// How many misses the job's contract can afford.
+pub fn Scene.spare(self, job: Size) -> Int { max(@misses_left[@jobs[job].contract], 0) }
 
 // A script is a list of these, and each lane does its own in order. A job that isn't kept waits for
 // the others, like any that's expected to be late.

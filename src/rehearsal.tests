@@ -16,6 +16,7 @@ fn scene(shifts: [(Minute, Minute)], jobs: [(Length, Minute)]) -> Scene {
       Job { effort, due, start_by, safe_start_by: start_by, lanes, contract: 0 }
     }),
     skills: List.filled(jobs.size, 0),
+    misses_left: [0],
   }
 }
 

@@ -3,13 +3,11 @@
 import ./minutes { Minute }
 import ./plan { Fate, Job }
 import ./ration { Portion, Ration }
-import ./rehearsal { Booking, Outcome, Scene, Start }
-
-data Trial { script: List<Booking>, outcome: Outcome, cost: List<Int> }
+import ./rehearsal { Booking, Scene, Start }
+import ./trial { Miss, Trial, misses_in, position_of }
 
 type Reviser {
   scene: read Scene,
-  misses_left: [Int],
   ration: Ration,
   best: Trial,
   made_way_for: List<Size?>,  // For each job that a change has made late.
@@ -20,9 +18,9 @@ pub data Revision { fates: List<Fate?>, starts: List<Start?> }
 
 // Returns none if the draft stands. `draft` has a start for each job that's kept or in hand, and
 // `offers` is how many people are free.
-pub fn revise(scene: Scene, draft: [Start?], misses_left: [Int], offers: Size) -> Revision? {
-  first = Trial.of(scene, misses_left, script_of(scene, draft))
-  is_as_drafted = jobs_of(scene).all(job => {
+pub fn revise(scene: Scene, draft: [Start?], offers: Size) -> Revision? {
+  first = Trial.of(scene, script_of(scene, draft))
+  is_as_drafted = scene.job_indexes().all(job => {
     first.outcome.is_on_time[job] == (draft[job] is not none) or scene.hands.has(job)
   })
 
@@ -30,7 +28,6 @@ pub fn revise(scene: Scene, draft: [Start?], misses_left: [Int], offers: Size) -
 
   var reviser = Reviser {
     scene,
-    misses_left,
     ration: Ration(scene.jobs.size + scene.hands.size, offers),
     best: first,
     made_way_for: List.filled(draft.size, none),
@@ -56,8 +53,6 @@ fn is_plain(scene: Scene) -> Bool {
   scene.jobs.all(job => scene.now <= job.due <= first_end)
 }
 
-fn jobs_of(scene: Scene) -> List<Size> { List.filled_by(scene.jobs.size, job => Size(job)) }
-
 fn script_of(scene: Scene, draft: [Start?]) -> List<Booking> {
   var planned = List<(Minute, Booking)>(), others = List<Booking>()
   for job, start in draft {
@@ -72,57 +67,17 @@ fn script_of(scene: Scene, draft: [Start?]) -> List<Booking> {
   planned.map(((_, booking)) => booking) + others
 }
 
-// The script is put in the order and the lanes that its jobs really had. The cost has a number for
-// each miss, with the one that can least be afforded first, so the lesser list is the better.
-fn Trial.of(scene: Scene, misses_left: [Int], take script: List<Booking>) -> Trial {
-  outcome = rehearsal.play(scene, script)
-  for edit booking in script {
-    booking.lane = outcome.starts[booking.job]?.lane else booking.lane
-  }
-
-  script.sort_by_int(booking => outcome.starts[booking.job]?.at else minutes.end_of_time)
-  cost = misses(scene, misses_left, outcome).map(miss => -miss.spare)
-  Trial { script, outcome, cost }
-}
-
-// The worker offers a ticket that can be on time before one that can't, so it would only follow a
-// script that keeps just those. This corrects one that doesn't, or gives none if it won't settle.
+// Rehearses a script, and corrects it until it's one that the worker would follow. Returns none if
+// it won't settle.
 fn Reviser.try_out(edit self, take script: List<Booking>) -> Trial? {
   for _ in 0..ration.trials_to_settle {
     @ration.spend_trial()
-    trial = Trial.of(@scene, @misses_left, script)
-    script = trial.script.map(booking => {
-      Booking { ..booking, is_kept: trial.should_keep(@scene, booking) }
-    })
-
+    trial = Trial.of(@scene, script)
+    script = trial.corrected_script(@scene)
     if script == trial.script { return trial }
   }
 
   none
-}
-
-fn Trial.should_keep(self, scene: Scene, booking: Booking) -> Bool {
-  is_false_start = @outcome.starts[booking.job] is some(start)
-    and scene.jobs[booking.job].start_by is some(by)
-    and start.at <= by
-    and scene.hands[start.lane] != booking.job
-  @outcome.is_on_time[booking.job] or (booking.is_kept and not is_false_start)
-}
-
-// `spare` is what the job's contract could afford, after its misses that are due sooner.
-data Miss { job: Size, spare: Int }
-
-// Those that could have been on time, with the least affordable first.
-fn misses(scene: Scene, misses_left: [Int], outcome: Outcome) -> List<Miss> {
-  var left = copy misses_left, found = List<Miss>()
-  for index, job in scene.jobs {
-    if outcome.is_on_time[index] or job.start_by is none { continue }
-    found.push(Miss { job: index, spare: max(left[job.contract], 0) })
-    left[job.contract] -= 1
-  }
-
-  found.sort_by_int(miss => miss.spare)
-  found
 }
 
 // Tries to avoid each miss in turn, and returns whether anything was gained.
@@ -162,7 +117,7 @@ fn Reviser.fresh_script(self, target: Size, lane: Size, is_alone: Bool) -> List<
     job = booking.job
     Job { lanes, start_by, .. } = @scene.jobs[job]
     if not lanes.has(lane) { return booking }
-    if job == target or (not is_alone and @spare(job) == 0 and start_by is not none) {
+    if job == target or (not is_alone and @scene.spare(job) == 0 and start_by is not none) {
       return Booking { job, lane }
     }
 
@@ -173,9 +128,9 @@ fn Reviser.fresh_script(self, target: Size, lane: Size, is_alone: Bool) -> List<
 // A change may have passed over someone who then has nothing to do. They get the job after all,
 // unless that costs a miss.
 fn Reviser.restore_order(edit self) {
-  var is_idle = @idle_lanes()
-  for job in jobs_of(@scene) {
-    if not @is_offered_now(job) { continue }
+  var is_idle = @best.idle_lanes(@scene)
+  for job in @scene.job_indexes() {
+    if not @best.is_offered_now(@scene, job) { continue }
     at = position_of(@best.script, job)
     taker = @best.script[at].lane
     preferred =
@@ -186,29 +141,13 @@ fn Reviser.restore_order(edit self) {
     script[at].lane = preferred
     if @try_out(script) is some(trial) and trial.outcome.is_on_time == @best.outcome.is_on_time {
       @best = trial
-      is_idle = @idle_lanes()
+      is_idle = @best.idle_lanes(@scene)
     }
   }
 }
 
-fn Reviser.is_offered_now(self, job: Size) -> Bool {
-  @best.outcome.starts[job] is some(start)
-    and start.at == @scene.now
-    and @scene.hands[start.lane] != job
-}
-
-// For each lane, whether it's on duty and gets nothing now.
-fn Reviser.idle_lanes(self) -> List<Bool> {
-  var is_idle = @scene.timelines.map(timeline => timeline.state_at(@scene.now).0)
-  for start in @best.outcome.starts {
-    if start is some(Start { lane, at }) and at == @scene.now { is_idle[lane] = false }
-  }
-
-  is_idle
-}
-
 fn Reviser.targets(self) -> List<Miss> {
-  misses(@scene, @misses_left, @best.outcome).filter(miss => @is_in_reach(miss.job))
+  misses_in(@scene, @best.outcome).filter(miss => @is_in_reach(miss.job))
 }
 
 // Whether someone has the job, or will be done with what they have in time to start it.
@@ -249,7 +188,7 @@ fn Reviser.adopt(edit self, take better: Trial, target: Miss) {
 
 // Between equal costs, it's best to leave the next offers alone, and then to go by deadline.
 fn Reviser.rank(self, trial: Trial) -> (List<Int>, Bool, List<Size>) {
-  offered = jobs_of(@scene).filter(job => trial.outcome.starts[job]?.at == @scene.now)
+  offered = @scene.job_indexes().filter(job => trial.outcome.starts[job]?.at == @scene.now)
   is_changed = offered.any(job => trial.outcome.starts[job] != @best.outcome.starts[job])
   (trial.cost, is_changed, offered)
 }
@@ -262,15 +201,13 @@ fn Reviser.is_gain(self, trial: Trial, target: Miss) -> Bool {
 }
 
 fn Reviser.lacking_margins(self, trial: Trial, target: Miss) -> Int {
-  jobs_of(@scene).count(job => {
+  @scene.job_indexes().count(job => {
     trial.outcome.is_on_time[job]
-      and plan.is_owed_margin(@spare(job), max(target.spare, 1))
+      and plan.is_owed_margin(@scene.spare(job), max(target.spare, 1))
       and trial.outcome.starts[job] is some(start)
       and start.at > (@scene.jobs[job].safe_start_by else @scene.now)
   })
 }
-
-fn Reviser.spare(self, job: Size) -> Int { max(@misses_left[@scene.jobs[job].contract], 0) }
 
 // These name positions in the script.
 type Change =
@@ -309,10 +246,6 @@ fn bring_forward(edit script: List<Booking>, job: Size) {
   script.insert(script.find_where(other => other.job > job) else script.size, booking)
 }
 
-fn position_of(script: [Booking], job: Size) -> Size {
-  script.find_where(booking => booking.job == job) else panic("a job in reach is booked")
-}
-
 // Up to `limit` changes that may put this job on time, with the likeliest first.
 fn Reviser.changes(self, job: Size, limit: Int) -> List<Change> {
   script = @best.script
@@ -344,10 +277,10 @@ fn Reviser.changes(self, job: Size, limit: Int) -> List<Change> {
 
 // The first rival that starts now, and that someone who would be left idle could do instead.
 fn Reviser.pass_to_idle_lane(self, rivals: [Size]) -> Change? {
-  is_idle = @idle_lanes()
+  is_idle = @best.idle_lanes(@scene)
   for rival in rivals {
     job = @best.script[rival].job
-    if not @is_offered_now(job) { continue }
+    if not @best.is_offered_now(@scene, job) { continue }
     if @scene.jobs[job].lanes.first_where(to => is_idle[to]) is some(to) { return :pass(rival, to) }
   }
 
@@ -362,7 +295,7 @@ fn Reviser.rivals(self, job: Size) -> List<Size> {
     start = @best.outcome.starts[booking.job] else continue
     if booking.job == job or start.at >= @scene.jobs[job].due { continue }
     is_better = @scene.hands[start.lane] != booking.job and @is_better_place(job, start)
-    ranked.push((not is_better, -@spare(booking.job), -booking.job, position))
+    ranked.push((not is_better, -@scene.spare(booking.job), -booking.job, position))
   }
 
   ranked.sorted().map(((_, _, _, position)) => position)
@@ -389,9 +322,9 @@ fn Reviser.fates(self, draft: [Start?], has_tried_all: Bool) -> List<Fate?> {
   }
 
   // If the trials ran out, a later plan may still avoid a miss that the draft didn't expect.
-  for Miss { job, spare } in misses(@scene, @misses_left, @best.outcome) {
+  for Miss { job, spare } in misses_in(@scene, @best.outcome) {
     if @made_way_for[job] is some(other) {
-      fates[job] = :gave_way(spare, other, @spare(other))
+      fates[job] = :gave_way(spare, other, @scene.spare(other))
     } else if draft[job] is not none and has_tried_all {
       fates[job] = :crowded_out(spare)
     }

@@ -52,18 +52,16 @@ fn Forecast.revised(
   if cast.all(actor => actor.ticket.is_counted_late) { return none }
   if not ration.is_affordable(cast.size + crew.members.size, crew.free_count()) { return none }
 
-  tickets = cast.map(actor => actor.ticket)
-  (contracts, misses_left) = allowances(desk, doomed + @misses_beyond(cast), tickets)
-  scene = scene_of(desk, crew, cast, tickets, contracts)
+  scene = scene_of(desk, crew, cast, doomed + @misses_beyond(cast))
   draft = cast.map(actor => actor.role.start(desk.now))
-  revised = try revision.revise(scene, draft, misses_left, crew.free_count())
+  revised = try revision.revise(scene, draft, crew.free_count())
 
   // The rehearsal also says who takes the tickets that are or will be late.
   fates = @fates_with(cast, revised.fates)
   var takers = takers_on_time(@tickets, fates, desk.now)
   for job, start in revised.starts {
     if start is some(Start { lane, at }) and at == desk.now and cast[job].role is not :in_hand(_) {
-      takers[tickets[job].id] = lane
+      takers[cast[job].ticket.id] = lane
     }
   }
 
@@ -195,14 +193,8 @@ fn Forecast.misses_beyond(self, cast: [Actor]) -> List<read Ticket> {
   beyond
 }
 
-// `tickets` and `contracts` have an item for each of the cast.
-fn scene_of(
-  desk: Desk,
-  crew: Crew,
-  cast: [Actor],
-  tickets: [read Ticket],
-  contracts: [Size],
-) -> Scene {
+// The misses of the `doomed` tickets are taken as spent already.
+fn scene_of(desk: Desk, crew: Crew, cast: [Actor], doomed: [read Ticket]) -> Scene {
   var numbers = Map<Text, Size>(), skills = List<Size>()
   var hands: List<Size?> = List.filled(crew.members.size, none)
   for job, actor in cast {
@@ -210,7 +202,9 @@ fn scene_of(
     if actor.role is :in_hand(lane) { hands[lane] = job }
   }
 
+  tickets = cast.map(actor => actor.ticket)
   shifts = shifts_ahead(desk, tickets)
+  (contracts, misses_left) = allowances(desk, doomed, tickets)
   Scene {
     now: desk.now,
     late_share: desk.config.late_share,
@@ -219,5 +213,6 @@ fn scene_of(
     teams: numbers.keys().map(skill => copy crew.team(skill).members),
     jobs: jobs_of(desk, crew, tickets, contracts, shifts),
     skills,
+    misses_left,
   }
 }
