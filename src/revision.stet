@@ -1,10 +1,16 @@
 // Mends a plan that goes wrong in rehearsal. For each miss it tries small changes, and keeps one
 // only if the misses then cost less. So where no miss is at stake, the plan stands.
+//
+// This is the search. change.stet says what to try, and ration.stet how much.
+import ./change
 import ./minutes { Minute }
 import ./plan { Fate, Job }
 import ./ration { Portion, Ration }
 import ./rehearsal { Booking, Scene, Start }
 import ./trial { Miss, Trial, misses_in, position_of }
+
+// For each job, its new fate if it needs one, and when it starts.
+pub data Revision { fates: List<Fate?>, starts: List<Start?> }
 
 type Reviser {
   scene: read Scene,
@@ -12,9 +18,6 @@ type Reviser {
   best: Trial,
   made_way_for: List<Size?>,  // For each job that a change has made late.
 }
-
-// For each job, its new fate if it needs one, and when it starts.
-pub data Revision { fates: List<Fate?>, starts: List<Start?> }
 
 // Returns none if the draft stands. `draft` has a start for each job that's kept or in hand, and
 // `offers` is how many people are free.
@@ -26,21 +29,12 @@ pub fn revise(scene: Scene, draft: [Start?], offers: Size) -> Revision? {
 
   if is_as_drafted and is_plain(scene) { return none }
 
-  var reviser = Reviser {
-    scene,
-    ration: Ration(scene.jobs.size + scene.hands.size, offers),
-    best: first,
-    made_way_for: List.filled(draft.size, none),
-  }
+  var reviser = Reviser.new(scene, first, offers)
+  has_tried_all = reviser.try_changes()
+  reviser.try_fresh_starts()
 
-  if reviser.try_out(first.script) is some(settled) { reviser.best = settled }
-  while reviser.improve() {}
-  has_tried_all = not reviser.ration.is_spent()
-  reviser.ration.top_up_for_fresh_starts()
-  for miss in reviser.targets() {
-    if miss.spare == 0 { reviser.start_afresh(miss) }
-  }
-
+  // With nothing gained, a revision only serves to correct what the draft expects. That has to wait
+  // if the search was cut short, since a later one may still avoid those misses.
   if reviser.best.cost >= first.cost and (is_as_drafted or not has_tried_all) { return none }
 
   reviser.restore_order()
@@ -53,6 +47,7 @@ fn is_plain(scene: Scene) -> Bool {
   scene.jobs.all(job => scene.now <= job.due <= first_end)
 }
 
+// Books the jobs that have starts in that order, and then the others, which aren't kept.
 fn script_of(scene: Scene, draft: [Start?]) -> List<Booking> {
   var planned = List<(Minute, Booking)>(), others = List<Booking>()
   for job, start in draft {
@@ -65,6 +60,21 @@ fn script_of(scene: Scene, draft: [Start?]) -> List<Booking> {
 
   planned.sort_by_int(((start, _)) => start)
   planned.map(((_, booking)) => booking) + others
+}
+
+// The search begins from the draft's trial, as the worker would follow it.
+fn Reviser.new(scene: Scene, first: Trial, offers: Size) -> Reviser {
+  from scene
+
+  var reviser = Reviser {
+    scene,
+    ration: Ration(scene.jobs.size + scene.hands.size, offers),
+    best: first,
+    made_way_for: List.filled(scene.jobs.size, none),
+  }
+
+  if reviser.try_out(first.script) is some(settled) { reviser.best = settled }
+  reviser
 }
 
 // Rehearses a script, and corrects it until it's one that the worker would follow. Returns none if
@@ -80,6 +90,12 @@ fn Reviser.try_out(edit self, take script: List<Booking>) -> Trial? {
   none
 }
 
+// Goes over the misses for as long as that gains anything. Returns false if the trials ran out.
+fn Reviser.try_changes(edit self) -> Bool {
+  while @improve() {}
+  not @ration.is_spent()
+}
+
 // Tries to avoid each miss in turn, and returns whether anything was gained.
 fn Reviser.improve(edit self) -> Bool {
   cost = copy @best.cost
@@ -93,8 +109,80 @@ fn Reviser.improve(edit self) -> Bool {
   @best.cost < cost
 }
 
-// Where no single change saves a miss that can't be afforded, this begins again. One of its lanes
-// gets just that job, or else all that can't afford a miss, and then the others are fitted in.
+// The misses that are worth trying to save, with the least affordable first.
+fn Reviser.targets(self) -> List<Miss> {
+  misses_in(@scene, @best.outcome).filter(miss => @is_in_reach(miss.job))
+}
+
+// Whether someone has the job, or will be done with what they have in time to start it.
+fn Reviser.is_in_reach(self, job: Size) -> Bool {
+  start_by = @scene.jobs[job].start_by else return false
+  @scene.jobs[job].lanes.any(lane => {
+    busy = if @scene.hands[lane] is some(held) and held != job {
+      @scene.jobs[held].effort
+    } else {
+      0
+    }
+
+    busy <= @scene.timelines[lane].greatest_load(start_by)
+  })
+}
+
+// Makes the best change that this miss's portion of the trials finds.
+fn Reviser.rescue(edit self, target: Miss, portion: Portion) {
+  var found: Trial? = none
+  for tried, proposal in change.proposals(@scene, @best, target.job, portion.most) {
+    if tried >= portion.fair and found is not none { break }
+    trial = @try_out(proposal.applied_to(@best.script, target.job)) else continue
+    if not @is_gain(trial, target) { continue }
+    if not (found is some(other) and @rank(other) <= @rank(trial)) { found = trial }
+  }
+
+  @adopt(found else return, target)
+  @ration.earn()
+}
+
+fn Reviser.adopt(edit self, take better: Trial, target: Miss) {
+  for job, is_on_time in better.outcome.is_on_time {
+    if @best.outcome.is_on_time[job] and not is_on_time { @made_way_for[job] = target.job }
+  }
+
+  @best = better
+}
+
+// Between equal costs, it's best to leave the next offers alone, and then to go by deadline.
+fn Reviser.rank(self, trial: Trial) -> (List<Int>, Bool, List<Size>) {
+  offered = @scene.job_indexes().filter(job => trial.outcome.starts[job]?.at == @scene.now)
+  is_changed = offered.any(job => trial.outcome.starts[job] != @best.outcome.starts[job])
+  (trial.cost, is_changed, offered)
+}
+
+// A miss that can be afforded isn't saved at the cost of a margin that its contract owes.
+fn Reviser.is_gain(self, trial: Trial, target: Miss) -> Bool {
+  trial.cost < @best.cost
+    and (trial.cost.count(spare => spare == 0) < @best.cost.count(spare => spare == 0)
+      or @lacking_margins(trial, target) <= @lacking_margins(@best, target))
+}
+
+fn Reviser.lacking_margins(self, trial: Trial, target: Miss) -> Int {
+  @scene.job_indexes().count(job => {
+    trial.outcome.is_on_time[job]
+      and plan.is_owed_margin(@scene.spare(job), max(target.spare, 1))
+      and trial.outcome.starts[job] is some(start)
+      and start.at > (@scene.jobs[job].safe_start_by else @scene.now)
+  })
+}
+
+// Where no single change has saved a miss that can't be afforded, this begins again.
+fn Reviser.try_fresh_starts(edit self) {
+  @ration.top_up_for_fresh_starts()
+  for miss in @targets() {
+    if miss.spare == 0 { @start_afresh(miss) }
+  }
+}
+
+// One of the job's lanes gets just that job, or else all that can't afford a miss, and then the
+// others are fitted in.
 fn Reviser.start_afresh(edit self, target: Miss) {
   for lane in @scene.jobs[target.job].lanes {
     for is_alone in [false, true] {
@@ -105,7 +193,7 @@ fn Reviser.start_afresh(edit self, target: Miss) {
       if not @ration.covers(fresh.cost.size - @best.cost.size) { continue }
       var other = copy self
       other.adopt(fresh, target)
-      while other.improve() {}
+      _ = other.try_changes()
       @ration.go_on_after(other.ration)
       if @is_gain(other.best, target) { @adopt(other.best, target) }
     }
@@ -146,178 +234,11 @@ fn Reviser.restore_order(edit self) {
   }
 }
 
-fn Reviser.targets(self) -> List<Miss> {
-  misses_in(@scene, @best.outcome).filter(miss => @is_in_reach(miss.job))
-}
-
-// Whether someone has the job, or will be done with what they have in time to start it.
-fn Reviser.is_in_reach(self, job: Size) -> Bool {
-  start_by = @scene.jobs[job].start_by else return false
-  @scene.jobs[job].lanes.any(lane => {
-    busy = if @scene.hands[lane] is some(held) and held != job {
-      @scene.jobs[held].effort
-    } else {
-      0
-    }
-
-    busy <= @scene.timelines[lane].greatest_load(start_by)
-  })
-}
-
-// Makes the best change that this miss's portion of the trials finds.
-fn Reviser.rescue(edit self, target: Miss, portion: Portion) {
-  var found: Trial? = none
-  for tried, change in @changes(target.job, portion.most) {
-    if tried >= portion.fair and found is not none { break }
-    trial = @try_out(change.applied_to(@best.script, target.job)) else continue
-    if not @is_gain(trial, target) { continue }
-    if not (found is some(other) and @rank(other) <= @rank(trial)) { found = trial }
-  }
-
-  @adopt(found else return, target)
-  @ration.earn()
-}
-
-fn Reviser.adopt(edit self, take better: Trial, target: Miss) {
-  for job, is_on_time in better.outcome.is_on_time {
-    if @best.outcome.is_on_time[job] and not is_on_time { @made_way_for[job] = target.job }
-  }
-
-  @best = better
-}
-
-// Between equal costs, it's best to leave the next offers alone, and then to go by deadline.
-fn Reviser.rank(self, trial: Trial) -> (List<Int>, Bool, List<Size>) {
-  offered = @scene.job_indexes().filter(job => trial.outcome.starts[job]?.at == @scene.now)
-  is_changed = offered.any(job => trial.outcome.starts[job] != @best.outcome.starts[job])
-  (trial.cost, is_changed, offered)
-}
-
-// A miss that can be afforded isn't saved at the cost of a margin that its contract owes.
-fn Reviser.is_gain(self, trial: Trial, target: Miss) -> Bool {
-  trial.cost < @best.cost
-    and (trial.cost.count(spare => spare == 0) < @best.cost.count(spare => spare == 0)
-      or @lacking_margins(trial, target) <= @lacking_margins(@best, target))
-}
-
-fn Reviser.lacking_margins(self, trial: Trial, target: Miss) -> Int {
-  @scene.job_indexes().count(job => {
-    trial.outcome.is_on_time[job]
-      and plan.is_owed_margin(@scene.spare(job), max(target.spare, 1))
-      and trial.outcome.starts[job] is some(start)
-      and start.at > (@scene.jobs[job].safe_start_by else @scene.now)
-  })
-}
-
-// These name positions in the script.
-type Change =
-  | swap(Size, Size)
-  | replace(Size, by: Size)  // Swaps them, and gives up the first.
-  | move(Size, before: Size)
-  | give_up(Size)
-  | pass(Size, to_lane: Size)
-
-// Any change also keeps the job that it's for.
-fn Change.applied_to(self, original: [Booking], target: Size) -> List<Booking> {
-  var script = original.map(one => Booking { ..one, is_kept: one.is_kept or one.job == target })
-  if self is :replace(at, _) | :give_up(at) { script[at].is_kept = false }
-  match self {
-    :swap(a, b) | :replace(a, b) => {
-      script.swap(a, b)
-      (script[a].lane, script[b].lane) = (original[a].lane, original[b].lane)
-    }
-    :move(from, to) => {
-      moved = Booking { ..script.remove(from), lane: original[to].lane }
-      script.insert(if from < to { to - 1 } else { to }, moved)
-    }
-    :pass(at, lane) => {
-      script[at].lane = lane
-      bring_forward(edit script, target)
-    }
-    :give_up(_) => bring_forward(edit script, target)
-  }
-
-  script
-}
-
-// Puts a job before all that are due later, so that it's the one to get the room that was made.
-fn bring_forward(edit script: List<Booking>, job: Size) {
-  booking = script.remove(position_of(script, job))
-  script.insert(script.find_where(other => other.job > job) else script.size, booking)
-}
-
-// Up to `limit` changes that may put this job on time, with the likeliest first.
-fn Reviser.changes(self, job: Size, limit: Int) -> List<Change> {
-  script = @best.script
-  own = position_of(script, job)
-  rivals = @rivals(job)
-  var changes = List<Change>()
-  if @pass_to_idle_lane(rivals) is some(change) { changes.push(change) }
-  for rival in rivals {
-    if changes.size >= limit { break }
-    changes.extend([:swap(rival, own), :replace(rival, own), :move(own, rival), :give_up(rival)])
-  }
-
-  // Rearranging the others may make room too.
-  for rival in rivals + [own] {
-    if changes.size >= limit { break }
-    for lane in @scene.jobs[script[rival].job].lanes {
-      if lane != script[rival].lane { changes.push(:pass(rival, lane)) }
-    }
-
-    for other in rivals {
-      if rival == own or other <= rival { continue }
-      changes.extend([:swap(rival, other), :move(other, rival)])
-    }
-  }
-
-  changes.truncate(limit)
-  changes
-}
-
-// The first rival that starts now, and that someone who would be left idle could do instead.
-fn Reviser.pass_to_idle_lane(self, rivals: [Size]) -> Change? {
-  is_idle = @best.idle_lanes(@scene)
-  for rival in rivals {
-    job = @best.script[rival].job
-    if not @best.is_offered_now(@scene, job) { continue }
-    if @scene.jobs[job].lanes.first_where(to => is_idle[to]) is some(to) { return :pass(rival, to) }
-  }
-
-  none
-}
-
-// The positions of the other jobs that start before this one is due. Those with a place that would
-// suit it better come first, and then those that can best afford to lose theirs.
-fn Reviser.rivals(self, job: Size) -> List<Size> {
-  var ranked = List<(Bool, Int, Int, Size)>()
-  for position, booking in @best.script {
-    start = @best.outcome.starts[booking.job] else continue
-    if booking.job == job or start.at >= @scene.jobs[job].due { continue }
-    is_better = @scene.hands[start.lane] != booking.job and @is_better_place(job, start)
-    ranked.push((not is_better, -@scene.spare(booking.job), -booking.job, position))
-  }
-
-  ranked.sorted().map(((_, _, _, position)) => position)
-}
-
-// Whether the job could start there, and sooner than it does, or with someone who stays longer.
-fn Reviser.is_better_place(self, job: Size, place: Start) -> Bool {
-  if not (@scene.jobs[job].start_by is some(by) and place.at <= by) { return false }
-  if not @scene.jobs[job].lanes.has(place.lane) { return false }
-
-  own = @best.outcome.starts[job] else return true
-  place.at < own.at or @shift_end(place) > @shift_end(own)
-}
-
-fn Reviser.shift_end(self, start: Start) -> Minute {
-  @scene.timelines[start.lane].state_at(start.at).1
-}
-
+// The fates that the best trial gives, where they aren't the draft's.
 fn Reviser.fates(self, draft: [Start?], has_tried_all: Bool) -> List<Fate?> {
   var fates: List<Fate?> = List.filled(draft.size, none)
   for job, start in @best.outcome.starts {
-    if not (@best.outcome.is_on_time[job] or draft[job] is not none) { continue }
+    if draft[job] is none and not @best.outcome.is_on_time[job] { continue }
     if start is some(Start { lane, at }) { fates[job] = :on_time(lane, at) }
   }
 
