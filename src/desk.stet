@@ -26,6 +26,7 @@ pub type Desk {
   pub readonly unresponsive: Set<Text> = Set(),
   pub readonly in_hand: Map<Text, Text> = Map(),         // The ticket that each busy person has.
   pub readonly last_offered: Map<Text, Minute> = Map(),  // For each person.
+  pub readonly recorded: Size = 0,                       // How many entries this run has made.
   finished: Frozen<Set<Text>> = Frozen.of(Set<Text>()),
   unannounced: List<Entry> = [],
   pub readonly outcomes: ProofOnly<List<Outcome>> = proof_only([]),
@@ -78,6 +79,7 @@ pub fn Desk.record(edit self, take fact: Fact) {
   claim if rules.keeps_hours(old self) { rules.keeps_hours(self) }
 
   @apply(fact)
+  @recorded += 1
   @unannounced.push(Entry { at: Stamp { minute: @now }, fact: format.Flat(fact) })
 }
 

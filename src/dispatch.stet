@@ -4,7 +4,7 @@ import ./crew { Crew, follows_rules }
 import ./desk { Desk }
 import ./entries { Deferred, Offered }
 import ./forecast { Forecast }
-import ./minutes { Stamp }
+import ./minutes { Minute, Stamp }
 import ./rules
 import ./ticket { Ticket }
 
@@ -12,20 +12,24 @@ import ./ticket { Ticket }
 const large_backlog = 1000
 const large_round = 10
 
+// How long one plan is followed, so long as nothing happens but its own offers.
+type Term =
+  | one_offer
+  | until_late_share  // It only guesses who the late share will take, so it ends once that's known.
+  | whole_round
+
 // What a plan says about the next offers. It's only a heuristic, so no rule depends on it.
 pub type Advice {
   takers: Map<Text, Text> = Map(),  // Who is to have each ticket that starts now.
   misses: Set<Text> = Set(),
-  is_lasting: Bool = false,
-  is_before_late_share: Bool = false,
+  term: Term = :one_offer,
+  left_at: (Minute, Size)? = none,  // The desk's time and count of entries, after the last offers.
 }
 
 pub fn Advice.new() -> Advice { Advice {} }
 
 fn Advice.of(forecast: Forecast, crew: Crew, desk: Desk) -> Advice {
-  is_lasting = forecast.tickets.size > large_backlog
-    or min(forecast.tickets.size, crew.free_count()) > large_round
-  var advice = Advice { is_lasting, is_before_late_share: is_lasting and is_any_owed(desk, crew) }
+  var advice = Advice { term: term_of(forecast, crew, desk) }
   for id, lane in forecast.takers { advice.takers[id] = crew.members[lane].name }
   for index, ticket in forecast.tickets {
     if forecast.fates[index] is not :on_time(_, _) { advice.misses.add(ticket.id) }
@@ -34,9 +38,20 @@ fn Advice.of(forecast: Forecast, crew: Crew, desk: Desk) -> Advice {
   advice
 }
 
-// A plan only guesses who the late share will take, so it's made again once that's known.
+fn term_of(forecast: Forecast, crew: Crew, desk: Desk) -> Term {
+  is_large = forecast.tickets.size > large_backlog
+    or min(forecast.tickets.size, crew.free_count()) > large_round
+  if not is_large { return :one_offer }
+
+  if is_any_owed(desk, crew) { :until_late_share } else { :whole_round }
+}
+
 fn Advice.still_holds(self, desk: Desk, crew: Crew) -> Bool {
-  @is_lasting and (not @is_before_late_share or is_any_owed(desk, crew))
+  match @term {
+    :one_offer => false
+    :until_late_share => is_any_owed(desk, crew)
+    :whole_round => true
+  }
 }
 
 fn is_any_owed(desk: Desk, crew: Crew) -> Bool {
@@ -73,11 +88,13 @@ pub fn assign(edit desk: Desk) {
 }
 
 // Planning can be slow, so this may be stopped after any offer. Returns whether it finished. To go
-// on, pass the same advice if nothing has happened since, or else a new one.
+// on, pass the same advice again. It's only followed if nothing has happened in between.
 pub fn assign_until(edit desk: Desk, edit advice: Advice, should_stop: fn() -> Bool) -> Bool {
   proved require rules.is_up_to_date(desk, desk.now)
   claim rules.is_up_to_date(desk, desk.now)
   claim if result { rules.is_fully_assigned(desk) }
+
+  if advice.left_at != (desk.now, desk.recorded) { advice = Advice.new() }
 
   var deferrals = Map<Text, Deferral>(), is_stopped = false
   while not is_stopped and next_offer(desk, edit advice, edit deferrals) is some(offered) {
@@ -96,6 +113,7 @@ pub fn assign_until(edit desk: Desk, edit advice: Advice, should_stop: fn() -> B
     }
   }
 
+  advice.left_at = (desk.now, desk.recorded)
   not is_stopped
 }
 

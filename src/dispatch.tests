@@ -354,6 +354,29 @@ test "stopping between offers changes none of them" {
   expect stopped.in_hand == whole.in_hand and stops == whole.in_hand.size
 }
 
+test "a round's advice is followed after a stop, unless there was an event or a new minute" {
+  var desk = Desk.new(config.parse(example)), advice = Advice.new()
+  timers.advance(edit desk, utc("2027-01-11 09:00"))
+  for (id, skill) in [("A", "billing"), ("B", "network")] {
+    line = `{"type":"open","ticket":"ID","client":"thames","skill":"SKILL"}`
+    intake.handle(edit desk, events.parse(line.replace("ID", id).replace("SKILL", skill)))
+  }
+
+  // A new plan would see that B can be on time.
+  _ = assign_until(edit desk, edit advice, () => true)
+  advice.term = :whole_round
+  advice.misses.add("B")
+  (has_event, minutes_passed) = each((false, 0), (true, 0), (false, 1))
+  if has_event {
+    intake.handle(edit desk, events.parse(`{"type":"back","staff":"asha"}`))
+  }
+
+  timers.advance(edit desk, desk.now + minutes_passed)
+  _ = assign_until(edit desk, edit advice, () => true)
+  expect desk.take_entries().last()?.fact.value is some(:offered(offered))
+    and offered.reason.contains("expected to be late") == (not has_event and minutes_passed == 0)
+}
+
 test "a deferral gives the reason for the choice, and not what followed from it" {
   var desk = Desk.new(config.parse(example))
   timers.advance(edit desk, utc("2027-01-11 09:00"))

@@ -46,14 +46,11 @@ pub fn run(take config: Config, folder: Path) -> Int {
   var advice = dispatch.Advice.new()
   loop {
     patience = if 0 < input.size < full_read_bytes { 0s } else { 10ms }
-    minute = now(desk)
-    if minute > desk.now { advice = dispatch.Advice.new() }
-    timers.advance(edit desk, minute)
+    timers.advance(edit desk, now(desk))
 
     // The events of one read share one write to the disk.
     while next_line(edit lines, edit input, has_ended) {
       if lines.line().trim().is_empty() { continue }
-      advice = dispatch.Advice.new()
       intake.handle(edit desk, events.parse(lines.line())) catch refusal {
         intake.refuse(edit desk, lines.number, refusal)
         refusals += 1
