@@ -1,14 +1,13 @@
 // The live worker. One loop owns the desk, and waits for input and for the next timer together.
 import error
 import io
-import streams
-import system
 import tasks
 import ./config { Config }
 import ./desk { Desk }
-import ./dispatch
+import ./dispatch { Advice }
 import ./entries { Entry }
 import ./events
+import ./inbox { Inbox }
 import ./intake
 import ./journal { Journal }
 import ./minutes { Minute, Stamp }
@@ -18,14 +17,6 @@ import ./timers
 // How long offers are made for, before they're announced and the input is looked at again. Without
 // this, a long round of them could run out before anyone saw them.
 const planning_time = 250ms
-
-// How long waiting input may hold up the offers. Without this, a sender who never pauses could
-// stop them.
-const reading_time = 5s
-
-// A shorter read than this has taken all that there was. After any other, the sender may need a
-// moment to fill its pipe again.
-const full_read_bytes = 4096
 
 // How far the machine's clock may be behind the worker's time, which stands still meanwhile.
 const max_lag_minutes = 60
@@ -41,51 +32,60 @@ pub fn run(take config: Config, folder: Path) -> Int {
   _ = now(desk)
   journal.repair()
 
-  var lines = streams.LineReader.new(system.no_limit), input = List<u8>()
-  var has_ended = false, refusals = 0, offer_by = Clock.monotonic() + reading_time
-  var advice = dispatch.Advice.new()
+  var inbox = Inbox.new(), advice = Advice.new(), refusals = 0
   loop {
-    patience = if 0 < input.size < full_read_bytes { 0s } else { 10ms }
-    timers.advance(edit desk, now(desk))
+    refusals += catch_up(edit desk, edit inbox)
+    inbox.glance()
+    is_assigned = not inbox.holds_up_offers() and offer_for_a_while(edit desk, edit advice)
+    announce_news(edit desk, edit journal)
+    if is_over(inbox, is_assigned) { return refusals }
 
-    // The events of one read share one write to the disk.
-    while next_line(edit lines, edit input, has_ended) {
-      if lines.line().trim().is_empty() { continue }
-      intake.handle(edit desk, events.parse(lines.line())) catch refusal {
-        intake.refuse(edit desk, lines.number, refusal)
-        refusals += 1
-      }
-    }
+    if is_assigned { rest(desk, edit inbox) }
+    inbox.fail_if_broken()
+    inbox.renew_reading_time(is_assigned)
+  }
+}
 
-    // All of the input that's waiting is weighed together.
-    var next: Stdin.read = if has_ended { :timed_out } else { glance_at_input(patience) }
-    has_paused = next is not :ok(_) | :closed and not tasks.is_canceled()
-    var is_assigned = false
-    if has_paused or Clock.monotonic() >= offer_by {
-      stop_at = Clock.monotonic() + planning_time
-      is_assigned =
-        dispatch.assign_until(edit desk, edit advice, () => Clock.monotonic() >= stop_at)
-    }
+// Brings the desk up to the machine's time, and takes in the lines that have come. Returns how many
+// were refused.
+fn catch_up(edit desk: Desk, edit inbox: Inbox) -> Int {
+  claim if succeeds { rules.is_up_to_date(desk, desk.now) }
 
-    // What has been read is saved and announced, even if a signal has come.
-    batch = desk.take_entries()
-    if not batch.is_empty() {
-      tasks.uncanceled(forever, () => announce(edit journal, batch))
-    }
-
-    if has_ended and is_assigned { return refusals }
-    if tasks.is_canceled() and next is not :ok(_) { return refusals }
-
-    if is_assigned and next is :timed_out | :canceled { next = wait_for_input(desk) }
-    if is_assigned or has_paused { offer_by = Clock.monotonic() + reading_time }
-    match take next {
-      :ok(bytes) => input = bytes
-      :closed => has_ended = true
-      :timed_out | :canceled => {}
-      :failed(cause) => fail error.other("can't read the input: {cause}")
-      :malformed => fail error.other("can't read the input")
+  timers.advance(edit desk, now(desk))
+  var refusals = 0
+  while inbox.next_line() {
+    intake.handle(edit desk, events.parse(inbox.line())) catch refusal {
+      intake.refuse(edit desk, inbox.line_number(), refusal)
+      refusals += 1
     }
   }
+
+  refusals
+}
+
+// Returns whether all of the offers have been made.
+fn offer_for_a_while(edit desk: Desk, edit advice: Advice) -> Bool {
+  proved require rules.is_up_to_date(desk, desk.now)
+  claim rules.is_up_to_date(desk, desk.now)
+  claim if result { rules.is_fully_assigned(desk) }
+
+  stop_at = Clock.monotonic() + planning_time
+  dispatch.assign_until(edit desk, edit advice, () => Clock.monotonic() >= stop_at)
+}
+
+// The entries of one turn of the loop share one write to the disk. They're saved and announced even
+// if a signal has come.
+fn announce_news(edit desk: Desk, edit journal: Journal) {
+  batch = desk.take_entries()
+  if not batch.is_empty() {
+    tasks.uncanceled(forever, () => announce(edit journal, batch))
+  }
+}
+
+// At the end of its input, the worker still makes its offers. After a signal, it only takes in what
+// it has read.
+fn is_over(inbox: Inbox, is_assigned: Bool) -> Bool {
+  (inbox.has_ended() and is_assigned) or (tasks.is_canceled() and not inbox.has_arrivals())
 }
 
 // The machine's time. It fails if that's too far behind the desk's.
@@ -107,17 +107,15 @@ fn is_far_behind(moment: Moment, worker_time: Minute) -> Bool {
   minutes.start_of(worker_time) - moment > 1m * max_lag_minutes
 }
 
-fn next_line(edit lines: streams.LineReader, edit input: List<u8>, has_ended: Bool) -> Bool {
-  lines.next_from_buffer(edit input, has_ended) catch _ { panic("a line has no limit") }
-}
-
-fn wait_for_input(desk: Desk) -> Stdin.read {
+// Waits for input or for the next timer, unless the last glance at the input found something.
+fn rest(desk: Desk, edit inbox: Inbox) {
   // The worker never rests while there's something to take back or to offer.
   proved require rules.is_up_to_date(desk, desk.now) and rules.is_fully_assigned(desk)
 
+  if not inbox.is_paused() { return }
+
   wake_at = minutes.start_of(timers.next_due(desk) else minutes.end_of_time)
-  (input, _) = tasks.race(() => Stdin.read(1 << 16), () => sleep_until(wake_at, desk.now))
-  input
+  inbox.read_during(() => sleep_until(wake_at, desk.now))
 }
 
 // Looks at the clock each minute, and wakes early if it has gone too far back.
@@ -127,14 +125,6 @@ fn sleep_until(wake_at: Moment, worker_time: Minute) {
     if moment >= wake_at or is_far_behind(moment, worker_time) { return }
     if tasks.sleep(min(wake_at - moment, 1m)) is not :woke { return }
   }
-}
-
-// Takes only what has arrived already, or does within this time.
-fn glance_at_input(patience: Duration) -> Stdin.read {
-  if tasks.is_canceled() { return :canceled }
-
-  (input, _) = tasks.race(() => Stdin.read(1 << 16), () => tasks.sleep(patience))
-  input
 }
 
 fn announce(edit journal: Journal, batch: [Entry]) {
