@@ -1,4 +1,8 @@
 // How many misses a contract can afford.
+import time
+
+// What an allowance is for: a client, one of its severities, and a month of its calendar.
+pub data Period { client: Text, severity: Text, month: time.YearMonth }
 
 pub type Percent = Decimal(2) where 0 <= it <= 100
 

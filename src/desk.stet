@@ -1,16 +1,12 @@
 // All that the worker knows. It only changes by entries, so replaying them brings it back.
 import format
-import time
-import ./allowance { Standing }
+import ./allowance { Period, Standing }
 import ./config { Config, Promise, standard }
 import ./entries { Entry, Fact, Opened, Question, Regraded, Release, Reskilled }
 import ./events { Refusal }
 import ./minutes { Minute, Stamp }
 import ./rules
 import ./ticket { Hold, Ticket }
-
-// A client, one of its severities, and a month of its calendar.
-pub type Period = (Text, Text, time.YearMonth)
 
 // How a ticket ended.
 pub data Outcome { period: Period, is_late: Bool }
@@ -35,8 +31,8 @@ pub type Desk {
   claim every _, ticket in @tickets { @standings.has(ticket.period()) }
   claim every outcome in @outcomes { @standings.has(outcome.period) }
   claim every period, standing in @standings {
-    @config.contracts.get(period.0) is some(contract)
-      and contract.promises.get(period.1) is some(promise)
+    @config.contracts.get(period.client) is some(contract)
+      and contract.promises.get(period.severity) is some(promise)
       and standing.share == promise.share
       and standing.opened
         == @outcomes.count(outcome => outcome.period == period)

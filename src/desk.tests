@@ -1,3 +1,4 @@
+import time
 import ./entries { Finished, Offered, Regraded, Verdict }
 import ./events { Accept }
 import ./helpers { example_config, utc }

@@ -1,10 +1,11 @@
 // Puts the desk to the planner, and explains its answer.
 part staging
 
+import ./allowance { Period }
 import ./calendar { Span }
 import ./choice
 import ./crew { Crew }
-import ./desk { Desk, Period }
+import ./desk { Desk }
 import ./minutes { Minute }
 import ./plan { Fate, Job, Lane }
 import ./ration
@@ -87,10 +88,11 @@ fn jobs_of(
   var jobs = List<Job>()
   for index, ticket in tickets {
     contract = contracts[index]
+    staffed = cover[ticket.skill]
     (effort, due) = (ticket.effort_left(desk.now), ticket.clock.queue_time())
-    start_by = cover[ticket.skill].latest_start(effort, due)
+    start_by = staffed.latest_start(effort, due)
     margin = desk.config.accept_minutes + effort / 2
-    safe_start_by = cover[ticket.skill].latest_start(effort + margin, due)
+    safe_start_by = staffed.latest_start(effort + margin, due)
     jobs.push(Job { effort, due, start_by, safe_start_by, lanes: crew.eligible(ticket), contract })
   }
 
@@ -121,12 +123,9 @@ pub spec fn are_all_to_plan(tickets: [read Ticket], desk: Desk) -> Bool {
 
 spec fn is_planned(ticket: Ticket) -> Bool { ticket.is_waiting() and not ticket.is_counted_late }
 
-// Returns the misses that are left, and for each ticket the index of those that it would spend.
-fn allowances(
-  desk: Desk,
-  doomed: [read Ticket],
-  tickets: [read Ticket],
-) -> (List<Size>, List<Int>) {
+// Returns for each ticket the index of the misses that it would spend, and then those that are
+// left. `doomed` has the period of each other ticket that's going to be late.
+fn allowances(desk: Desk, doomed: [Period], tickets: [read Ticket]) -> (List<Size>, List<Int>) {
   // Tickets share an allowance just when they have the same client, severity and month.
   claim result.0.size == tickets.size
   claim every i in 0..tickets.size {
@@ -140,8 +139,9 @@ fn allowances(
 
   // The plan is never told that a contract can afford more than it can.
   claim every index, ticket in tickets {
+    period = Period { client: ticket.client, severity: ticket.grade.severity, month: ticket.month }
     result.1.get(result.0[index]) is some(left)
-      and desk.standings.get((ticket.client, ticket.grade.severity, ticket.month)) is some(standing)
+      and desk.standings.get(period) is some(standing)
       and standing.keeps_promise(standing.missed + left)
   }
 
@@ -203,8 +203,8 @@ fn reserve_late_share(edit lanes: [Lane], desk: Desk, crew: Crew, late_work: Map
   }
 }
 
-// The tickets in hand that are on time so far, but won't be by their estimates.
-fn overrunning(desk: Desk, crew: Crew) -> List<read Ticket> {
+// The period of each ticket in hand that's on time so far, but won't be by its estimate.
+fn overrunning(desk: Desk, crew: Crew) -> List<Period> {
   var held = List<read Ticket>()
   for member in crew.members {
     if member.ticket is some(ticket) and not ticket.is_counted_late { held.push(ticket) }
@@ -216,16 +216,13 @@ fn overrunning(desk: Desk, crew: Crew) -> List<read Ticket> {
     cover[ticket.skill].latest_start(effort, due) is none
   })
 
-  held
+  held.map(ticket => ticket.period())
 }
 
-// What the ticket's contract has left, less its tickets in hand that are going to be late.
-fn misses_left_ahead(desk: Desk, doomed: [read Ticket], ticket: Ticket) -> Int {
-  desk.misses_left(ticket) - doomed.count(
-    held => held.client == ticket.client
-      and held.grade.severity == ticket.grade.severity
-      and held.month == ticket.month
-  )
+// What the ticket's contract has left, less its other tickets that are going to be late.
+fn misses_left_ahead(desk: Desk, doomed: [Period], ticket: Ticket) -> Int {
+  period = ticket.period()
+  desk.misses_left(ticket) - doomed.count(other => other == period)
 }
 
 pub fn Forecast.gives_way_to(self, index: Size) -> Text? {

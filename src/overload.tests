@@ -59,7 +59,7 @@ fn week(seed: Int, rush: Int) -> List<Standing> {
   }
 
   Client.all.map(
-    client => desk.standings.filter((period, _) => period.0 == client.name).values()[0]
+    client => desk.standings.filter((period, _) => period.client == client.name).values()[0]
   )
 }
 

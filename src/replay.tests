@@ -440,9 +440,11 @@ fn Auditor.hear(edit self, entry: Entry) {
 
 fn Auditor.check_standings(self, desk: Desk) {
   expect desk.standings.values().sum(standing => standing.opened) == @cases.size
-  for (client, severity, month), standing in desk.standings {
+  for period, standing in desk.standings {
     cases = @cases.values().filter(one => {
-      one.client.name == client and one.severity().name == severity and one.month == "{month}"
+      one.client.name == period.client
+        and one.severity().name == period.severity
+        and one.month == "{period.month}"
     })
 
     expect standing.opened == cases.size and standing.missed == cases.count(one => one.is_late())

@@ -1,6 +1,6 @@
 // The standing of each promise, and what's happening to each unfinished ticket.
 import unicode
-import ./allowance { Standing }
+import ./allowance { Period, Standing }
 import ./config { promise_name, standard }
 import ./crew { Crew }
 import ./desk { Desk }
@@ -20,16 +20,16 @@ fn contract_table(desk: Desk) -> Text {
     ["client", "month", "promise", "tickets", "met", "missed", "allowed", "standing"],
   ]
 
-  periods = desk.standings.keys().sorted_by(((client, severity, month)) => {
+  periods = desk.standings.keys().sorted_by((Period { client, severity, month }) => {
     (month.year, month.month, client[..], severity != standard, severity[..])
   })
 
-  for (client, severity, month) in periods {
-    standing = desk.standings[(client, severity, month)]
+  for period in periods {
+    standing = desk.standings[period]
     if standing.opened == 0 { continue }  // Its tickets have all been regraded.
     rows.push([
-      promise_name(client, severity),
-      "{month}",
+      promise_name(period.client, period.severity),
+      "{period.month}",
       "{standing.share.text().without_trailing_zeros()}%",
       "{standing.opened}",
       "{standing.met}",

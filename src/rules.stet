@@ -1,4 +1,5 @@
 // The rules of NOTES.md, said of a desk in the plainest way. Only claims use them.
+import ./allowance { Period }
 import ./desk { Desk }
 import ./entries { Fact }
 import ./minutes { Minute }
@@ -236,8 +237,8 @@ pub spec fn is_owed(desk: Desk, ticket: Ticket) -> Bool {
 }
 
 pub spec fn can_afford_a_miss(desk: Desk, ticket: Ticket) -> Bool {
-  desk.standings.get((ticket.client, ticket.grade.severity, ticket.month)) is some(standing)
-    and standing.keeps_promise(standing.missed + 1)
+  period = Period { client: ticket.client, severity: ticket.grade.severity, month: ticket.month }
+  desk.standings.get(period) is some(standing) and standing.keeps_promise(standing.missed + 1)
 }
 
 pub spec fn are_otherwise_equal(desk: Desk, a: Ticket, b: Ticket) -> Bool {

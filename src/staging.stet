@@ -44,9 +44,11 @@ fn Forecast.revised(
   self,
   desk: Desk,
   crew: Crew,
-  doomed: [read Ticket],
+  doomed: [Period],
   room: fn(Size) -> Int,
 ) -> (List<Fate>, Map<Str, Size>)? {
+  from self, desk, crew
+
   cast = @cast(desk, crew, room)
   if cast.all(actor => actor.is_certain(desk, crew)) { return none }
   if cast.all(actor => actor.ticket.is_counted_late) { return none }
@@ -111,8 +113,8 @@ fn Forecast.first_given_up(self, desk: Desk, crew: Crew) -> List<Actor> {
     if @fates[index] is not :on_time(_, _) { by_skill.get_or_insert(ticket.skill, []).push(index) }
   }
 
-  for skill, indexes in by_skill {
-    queue = indexes.sorted_by(index => {
+  for skill, edit queue in by_skill {
+    queue.sort_by(index => {
       (desk.misses_left(@tickets[index]) > 0, @tickets[index].clock.queue_time())
     })
 
@@ -182,19 +184,24 @@ fn room_before(job: Job, fate: Fate, lanes: [Lane]) -> Int {
   lanes[lane].timeline.greatest_load(by) - lanes[lane].timeline.greatest_load(start)
 }
 
-// The tickets that the draft gives up, and that aren't in the cast.
-fn Forecast.misses_beyond(self, cast: [Actor]) -> List<read Ticket> {
-  rehearsed = Set.of(cast.filter_map(actor => actor.role.index()))
-  var beyond = List<read Ticket>()
+// The period of each ticket that the draft gives up, and that isn't in the cast.
+fn Forecast.misses_beyond(self, cast: [Actor]) -> List<Period> {
+  var is_rehearsed = List.filled(@tickets.size, false), beyond = List<Period>()
+  for actor in cast {
+    if actor.role is :given_up(index) { is_rehearsed[index] = true }
+  }
+
   for index, ticket in @tickets {
-    if @fates[index] is not :on_time(_, _) and not rehearsed.has(index) { beyond.push(ticket) }
+    if @fates[index] is not :on_time(_, _) and not is_rehearsed[index] {
+      beyond.push(ticket.period())
+    }
   }
 
   beyond
 }
 
-// The misses of the `doomed` tickets are taken as spent already.
-fn scene_of(desk: Desk, crew: Crew, cast: [Actor], doomed: [read Ticket]) -> Scene {
+// A miss is taken as spent already for each of the `doomed` periods.
+fn scene_of(desk: Desk, crew: Crew, cast: [Actor], doomed: [Period]) -> Scene {
   var numbers = Map<Text, Size>(), skills = List<Size>()
   var hands: List<Size?> = List.filled(crew.members.size, none)
   for job, actor in cast {

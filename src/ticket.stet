@@ -1,5 +1,6 @@
 // An unfinished ticket: its severity, its clock, its outstanding questions and who has it.
 import time
+import ./allowance { Period }
 import ./calendar { Calendar }
 import ./config { standard }
 import ./entries { Opened, Regraded }
@@ -87,7 +88,9 @@ pub fn Ticket.reskill(edit self, skill: Str, effort: Length) {
   @is_deferred = false
 }
 
-pub fn Ticket.period(self) -> (Text, Text, time.YearMonth) { (@client, @grade.severity, @month) }
+pub fn Ticket.period(self) -> Period {
+  Period { client: @client, severity: @grade.severity, month: @month }
+}
 
 pub fn Ticket.promise_name(self) -> Text { config.promise_name(@client, @grade.severity) }
 
