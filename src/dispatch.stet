@@ -56,10 +56,7 @@ fn Advice.still_holds(self, desk: Desk, crew: Crew) -> Bool {
 
 fn is_any_owed(desk: Desk, crew: Crew) -> Bool {
   desk.tickets.any((_, ticket) => {
-    ticket.is_counted_late
-      and ticket.is_waiting()
-      and crew.first_free(ticket) is not none
-      and is_owed(desk, crew, ticket)
+    ticket.is_waiting_late() and crew.first_free(ticket) is not none and is_owed(desk, crew, ticket)
   })
 }
 
@@ -238,7 +235,7 @@ fn options(desk: Desk, crew: Crew, advice: Advice) -> Options {
       }
     }
 
-    if not (ticket.is_counted_late and ticket.is_waiting()) { continue }
+    if not ticket.is_waiting_late() { continue }
     first_free = crew.first_free(ticket) else continue
     tier: Tier = if is_owed(desk, crew, ticket) { :owed_share } else { :late }
     options.candidates.push(candidate(desk, ticket, tier))

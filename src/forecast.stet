@@ -30,7 +30,7 @@ pub fn Forecast.of(desk: Desk, crew: Crew) -> Forecast {
 
   var late_work = Map<Text, Size>()
   for _, ticket in desk.tickets {
-    if ticket.is_waiting() and ticket.is_counted_late {
+    if ticket.is_waiting_late() {
       late_work.get_or_insert(ticket.skill, 0) += ticket.effort_left(desk.now)
     }
   }

@@ -150,9 +150,7 @@ fn Forecast.first_kept(self, crew: Crew, is_tight: fn(Size) -> Bool) -> List<Act
 fn first_late(desk: Desk, crew: Crew, until: Minute) -> List<Actor> {
   var by_skill = Map<Text, List<read Ticket>>(), chosen = List<Actor>()
   for _, ticket in desk.tickets {
-    if ticket.is_waiting() and ticket.is_counted_late {
-      by_skill.get_or_insert(ticket.skill, []).push(ticket)
-    }
+    if ticket.is_waiting_late() { by_skill.get_or_insert(ticket.skill, []).push(ticket) }
   }
 
   for skill, tickets in by_skill {

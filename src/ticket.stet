@@ -96,6 +96,8 @@ pub fn Ticket.promise_name(self) -> Text { config.promise_name(@client, @grade.s
 
 pub fn Ticket.is_waiting(self) -> Bool { @clock.is_running and @hold is none }
 
+pub fn Ticket.is_waiting_late(self) -> Bool { @is_counted_late and @is_waiting() }
+
 pub fn Ticket.defer(edit self) { @is_deferred = true }
 
 pub fn Ticket.offer(edit self, staff: Str, now: Minute) {
