@@ -20,6 +20,10 @@ pub fn Standing.misses_left(self) -> Int {
   @allowance() - @missed
 }
 
+// How many misses a promise can afford, if it has this many left. A broken one counts the same as
+// one with none left, since more tickets can bring it back.
+pub fn to_spare(misses_left: Int) -> Int { max(misses_left, 0) }
+
 // Whether the promised share is on time, if this many tickets are late and the rest aren't.
 pub spec fn Standing.keeps_promise(self, late: Int) -> Bool {
   (@opened - late) * 100_00 >= @opened * @share.units

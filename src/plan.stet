@@ -2,6 +2,7 @@
 //
 // This is Moore and Hodgson's method, for several people and with allowances. Jobs are queued in
 // order of deadline. When one doesn't fit, the miss goes to the contract with the most to spare.
+import ./allowance { to_spare }
 import ./minutes { Length, Minute }
 import ./timeline { Timeline }
 
@@ -114,8 +115,7 @@ fn Planner.displace(edit self, job: Size, sacrifice: Sacrifice) {
   }
 }
 
-// A broken promise counts the same as one with nothing to spare.
-fn Planner.spare(self, job: Size) -> Int { max(@misses_left[@jobs[job].contract], 0) }
+fn Planner.spare(self, job: Size) -> Int { to_spare(@misses_left[@jobs[job].contract]) }
 
 // When the job would start after this load, if that's soon enough.
 fn Planner.start(self, job: Size, lane: Size, load: Size) -> Minute? {
@@ -257,7 +257,9 @@ fn Planner.reinstate(edit self, reachable: [Size]) {
   }
 }
 
-fn Planner.spare_if_kept(self, lost: Size) -> Int { max(@misses_left[@jobs[lost].contract] + 1, 0) }
+fn Planner.spare_if_kept(self, lost: Size) -> Int {
+  to_spare(@misses_left[@jobs[lost].contract] + 1)
+}
 
 // A place in a queue has `load` before it, and the jobs after it can wait for `room` more minutes.
 data Place { load: Size, room: Int }

@@ -2,6 +2,7 @@
 //
 // The plan leaves three of those out. Work that's handed over needs someone else's time, nobody
 // stays idle to be ready for it, and late tickets take their share as soon as people come free.
+import ./allowance { to_spare }
 import ./choice
 import ./config { LateShare }
 import ./minutes { Minute, end_of_time }
@@ -23,7 +24,7 @@ pub data Scene {
 pub fn Scene.job_indexes(self) -> List<Size> { List.filled_by(@jobs.size, job => Size(job)) }
 
 // How many misses the job's contract can afford.
-pub fn Scene.spare(self, job: Size) -> Int { max(@misses_left[@jobs[job].contract], 0) }
+pub fn Scene.spare(self, job: Size) -> Int { to_spare(@misses_left[@jobs[job].contract]) }
 
 // A script is a list of these, and each lane does its own in order. A job that isn't kept waits for
 // the others, like any that's expected to be late.

@@ -1,4 +1,5 @@
 // A script that has been rehearsed, and what its misses cost.
+import ./allowance { to_spare }
 import ./minutes { end_of_time }
 import ./rehearsal { Booking, Outcome, Scene, Start }
 
@@ -24,7 +25,7 @@ pub fn misses_in(scene: Scene, outcome: Outcome) -> List<Miss> {
   var left = copy scene.misses_left, found = List<Miss>()
   for index, job in scene.jobs {
     if outcome.is_on_time[index] or job.start_by is none { continue }
-    found.push(Miss { job: index, spare: max(left[job.contract], 0) })
+    found.push(Miss { job: index, spare: to_spare(left[job.contract]) })
     left[job.contract] -= 1
   }
 
