@@ -55,7 +55,7 @@ pub type Desk {
   // Each ticket's deadline is the true one by its own client's calendar.
   claim every id, ticket in @tickets {
     ticket.id == id
-      and ticket.last_event_at <= @now
+      and ticket.last_exchange_at <= @now
       and @config.contracts.get(ticket.client) is some(contract)
       and ticket.clock.has_true_deadline(contract.calendar)
   }
@@ -69,7 +69,7 @@ pub fn Desk.move_to(edit self, now: Minute) { @now = max(@now, now) }
 pub fn Desk.record(edit self, take fact: Fact) {
   proved require rules.allows(self, fact)
   claim if succeeds { takes_effect(old self, self, fact) }
-  claim if succeeds { keeps_time(old self, self, fact) }
+  claim if succeeds { clock_follows_fact(old self, self, fact) }
 
   // Rule 10 holds of a new desk, and only a restart changes a ticket without coming through here.
   claim if rules.keeps_hours(old self) { rules.keeps_hours(self) }
@@ -129,7 +129,7 @@ fn Desk.apply(edit self, fact: Fact) {
     concerns_clock(fact, id) or (@tickets.get(id) is some(after) and after.clock == before.clock)
   }
 
-  claim if succeeds { keeps_time(old self, self, fact) }
+  claim if succeeds { clock_follows_fact(old self, self, fact) }
   claim if succeeds { takes_effect(old self, self, fact) }
   claim if fails { identical(self, old self) }
 
@@ -269,8 +269,9 @@ spec fn keeps_promise(fact: Fact, was: Ticket, ticket: Ticket) -> Bool {
   }
 }
 
-// A restart applies the same entries, so this also holds under a new config.
-spec fn keeps_time(before: Desk, after: Desk, fact: Fact) -> Bool {
+// A fact changes its ticket's clock as of the time that it gives. A restart applies the same
+// entries, so this also holds under a new config.
+spec fn clock_follows_fact(before: Desk, after: Desk, fact: Fact) -> Bool {
   match fact {
     :opened(Opened { ticket, as_of, client, severity, promised_minutes, .. }) => rules.was_opened(
       after,
@@ -314,7 +315,7 @@ fn Desk.past_time(self, as_of: Stamp?) -> Minute {
 pub fn Desk.time_of(self, id: Str, as_of: Stamp?) -> Minute {
   at = @past_time(as_of)
   ticket = @ticket(id)
-  if at < ticket.last_event_at {
+  if at < ticket.last_exchange_at {
     fail Refusal { reason: "that's before {id}'s opening, or its last question or answer" }
   }
 

@@ -12,7 +12,7 @@ const skew_minutes = 1
 
 // Takes in an event at the desk's present time.
 pub fn handle(edit desk: Desk, message: Message) {
-  claim if succeeds { keeps_time(old desk, desk, message) }
+  claim if succeeds { ticket_follows_event(old desk, desk, message) }
   claim if rules.is_up_to_date(old desk, old desk.now) { rules.is_up_to_date(desk, desk.now) }
 
   // A refused line changes nothing.
@@ -62,7 +62,7 @@ pub fn handle(edit desk: Desk, message: Message) {
 
 // A clock goes by the time in the event, and a new ticket gets its severity's hours, and its
 // client's month.
-spec fn keeps_time(before: Desk, after: Desk, message: Message) -> Bool {
+spec fn ticket_follows_event(before: Desk, after: Desk, message: Message) -> Bool {
   at = if message.at is some(at) and at.minute < before.now { at.minute } else { before.now }
   match message.event.value {
     :open(open) => before.config.contracts.get(open.client) is some(contract)
@@ -86,7 +86,8 @@ spec fn keeps_time(before: Desk, after: Desk, message: Message) -> Bool {
   }
 }
 
-// Rule 4 outranks leaving the day alone, so someone who lacks the new skill loses the ticket.
+// A ticket is only ever with someone who is qualified (rule 4), so a holder who lacks the new skill
+// loses it at once.
 fn correct_skill(edit desk: Desk, reskill: Reskill) {
   claim rules.keeps_clocks_and_promises(old desk, desk)
   claim if fails { identical(desk, old desk) }

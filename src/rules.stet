@@ -17,7 +17,7 @@ pub spec fn was_opened(desk: Desk, id: Str, client: Str, promised: Int, at: Minu
     and ticket.client == client
     and ticket.clock.promised == promised
     and ticket.questions.is_empty()
-    and ticket.last_event_at == at
+    and ticket.last_exchange_at == at
     and counts_on(desk, ticket, at, 0)
 }
 
@@ -37,9 +37,9 @@ pub spec fn was_answered(before: Desk, after: Desk, id: Str, question: Text?, at
 }
 
 spec fn carries_on(desk: Desk, was: Ticket, ticket: Ticket, at: Minute) -> Bool {
-  was.last_event_at <= at
+  was.last_exchange_at <= at
     and was.grade.changed_at <= at
-    and ticket.last_event_at == at
+    and ticket.last_exchange_at == at
     and ticket.client == was.client
     and ticket.clock.promised == was.clock.promised
     and counts_on(desk, ticket, at, reading(desk, was, at))
@@ -81,7 +81,7 @@ pub spec fn was_regraded(before: Desk, after: Desk, id: Str, severity: Str, at: 
   (ticket.grade.severity == severity and ticket.grade.changed_at == at)
     and ticket.client == was.client
     and ticket.questions == was.questions
-    and ticket.last_event_at == was.last_event_at
+    and ticket.last_exchange_at == was.last_exchange_at
     and (every time: Minute { reading(after, ticket, time) == reading(before, was, time) })
     and every other: Text {
       every used: Int {
@@ -94,7 +94,7 @@ pub spec fn was_regraded(before: Desk, after: Desk, id: Str, severity: Str, at: 
 pub spec fn may_regrade(desk: Desk, ticket: Ticket, severity: Str, at: Minute) -> Bool {
   hours(desk, ticket.client, severity) is not none
     and severity != ticket.grade.severity
-    and ticket.last_event_at <= at
+    and ticket.last_exchange_at <= at
     and ticket.grade.changed_at <= at
     and not is_late(desk, ticket, at)
 }
@@ -139,7 +139,7 @@ pub spec fn keeps_clocks_and_promises(before: Desk, after: Desk) -> Bool {
       and ticket.month == was.month
       and ticket.is_counted_late == was.is_counted_late
       and ticket.questions == was.questions
-      and ticket.last_event_at == was.last_event_at
+      and ticket.last_exchange_at == was.last_exchange_at
   }
 }
 

@@ -20,7 +20,8 @@ pub type Ticket {
   pub readonly number: Size,  // In order of arrival.
   pub readonly clock: TicketClock,
   pub readonly questions: List<Text?> = [],
-  pub readonly last_event_at: Minute,  // Of its opening, its questions and their answers.
+  // The time of its opening, or its latest question or answer. A regrade's time is in `grade`.
+  pub readonly last_exchange_at: Minute,
   pub readonly hold: Hold? = none,
   pub readonly last_worker: Text? = none,
   // How many of its offers each person has let run out, since it was last accepted.
@@ -34,8 +35,8 @@ pub type Ticket {
   // The clock is paused exactly while a question is outstanding, and then nobody has the ticket.
   claim @clock.is_running == @questions.is_empty()
   claim @clock.is_running or @hold is none
-  claim @clock.since <= @last_event_at
-  claim if @clock.is_running { @clock.since == @last_event_at }
+  claim @clock.since <= @last_exchange_at
+  claim if @clock.is_running { @clock.since == @last_exchange_at }
 
 pub fn Ticket.open(opened: Opened, number: Size, calendar: Calendar, at: Minute) -> Ticket {
   Ticket {
@@ -46,14 +47,14 @@ pub fn Ticket.open(opened: Opened, number: Size, calendar: Calendar, at: Minute)
     month: opened.month,
     number,
     clock: TicketClock.start(calendar, opened.promised_minutes, at),
-    last_event_at: at,
+    last_exchange_at: at,
     effort: opened.effort_minutes,
   }
 }
 
 // `at` is when the question was asked, which may be before `now`.
 pub fn Ticket.ask(edit self, question: Text?, calendar: Calendar, at: Minute, now: Minute) {
-  proved require @last_event_at <= at
+  proved require @last_exchange_at <= at
   claim @questions == old @questions + [question]
   claim @clock.shows(calendar, at) == (old @clock).shows(calendar, at)
 
@@ -61,17 +62,17 @@ pub fn Ticket.ask(edit self, question: Text?, calendar: Calendar, at: Minute, no
   if @clock.is_running { @clock.pause(calendar, at) }
   @questions.push(question)
   @is_deferred = false
-  @last_event_at = at
+  @last_exchange_at = at
 }
 
 pub fn Ticket.answer(edit self, question: Text?, calendar: Calendar, at: Minute) {
-  proved require @questions.has(question) and @last_event_at <= at
+  proved require @questions.has(question) and @last_exchange_at <= at
   claim @questions == (old @questions).filter(other => other != question)
   claim @clock.shows(calendar, at) == (old @clock).shows(calendar, at)
 
   @questions.retain(other => other != question)
   if @questions.is_empty() { @clock.resume(calendar, at) }
-  @last_event_at = at
+  @last_exchange_at = at
 }
 
 pub fn Ticket.regrade(edit self, regraded: Regraded, calendar: Calendar, at: Minute) {
