@@ -23,6 +23,9 @@ pub data Forecast {
 }
 
 pub fn Forecast.of(desk: Desk, crew: Crew) -> Forecast {
+  // It has just the waiting tickets that aren't late.
+  claim are_all_to_plan(result.tickets, desk)
+
   // Rule 12. No ticket is given up for one that's given up too.
   claim every fate in result.fates {
     if fate is :gave_way(_, to, _) { result.fates.get(to) is some(:on_time(_, _)) }
