@@ -5,10 +5,8 @@ import random
 import ./config
 import ./desk { Desk }
 import ./dispatch
-import ./events
-import ./helpers { utc }
-import ./intake
-import ./minutes { Stamp }
+import ./event_lines as event
+import ./helpers { tell, utc }
 import ./timers
 
 // Times are in minutes after noon. Every ticket is due before midnight.
@@ -70,23 +68,18 @@ fn Afternoon.center(self) -> Text {
     + "\"shifts\":\{{shifts.join(",")}},\"staff\":\{{staff.join(",")}}}"
 }
 
-fn tell(edit desk: Desk, kind: Str, id: Str, fields: Str = "") {
-  intake.handle(edit desk, events.parse("\{\"type\":\"{kind}\",\"ticket\":\"{id}\"{fields}}"))
-}
-
 fn Afternoon.desk_at_noon(self) -> Desk {
   var desk = Desk.new(config.parse(@center()))
   timers.advance(edit desk, noon)
   for number in 0..@finished {
-    tell(edit desk, "open", "F{number}", `,"client":"bulk","skill":"x"`)
-    tell(edit desk, "finish", "F{number}")
+    tell(edit desk, event.open("F{number}", "bulk", "x"))
+    tell(edit desk, event.finish("F{number}"))
   }
 
   for number, one in @cases {
     client = if one.is_gold { "gold" } else { "bulk" }
-    fields = ",\"client\":\"{client}\",\"skill\":\"{one.skill}\",\"effort_minutes\":{one.effort}"
-    opened = Stamp { minute: noon + one.due - 24 * 60 }
-    tell(edit desk, "open", "{number}", "{fields},\"at\":\"{opened}\"")
+    opened = noon + one.due - 24 * 60
+    tell(edit desk, event.open("{number}", client, one.skill, effort: one.effort, at: opened))
   }
 
   desk
@@ -104,12 +97,12 @@ fn Afternoon.play(self) -> Outcome {
       next = min(next, desk.now + desk.tickets[id].effort_left(desk.now))
       if desk.tickets[id].hold?.is_accepted == true { continue }
       offers.add("{id} to {staff} at {desk.now - noon}")
-      tell(edit desk, "accept", id, ",\"staff\":\"{staff}\"")
+      tell(edit desk, event.accept(id, staff))
     }
 
     timers.advance(edit desk, min(timers.next_due(desk) else next, next))
     for id, ticket in copy desk.tickets {
-      if ticket.minutes_worked(desk.now) == ticket.effort { tell(edit desk, "finish", id) }
+      if ticket.minutes_worked(desk.now) == ticket.effort { tell(edit desk, event.finish(id)) }
     }
   }
 

@@ -1,8 +1,8 @@
 import random
 import ./config
+import ./event_lines as event
 import ./events
-import ./helpers { example, utc }
-import ./intake
+import ./helpers { example, monday, tell, utc }
 import ./replay
 import ./timers
 
@@ -15,25 +15,25 @@ fn decisions(story: [Str], changes: [(Str, Str)] = []) -> List<Text> {
   var desk = Desk.new(config.parse(source))
   for step in story {
     words = step.words().list()
-    fields = match words[1..] {
-      ["open", id, client, skill] =>
-        "\"ticket\":\"{id}\",\"client\":\"{client}\",\"skill\":\"{skill}\""
-      ["regrade", id, severity] => "\"ticket\":\"{id}\",\"severity\":\"{severity}\""
-      ["reskill", id, skill] => "\"ticket\":\"{id}\",\"skill\":\"{skill}\""
-      ["accept", id, staff] => "\"ticket\":\"{id}\",\"staff\":\"{staff}\""
-      ["away" | "back", staff] => "\"staff\":\"{staff}\""
-      [_, id] => "\"ticket\":\"{id}\""
-      else => {
-        replay.run_until(edit desk, utc("2027-01-11 {words[0]}"), _ => {})
+    at = monday(words[0])
+    line = match words[1..] {
+      ["open", id, client, skill] => event.open(id, client, skill, at: at)
+      ["accept", id, staff] => event.accept(id, staff, at: at)
+      ["ask", id] => event.ask(id, at: at)
+      ["answer", id] => event.answer(id, at: at)
+      ["regrade", id, severity] => event.regrade(id, severity, at: at)
+      ["reskill", id, skill] => event.reskill(id, skill, at: at)
+      ["finish", id] => event.finish(id, at: at)
+      ["away", staff] => event.away(staff, at: at)
+      ["back", staff] => event.back(staff, at: at)
+      ["wait"] => {
+        replay.run_until(edit desk, at, _ => {})
         continue
       }
+      else => panic("a step of a story")
     }
 
-    replay.feed(
-      edit desk,
-      "\{\"at\":\"2027-01-11T{words[0]}:00Z\",\"type\":\"{words[1]}\",{fields}}",
-      _ => {},
-    )
+    replay.feed(edit desk, line, _ => {})
   }
 
   assign(edit desk)
@@ -203,8 +203,8 @@ test "tickets that are alike go in order of arrival, whatever was finished betwe
 test "the plan decides a ticket's tier, but can't give it to someone unqualified" {
   var desk = Desk.new(config.parse(example))
   for line in [
-    `{"at":"2027-01-11T09:00:00Z","type":"open","ticket":"A","client":"thames","skill":"billing"}`,
-    `{"at":"2027-01-11T09:00:00Z","type":"open","ticket":"B","client":"thames","skill":"billing"}`,
+    event.open("A", "thames", "billing", at: monday("09:00")),
+    event.open("B", "thames", "billing", at: monday("09:00")),
   ] {
     replay.feed(edit desk, line, _ => {})
   }
@@ -224,11 +224,7 @@ test "the plan decides a ticket's tier, but can't give it to someone unqualified
 test "months of offers that nobody accepts don't bog the worker down" {
   set_time_limit(120s)
   var desk = Desk.new(config.parse(example.replace(`"accept_minutes": 10`, `"accept_minutes": 1`)))
-  replay.feed(
-    edit desk,
-    `{"at":"2027-01-11T09:00:00Z","type":"open","ticket":"A","client":"thames","skill":"billing"}`,
-    _ => {},
-  )
+  replay.feed(edit desk, event.open("A", "thames", "billing", at: monday("09:00")), _ => {})
 
   replay.run_until(edit desk, utc("2027-08-02 09:00"), (edit later) => { _ = later.take_entries() })
   assign(edit desk)
@@ -307,8 +303,8 @@ test "one skill's late tickets can't keep taking another skill's share" {
 test "time after the shift isn't work done, even if the worker was down when it ended" {
   var desk = Desk.new(config.parse(example))
   for line in [
-    `{"at":"2027-01-11T12:25:00Z","type":"open","ticket":"A","client":"thames","skill":"billing"}`,
-    `{"at":"2027-01-11T12:25:00Z","type":"accept","ticket":"A","staff":"asha"}`,
+    event.open("A", "thames", "billing", at: monday("12:25")),
+    event.accept("A", "asha", at: monday("12:25")),
   ] {
     replay.feed(edit desk, line, _ => {})
   }
@@ -322,12 +318,9 @@ test "the work left is the same, whether the worker was down or running" (start:
   opened = utc("2027-01-15 04:30") + 3 * Int(start)
   var running = Desk.new(config.parse(example))
   timers.advance(edit running, opened)
-  line = `{"type":"open","ticket":"A","client":"thames","skill":"billing","effort_minutes":9000}`
-  intake.handle(edit running, events.parse(line))
+  tell(edit running, event.open("A", "thames", "billing", effort: 9000))
   assign(edit running)
-  staff = running.in_hand.keys()[0]
-  accept = `{"type":"accept","ticket":"A","staff":"NAME"}`.replace("NAME", staff)
-  intake.handle(edit running, events.parse(accept))
+  tell(edit running, event.accept("A", running.in_hand.keys()[0]))
 
   var stopped = copy running, restored = Desk.new(config.parse(example))
   end = opened + 20 * Int(gap)
@@ -341,11 +334,9 @@ test "the work left is the same, whether the worker was down or running" (start:
 
 test "stopping between offers changes none of them" {
   var whole = Desk.new(config.parse(example))
-  timers.advance(edit whole, utc("2027-01-11 09:00"))
+  timers.advance(edit whole, monday("09:00"))
   for id in ["A", "B", "C"] {
-    line = `{"type":"open","ticket":"ID","client":"thames","skill":"SKILL"}`
-    skill = each("billing", "network")
-    intake.handle(edit whole, events.parse(line.replace("ID", id).replace("SKILL", skill)))
+    tell(edit whole, event.open(id, "thames", each("billing", "network")))
   }
 
   var stopped = copy whole, stops = 0, advice = Advice.new()
@@ -356,10 +347,9 @@ test "stopping between offers changes none of them" {
 
 test "a round's advice is followed after a stop, unless there was an event or a new minute" {
   var desk = Desk.new(config.parse(example)), advice = Advice.new()
-  timers.advance(edit desk, utc("2027-01-11 09:00"))
+  timers.advance(edit desk, monday("09:00"))
   for (id, skill) in [("A", "billing"), ("B", "network")] {
-    line = `{"type":"open","ticket":"ID","client":"thames","skill":"SKILL"}`
-    intake.handle(edit desk, events.parse(line.replace("ID", id).replace("SKILL", skill)))
+    tell(edit desk, event.open(id, "thames", skill))
   }
 
   // A new plan would see that B can be on time.
@@ -367,9 +357,7 @@ test "a round's advice is followed after a stop, unless there was an event or a 
   advice.term = :whole_round
   advice.misses.add("B")
   (has_event, minutes_passed) = each((false, 0), (true, 0), (false, 1))
-  if has_event {
-    intake.handle(edit desk, events.parse(`{"type":"back","staff":"asha"}`))
-  }
+  if has_event { tell(edit desk, event.back("asha")) }
 
   timers.advance(edit desk, desk.now + minutes_passed)
   _ = assign_until(edit desk, edit advice, () => true)
@@ -379,10 +367,9 @@ test "a round's advice is followed after a stop, unless there was an event or a 
 
 test "a deferral gives the reason for the choice, and not what followed from it" {
   var desk = Desk.new(config.parse(example))
-  timers.advance(edit desk, utc("2027-01-11 09:00"))
+  timers.advance(edit desk, monday("09:00"))
   for (id, skill) in [("A", "billing"), ("B", "billing"), ("C", "network")] {
-    line = `{"type":"open","ticket":"ID","client":"thames","skill":"SKILL","effort_minutes":100}`
-    intake.handle(edit desk, events.parse(line.replace("ID", id).replace("SKILL", skill)))
+    tell(edit desk, event.open(id, "thames", skill, effort: 100))
   }
 
   // By the plan that's made for C, Asha has A, so B is merely out of reach.
@@ -440,15 +427,14 @@ test "a reskilled ticket may be deferred afresh" {
 test "in one round of offers, no ticket gives way to one that's deferred too" {
   var rng = random.new(each(0..10))
   var empty = Desk.new(config.parse(example.replace(two_on_billing[0].0, two_on_billing[0].1)))
-  timers.advance(edit empty, utc("2027-01-11 10:00"))
+  timers.advance(edit empty, monday("10:00"))
   for _ in 0..300 {
     var desk = copy empty
     for number in 0..4 + rng.below(8) {
       (client, skill) =
         (["thames", "rhein"][rng.below(2)], ["billing", "network"][rng.below(4) / 3])
-      line = "\{\"type\":\"open\",\"ticket\":\"{number}.\",\"client\":\"{client}\",\"skill\":\"{skill}\","
-        + "\"effort_minutes\":{10 + rng.below(90)},\"at\":\"{Stamp { minute: desk.now - rng.below(60) }}\"}"
-      intake.handle(edit desk, events.parse(line))
+      (effort, at) = (10 + rng.below(90), desk.now - rng.below(60))
+      tell(edit desk, event.open("{number}.", client, skill, effort: effort, at: at))
     }
 
     assign(edit desk)

@@ -1,8 +1,7 @@
 import ./config
 import ./dispatch
-import ./events
-import ./helpers { example, example_config, utc }
-import ./intake
+import ./event_lines as event
+import ./helpers { example, example_config, monday, tell, utc }
 import ./timers
 
 fn desk_at(time: Str) -> Desk {
@@ -11,11 +10,16 @@ fn desk_at(time: Str) -> Desk {
   desk
 }
 
-fn Desk.tell(edit self, line: Str) { intake.handle(edit self, events.parse(line)) }
+fn Desk.arrive(edit self, id: Str, client: Str, skill: Str, effort: Int, severity: Str? = none) {
+  tell(edit self, event.open(id, client, skill, severity, effort))
+}
 
-fn Desk.arrive(edit self, id: Str, client: Str, skill: Str, effort: Int) {
-  fields = "\"client\":\"{client}\",\"skill\":\"{skill}\",\"effort_minutes\":{effort}"
-  @tell("\{\"type\":\"open\",\"ticket\":\"{id}\",{fields}}")
+// Tickets that are opened and finished at once, to earn their client an allowance.
+fn Desk.serve_at_once(edit self, ids: [Str], client: Str) {
+  for id in ids {
+    @arrive(id, client, "network", 1)
+    tell(edit self, event.finish(id))
+  }
 }
 
 fn Desk.fates(self) -> List<Fate> { Forecast.of(self, Crew.of(self)).fates }
@@ -29,10 +33,7 @@ fn Desk.spare(self, id: Str) -> Int {
 fn reasons(now: Str, tickets: [(Str, Int, Str)]) -> List<Text?> {
   var desk = desk_at("2027-01-11 {now}")
   for index, (client, effort, opened) in tickets {
-    line = `{"type":"open","skill":"billing",`
-      + "\"ticket\":\"T{index}\",\"client\":\"{client}\",\"effort_minutes\":{effort},"
-      + "\"at\":\"2027-01-11T{opened}:00Z\"}"
-    desk.tell(line)
+    tell(edit desk, event.open("T{index}", client, "billing", effort: effort, at: monday(opened)))
   }
 
   forecast = Forecast.of(desk, Crew.of(desk))
@@ -68,7 +69,7 @@ test "the time that late tickets are owed isn't planned for others" {
 
 test "only the shifts of those who are qualified can carry a ticket on" {
   var desk = desk_at("2027-01-11 11:30")
-  desk.tell(`{"type":"away","staff":"chitra"}`)
+  tell(edit desk, event.away("chitra"))
   desk.arrive("A", "thames", "billing", 61)
   expect desk.fates() == [:out_of_reach]
 }
@@ -81,11 +82,7 @@ test "a reason says so when the longer ticket gives way" {
 // Rhein's January has a miss to spare, and its February has none. Both tickets are due at 09:00.
 fn desk_with_two_months(effort: Int) -> Desk {
   var desk = desk_at("2027-01-29 13:00")
-  for id in ["X", "Y"] {
-    desk.arrive(id, "rhein", "network", 1)
-    desk.tell("\{\"type\":\"finish\",\"ticket\":\"{id}\"}")
-  }
-
+  desk.serve_at_once(["X", "Y"], "rhein")
   desk.arrive("Jan", "rhein", "billing", effort)
   desk.move_to(utc("2027-02-01 07:00"))
   desk.arrive("Feb", "rhein", "billing", effort)
@@ -127,13 +124,11 @@ test "waiting late work is divided within the late share, starting with whoever 
 test "a ticket in hand that nobody can carry on after the shift has spent its contract's miss" {
   var desk = Desk.new(config.parse(example.replace(`"share": 100`, `"share": 60`)))
   desk.move_to(utc("2027-01-11 12:00"))
-  for (id, client) in [("X", "thames"), ("Y", "thames"), ("Z", "rhein")] {
-    desk.arrive(id, client, "network", 1)
-    desk.tell("\{\"type\":\"finish\",\"ticket\":\"{id}\"}")
-  }
+  desk.serve_at_once(["X", "Y"], "thames")
+  desk.serve_at_once(["Z"], "rhein")
 
   // The day shift has half an hour left, and each contract may miss one of its three tickets.
-  desk.tell(`{"type":"away","staff":"chitra"}`)
+  tell(edit desk, event.away("chitra"))
   desk.arrive("Held", "rhein", "network", 60)
   dispatch.assign(edit desk)
   desk.arrive("R", "rhein", "billing", 30)
@@ -148,7 +143,7 @@ test "a ticket in hand spends a miss just when too few staffed minutes are left 
 ) {
   var desk = desk_at("2027-01-11 05:00")
   desk.move_to(desk.now + Int(hour) % 120 * 60)
-  if not is_evening_staffed { desk.tell(`{"type":"away","staff":"chitra"}`) }
+  if not is_evening_staffed { tell(edit desk, event.away("chitra")) }
   desk.arrive("A", "thames", "network", 1 + 3 * Int(effort))
   dispatch.assign(edit desk)
 
@@ -169,53 +164,39 @@ test "the margin is half the work left, plus the time to accept" {
   source = example.replace(`"accept_minutes": 10`, "\"accept_minutes\": {accept_minutes}")
   var desk = Desk.new(config.parse(source))
   desk.move_to(utc("2027-01-11 09:00"))
-  for id in ["X", "Y"] {
-    desk.arrive(id, "rhein", "network", 1)
-    desk.tell("\{\"type\":\"finish\",\"ticket\":\"{id}\"}")
-  }
+  desk.serve_at_once(["X", "Y"], "rhein")
 
   // Thames can't afford a miss. Its ticket is due at 11:00, and may have been begun.
   desk.arrive("T", "thames", "billing", left + worked)
   dispatch.assign(edit desk)
-  desk.tell(`{"type":"accept","ticket":"T","staff":"asha"}`)
+  tell(edit desk, event.accept("T", "asha"))
   desk.move_to(desk.now + worked)
-  for kind in ["away", "back"] { desk.tell("\{\"type\":\"{kind}\",\"staff\":\"asha\"}") }
+  tell(edit desk, event.away("asha"))
+  tell(edit desk, event.back("asha"))
 
   // Rhein can, and its ticket is due first. Both would fit, with this much time to spare.
   short_by = each(0, 1)
   spare = accept_minutes + left / 2 - short_by
   effort = 120 - worked - left - spare
-  desk.tell(
-    `{"type":"open","ticket":"R","client":"rhein","skill":"billing","at":"2027-01-11T08:59:00Z",`
-      + "\"effort_minutes\":{effort}}"
-  )
+  tell(edit desk, event.open("R", "rhein", "billing", effort: effort, at: monday("08:59")))
 
   start = if short_by == 0 { desk.now + effort } else { desk.now }
   expect desk.fates()[0] is :on_time(_, planned) and planned == start
 }
 
-fn Desk.arrive_urgent(edit self, id: Str, effort: Int) {
-  fields = `"client":"rhein","severity":"urgent","skill":"billing"`
-  @tell("\{\"type\":\"open\",\"ticket\":\"{id}\",{fields},\"effort_minutes\":{effort}}")
-}
-
 test "each severity has its own allowance in the plan, and its own name in a reason" {
   var desk = desk_at("2027-01-11 09:00")
-  for id in ["X", "Y"] {
-    desk.arrive(id, "rhein", "network", 1)
-    desk.tell("\{\"type\":\"finish\",\"ticket\":\"{id}\"}")
-  }
-
+  desk.serve_at_once(["X", "Y"], "rhein")
   desk.arrive("S", "rhein", "billing", 40)
   desk.move_to(desk.now + 61)
-  desk.arrive_urgent("U", 40)
+  desk.arrive("U", "rhein", "billing", 40, severity: "urgent")
   expect Forecast.of(desk, Crew.of(desk)).reason_to_miss(0)
     == "gives way to U: rhein can afford 1 miss, and rhein/urgent has no misses to spare"
 }
 
 test "a ticket in hand that's going to be late spends a miss of its own severity" {
   var desk = desk_at("2027-01-11 09:00")
-  desk.arrive_urgent("U", 61)
+  desk.arrive("U", "rhein", "billing", 61, severity: "urgent")
   dispatch.assign(edit desk)
   desk.arrive("S", "rhein", "billing", 10)
   expect desk.spare("U") == -1 and desk.spare("S") == 0

@@ -4,9 +4,8 @@ import ./allowance { Standing }
 import ./config
 import ./desk { Desk }
 import ./dispatch
-import ./events
-import ./helpers { utc }
-import ./intake
+import ./event_lines as event
+import ./helpers { tell, utc }
 import ./minutes
 import ./timers
 
@@ -28,10 +27,6 @@ fn center(staff: Int) -> Text {
     + "\"shifts\":\{\"all\":{always}},\"clients\":\{{clients.join(",")}},\"staff\":\{{people.join(",")}}}"
 }
 
-fn tell(edit desk: Desk, kind: Str, id: Str, fields: Str = "") {
-  intake.handle(edit desk, events.parse("\{\"type\":\"{kind}\",\"ticket\":\"{id}\"{fields}}"))
-}
-
 // `rush` is the tickets that arrive in each of four hours a day. Ten people finish ten an hour.
 fn week(seed: Int, rush: Int) -> List<Standing> {
   var rng = random.new(seed), desk = Desk.new(config.parse(center(10)))
@@ -41,17 +36,17 @@ fn week(seed: Int, rush: Int) -> List<Standing> {
     for id in desk.tickets.keys() {
       hold = desk.tickets[id].hold else continue
       if not hold.is_accepted and rng.below(2) == 0 {
-        tell(edit desk, "accept", id, ",\"staff\":\"{hold.staff}\"")
+        tell(edit desk, event.accept(id, hold.staff))
         done_at[id] = minute + 40 + rng.below(41)
       } else if hold.is_accepted and done_at[id] == minute {
-        tell(edit desk, "finish", id)
+        tell(edit desk, event.finish(id))
       }
     }
 
     is_rush = minute > minutes.per_day and minute / 60 % 24 < 4
     if rng.below(60) < if is_rush { rush } else { 5 } {
       client = Client.all[rng.below(3)].name
-      tell(edit desk, "open", "T{minute}", ",\"client\":\"{client}\",\"skill\":\"x\"")
+      tell(edit desk, event.open("T{minute}", client, "x"))
     }
 
     dispatch.assign(edit desk)

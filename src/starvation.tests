@@ -4,9 +4,8 @@ import random
 import ./config
 import ./desk { Desk }
 import ./dispatch
-import ./events
-import ./helpers { utc }
-import ./intake
+import ./event_lines as event
+import ./helpers { tell, utc }
 import ./timers
 
 type Habit =
@@ -33,10 +32,6 @@ fn center(team: [Worker], late_share: Int) -> Text {
     + "\"patient\":\{\"share\":90,\"within_hours\":1000,\"calendar\":{always}}}}"
 }
 
-fn tell(edit desk: Desk, kind: Str, id: Str, fields: Str = "") {
-  intake.handle(edit desk, events.parse("\{\"type\":\"{kind}\",\"ticket\":\"{id}\"{fields}}"))
-}
-
 // Each person accepts or finishes what they have, as their habit is.
 fn work(edit desk: Desk, edit team: [Worker]) {
   for number, edit worker in team {
@@ -46,14 +41,14 @@ fn work(edit desk: Desk, edit team: [Worker]) {
     if hold.is_accepted {
       // Some are quicker, so that people come free one at a time.
       is_done = minutes == work_minutes - ticket.number % 10 and ticket.skill != "z"
-      if is_done { tell(edit desk, "finish", ticket.id) }
+      if is_done { tell(edit desk, event.finish(ticket.id)) }
     } else if minutes == 1 {
       worker.offers += 1
       if worker.habit is :absent or (worker.habit is :forgetful and worker.offers % 3 == 0) {
         continue
       }
 
-      tell(edit desk, "accept", ticket.id, ",\"staff\":\"{number}\"")
+      tell(edit desk, event.accept(ticket.id, "{number}"))
     }
   }
 }
@@ -67,14 +62,14 @@ fn expect_no_starvation(edit rng: random.Rng, edit team: [Worker]) {
     timers.advance(edit desk, utc("2027-01-04 00:00") + minute)
     work(edit desk, edit team)
     if minute < team.count(worker => worker.habit is :occupied) {
-      tell(edit desk, "open", "Z{minute}", `,"client":"patient","skill":"z"`)
+      tell(edit desk, event.open("Z{minute}", "patient", "z"))
     }
 
     // They come half as fast again as the skill's staff could finish them.
     skill = if minute % 2 == 0 { "x" } else { "y" }
     staff = team.count(worker => worker.skills.contains(skill))
     if staff > 0 and minute >= 10 and rng.below(work_minutes) < 3 * staff {
-      tell(edit desk, "open", "T{minute}", ",\"client\":\"c\",\"skill\":\"{skill}\"")
+      tell(edit desk, event.open("T{minute}", "c", skill))
     }
 
     // Nothing is offered for hours, as if the worker were down, so many are late by then.
@@ -124,18 +119,18 @@ fn minutes_until_started(job_minutes: Int, others: Size, gone_minutes: Int, open
   for minute in -opened_at..24 * 60 {
     timers.advance(edit desk, utc("2027-01-04 00:00") + minute)
     if (minute + opened_at) % job_minutes == 0 {
-      if desk.in_hand.get("0") is some(job) { tell(edit desk, "finish", job) }
-      tell(edit desk, "open", "Z{minute}", `,"client":"patient","skill":"z"`)
+      if desk.in_hand.get("0") is some(job) { tell(edit desk, event.finish(job)) }
+      tell(edit desk, event.open("Z{minute}", "patient", "z"))
     }
 
-    if minute == 0 { tell(edit desk, "open", "T", `,"client":"c","skill":"x"`) }
+    if minute == 0 { tell(edit desk, event.open("T", "c", "x")) }
     dispatch.assign(edit desk)
     if desk.tickets.get("T")?.hold is some(hold) and (hold.staff == "0" or minute >= gone_minutes) {
       return minute
     }
 
     if desk.ticket_of("0") is some(job) and job.last_worker is none {
-      tell(edit desk, "accept", job.id, `,"staff":"0"`)
+      tell(edit desk, event.accept(job.id, "0"))
     }
   }
 
