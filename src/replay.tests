@@ -3,6 +3,7 @@
 import random
 import ./config
 import ./entries { Entry, Offered }
+import ./event_lines as event
 import ./helpers { utc }
 
 const center = `
@@ -467,29 +468,25 @@ fn Auditor.check_at_rest(self) {
 // A line of input, and when it's sent.
 data Sent { line: Text, time: Int, is_backdated: Bool }
 
-fn Auditor.event(self, kind: Str, fields: Str, at: Int) -> Sent {
-  line = "\{\"at\":\"{minutes.start_of(at)}\",\"type\":\"{kind}\",{fields}}"
+fn Auditor.send(self, line: Str, at: Int) -> Sent {
   Sent { line, time: @time, is_backdated: at < @time }
 }
 
-// A third of these may be backdated, by up to 90 minutes but not past the ticket's last one.
-fn Auditor.clock_event(edit self, edit rng: random.Rng, kind: Str, id: Str, fields: Str) -> Sent {
+// The time for an event of a ticket's clock. A third of these may be backdated, by up to 90 minutes
+// but not past the ticket's last one.
+fn Auditor.clock_time(edit self, edit rng: random.Rng, id: Str) -> Int {
   earliest = @cases.get(id)?.last_event else 0
   delay = if @may_backdate and rng.below(3) == 0 { rng.below(90) } else { 0 }
   @sent_at[id] = max(@time - delay, earliest)
-  @event(kind, "\"ticket\":\"{id}\"{fields}", @sent_at[id])
+  @sent_at[id]
 }
 
 // Half of these have their own estimate. Any time that they give makes no difference.
 fn Auditor.reskill(edit self, edit rng: random.Rng, id: Str) -> Sent {
-  var fields = "\"ticket\":\"{id}\",\"skill\":\"{other_skill(@cases[id].skill)}\""
-  @sent_effort[id] = 30
-  if rng.below(2) == 0 {
-    @sent_effort[id] = 1 + rng.below(60)
-    fields.add(",\"effort_minutes\":{@sent_effort[id]}")
-  }
-
-  @event("reskill", fields, @time - if @may_backdate { rng.below(90) } else { 0 })
+  effort: Int? = if rng.below(2) == 0 { 1 + rng.below(60) } else { none }
+  @sent_effort[id] = effort else 30
+  at = @time - if @may_backdate { rng.below(90) } else { 0 }
+  @send(event.reskill(id, other_skill(@cases[id].skill), effort, at), at)
 }
 
 // What happens in one minute. `pace` is how many tickets arrive in an hour or so.
@@ -501,21 +498,26 @@ fn Auditor.happenings(edit self, edit rng: random.Rng, pace: Int) -> List<Sent> 
     (count, roll) = (sent.size, rng.below(400))
     if roll < if one.is_paused { 40 } else { 3 } {
       // A question with no name, or a second one.
-      (name, field) = if rng.below(3) == 0 { ("2", `,"question":"2"`) } else { ("", "") }
-      is_outstanding = one.questions.any(asked => asked.name == name and asked.answered is none)
-      sent.push(@clock_event(edit rng, if is_outstanding { "answer" } else { "ask" }, id, field))
+      name: Str? = if rng.below(3) == 0 { "2" } else { none }
+      is_outstanding =
+        one.questions.any(asked => asked.name == (name else "") and asked.answered is none)
+      at = @clock_time(edit rng, id)
+      line = if is_outstanding { event.answer(id, name, at) } else { event.ask(id, name, at) }
+      sent.push(@send(line, at))
     } else if one.holder is some(staff) and one.offered_at is not none {
-      fields = "\"ticket\":\"{id}\",\"staff\":\"{staff.name}\""
-      if roll < 120 { sent.push(@event("accept", fields, @time)) }
+      if roll < 120 { sent.push(@send(event.accept(id, staff.name, @time), @time)) }
     } else if roll >= if one.holder is none { 399 } else { 386 } {
-      sent.push(@clock_event(edit rng, "finish", id, ""))
+      at = @clock_time(edit rng, id)
+      sent.push(@send(event.finish(id, at), at))
     }
 
     // A ticket has one event in a minute at most, and isn't regraded if it was late by then.
     if @has_severities and sent.size == count and rng.below(20) == 0 {
       severity = Severity.all[(Int(one.severity()) + 1 + rng.below(2)) % 3]
-      regrade = @clock_event(edit rng, "regrade", id, ",\"severity\":\"{severity.name}\"")
-      if one.reading(@sent_at[id]) <= one.promised { sent.push(regrade) }
+      at = @clock_time(edit rng, id)
+      if one.reading(at) <= one.promised {
+        sent.push(@send(event.regrade(id, severity.name, at), at))
+      }
     }
 
     if @has_reskills and sent.size == count and rng.below(20) == 0 {
@@ -526,18 +528,21 @@ fn Auditor.happenings(edit self, edit rng: random.Rng, pace: Int) -> List<Sent> 
   // They come in threes, so that there are ties.
   for index in 0..if rng.below(180) < pace { 3 } else { 0 } {
     (client, skill) = (Client.all[rng.below(3)].name, if rng.below(4) == 0 { "y" } else { "x" })
-    var fields = ",\"client\":\"{client}\",\"skill\":\"{skill}\""
-    if @has_severities {
-      fields.add(",\"severity\":\"{Severity.all[rng.below(3)].name}\"")
-    }
-
-    sent.push(@clock_event(edit rng, "open", "T{@cases.size + index}", fields))
+    severity: Str? = if @has_severities { Severity.all[rng.below(3)].name } else { none }
+    id = "T{@cases.size + index}"
+    at = @clock_time(edit rng, id)
+    sent.push(@send(event.open(id, client, skill, severity, at: at), at))
   }
 
   staff = Staff.all[rng.below(5)]
   if rng.below(if @away.has(staff) { 4 } else { 60 }) == 0 {
-    kind = if @away.has(staff) { "back" } else { "away" }
-    sent.push(@event(kind, "\"staff\":\"{staff.name}\"", @time))
+    line = if @away.has(staff) {
+      event.back(staff.name, @time)
+    } else {
+      event.away(staff.name, @time)
+    }
+
+    sent.push(@send(line, @time))
   }
 
   sent
@@ -636,27 +641,20 @@ test "every rule holds when tickets are reskilled again and again, whoever has t
 // Any kind of event about a few tickets, so that many are wrong, and many share a minute.
 fn any_line(edit rng: random.Rng, at: Int, oldest: Int) -> Text {
   (ticket, staff) = ("T{oldest + rng.below(4)}", ["p", "q", "r", "s", "nobody"][rng.below(5)])
-  kinds = [
-    "open", "open", "accept", "accept", "accept", "ask", "answer", "regrade", "finish", "away",
-    "back", "reskill",
-  ]
-  kind = kinds[rng.below(kinds.size)]
-  fields = match kind {
-    "open" => {
+  match rng.below(12) {
+    0..=1 => {
       (client, skill) = (Client.all[rng.below(3)].name, ["x", "x", "y", "z"][rng.below(4)])
-      "\"ticket\":\"{ticket}\",\"client\":\"{client}\",\"skill\":\"{skill}\""
+      event.open(ticket, client, skill, at: at)
     }
-    "accept" => "\"ticket\":\"{ticket}\",\"staff\":\"{staff}\""
-    "regrade" => {
-      severity = ["standard", "low", "top", "unknown"][rng.below(4)]
-      "\"ticket\":\"{ticket}\",\"severity\":\"{severity}\""
-    }
-    "reskill" => "\"ticket\":\"{ticket}\",\"skill\":\"{["x", "y", "z"][rng.below(3)]}\""
-    "away" | "back" => "\"staff\":\"{staff}\""
-    else => "\"ticket\":\"{ticket}\""
+    2..=4 => event.accept(ticket, staff, at)
+    5 => event.ask(ticket, at: at)
+    6 => event.answer(ticket, at: at)
+    7 => event.regrade(ticket, ["standard", "low", "top", "unknown"][rng.below(4)], at)
+    8 => event.finish(ticket, at)
+    9 => event.away(staff, at)
+    10 => event.back(staff, at)
+    else => event.reskill(ticket, ["x", "y", "z"][rng.below(3)], at: at)
   }
-
-  "\{\"at\":\"{minutes.start_of(at)}\",\"type\":\"{kind}\",{fields}}"
 }
 
 test "a replay is the same without its refused lines" {
