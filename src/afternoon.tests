@@ -2,7 +2,7 @@
 // all the offers that the rules allow says whether every promise could have been kept. It calls
 // none of the code that it judges.
 import random
-import ./config
+import ./centers { Center }
 import ./desk { Desk }
 import ./dispatch
 import ./event_lines as event
@@ -49,28 +49,25 @@ fn draw(edit rng: random.Rng, kind: Kind) -> Afternoon {
   Afternoon { staff, cases, finished: rng.below(8) }
 }
 
-fn calendar(hours: Str) -> Text { `{"zone":"UTC","hours":["HOURS"]}`.replace("HOURS", hours) }
-
 fn time_of_day(time: Int) -> Text { "{12 + time / 60}:{(time % 60).zero_pad(2)}" }
 
-fn Afternoon.center(self) -> Text {
-  var shifts = List<Text>(), staff = List<Text>()
+fn Afternoon.center(self) -> Center {
+  var center = Center([("x", 1), ("y", 1), ("z", 1)])
+  center.add_client("gold", share: 100, within_hours: 24)
+  center.add_client("bulk", share: 50, within_hours: 24)
   for number, person in @staff {
-    hours = "mon {time_of_day(person.from)}-{time_of_day(person.to)}"
-    skills = person.skills.words().map(skill => "\"{skill}\"").join(",")
-    shifts.push("\"{number}\":{calendar(hours)}")
-    staff.push("\"{number}\":\{\"shift\":\"{number}\",\"skills\":[{skills}]}")
+    center.hire(
+      "{number}",
+      person.skills,
+      "mon {time_of_day(person.from)}-{time_of_day(person.to)}",
+    )
   }
 
-  terms = "\"within_hours\":24,\"calendar\":{calendar("mon-sun 00:00-24:00")}"
-  `{"accept_minutes":10,"late_share":25,"skills":{"x":1,"y":1,"z":1},`
-    + "\"clients\":\{\"gold\":\{\"share\":100,{terms}},\"bulk\":\{\"share\":50,{terms}}},"
-    + "\"shifts\":\{{shifts.join(",")}},\"staff\":\{{staff.join(",")}}}"
+  center
 }
 
 fn Afternoon.desk_at_noon(self) -> Desk {
-  var desk = Desk.new(config.parse(@center()))
-  timers.advance(edit desk, noon)
+  var desk = @center().desk_at(noon)
   for number in 0..@finished {
     tell(edit desk, event.open("F{number}", "bulk", "x"))
     tell(edit desk, event.finish("F{number}"))

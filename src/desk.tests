@@ -1,7 +1,8 @@
 import time
+import ./centers { example_desk }
 import ./entries { Finished, Offered, Regraded, Verdict }
 import ./events { Accept }
-import ./helpers { example_config, utc }
+import ./helpers { monday }
 
 fn Desk.add_ticket(edit self, id: Str) {
   @decide(:opened(Opened {
@@ -16,8 +17,7 @@ fn Desk.add_ticket(edit self, id: Str) {
 }
 
 fn desk_with_ticket() -> Desk {
-  var desk = Desk.new(example_config())
-  desk.move_to(utc("2027-01-11 09:00"))
+  var desk = example_desk(monday("09:00"))
   desk.add_ticket("T1")
   desk
 }
@@ -44,7 +44,7 @@ fn question(name: Str) -> Question {
 test "a handover keeps the clock and the work done" {
   var desk = desk_with_ticket()
   desk.give("asha")
-  desk.move_to(utc("2027-01-11 09:40"))
+  desk.move_to(monday("09:40"))
   desk.record(:handover(Release { ticket: "T1", staff: "asha", cause: :away }))
   desk.give("chitra")
   expect desk.used(desk.ticket("T1"), desk.now) == 40

@@ -1,18 +1,15 @@
 import random
-import ./config
+import ./centers { Center, Person, example_center, example_desk }
 import ./event_lines as event
 import ./events
-import ./helpers { example, monday, tell, utc }
+import ./helpers { monday, tell, utc }
 import ./replay
 import ./timers
 
 // Tells a story about Monday, in lines such as "09:00 open T1 thames billing" and "09:30 wait".
-// Returns the worker's decisions. `changes` are made to the example's config first.
-fn decisions(story: [Str], changes: [(Str, Str)] = []) -> List<Text> {
-  var source = copy example
-  for (before, after) in changes { source = source.replace(before, after) }
-
-  var desk = Desk.new(config.parse(source))
+// Returns the worker's decisions, in the example's center unless there's another.
+fn decisions(story: [Str], center: Center? = none) -> List<Text> {
+  var desk = (center else example_center()).desk_at(monday("00:00"))
   for step in story {
     words = step.words().list()
     at = monday(words[0])
@@ -55,16 +52,20 @@ fn decisions(story: [Str], changes: [(Str, Str)] = []) -> List<Text> {
 }
 
 // Bala does billing beside Asha.
-const two_on_billing: List<(Str, Str)> = [(`["network"]`, `["billing", "network"]`)]
+fn two_on_billing() -> Center {
+  var center = example_center()
+  center.staff["bala"].skills = ["billing", "network"]
+  center
+}
 
 test "a ticket goes to someone qualified, and to a specialist first" {
   story = ["09:00 open A thames network", "09:00 open B thames billing"]
   expect decisions(story) == ["09:00 A to bala at 0", "09:00 B to asha at 0"]
-  expect decisions(story[1..], two_on_billing) == ["09:00 B to asha at 0"]
+  expect decisions(story[1..], two_on_billing()) == ["09:00 B to asha at 0"]
 }
 
 test "an offer that isn't accepted goes round the team, and the clock runs on" {
-  expect decisions(["09:00 open A thames billing", "09:20 wait"], two_on_billing) == [
+  expect decisions(["09:00 open A thames billing", "09:20 wait"], two_on_billing()) == [
     "09:00 A to asha at 0",
     "09:10 A taken back, not_accepted",
     "09:10 A to bala at 10",
@@ -76,7 +77,7 @@ test "an offer that isn't accepted goes round the team, and the clock runs on" {
 test "an offer can't be accepted once it has gone to someone else" {
   expect decisions(
     ["09:00 open A thames billing", "09:10 accept A asha"],
-    two_on_billing,
+    two_on_billing(),
   ) fails events.Refusal { reason: "A isn't on offer to asha" }
 }
 
@@ -109,7 +110,7 @@ test "a question frees its asker, who gets the ticket again if they're still fre
     "11:30 answer B",
   ]
 
-  expect decisions(story, two_on_billing).last() == "11:30 B to bala at 10"
+  expect decisions(story, two_on_billing()).last() == "11:30 B to bala at 10"
 }
 
 test "under overload, the contract with a miss to spare gives way" {
@@ -137,7 +138,7 @@ test "a late ticket takes its share of the staff and no more" {
     "09:30 back bala",
   ]
 
-  expect decisions(story, two_on_billing)
+  expect decisions(story, two_on_billing())
     == ["09:01 A late", "09:01 B late", "09:30 A to asha at 150", "09:30 C to bala at 0"]
 }
 
@@ -201,13 +202,8 @@ test "tickets that are alike go in order of arrival, whatever was finished betwe
 }
 
 test "the plan decides a ticket's tier, but can't give it to someone unqualified" {
-  var desk = Desk.new(config.parse(example))
-  for line in [
-    event.open("A", "thames", "billing", at: monday("09:00")),
-    event.open("B", "thames", "billing", at: monday("09:00")),
-  ] {
-    replay.feed(edit desk, line, _ => {})
-  }
+  var desk = example_desk(monday("09:00"))
+  for id in ["A", "B"] { tell(edit desk, event.open(id, "thames", "billing")) }
 
   crew = Crew.of(desk)
   tickets = Forecast.of(desk, crew).tickets
@@ -223,7 +219,7 @@ test "the plan decides a ticket's tier, but can't give it to someone unqualified
 
 test "months of offers that nobody accepts don't bog the worker down" {
   set_time_limit(120s)
-  var desk = Desk.new(config.parse(example.replace(`"accept_minutes": 10`, `"accept_minutes": 1`)))
+  var desk = Center { ..example_center(), accept_minutes: 1 }.desk_at(monday("09:00"))
   replay.feed(edit desk, event.open("A", "thames", "billing", at: monday("09:00")), _ => {})
 
   replay.run_until(edit desk, utc("2027-08-02 09:00"), (edit later) => { _ = later.take_entries() })
@@ -245,7 +241,7 @@ test "someone who isn't at their desk doesn't use up the late share" {
     "09:45 finish C",
   ]
 
-  expect decisions(story, two_on_billing)[4..]
+  expect decisions(story, two_on_billing())[4..]
     == ["09:40 A taken back, not_accepted", "09:40 B to asha at 160", "09:45 A to bala at 165"]
 }
 
@@ -264,7 +260,7 @@ test "one missed offer doesn't keep a ticket from someone who is at their desk a
     "09:50 finish C",
   ]
 
-  expect decisions(story, two_on_billing)[3..]
+  expect decisions(story, two_on_billing())[3..]
     == ["09:40 A taken back, not_accepted", "09:45 C to asha at 0", "09:50 A to asha at 170"]
 }
 
@@ -276,18 +272,17 @@ test "someone who missed an offer gets it again by saying that they're back" {
     "09:15 back asha",
   ]
 
-  expect decisions(story, two_on_billing)[2..]
+  expect decisions(story, two_on_billing())[2..]
     == ["09:10 A taken back, not_accepted", "09:15 A to asha at 15"]
 }
 
 test "one skill's late tickets can't keep taking another skill's share" {
   // Billing's share is two of its four people. Network's is one of Asha and Bala.
-  changes = [
-    (`"late_share": 25`, `"late_share": 50`),
-    (`["billing"]`, `["billing", "network"]`),
-    (`["network"] },`, `["billing", "network"] }, "dev": ONLY, "esha": ONLY,`),
-    ("ONLY", `{ "shift": "day", "skills": ["billing"] }`),
-  ]
+  var center = Center { ..two_on_billing(), late_share: 50 }
+  center.staff["asha"].skills = ["billing", "network"]
+  for name in ["dev", "esha"] {
+    center.staff[name] = Person { shift: "day", skills: ["billing"] }
+  }
 
   var story: List<Str> = ["06:00 away asha", "06:00 away bala", "06:00 away dev", "06:00 away esha"]
   story.extend(["07:00 open A rhein billing", "07:01 open B rhein billing"])
@@ -296,12 +291,12 @@ test "one skill's late tickets can't keep taking another skill's share" {
   story.extend(["09:30 back asha", "09:30 back bala"])
   story.extend(["09:31 open E thames billing", "09:31 open F thames billing"])
   story.extend(["09:31 back dev", "09:31 back esha", "09:35 finish A", "09:36 finish B"])
-  expect decisions(story, changes).last_items(2)
+  expect decisions(story, center).last_items(2)
     == ["09:35 C to asha at 152", "09:36 N to bala at 154"]
 }
 
 test "time after the shift isn't work done, even if the worker was down when it ended" {
-  var desk = Desk.new(config.parse(example))
+  var desk = example_desk(monday("12:25"))
   for line in [
     event.open("A", "thames", "billing", at: monday("12:25")),
     event.accept("A", "asha", at: monday("12:25")),
@@ -316,13 +311,12 @@ test "time after the shift isn't work done, even if the worker was down when it 
 
 test "the work left is the same, whether the worker was down or running" (start: u8, gap: u8) {
   opened = utc("2027-01-15 04:30") + 3 * Int(start)
-  var running = Desk.new(config.parse(example))
-  timers.advance(edit running, opened)
+  var running = example_desk(opened)
   tell(edit running, event.open("A", "thames", "billing", effort: 9000))
   assign(edit running)
   tell(edit running, event.accept("A", running.in_hand.keys()[0]))
 
-  var stopped = copy running, restored = Desk.new(config.parse(example))
+  var stopped = copy running, restored = example_desk(0)
   end = opened + 20 * Int(gap)
   replay.run_until(edit running, end, _ => {})
   timers.advance(edit stopped, end)
@@ -333,8 +327,7 @@ test "the work left is the same, whether the worker was down or running" (start:
 }
 
 test "stopping between offers changes none of them" {
-  var whole = Desk.new(config.parse(example))
-  timers.advance(edit whole, monday("09:00"))
+  var whole = example_desk(monday("09:00"))
   for id in ["A", "B", "C"] {
     tell(edit whole, event.open(id, "thames", each("billing", "network")))
   }
@@ -346,8 +339,7 @@ test "stopping between offers changes none of them" {
 }
 
 test "a round's advice is followed after a stop, unless there was an event or a new minute" {
-  var desk = Desk.new(config.parse(example)), advice = Advice.new()
-  timers.advance(edit desk, monday("09:00"))
+  var desk = example_desk(monday("09:00")), advice = Advice.new()
   for (id, skill) in [("A", "billing"), ("B", "network")] {
     tell(edit desk, event.open(id, "thames", skill))
   }
@@ -366,8 +358,7 @@ test "a round's advice is followed after a stop, unless there was an event or a 
 }
 
 test "a deferral gives the reason for the choice, and not what followed from it" {
-  var desk = Desk.new(config.parse(example))
-  timers.advance(edit desk, monday("09:00"))
+  var desk = example_desk(monday("09:00"))
   for (id, skill) in [("A", "billing"), ("B", "billing"), ("C", "network")] {
     tell(edit desk, event.open(id, "thames", skill, effort: 100))
   }
@@ -412,7 +403,7 @@ test "an offer to someone who lacks the new skill is taken back at once, and isn
   ]
 
   // Had Asha missed it, Bala would go first.
-  expect decisions(story[..2] + ["09:05 reskill A billing"], two_on_billing)[1..]
+  expect decisions(story[..2] + ["09:05 reskill A billing"], two_on_billing())[1..]
     == ["09:05 A taken back, not_qualified", "09:05 A to asha at 5"]
 }
 
@@ -426,8 +417,7 @@ test "a reskilled ticket may be deferred afresh" {
 
 test "in one round of offers, no ticket gives way to one that's deferred too" {
   var rng = random.new(each(0..10))
-  var empty = Desk.new(config.parse(example.replace(two_on_billing[0].0, two_on_billing[0].1)))
-  timers.advance(edit empty, monday("10:00"))
+  empty = two_on_billing().desk_at(monday("10:00"))
   for _ in 0..300 {
     var desk = copy empty
     for number in 0..4 + rng.below(8) {

@@ -1,14 +1,8 @@
-import ./config
+import ./centers { Center, Person, example_center, example_desk }
 import ./dispatch
 import ./event_lines as event
-import ./helpers { example, example_config, monday, tell, utc }
+import ./helpers { monday, tell, utc }
 import ./timers
-
-fn desk_at(time: Str) -> Desk {
-  var desk = Desk.new(example_config())
-  desk.move_to(utc(time))
-  desk
-}
 
 fn Desk.arrive(edit self, id: Str, client: Str, skill: Str, effort: Int, severity: Str? = none) {
   tell(edit self, event.open(id, client, skill, severity, effort))
@@ -31,7 +25,7 @@ fn Desk.spare(self, id: Str) -> Int {
 
 // Each ticket is a client, its minutes of billing work and when it was opened.
 fn reasons(now: Str, tickets: [(Str, Int, Str)]) -> List<Text?> {
-  var desk = desk_at("2027-01-11 {now}")
+  var desk = example_desk(monday(now))
   for index, (client, effort, opened) in tickets {
     tell(edit desk, event.open("T{index}", client, "billing", effort: effort, at: monday(opened)))
   }
@@ -68,7 +62,7 @@ test "the time that late tickets are owed isn't planned for others" {
 }
 
 test "only the shifts of those who are qualified can carry a ticket on" {
-  var desk = desk_at("2027-01-11 11:30")
+  var desk = example_desk(monday("11:30"))
   tell(edit desk, event.away("chitra"))
   desk.arrive("A", "thames", "billing", 61)
   expect desk.fates() == [:out_of_reach]
@@ -81,7 +75,7 @@ test "a reason says so when the longer ticket gives way" {
 
 // Rhein's January has a miss to spare, and its February has none. Both tickets are due at 09:00.
 fn desk_with_two_months(effort: Int) -> Desk {
-  var desk = desk_at("2027-01-29 13:00")
+  var desk = example_desk(utc("2027-01-29 13:00"))
   desk.serve_at_once(["X", "Y"], "rhein")
   desk.arrive("Jan", "rhein", "billing", effort)
   desk.move_to(utc("2027-02-01 07:00"))
@@ -104,14 +98,14 @@ test "a ticket in hand that's going to be late has already spent a miss, of its 
 }
 
 test "waiting late work is divided within the late share, starting with whoever is on it" {
-  three = `"bala": { "shift": "day", "skills": ["billing"] }, "dev": { "shift": "day", "skills": [`
-  source = example
-    .replace(`"bala": { "shift": "day", "skills": ["network"`, three + `"billing"`)
-    .replace(`"late_share": 25`, `"late_share": 50`)
-  var desk = Desk.new(config.parse(source))
-  desk.move_to(utc("2027-01-11 07:00"))
+  var center = Center { ..example_center(), late_share: 50 }
+  for name in ["bala", "dev"] {
+    center.staff[name] = Person { shift: "day", skills: ["billing"] }
+  }
+
+  var desk = center.desk_at(monday("07:00"))
   desk.arrive("A", "rhein", "billing", 10)
-  timers.advance(edit desk, utc("2027-01-11 09:30"))
+  timers.advance(edit desk, monday("09:30"))
   dispatch.assign(edit desk)
 
   crew = Crew.of(desk)
@@ -122,8 +116,9 @@ test "waiting late work is divided within the late share, starting with whoever 
 }
 
 test "a ticket in hand that nobody can carry on after the shift has spent its contract's miss" {
-  var desk = Desk.new(config.parse(example.replace(`"share": 100`, `"share": 60`)))
-  desk.move_to(utc("2027-01-11 12:00"))
+  var center = example_center()
+  center.clients["thames"].share = 60
+  var desk = center.desk_at(monday("12:00"))
   desk.serve_at_once(["X", "Y"], "thames")
   desk.serve_at_once(["Z"], "rhein")
 
@@ -141,7 +136,7 @@ test "a ticket in hand spends a miss just when too few staffed minutes are left 
   effort: u8,
   is_evening_staffed: Bool,
 ) {
-  var desk = desk_at("2027-01-11 05:00")
+  var desk = example_desk(monday("05:00"))
   desk.move_to(desk.now + Int(hour) % 120 * 60)
   if not is_evening_staffed { tell(edit desk, event.away("chitra")) }
   desk.arrive("A", "thames", "network", 1 + 3 * Int(effort))
@@ -161,9 +156,7 @@ test "a ticket in hand spends a miss just when too few staffed minutes are left 
 
 test "the margin is half the work left, plus the time to accept" {
   (accept_minutes, left, worked) = (each(1, 10, 17), each(2, 9, 40, 41), each(0, 6))
-  source = example.replace(`"accept_minutes": 10`, "\"accept_minutes\": {accept_minutes}")
-  var desk = Desk.new(config.parse(source))
-  desk.move_to(utc("2027-01-11 09:00"))
+  var desk = Center { ..example_center(), accept_minutes }.desk_at(monday("09:00"))
   desk.serve_at_once(["X", "Y"], "rhein")
 
   // Thames can't afford a miss. Its ticket is due at 11:00, and may have been begun.
@@ -185,7 +178,7 @@ test "the margin is half the work left, plus the time to accept" {
 }
 
 test "each severity has its own allowance in the plan, and its own name in a reason" {
-  var desk = desk_at("2027-01-11 09:00")
+  var desk = example_desk(monday("09:00"))
   desk.serve_at_once(["X", "Y"], "rhein")
   desk.arrive("S", "rhein", "billing", 40)
   desk.move_to(desk.now + 61)
@@ -195,7 +188,7 @@ test "each severity has its own allowance in the plan, and its own name in a rea
 }
 
 test "a ticket in hand that's going to be late spends a miss of its own severity" {
-  var desk = desk_at("2027-01-11 09:00")
+  var desk = example_desk(monday("09:00"))
   desk.arrive("U", "rhein", "billing", 61, severity: "urgent")
   dispatch.assign(edit desk)
   desk.arrive("S", "rhein", "billing", 10)

@@ -2,7 +2,6 @@
 import time
 import tzdata
 import ./calendar { Calendar, Hours }
-import ./config { Config }
 import ./desk { Desk }
 import ./events
 import ./intake
@@ -29,7 +28,3 @@ pub fn office(zone_name: Str) -> Calendar {
 }
 
 pub const example: [u8] = embed "../example/center.json"
-
-pub fn example_config() -> Config {
-  config.parse(example) catch e { panic("{e.message}") }
-}

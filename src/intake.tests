@@ -1,6 +1,7 @@
+import ./centers { example_desk }
 import ./dispatch
 import ./event_lines as event
-import ./helpers { example_config, monday, tell, utc }
+import ./helpers { monday, tell, utc }
 
 // Handles one line at a time on Monday, and returns what's announced.
 fn reply(edit desk: Desk, time: Str, line: Str) -> Text {
@@ -10,7 +11,7 @@ fn reply(edit desk: Desk, time: Str, line: Str) -> Text {
 }
 
 fn desk_with_ticket() -> Desk {
-  var desk = Desk.new(example_config())
+  var desk = example_desk(monday("09:00"))
   _ = reply(edit desk, "09:00", event.open("T1", "thames", "billing"))
   desk
 }
@@ -50,7 +51,7 @@ test "a backdated answer restarts the clock when it was given, and can make a ti
 }
 
 test "a backdated ticket can be late on arrival, and belongs to its own month" {
-  var desk = Desk.new(example_config())
+  var desk = example_desk(monday("09:00"))
   line = event.open("T", "thames", "billing", at: utc("2026-12-31 16:00"))
   said = reply(edit desk, "09:00", line)
   expect said.contains(`"month":"2026-12"`) and said.contains(`"type":"late"`)
@@ -102,7 +103,7 @@ test "an event that's sent twice is refused the second time" {
 
 // R1 has two hours from 09:00, and one if it's urgent.
 fn desk_with_rhein() -> Desk {
-  var desk = Desk.new(example_config())
+  var desk = example_desk(monday("09:00"))
   _ = reply(edit desk, "09:00", event.open("R1", "rhein", "billing"))
   desk
 }

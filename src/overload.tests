@@ -1,15 +1,12 @@
 // Works through a week with a daily rush, where estimates are off and people are slow to accept.
 import random
 import ./allowance { Standing }
-import ./config
-import ./desk { Desk }
+import ./centers { Center }
 import ./dispatch
 import ./event_lines as event
 import ./helpers { tell, utc }
 import ./minutes
 import ./timers
-
-const always = `{"zone":"UTC","hours":["mon-sun 00:00-24:00"]}`
 
 table Client | share: Int {
   strict     | 98
@@ -17,22 +14,24 @@ table Client | share: Int {
   loose      | 50
 }
 
-fn center(staff: Int) -> Text {
-  clients = Client.all.map(client => {
-    "\"{client.name}\":\{\"share\":{client.share},\"within_hours\":3,\"calendar\":{always}}"
-  })
+fn center(staff: Int) -> Center {
+  var center = Center { ..Center([("x", 60)]), accept_minutes: 5, late_share: 10 }
+  for client in Client.all {
+    center.add_client(client.name, client.share, within_hours: 3)
+  }
 
-  people = List.filled_by(staff, number => "\"p{number}\":" + `{"shift":"all","skills":["x"]}`)
-  `{"accept_minutes":5,"late_share":10,"skills":{"x":60},`
-    + "\"shifts\":\{\"all\":{always}},\"clients\":\{{clients.join(",")}},\"staff\":\{{people.join(",")}}}"
+  for number in 0..staff { center.hire("p{number}", "x") }
+  center
 }
+
+const start = utc("2027-01-04 00:00")
 
 // `rush` is the tickets that arrive in each of four hours a day. Ten people finish ten an hour.
 fn week(seed: Int, rush: Int) -> List<Standing> {
-  var rng = random.new(seed), desk = Desk.new(config.parse(center(10)))
+  var rng = random.new(seed), desk = center(10).desk_at(start)
   var done_at = Map<Text, Int>()
   for minute in 0..7 * minutes.per_day {
-    timers.advance(edit desk, utc("2027-01-04 00:00") + minute)
+    timers.advance(edit desk, start + minute)
     for id in desk.tickets.keys() {
       hold = desk.tickets[id].hold else continue
       if not hold.is_accepted and rng.below(2) == 0 {

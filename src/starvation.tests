@@ -1,7 +1,7 @@
 // Keeps every skill overloaded, and sees that no late ticket is left waiting for good. It judges
 // only by when work starts, and knows nothing of how the share is counted.
 import random
-import ./config
+import ./centers { Center }
 import ./desk { Desk }
 import ./dispatch
 import ./event_lines as event
@@ -18,18 +18,15 @@ data Worker { skills: Str, habit: Habit, offers: Int = 0 }
 
 // Less than the estimate, so that a ticket that starts in time ends in time.
 const work_minutes = 25
-const always = `{"zone":"UTC","hours":["mon-sun 00:00-24:00"]}`
 
-fn center(team: [Worker], late_share: Int) -> Text {
-  people = List.filled_by(team.size, number => {
-    skills = team[number].skills.words().map(skill => "\"{skill}\"").join(",")
-    "\"{number}\":\{\"shift\":\"all\",\"skills\":[{skills}]}"
-  })
+const start = utc("2027-01-04 00:00")
 
-  `{"accept_minutes":10,"skills":{"x":30,"y":30,"z":1000},`
-    + "\"late_share\":{late_share},\"shifts\":\{\"all\":{always}},\"staff\":\{{people.join(",")}},"
-    + "\"clients\":\{\"c\":\{\"share\":90,\"within_hours\":1,\"calendar\":{always}},"
-    + "\"patient\":\{\"share\":90,\"within_hours\":1000,\"calendar\":{always}}}}"
+fn center(team: [Worker], late_share: Int) -> Center {
+  var center = Center { ..Center([("x", 30), ("y", 30), ("z", 1000)]), late_share }
+  center.add_client("c", share: 90, within_hours: 1)
+  center.add_client("patient", share: 90, within_hours: 1000)
+  for number, worker in team { center.hire("{number}", worker.skills) }
+  center
 }
 
 // Each person accepts or finishes what they have, as their habit is.
@@ -56,10 +53,10 @@ fn work(edit desk: Desk, edit team: [Worker]) {
 // The late ticket that's first in line has to be started in the time that four tickets take. An
 // offer of it that a forgetful person misses may cost that offer's time, and one more ticket's.
 fn expect_no_starvation(edit rng: random.Rng, edit team: [Worker]) {
-  var desk = Desk.new(config.parse(center(team, 10 + rng.below(20))))
+  var desk = center(team, 10 + rng.below(20)).desk_at(start)
   var start_by = Map<Text, Int>()
   for minute in 0..10 * 60 {
-    timers.advance(edit desk, utc("2027-01-04 00:00") + minute)
+    timers.advance(edit desk, start + minute)
     work(edit desk, edit team)
     if minute < team.count(worker => worker.habit is :occupied) {
       tell(edit desk, event.open("Z{minute}", "patient", "z"))
@@ -115,9 +112,9 @@ test "no late ticket waits for good while its staff are shared with a larger ski
 fn minutes_until_started(job_minutes: Int, others: Size, gone_minutes: Int, opened_at: Int) -> Int {
   var team: List<Worker> = [Worker { skills: "x z", habit: :prompt }]
   team.grow_by(others, Worker { skills: "x", habit: :absent })
-  var desk = Desk.new(config.parse(center(team, 25)))
+  var desk = center(team, 25).desk_at(start - opened_at)
   for minute in -opened_at..24 * 60 {
-    timers.advance(edit desk, utc("2027-01-04 00:00") + minute)
+    timers.advance(edit desk, start + minute)
     if (minute + opened_at) % job_minutes == 0 {
       if desk.in_hand.get("0") is some(job) { tell(edit desk, event.finish(job)) }
       tell(edit desk, event.open("Z{minute}", "patient", "z"))
