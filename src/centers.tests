@@ -61,6 +61,11 @@ pub fn Center.hire(edit self, name: Str, skills: Str, hours: Str = always) {
 
 pub fn Center.text(self) -> Text { json.encode(self) }
 
+// The same center, with a name or some hours changed wherever they appear.
+pub fn Center.replace(self, before: Str, after: Str) -> Center {
+  Center.read(@text().replace(before, after))
+}
+
 // A desk with no tickets yet.
 pub fn Center.desk_at(self, now: Minute) -> Desk {
   var desk = Desk.new(config.parse(@text()) catch e { panic("{e.message}") })
