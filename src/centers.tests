@@ -74,3 +74,41 @@ pub fn Center.desk_at(self, now: Minute) -> Desk {
 }
 
 pub fn example_desk(now: Minute) -> Desk { example_center().desk_at(now) }
+
+const cases = embed "../test/cases/"
+
+pub fn case_file(name: Str) -> Str {
+  (_, bytes) = cases.first_where(((file, _)) => file == name) else panic("a file in test/cases")
+  bytes.utf8() else panic("text")
+}
+
+pub fn case_center(name: Str) -> Center { Center.read(case_file("{name}.json")) }
+
+// A center in UTC, with ten minutes to accept. Gold may miss nothing, and plain half of its
+// tickets. Its staff are the first of Asha, Bala and Chitra, and only Bala can do db.
+pub fn small_center(staff: Size) -> Center {
+  office = "mon-fri 09:00-17:00"
+  var center = Center([("app", 30), ("db", 110)])
+  center.add_client("gold", share: 100, within_hours: 2, hours: office)
+  center.add_client("plain", share: 50, within_hours: 2, hours: office)
+  people = [("asha", "app"), ("bala", "app db"), ("chitra", "app")]
+  for (name, skills) in people[..staff] { center.hire(name, skills, office) }
+  center
+}
+
+// Asha alone serves gold, which has 4 hours, 2 if it's high and 1 if it's urgent, and plain.
+pub fn severities() -> Center { case_center("severities") }
+
+// Asha does app and db by day, and Meera does net in the evening. Those take 30, 60 and 20 minutes.
+pub fn skills() -> Center { case_center("skills") }
+
+// Asha does app and db, and Bala app and net, at all hours. Gold has 90 minutes and may miss
+// nothing. Bulk has 8 hours, and may miss half of its tickets.
+pub fn experts() -> Center { case_center("experts") }
+
+// The same, where gold has the severity urgent, and bulk has this name.
+pub fn experts_with_client(name: Str) -> Center {
+  var center = experts().replace("bulk", name)
+  center.clients["gold"].severities["urgent"] = Severity { share: 90, within_hours: 1 }
+  center
+}
