@@ -17,8 +17,10 @@ Comments in src/ refer to these by number.
 12. No ticket is given up for one that the same plan gives up too.
 
 ## Other rules
+SPEC.md and README.md give the rest, and README.md explains the terms.
+
 ### Time
-- Time is counted in whole minutes, and an event's seconds are dropped. A ticket is late once its clock is over the promise, so one that runs out at closing time is on time until the client opens again.
+- An event's seconds are dropped. A ticket whose clock runs out at closing time is on time until the client opens again.
 - Hours that run past midnight belong to the day on which they begin, and so does a holiday's effect on them.
 - A promise, an estimate and `accept_minutes` are each from one minute to 366 days' worth of minutes. Times are from 1970 to 9999.
 - `open`, `ask`, `answer`, `regrade` and `finish` can be backdated by `at`, but not to before the ticket's opening or its last question, answer or regrade. Other events take effect when they arrive. In `run`, an `at` in the next minute counts as now, and a later one is refused.
@@ -26,14 +28,12 @@ Comments in src/ refer to these by number.
 
 ### Contracts
 - A severity gives a ticket no precedence beyond its deadline and its allowance. Late tickets of all severities share one queue.
-- A promise is measured over a calendar month in the client's zone. A ticket belongs to the month in which it was opened.
-- A contract can't spend misses that it hasn't earned yet. The allowance comes from the tickets opened so far that month, so early in a month every contract has none.
 - A contract that's already broken is protected like one with no misses left, since more tickets can bring it back.
 - Of two rehearsed plans, the better is the one whose least affordable miss is more affordable, and so on down their misses. So any number of misses that can be afforded may be spent to save one that can't.
 - A miss may be spent only to give another contract a margin. So a ticket can be given up although all would just fit by their estimates, even if that's its contract's last miss. Without the margin, a small overrun costs a miss that can't be afforded.
 
 ### Tickets
-- A ticket is a miss as soon as it's late, finished or not. Its id can't be used again, so an `open` or a `finish` that's sent twice is refused the second time.
+- A ticket's id can't be used again, so an `open` or a `finish` that's sent twice is refused the second time.
 - Anyone may ask about a ticket or finish it, whoever has it. Either frees that person. An answered ticket waits its turn again.
 - "Otherwise equal" means the same skill, deadline and estimated work left. Late tickets go in the order that they became late, and one that was paused while late goes by when it was answered, as if that were its deadline.
 - A ticket that has outrun its estimate is expected to need another quarter of it. The plan's margin is half the work left, rounded down, plus `accept_minutes`.
@@ -52,9 +52,9 @@ Comments in src/ refer to these by number.
 - A reskill is refused if the ticket is unknown or finished, if there's no such skill, or if the ticket already has that skill, even with a new estimate. The first of those is the reason given.
 
 ### Staff
-- The late share is of those on duty who have the skill that the late ticket needs, rounded up. So a lone expert does late tickets first, even if that costs a miss that a contract can't afford. Rounding down would let late tickets wait forever.
+- Since the late share is rounded up, a lone expert does late tickets first, even if that costs a miss that a contract can't afford. Rounding down would let late tickets wait forever.
 - Someone who has a late ticket counts toward the late share of each of their skills, but not against an older late ticket of another skill. Since each skill's share is also rounded up, a center with many skills gives late tickets more than `late_share` of its whole staff.
-- Someone who lets an offer run out is *unresponsive* until they accept one or send `back`. They still get offers, but those don't count toward the late share until they're accepted. So late tickets can have more than their share for a while.
+- Offers to someone unresponsive don't count toward the late share until they're accepted. So late tickets can have more than their share for a while.
 - Between people who can start equally soon, a ticket goes to whoever has let the fewest of its offers run out, then to whoever last worked on it, then to the one with the fewest skills, then to the one longest without an offer. Where a miss or a margin is at stake, the plan may pass over that person, because they're leaving, or to keep them for a ticket that's waiting or will be handed over. That goes for late tickets too.
 - While someone is unresponsive, a ticket that they let run out isn't offered to them again until each qualified colleague on duty has had as many chances, or the ticket's wait is up. That goes for late tickets too.
 - That wait is `accept_minutes` times the number of the ticket's offers that have run out, whoever had them, since it was last accepted. It's counted in ordinary minutes from the latest of those `taken_back` entries, through pauses and restarts. From the minute when it's up, until another offer runs out, anyone qualified, on duty and free may take the ticket.

@@ -1,42 +1,119 @@
 # triage
 
-A worker that assigns support tickets by each client's own working calendar. It offers tickets to qualified staff, takes back the ones that aren't accepted, and hands work over when a shift ends. When some tickets must be late, it spends the misses that each contract can still afford, and says why.
+`triage` assigns support tickets to the staff of a delivery center. The center promises each client that a certain share of its tickets will be finished within so many of that client's own working hours. The program keeps each ticket's clock, which pauses while a question to the client is outstanding. It offers tickets to qualified staff, takes back the offers that aren't accepted, and hands work over when a shift ends. When some tickets must be late, it chooses which, and says why.
 
-Build it with `stet build`, and try the example day:
+These terms are used throughout:
 
-    tmp/main replay --config example/center.json example/monday.jsonl
-    tmp/main replay --config example/center.json example/monday.jsonl --report
+- A **contract** is one such promise to one client.
+- A **miss** is a ticket whose clock has gone over its promised hours, whether or not it's finished.
+- A promise's **allowance** is how many misses it can have in a month and still be kept. A ticket counts toward the month in which it was opened, in the client's time zone, and the allowance grows with the tickets so far. So a promise of 60% has no allowance until its third ticket, and then has one miss. The program spends misses where there's allowance left.
+- The **late share** is the part of each skill's staff on duty that goes to tickets that are already late, so that new ones can't push those aside forever. It's rounded up to a whole person.
+- Someone who lets an offer run out is **unresponsive** until they accept one or say that they're `back`. The ticket that they missed then has a **wait**, during which it's kept for their colleagues.
+- A client may have several **severities**, each of which is a promise of its own. A **regrade** moves a ticket to another severity, and a **reskill** corrects the skill that it needs.
 
-Or run it on the real clock:
+## Running it
+Build the program with `stet build`, which writes tmp/main. It reads a config of clients, shifts and staff, and then *events*, such as a ticket's opening. It prints *entries*, which confirm those events and announce its decisions. Each event and entry is a line of JSON.
 
-    echo '{"type":"open","ticket":"T1","client":"thames","skill":"billing"}' |
-      tmp/main run --config example/center.json --data data
+The main job is `run`, the *worker*, which goes by the real clock. Start it, and send it events on standard input as they happen:
+
+    tmp/main run --config example/center.json --data data
+
+The worker prints each entry as it's made, and saves it in a *journal* in the `--data` folder. It stops at the end of its input or at a signal, and the next run carries on from there. It only offers tickets to people who are on their shifts, so what it prints depends on the day and the hour. These commands show the standing and one ticket's entries, even while the worker is running:
+
     tmp/main report --config example/center.json --data data
     tmp/main history --data data T1
 
+### An example
+`replay` follows the worker's rules, but goes by the time in each event's `at`, and so prints the same on any day. The example Monday begins with these events:
+
+    {"at":"2027-01-11T08:00:00Z","type":"open","ticket":"R1","client":"rhein","skill":"network"}
+    {"at":"2027-01-11T08:02:00Z","type":"accept","ticket":"R1","staff":"bala"}
+    {"at":"2027-01-11T08:30:00Z","type":"finish","ticket":"R1"}
+    {"at":"2027-01-11T09:00:00Z","type":"open","ticket":"R2","client":"rhein","skill":"billing"}
+    {"at":"2027-01-11T09:00:00Z","type":"open","ticket":"R3","client":"rhein","skill":"billing"}
+    {"at":"2027-01-11T09:00:00Z","type":"open","ticket":"T1","client":"thames","skill":"billing"}
+
+At 09:00 there are three billing tickets of an hour each. All are due in two hours, and only asha can do them. [The config](example/center.json) promises thames 100% of its tickets, and rhein 60%. So thames goes first, and one of rhein's is expected to be late:
+
+    $ head -n 6 example/monday.jsonl | tmp/main replay --config example/center.json
+    {"type":"opened","at":"2027-01-11T08:00:00Z","ticket":"R1","client":"rhein","skill":"network","month":"2027-01","promised_minutes":120,"effort_minutes":30}
+    {"type":"offered","at":"2027-01-11T08:00:00Z","ticket":"R1","staff":"bala","used_minutes":0,"due":"2027-01-11T10:00:00Z","misses_left":0,"reason":"it's next in the plan, and can be on time"}
+    {"type":"accepted","at":"2027-01-11T08:02:00Z","ticket":"R1","staff":"bala"}
+    {"type":"finished","at":"2027-01-11T08:30:00Z","ticket":"R1","used_minutes":30,"is_late":false,"misses_left":0,"freed":"bala"}
+    {"type":"opened","at":"2027-01-11T09:00:00Z","ticket":"R2","client":"rhein","skill":"billing","month":"2027-01","promised_minutes":120,"effort_minutes":60}
+    {"type":"opened","at":"2027-01-11T09:00:00Z","ticket":"R3","client":"rhein","skill":"billing","month":"2027-01","promised_minutes":120,"effort_minutes":60}
+    {"type":"opened","at":"2027-01-11T09:00:00Z","ticket":"T1","client":"thames","skill":"billing","month":"2027-01","promised_minutes":120,"effort_minutes":60}
+    {"type":"offered","at":"2027-01-11T09:00:00Z","ticket":"T1","staff":"asha","used_minutes":0,"due":"2027-01-11T11:00:00Z","misses_left":0,"reason":"its contract has no misses left, so it goes before R2, which is otherwise equal"}
+    {"type":"deferred","at":"2027-01-11T09:00:00Z","ticket":"R3","reason":"not all can be on time, and rhein can afford 1 miss"}
+
+By the end of the example, rhein has spent its one miss, and both promises are kept:
+
+    $ tmp/main replay --config example/center.json --report example/monday.jsonl
+    Standing at 2027-01-11T12:35:00Z
+
+    client  month    promise  tickets  met  missed  allowed  standing
+    rhein   2027-01      60%        3    2       1        1  no misses left
+    thames  2027-01     100%        2    1       0        0  no misses left
+
+    ticket  client  skill    minutes  due                   state
+    R3      rhein   billing  165/120  late                  with chitra
+    T2      thames  network    0/120  2027-01-11T14:35:00Z  waiting
+
+The [reference](#reference) has every event and setting, and the program's [limits](#limits).
+
+## What's proved
+The rules below are proved for `run` and `replay`, with any config and any events. [src/rules.stet](src/rules.stet) states them for the proofs, and [NOTES.md](NOTES.md) gives their details. They rest on four things that are only tested:
+
+- **Input and output.** Only tests show that the config and the events are read correctly, that every valid event is accepted, and that the printed figures and reasons are right.
+- **Calendars.** Only tests show which minutes are a client's working ones or part of a shift, and which month a minute is in.
+- **Restarts.** Only tests show that the journal is written and read back faithfully. If it is, a ticket keeps its promised minutes, its skill, its estimate and its wait after a missed offer.
+- **The plan.** Before it makes offers, the worker plans who will do each waiting ticket, and which to give up. Nothing proves that misses fall on the contracts that can afford them, beyond the rule for ties, or that a miss was needed at all. [It isn't always](#where-it-can-still-miss-needlessly).
+
+These are the rules:
+
+- **Clocks.** A ticket's clock counts its own client's working minutes from its opening, leaving out those when a question was outstanding. A backdated `open`, `ask`, `answer`, `regrade` or `finish` takes effect at its own time. The ticket is promised its severity's hours, and keeps them until it's regraded.
+- **Reassignment.** No offer, acceptance, taking back or handover changes any ticket's clock.
+- **Regrades.** A regrade never changes what a ticket's clock counts, or whether it's late at the regrade's own time. The ticket is promised the minutes that [Severities](#severities) gives. It keeps its month, its holder, its estimate and its wait after a missed offer. That it keeps its work done is only tested.
+- **A severity's hours.** However often it's regraded, a ticket that has spent more than a severity's hours at that severity is late. That this survives a restart is only tested, and it needn't hold once the config has changed.
+- **Reskills.** A reskill never changes a ticket's clock, its deadline, whether it's paused or late, the promise and month that it counts toward, or how far back its events can be dated. The ticket gets the skill and the estimate that [Correcting a skill](#correcting-a-skill) gives, and nothing else changes those. It keeps its work done and its wait after a missed offer. Its holder keeps it, or its offer, if they have the new skill, and loses it if they don't. Which reskills are refused, and being `deferred` afresh, are only tested.
+- **Staff.** Nobody has two tickets, and a ticket is only offered to someone who is qualified, on duty and not away. Nobody keeps a ticket through time off duty, even if the worker was down, or keeps an offer that has run out. Nobody else loses one, except by a question or its end.
+- **Idle staff.** Once the worker has made its offers, no ticket waits while someone is free to take it. That means anyone who is qualified, on duty and idle, with one exception: until the ticket's wait is up, it's kept from an unresponsive person who has missed it more often than a colleague on duty. Recording who is away, who is unresponsive and who missed an offer is only tested.
+- **Ties.** A ticket whose contract can afford a miss is never offered before an otherwise equal one whose contract can't, if someone is free to take that one. That goes for late tickets too. Only tickets that the worker has already read are compared. Working out the work left, which is part of being equal, is only tested.
+- **The late share.** While late tickets have less than their share of a skill's staff, and someone is free to take one, only such tickets are offered. They go in the order that NOTES.md gives, and beyond their share they wait for the others. Nobody is interrupted to restore the share. That every late ticket is started in the end is only tested.
+- **Giving way.** A plan lists all of the waiting tickets that aren't late, and no others. When it says that one ticket gives way to another, it expects the other to be on time. That this holds among the `deferred` entries of a whole round of offers is only tested, and so is keeping a ticket that there's room for.
+- **Timers.** The worker never sets its timer for later than the next minute when a ticket becomes late, an offer runs out, a holder's shift ends, or a ticket whose wait is up could go to someone idle. That it wakes then is only tested.
+- **Allowances.** Each ticket, and each miss, is counted once, for its own client, present severity and month. At each offer and report, the misses are exactly the tickets whose clocks are over the promise, or were when they were finished. Spending the misses that are left keeps the promised share of the tickets counted so far, and one more breaks it. A later regrade can take some of those misses away. The plan is never told that a promise has more misses left than it has, but that it's told of them all is only tested.
+- **Refusals.** A refused event changes nothing, except that in a replay its time passes.
+- **Saving.** The worker prints a batch of entries only after the journal has written and synced it.
+
+Two more things aren't proved in advance, but are checked as the program runs:
+
+- The person that the plan proposes for a ticket is checked before each offer, so no rule above depends on the plan.
+- A journal is refused if a line can't be read, or doesn't fit those before it, as when it gives someone a second ticket. It has no checksums, so damage that leaves a plausible entry isn't noticed.
+
+## What's only tested
+- An independent auditor follows random days minute by minute, through a change of clocks, a holiday and the end of a month, with backdated events, second questions, regrades and reskills. It checks the clocks, promised minutes, work left, ties, late share, who gets each ticket, the waits after missed offers, handovers and the figures in the entries.
+- The plan is a heuristic. For one person it's compared with a search of every schedule, with one contract or with equal efforts, and without the margin. The margin's size is tested to the minute. For a team, its schedules are checked to be possible, and a simulated week of rushes has to keep every promise.
+- Afternoons with overlapping shifts, one shift after another, or a late ticket and one expert, are compared with a search of all the offers that the rules allow, 1,000 of each. The simplest of each kind is also tried with 80 people, and with 200 more tickets. Where no miss is at stake, the order among free people has to stand.
+- `run` takes in waiting input before it offers, and for no more than five seconds.
+- Under endless overload, the late ticket that's first in line is started soon, in drawn teams with shared skills, and with people who are absent, miss offers or are never free.
+- Offers to people who have left their desks don't keep a ticket from a colleague who does one job after another, for jobs of 5 to 60 minutes.
+- Examples check the reading of the config and the events, and the wording of reasons and reports.
+- Restarts, changed configs, clocks that go back, signals, kills, power cuts, failing disks, damaged input and reports beside a busy worker run on a simulated machine. The scripts in test/ run the built program, with both shapes of backlog at 10,000 tickets. They also check that it listens while it plans, and doesn't slow down over weeks of unanswered offers, finished tickets, regrades or reskills.
+
+# Reference
+
+## Commands
 | Command | What it does |
 |-|-|
-| `run` | Reads events on standard input and prints entries, while it watches deadlines, offers and shifts. It stops at the end of its input or at a signal, and the next run carries on from the journal in `--data`. |
+| `run` | Reads events on standard input, and saves and prints entries, while it watches deadlines, offers and shifts. |
 | `report` | Prints each contract's standing and each unfinished ticket's state. It can run beside the worker. |
 | `history` | Prints the saved entries, of all tickets or one. It can run beside the worker. |
-| `replay` | Runs the same rules over events that each have an `at`, and saves nothing. |
+| `replay` | Runs the same rules over events that each have an `at`, and saves nothing. With `--report`, it prints the standing at the end in place of the entries. |
 
 Before it makes offers, `run` takes in all the input that's already waiting, and confirms it as it goes. It does so for five seconds at most, so that a sender who never pauses can't stop the offers.
 
-The exit code is 1 if any line was refused, and 2 if the command couldn't go on.
-
-## If the clock is wrong
-The worker's time never goes back. While the machine's clock is up to 60 minutes behind it, it stands still. If the clock is further behind, `run` and `report` exit with 2 and give both times on standard error, and nothing more is saved or printed. A running worker stops within a minute, and before it takes in another event. `history` still works, and `replay` believes any time.
-
-To recover, see which of the two times is wrong.
-
-- **The machine's clock is behind.** Set it right, and start the worker again.
-- **The worker's time is ahead,** because the clock was for a while. Start the worker again, which is enough if it saved nothing then. If it still stops:
-  1. Keep a copy of journal.jsonl, in the `--data` folder.
-  2. Find the journal's first line whose `at` is in the future, and delete that line and all that follow it.
-  3. Start the worker, and send again the events that those lines confirmed, with their true times in `at`. The misses and offers in those lines are forgotten, and the worker decides afresh, so an `accept` has to wait for its new offer.
-
-Either way, also send again any event that no entry confirmed.
+The exit code is 1 if any line was refused, and 2 if the command couldn't go on, with [one exception](#limits).
 
 ## The config
 [example/center.json](example/center.json) has every setting. It's read at the start. The rules of the time zones are built into the program, so build it with a newer Stet when a country changes its clocks.
@@ -93,6 +170,13 @@ Then it rehearses that plan by its own rules: work that's handed over takes some
 
 Someone who is free then gets, in this order: a late ticket, if those have less than their share of the staff; a ticket that can be on time; one that's expected to be late; any other late one. After an offer runs out, the ticket is kept for a while for colleagues who haven't missed it, and that wait grows with each missed offer. [NOTES.md](NOTES.md) has the details.
 
+## Limits
+- `report`, `history` and `replay` exit with 101, and not 2, when their output can't be written, as on a full disk.
+- An offer stands for up to a minute less than `accept_minutes`, since time is counted in whole minutes.
+- A few long tickets among many short ones slow the plan. With 25 staff, 5,000 ten-minute tickets took 0.04 s, and 1.1 s with 50 more of 960 minutes.
+- A new ticket may go first to someone unresponsive, and then loses the time that the offer stands.
+- A ticket that's raised to a severity that it can't meet waits behind those that can be on time.
+
 ### Where it can still miss needlessly
 In drawn afternoons with two people and up to six tickets, about 1 in 1,000 has a promise broken that could have been kept.
 
@@ -119,41 +203,27 @@ Rehearsals usually add less than a millisecond to an offer. When people come fre
 
 In a replay, an `accept` of a waiting ticket by someone who is qualified and free has that minute's offers worked out on a copy of the unfinished tickets, which takes about 2 ms for 10,000. If it's then refused, the offers are thrown away, so each such line costs a whole round of them.
 
-## What's proved
-These rules hold for `run` and `replay`, with any config and any events. [src/rules.stet](src/rules.stet) states them for the proofs, and [NOTES.md](NOTES.md) explains the terms. Four things that they rest on are only tested:
+## If the clock is wrong
+The worker's time never goes back. While the machine's clock is up to 60 minutes behind it, it stands still. If the clock is further behind, `run` and `report` exit with 2 and give both times on standard error, and nothing more is saved or printed. A running worker stops within a minute, and before it takes in another event. `history` still works, and `replay` believes any time.
 
-- **Input and output:** reading the config and the events, accepting every valid event, and the figures and reasons that are printed.
-- **Calendars:** which minutes are a client's working ones or part of a shift, and which month a minute is in.
-- **Restarts:** that the journal is written and read back faithfully. If it is, a ticket keeps its promised minutes, its skill, its estimate and its wait after a missed offer.
-- **The plan:** which ticket is given up, and who is chosen for each. Nothing proves that misses fall on the contracts that can afford them, beyond the rule for ties, or that a miss was needed at all. [It isn't always](#where-it-can-still-miss-needlessly).
+To recover, see which of the two times is wrong.
 
-The rules:
+- **The machine's clock is behind.** Set it right, and start the worker again.
+- **The worker's time is ahead,** because the clock was for a while. Start the worker again, which is enough if it saved nothing then. If it still stops:
+  1. Keep a copy of journal.jsonl, in the `--data` folder.
+  2. Find the journal's first line whose `at` is in the future, and delete that line and all that follow it.
+  3. Start the worker, and send again the events that those lines confirmed, with their true times in `at`. The misses and offers in those lines are forgotten, and the worker decides afresh, so an `accept` has to wait for its new offer.
 
-- **Clocks.** A ticket's clock counts its own client's working minutes from its opening, leaving out those when a question was outstanding. A backdated `open`, `ask`, `answer`, `regrade` or `finish` takes effect at its own time. The ticket is promised its severity's hours, and keeps them until it's regraded.
-- **Reassignment.** No offer, acceptance, taking back or handover changes any ticket's clock.
-- **Regrades.** A regrade never changes what a ticket's clock counts, or whether it's late at the regrade's own time. The ticket is promised the minutes that [Severities](#severities) gives. It keeps its month, its holder, its estimate and its wait after a missed offer. That it keeps its work done is only tested.
-- **A severity's hours.** However often it's regraded, a ticket that has spent more than a severity's hours at that severity is late. That this survives a restart is only tested, and it needn't hold once the config has changed.
-- **Reskills.** A reskill never changes a ticket's clock, its deadline, whether it's paused or late, the promise and month that it counts toward, or how far back its events can be dated. The ticket gets the skill and the estimate that [Correcting a skill](#correcting-a-skill) gives, and nothing else changes those. It keeps its work done and its wait after a missed offer. Its holder keeps it, or its offer, if they have the new skill, and loses it if they don't. Which reskills are refused, and being `deferred` afresh, are only tested.
-- **Staff.** Nobody has two tickets, and a ticket is only offered to someone who is qualified, on duty and not away. Nobody keeps a ticket through time off duty, even if the worker was down, or keeps an offer that has run out. Nobody else loses one, except by a question or its end.
-- **Idle staff.** Once the worker has made its offers, no ticket waits while someone is free to take it. That means anyone who is qualified, on duty and idle, with one exception: until the ticket's wait is up, it's kept from an unresponsive person who has missed it more often than a colleague on duty. Recording who is away, who is unresponsive and who missed an offer is only tested.
-- **Ties.** A ticket whose contract can afford a miss is never offered before an otherwise equal one whose contract can't, if someone is free to take that one. That goes for late tickets too. Only tickets that the worker has already read are compared. Working out the work left, which is part of being equal, is only tested.
-- **The late share.** While late tickets have less than their share of a skill's staff, and someone is free to take one, only such tickets are offered. They go in the order that NOTES.md gives, and beyond their share they wait for the others. Nobody is interrupted to restore the share. That every late ticket is started in the end is only tested.
-- **Giving way.** When a plan says that one ticket gives way to another, it expects the other to be on time. That this holds among the `deferred` entries of a whole round of offers is only tested, and so is keeping a ticket that there's room for.
-- **Timers.** The worker never sets its timer for later than the next minute when a ticket becomes late, an offer runs out, a holder's shift ends, or a ticket whose wait is up could go to someone idle. That it wakes then is only tested.
-- **Allowances.** Each ticket, and each miss, is counted once, for its own client, present severity and month. At each offer and report, the misses are exactly the tickets whose clocks are over the promise, or were when they were finished. Spending the misses that are left keeps the promised share of the tickets counted so far, and one more breaks it. A later regrade can take some of those misses away. The plan is never told that a promise has more misses left than it has, but that it's told of them all is only tested.
-- **Refusals.** A refused event changes nothing, except that in a replay its time passes.
-- **Saving.** The worker prints a batch of entries only after the journal has written and synced it.
+Either way, also send again any event that no entry confirmed.
 
-## What's checked as it runs
-- The person that the plan proposes for a ticket is checked before each offer, so no rule above depends on the plan.
-- A journal is refused if a line can't be read, or doesn't fit those before it, as when it gives someone a second ticket. It has no checksums, so damage that leaves a plausible entry isn't noticed.
+## Finding your way in the code
+Check a change with `stet prove --thorough`, and then `stet test --thorough --scripts`. The files below are in src/.
 
-## What's only tested
-- An independent auditor follows random days minute by minute, through a change of clocks, a holiday and the end of a month, with backdated events, second questions, regrades and reskills. It checks the clocks, promised minutes, work left, ties, late share, who gets each ticket, the waits after missed offers, handovers and the figures in the entries.
-- The plan is a heuristic. For one person it's compared with a search of every schedule, with one contract or with equal efforts, and without the margin. The margin's size is tested to the minute. For a team, its schedules are checked to be possible, and a simulated week of rushes has to keep every promise.
-- Afternoons with overlapping shifts, one shift after another, or a late ticket and one expert, are compared with a search of all the offers that the rules allow, 1,000 of each. The simplest of each kind is also tried with 80 people, and with 200 more tickets. Where no miss is at stake, the order among free people has to stand.
-- That `run` takes in waiting input before it offers, and for no more than five seconds.
-- Under endless overload, the late ticket that's first in line is started soon, in drawn teams with shared skills, and with people who are absent, miss offers or are never free.
-- Offers to people who have left their desks don't keep a ticket from a colleague who does one job after another, for jobs of 5 to 60 minutes.
-- Reading the config and the events, and the wording of reasons and reports.
-- Restarts, changed configs, clocks that go back, signals, kills, power cuts, failing disks, damaged input and reports beside a busy worker run on a simulated machine. The scripts in test/ run the built program, with both shapes of backlog at 10,000 tickets. They also check that it listens while it plans, and doesn't slow down over weeks of unanswered offers, finished tickets, regrades or reskills.
+| To change | Begin at |
+|-|-|
+| The commands | main.stet, and then worker.stet and inbox.stet for `run`, or replay.stet or report.stet |
+| What an event does, or time passing | intake.stet or timers.stet. Both record entries on the desk, in desk.stet, which holds all of the state. |
+| Who is offered which ticket | dispatch.stet, with choice.stet and crew.stet |
+| Which tickets are given up | forecast.stet, which has plan.stet make a draft |
+| How that draft is rehearsed and revised | staging.stet, and then revision.stet, with rehearsal.stet, trial.stet, change.stet and ration.stet |
+| A test | event_lines.tests writes events, centers.tests writes configs, and main.tests runs the whole program |

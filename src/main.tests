@@ -81,6 +81,19 @@ test "the example day is replayed" with scenarios {
   })
 }
 
+const readme: Str = embed "../README.md"
+
+test "README.md shows what its examples print" with scenarios {
+  with_tool(() => {
+    morning = monday_events.split('\n').list()[..6].join("\n")
+    entries = run_command(replay_command, input: morning).stdout
+    standing = run_command("{replay_command} --report", input: monday_events).stdout
+    shown = readme.replace("\n    ", "\n")
+    expect shown.contains("center.json\n{entries}\n")
+      and shown.contains("monday.jsonl\n{standing}\n")
+  })
+}
+
 test "a replay says which lines it refused, and goes on" with scenarios {
   with_tool(() => {
     input = concat(["\n", event.away("asha"), monday_events])
