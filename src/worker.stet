@@ -40,7 +40,7 @@ pub fn run(take config: Config, folder: Path) -> Int {
     announce_news(edit desk, edit journal)
     if is_over(inbox, is_assigned) { return refusals }
 
-    if is_assigned { rest(desk, edit inbox) }
+    if is_assigned { wait_for_input(desk, edit inbox) }
     inbox.fail_if_broken()
     inbox.renew_reading_time(is_assigned)
   }
@@ -108,7 +108,7 @@ fn is_far_behind(moment: Moment, worker_time: Minute) -> Bool {
 }
 
 // Waits for input or for the next timer, unless the last glance at the input found something.
-fn rest(desk: Desk, edit inbox: Inbox) {
+fn wait_for_input(desk: Desk, edit inbox: Inbox) {
   // The worker never rests while there's something to take back or to offer.
   proved require rules.is_up_to_date(desk, desk.now) and rules.is_fully_assigned(desk)
 
